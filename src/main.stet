@@ -1,0 +1,42 @@
+// A broker that staggers the copies of an announcement, so that they reach every gallery at about
+// the same time. README.md describes its settings and its protocol.
+import cli
+import net
+import system
+import tasks
+import server/listener
+import server/saved_state
+import server/saved_state_disk
+import ./access { Roster }
+import ./state { database }
+import ./talk
+
+// Sends each announcement to the farthest galleries first.
+data Options is cli.Cli {
+  listen: net.Address,  // where galleries and publishers connect
+  data: cli.File?,      // the folder for releases and their records (data by default)
+}
+
+fn serve(address: net.Address, roster: Roster) {
+  has_listened = listener.serve(
+    address.host,
+    address.port,
+    talk.options,
+    port => Console.line("listening on {address.line_with_port(port)}"),
+    connection => talk.handle_connection(edit connection, roster),
+    talk.send_goodbye,
+  )
+  if not has_listened { tasks.quit(1) }
+}
+
+// The exit code is 2 for a bad setting, 3 if the data is in use, 4 if it's damaged, and 1 for any
+// other failure.
+fn main() {
+  system.private_file_modes()  // The data holds announcements that aren't public yet.
+  options = cli.read<Options>("broker")
+  roster = access.read_roster()
+  data: Path = options.data?.path() else "data"
+  with saved_state.Store = saved_state_disk.open_in(database, data) {
+    database.upkeep().run(() => serve(options.listen, roster))
+  }
+}

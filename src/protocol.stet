@@ -1,0 +1,63 @@
+// The lines that clients send, and the reasons for refusing one.
+import time
+
+pub const max_text_size = 1_000
+pub const max_line_size = 2_048
+
+// The name of a release or a gallery.
+pub type Name = Text where is_name(it)
+
+// Without control characters, an announcement can't pass for two lines.
+pub type Announcement = Text
+  where 1 <= it.size <= max_text_size and it.bytes.all(byte => byte >= ' ' and byte != 0x7f)
+
+fn is_name(text: Str) -> Bool {
+  1 <= text.size <= 64
+    and text.bytes.all(byte => byte is 'a'..='z' | 'A'..='Z' | '0'..='9' | '-' | '_' | '.')
+}
+
+// The client gets "ERR" and the case's name.
+pub type Rejection =
+  | unknown  // There's no such command for this client.
+  | denied   // The token isn't known.
+  | busy     // This address has tried too many wrong tokens.
+  | name     // The release's name is malformed.
+  | time     // The time is malformed.
+  | text     // The announcement is empty, is too long or has a control character.
+  | past     // The time has already passed.
+  | exists   // A release already has that name.
+
+pub type Opening = now | at(Moment)
+
+// What a publisher may ask.
+pub type Request = release(name: Name, opening: Opening, text: Announcement)
+
+// Returns the token in a connection's first line.
+pub fn parse_hello(line: [u8]) -> Str {
+  line.utf8()?.strip_prefix("HELLO ") else fail Rejection.unknown
+}
+
+pub fn parse_request(line: [u8]) -> Request {
+  match line.cut(' ') {
+    ("RELEASE", some(arguments)) => parse_release(arguments)
+    else => fail Rejection.unknown
+  }
+}
+
+fn parse_release(arguments: [u8]) -> Request {
+  (name, rest) = arguments.cut(' ')
+  (opening, text) = (rest else []).cut(' ')
+  :release(parse_name(name), parse_opening(opening), parse_announcement(text else []))
+}
+
+fn parse_name(word: [u8]) -> Name {
+  Name.of(word.utf8() else fail Rejection.name) else fail Rejection.name
+}
+
+fn parse_opening(word: [u8]) -> Opening {
+  if word == "now" { :now } else { :at(time.parse(word) else fail Rejection.time) }
+}
+
+fn parse_announcement(text: [u8]) -> Announcement {
+  Announcement.of(text.utf8() else fail Rejection.text) else fail Rejection.text
+}

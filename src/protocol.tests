@@ -1,0 +1,22 @@
+test "a release has a name, a time and the rest of the line as its text" {
+  expect parse_request("RELEASE heron now Héron,  1 of 40")
+    == :release("heron", :now, "Héron,  1 of 40")
+  expect parse_request("RELEASE heron 1970-01-01T01:00:02+01:00 x")
+    == :release("heron", :at(Moment.from_seconds(2)), "x")
+}
+
+test "a malformed release is refused, with the part that's wrong" {
+  expect parse_request("RELEASE") fails :unknown
+  expect parse_request("RELEASE a/b now x") fails :name
+  expect parse_request("RELEASE {"n".repeat(65)} now x") fails :name
+  expect parse_request("RELEASE heron") fails :time
+  expect parse_request("RELEASE heron 2030-01-01T12:00:00 x") fails :time
+  expect parse_request("RELEASE heron now") fails :text
+  expect parse_request("RELEASE heron now a\rPING 1") fails :text
+  expect parse_request("RELEASE heron now {"x".repeat(1_001)}") fails :text
+  expect parse_request(concat(["RELEASE heron now ", [0xff]])) fails :text
+}
+
+test "no line makes the parser panic" (start: Bool, rest: List<u8>) {
+  _ = parse_request(concat([if start { "RELEASE " } else { "" }, rest])) catch _ { return }
+}

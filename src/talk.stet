@@ -1,0 +1,37 @@
+// Signs each connection in, and hands it to the code for its role.
+import net
+import server/listener
+import ./access { Roster }
+import ./protocol
+import ./publisher
+
+pub const options: listener.Options = listener.Options {
+  idle_timeout: 10s,
+  request_read_timeout: 10s,
+  shutdown_timeout: 4s,
+  files_per_connection: 0,
+}
+
+pub fn handle_connection(edit connection: listener.Connection, roster: Roster) {
+  connection.mark_idle()
+  line = connection.read_line(protocol.max_line_size)
+  identity = roster.identify(connection.socket, protocol.parse_hello(line)) catch reason {
+    return connection.send("ERR {reason.name}\n")
+  }
+
+  match identity {
+    :publisher(name) => {
+      connection.send("OK publisher {name}\n")
+      publisher.serve(edit connection)
+    }
+  }
+}
+
+pub fn send_goodbye(socket: net.Conn, reason: listener.EndReason) {
+  match reason {
+    :full => _ = Net.write(socket, "ERR busy\n")
+    :idle => _ = Net.write(socket, "ERR timeout\n")
+    :too_long => _ = Net.write(socket, "ERR long\n")
+    :draining | :stopped(_) | :closed | :aborted => {}
+  }
+}
