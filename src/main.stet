@@ -8,6 +8,7 @@ import server/listener
 import server/saved_state
 import server/saved_state_disk
 import ./access { Roster }
+import ./links { Links, Registry }
 import ./state { database }
 import ./talk
 
@@ -36,7 +37,7 @@ fn main() {
   options = cli.read<Options>("broker")
   roster = access.read_roster()
   data: Path = options.data?.path() else "data"
-  with saved_state.Store = saved_state_disk.open_in(database, data) {
+  with saved_state.Store = saved_state_disk.open_in(database, data), Links = Registry.new() {
     database.upkeep().run(() => serve(options.listen, roster))
   }
 }

@@ -1,26 +1,28 @@
 // These tests run the real main on a simulated network, disk and clock.
+import sim
 import tasks
-import server/scenarios { power_loss, set_disk_fault, start, write_bytes }
+import server/scenarios { checkpoint, close, power_loss, set_disk_fault, start, wait, write_bytes }
+import ./clients { Visit, send, sign_in_publisher, token, with_galleries }
 
 with scenarios
 
-fn token(name: Str) -> Text { "{name}-0123456789abcdef" }
-
 fn with_server(scenario: fn()) {
+  sim.set_max_delay(0ms)  // The only delays are those that a test asks for.
+  galleries = ["kyoto", "oslo", "paris"].map(name => "{name}:{token(name)}").join(",")
   scenarios.run(
     main,
-    settings: ["--listen", "127.0.0.1:8090", "PUBLISHERS=press:{token("press")}"],
+    settings: [
+      "--listen",
+      "127.0.0.1:8090",
+      "PUBLISHERS=press:{token("press")}",
+      "GALLERIES={galleries}",
+    ],
     scenario,
   )
 }
 
-// Sends a line on the named connection, which stays open, and returns the reply.
-fn send(connection: Str, line: Str) -> Text {
-  write_bytes(connection, "{line}\n", 10s).bytes().utf8_lossy().trim_end()
-}
-
-fn sign_in_publisher(connection: Str = "press") {
-  expect send(connection, "HELLO {token("press")}") == "OK publisher press"
+fn visit(gallery: Str, round_trip: Duration) -> Visit {
+  Visit { gallery, round_trips: [round_trip] }
 }
 
 // ## Signing in
@@ -41,6 +43,61 @@ test "a client that's silent, or sends too long a line, is told why it's disconn
   with_server(() => {
     expect write_bytes("silent", "", 12s).bytes() == "ERR timeout\n"
     expect send("long", "x".repeat(3_000)) == "ERR long"
+  })
+}
+
+test "a gallery can't use a publisher's commands" {
+  with_server(() => {
+    reply = write_bytes("oslo", "HELLO {token("oslo")}\nRELEASE a now x\n", 1s)
+    expect reply.bytes() == "OK gallery oslo\nPING 1\nERR unknown\n" and reply.is_closed()
+  })
+}
+
+test "the broker doesn't start with a shared token or a malformed name" {
+  with_server(() => {
+    scenarios.kill()
+    since = checkpoint()
+    start(["GALLERIES=oslo:{token("press")}"])
+    start(["GALLERIES=os/lo:{token("oslo")}"])
+    expect since.exit_codes() == [2, 2]
+  })
+}
+
+// ## Probes
+
+test "each connection's delay is half of its usual round trip" {
+  with_server(() => {
+    jittery = Visit { gallery: "kyoto", round_trips: [200ms, 3s, 200ms] }
+    _ = with_galleries([jittery, visit("oslo", 40ms), visit("oslo", 90ms)], () => {
+      wait(30s)
+      sign_in_publisher()
+      expect send("press", "GALLERIES") == "OK 3\nkyoto 100ms\noslo 20ms 45ms\nparis offline"
+    })
+  })
+}
+
+test "a gallery that stops answering, or answers out of turn, is disconnected" {
+  with_server(() => {
+    expect send("oslo", "HELLO {token("oslo")}") == "OK gallery oslo\nPING 1"
+    expect send("oslo", "PONG 1\nPONG 2") == "ERR unknown"
+
+    _ = send("paris", "HELLO {token("paris")}")
+    expect write_bytes("paris", "", 9s).bytes() == ""
+    expect write_bytes("paris", "", 2s).bytes() == "ERR timeout\n"
+
+    sign_in_publisher()
+    expect send("press", "GALLERIES") == "OK 3\nkyoto offline\noslo offline\nparis offline"
+  })
+}
+
+test "a gallery may have four connections, even if it opens them all at once" {
+  with_server(() => {
+    hello = "HELLO {token("oslo")}"
+    replies = simulate(only: [], () => tasks.map_index(5, i => send("oslo-{i}", hello)))
+    expect replies.count(reply => reply == "ERR many") == 1
+
+    for i in 0..5 { close("oslo-{i}") }
+    expect send("again", hello).starts_with("OK gallery oslo")
   })
 }
 

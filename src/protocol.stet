@@ -30,7 +30,7 @@ pub type Rejection =
 pub type Opening = now | at(Moment)
 
 // What a publisher may ask.
-pub type Request = release(name: Name, opening: Opening, text: Announcement)
+pub type Request = release(name: Name, opening: Opening, text: Announcement) | galleries
 
 // Returns the token in a connection's first line.
 pub fn parse_hello(line: [u8]) -> Str {
@@ -40,6 +40,7 @@ pub fn parse_hello(line: [u8]) -> Str {
 pub fn parse_request(line: [u8]) -> Request {
   match line.cut(' ') {
     ("RELEASE", some(arguments)) => parse_release(arguments)
+    ("GALLERIES", none) => :galleries
     else => fail Rejection.unknown
   }
 }

@@ -3,15 +3,17 @@ import error
 import time
 import server/listener
 import server/rules
+import ./access { Roster }
+import ./links { Links }
 import ./protocol { Rejection, Request }
 import ./state { database }
 
-pub fn serve(edit connection: listener.Connection) {
+pub fn serve(edit connection: listener.Connection, roster: Roster) {
   connection.idle_timeout = 10m
   loop {
     connection.mark_idle()
     line = connection.read_line(protocol.max_line_size)
-    reply = respond(protocol.parse_request(line)) catch e {
+    reply = respond(protocol.parse_request(line), roster) catch e {
       match e {
         // The client may be speaking another protocol, so its later lines mustn't run as commands.
         Rejection(:unknown) => return connection.send("ERR unknown\n")
@@ -27,7 +29,7 @@ pub fn serve(edit connection: listener.Connection) {
   }
 }
 
-fn respond(request: Request) -> Text {
+fn respond(request: Request, roster: Roster) -> Text {
   match request {
     :release(name, opening, text) => {
       opens = database.change(
@@ -36,5 +38,13 @@ fn respond(request: Request) -> Text {
       )
       "OK {time.format(opens)}"
     }
+    :galleries => listing(roster.gallery_names().map(name => describe_gallery(name)))
   }
+}
+
+fn listing(lines: List<Text>) -> Text { (["OK {lines.size}"] + lines).join("\n") }
+
+fn describe_gallery(name: Str) -> Text {
+  delays = Links.of(name).map(link => "{link.delay}ms")
+  "{name} {if delays.is_empty() { "offline" } else { delays.join(" ") }}"
 }

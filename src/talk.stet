@@ -2,6 +2,7 @@
 import net
 import server/listener
 import ./access { Roster }
+import ./gallery
 import ./protocol
 import ./publisher
 
@@ -22,8 +23,9 @@ pub fn handle_connection(edit connection: listener.Connection, roster: Roster) {
   match identity {
     :publisher(name) => {
       connection.send("OK publisher {name}\n")
-      publisher.serve(edit connection)
+      publisher.serve(edit connection, roster)
     }
+    :gallery(name) => gallery.serve(edit connection, name)
   }
 }
 

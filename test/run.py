@@ -32,13 +32,19 @@ class Client:
 
 async def check_broker():
     press = await Client.sign_in("publisher", "press")
+    oslo = await Client.sign_in("gallery", "oslo")
+    assert await oslo.receive() == "PING 1"
     assert (await press.ask("RELEASE heron now Heron, edition of 40")).startswith("OK ")
 
 
 async def main():
     broker = await asyncio.create_subprocess_exec(
         os.environ["PROGRAM"], "--listen", f"127.0.0.1:{PORT}",
-        env={**os.environ, "PUBLISHERS": f"press:{token('press')}"},
+        env={
+            **os.environ,
+            "PUBLISHERS": f"press:{token('press')}",
+            "GALLERIES": f"oslo:{token('oslo')}",
+        },
         stdout=asyncio.subprocess.PIPE,
     )
     try:

@@ -1,0 +1,65 @@
+// Publishers and galleries for the scenes in main.tests.
+import net
+import streams
+import tasks
+import server/scenarios { write_bytes }
+
+pub fn token(name: Str) -> Text { "{name}-0123456789abcdef" }
+
+// Sends a line on the named connection, which stays open, and returns the reply.
+pub fn send(connection: Str, line: Str) -> Text {
+  write_bytes(connection, "{line}\n", 10s).bytes().utf8_lossy().trim_end()
+}
+
+pub fn sign_in_publisher(connection: Str = "press") {
+  expect send(connection, "HELLO {token("press")}") == "OK publisher press"
+}
+
+// One connection of a gallery. It answers its nth probe after the nth of `round_trips`, which
+// repeat.
+pub data Visit {
+  gallery: Text,
+  round_trips: List<Duration>,
+  arrives: Duration = 0s,
+  stays: Duration = forever,
+}
+
+// A line other than the greeting or a probe, and when the broker sent it.
+pub data Heard { line: Text, at: Moment }
+
+// Runs `scene` while these galleries are connected, and returns what each visit heard.
+pub fn with_galleries(visits: [Visit], scene: fn()) -> List<List<Heard>> {
+  (_, heard) = tasks.race(scene, () => {
+    all_heard = tasks.map(visits, visit => make_visit(visit))
+    _ = tasks.sleep(forever)
+    all_heard
+  })
+
+  heard
+}
+
+fn make_visit(visit: Visit) -> List<Heard> {
+  var heard = List<Heard>()
+  if tasks.sleep(visit.arrives) is :woke {
+    // A visit ends when the connection or the scene does.
+    tasks.limit_waits(visit.stays, () => listen(visit, edit heard)) catch _ {}
+  }
+
+  heard
+}
+
+fn listen(visit: Visit, edit heard: List<Heard>) {
+  socket = net.connect("127.0.0.1", scenarios.port)
+  socket.add("HELLO {token(visit.gallery)}\n")
+  var lines = streams.LineReader.new(2_048), probes = 0
+  while socket.next_line(edit lines) {
+    line = lines.line().utf8_lossy()
+    if line.strip_prefix("PING ") is some(number) {
+      _ = tasks.sleep(visit.round_trips[probes % visit.round_trips.size])
+      socket.add("PONG {number}\n")
+      probes += 1
+    } else if line != "OK gallery {visit.gallery}" {
+      heard.push(Heard { line, at: Clock.now() })
+    }
+  }
+}

@@ -1,0 +1,54 @@
+// The galleries' open connections. These aren't saved.
+//
+// A panic in a method that edits them would end the process.
+must only panic explicitly
+
+import net
+import ./delay { Milliseconds }
+
+const max_links_per_gallery = 4
+
+// Counts from 1, in the order that connections sign in.
+pub type LinkId = Int
+
+pub data Link { id: LinkId, socket: net.ConnId, delay: Milliseconds = 0 }
+
+pub shared port Links = Registry { join, leave, set_delay, of }
+
+pub type Registry { by_gallery: Map<Text, List<Link>> = Map(), last_id: LinkId = 0 }
+
+pub fn Registry.new() -> Registry { Registry {} }
+
+// However a connection ends, even in a panic, its Membership is dropped, and that removes its link.
+pub unique type Membership { pub readonly gallery: Text, pub readonly id: LinkId }
+  cleanup Links.leave(gallery, id)
+
+// Returns none if the gallery has too many connections already.
+pub fn Registry.join(edit self, gallery: Str, socket: net.ConnId) -> Membership? {
+  edit links = @by_gallery.get_or_insert(gallery, [])
+  if links.size >= max_links_per_gallery { return none }
+  @last_id = @last_id.checked_add(1) else panic("there can't have been 2^63 connections")
+  links.push(Link { id: @last_id, socket })
+  Membership { gallery, id: @last_id }
+}
+
+pub fn Registry.leave(edit self, gallery: Str, id: LinkId) {
+  if edit @by_gallery.get(gallery) is some(links) { links.retain(link => link.id != id) }
+}
+
+pub fn Registry.set_delay(edit self, gallery: Str, id: LinkId, delay: Milliseconds) {
+  edit links = @by_gallery.get(gallery) else return
+  if edit links.first_where(link => link.id == id) is some(link) { link.delay = delay }
+}
+
+// A gallery's connections, oldest first.
+pub fn Registry.of(self, gallery: Str) -> List<Link> { @by_gallery.get(gallery) else [] }
+
+// Writes to a gallery without waiting, so that one that has stopped reading can't delay the others.
+// If the system has no room for the whole line, this closes the connection and returns false.
+pub fn write_line(socket: net.Conn, line: Str) -> Bool {
+  bytes = "{line}\n"
+  if Net.write_some(socket, bytes) is :sent(count) and count == bytes.size { return true }
+  Net.close(socket)
+  false
+}
