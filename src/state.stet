@@ -1,13 +1,44 @@
 // The saved data, and the rules that every change to it has to follow.
 import server/saved_state
 import server/store
+import ./delay { Milliseconds }
+import ./plan { Candidate, Cap, Plan }
 import ./protocol { Announcement, Name, Opening, Rejection }
 
-pub type Status = scheduled
+// A plan starts at least this far ahead, so that it's on disk in time.
+const time_to_save = 250ms
+
+pub type Status =
+  | scheduled  // It has no plan yet.
+  | sending    // Its plan is saved, and copies may have left.
+  | sent       // Its outcome is saved.
 
 pub data Release { opens: Moment, text: Announcement, status: Status = :scheduled }
 
-pub type State { releases: store.Table<Name, Release> = store.Table() }
+// A copy that the system accepted for one of a gallery's connections.
+pub data Send { gallery: Text, at: Moment }
+
+// `missed` has the galleries that weren't sent any copy.
+pub data Outcome { sends: List<Send>, missed: List<Text> }
+
+data LastTurn { plan_number: Size }
+
+data ReleaseIndexes { scheduled: store.Index<Moment> }
+
+ReleaseIndexes is store.Indexes<Name, Release> {
+  fn add_keys(edit self, _name: Name, release: Release) {
+    if release.status is :scheduled { @scheduled.add(release.opens) }
+  }
+}
+
+// Plans and outcomes have an entry for each gallery, and are kept for good, so they're on disk.
+pub type State {
+  releases: store.Table<Name, Release, store.InMemory, ReleaseIndexes> = store.Table(),
+  plans: store.Table<Name, Plan, store.OnDisk> = store.Table(),
+  outcomes: store.Table<Name, Outcome, store.OnDisk> = store.Table(),
+  last_turns: store.Table<Text, LastTurn> = store.Table(),
+  plan_count: Size = 0,
+}
 
 pub State is store.Tables
 
@@ -15,15 +46,26 @@ pub const database = saved_state.Database<State>.new()
 
 pub State is saved_state.Stored {
   fn rules(before: State, after: State, edit tx: saved_state.Tx) {
-    is_fixed = after.releases.all_changes(before.releases, (_, was, is_now) => {
+    moves_forward = after.releases.all_changes(before.releases, (_, was, is_now) => {
       old_release = was else return true
       is_now is some(release)
         and release.opens == old_release.opens
         and release.text == old_release.text
+        and may_follow(old_release.status, release.status)
     })
 
-    tx.guard_rule("a release keeps its time and its text", is_fixed)
+    tx.guard_rule("a release keeps its time and its text, and is sent only once", moves_forward)
+
+    is_record_fixed = after.plans.all_old_rows(before.plans, _ => false)
+      and after.outcomes.all_old_rows(before.outcomes, _ => false)
+    tx.guard_rule("a record is never changed or removed", is_record_fixed)
   }
+}
+
+table may_follow(before: Status, after: Status) -> Bool {
+  :scheduled | :sending => true
+  :sending   | :sent    => true
+  _          | _        => false
 }
 
 // Returns when the window opens. A name is only used once, so it's safe to repeat a request.
@@ -44,4 +86,52 @@ pub fn State.schedule(
   if opens < now { fail Rejection.past }
   @releases.insert(name, Release { opens, text })
   opens
+}
+
+// The scheduled release that opens first.
+pub fn State.next_release(self) -> (Name, Release)? {
+  @releases.all_by(it => it.scheduled).limit(1).to_list().first()
+}
+
+// A gallery that's connected, with the delay of each of its connections.
+pub data Attendee { gallery: Text, delays: List<Milliseconds> } where delays.size > 0
+
+// Plans a release and uses up the turns that it gives. Returns none unless it's still scheduled.
+pub fn State.begin(edit self, name: Name, attendees: [Attendee], cap: Cap, now: Moment) -> Plan? {
+  // The plan never starts before the release's window opens.
+  claim if result is some(plan) {
+    (old @releases).get(name) is some(release) and plan.start >= release.opens and plan.cap == cap
+  }
+
+  release = try @releases.get(name)
+  if release.status is not :scheduled { return none }
+
+  candidates = attendees.map(attendee => Candidate {
+    gallery: attendee.gallery,
+    delays: attendee.delays,
+    last_turn: @last_turns.get(attendee.gallery)?.plan_number else 0,
+  })
+
+  plan = Plan(candidates, max(release.opens, now + time_to_save), cap)
+  @plan_count += 1
+  for gallery in plan.tie_winners() {
+    @last_turns.put(gallery, LastTurn { plan_number: @plan_count })
+  }
+
+  @plans.insert(name, plan)
+  @set_status(name, :sending)
+  plan
+}
+
+// It's safe to repeat this after a save whose result is unknown.
+pub fn State.finish(edit self, name: Name, take outcome: Outcome) {
+  if @releases.get(name)?.status != :sending { return }
+  @outcomes.insert(name, outcome)
+  @set_status(name, :sent)
+}
+
+fn State.set_status(edit self, name: Name, status: Status) {
+  if not @releases.update(name, release => { release.status = status }) {
+    panic("a release is never removed")
+  }
 }
