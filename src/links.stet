@@ -11,9 +11,9 @@ const max_links_per_gallery = 4
 // Counts from 1, in the order that connections sign in.
 pub type LinkId = Int
 
-pub data Link { id: LinkId, socket: net.ConnId, delay: Milliseconds = 0 }
+pub data Link { id: LinkId, gallery: Text, socket: net.ConnId, delay: Milliseconds = 0 }
 
-pub shared port Links = Registry { join, leave, set_delay, of }
+pub shared port Links = Registry { join, leave, set_delay, of, newest_id, newer_than }
 
 pub type Registry { by_gallery: Map<Text, List<Link>> = Map(), last_id: LinkId = 0 }
 
@@ -28,7 +28,7 @@ pub fn Registry.join(edit self, gallery: Str, socket: net.ConnId) -> Membership?
   edit links = @by_gallery.get_or_insert(gallery, [])
   if links.size >= max_links_per_gallery { return none }
   @last_id = @last_id.checked_add(1) else panic("there can't have been 2^63 connections")
-  links.push(Link { id: @last_id, socket })
+  links.push(Link { id: @last_id, gallery, socket })
   Membership { gallery, id: @last_id }
 }
 
@@ -43,6 +43,15 @@ pub fn Registry.set_delay(edit self, gallery: Str, id: LinkId, delay: Millisecon
 
 // A gallery's connections, oldest first.
 pub fn Registry.of(self, gallery: Str) -> List<Link> { @by_gallery.get(gallery) else [] }
+
+pub fn Registry.newest_id(self) -> LinkId { @last_id }
+
+// The connections that signed in after this one, oldest first.
+pub fn Registry.newer_than(self, id: LinkId) -> List<Link> {
+  var newer = List<Link>()
+  for _, links in @by_gallery { newer.append(links.filter(link => link.id > id)) }
+  newer.sorted_by(link => link.id)
+}
 
 // Writes to a gallery without waiting, so that one that has stopped reading can't delay the others.
 // If the system has no room for the whole line, this closes the connection and returns false.

@@ -8,7 +8,9 @@ import server/listener
 import server/saved_state
 import server/saved_state_disk
 import ./access { Roster }
+import ./dispatch
 import ./links { Links, Registry }
+import ./plan { Cap }
 import ./state { database }
 import ./talk
 
@@ -16,9 +18,10 @@ import ./talk
 data Options is cli.Cli {
   listen: net.Address,  // where galleries and publishers connect
   data: cli.File?,      // the folder for releases and their records (data by default)
+  cap_ms: Cap = 150,    // the largest head start that a gallery can earn, in milliseconds
 }
 
-fn serve(address: net.Address, roster: Roster) {
+fn serve(address: net.Address, roster: Roster, cap: Cap) {
   has_listened = listener.serve(
     address.host,
     address.port,
@@ -26,6 +29,7 @@ fn serve(address: net.Address, roster: Roster) {
     port => Console.line("listening on {address.line_with_port(port)}"),
     connection => talk.handle_connection(edit connection, roster),
     talk.send_goodbye,
+    background: () => dispatch.run(roster.gallery_names(), cap),
   )
   if not has_listened { tasks.quit(1) }
 }
@@ -38,6 +42,6 @@ fn main() {
   roster = access.read_roster()
   data: Path = options.data?.path() else "data"
   with saved_state.Store = saved_state_disk.open_in(database, data), Links = Registry.new() {
-    database.upkeep().run(() => serve(options.listen, roster))
+    database.upkeep().run(() => serve(options.listen, roster, options.cap_ms))
   }
 }

@@ -1,6 +1,7 @@
 // These tests run the real main on a simulated network, disk and clock.
 import sim
 import tasks
+import time
 import server/scenarios { checkpoint, close, power_loss, set_disk_fault, start, wait, write_bytes }
 import ./clients { Visit, send, sign_in_publisher, token, with_galleries }
 
@@ -138,5 +139,76 @@ test "when two publishers use one name at once, only one succeeds" {
     request = "RELEASE heron 9000-01-01T12:00:00Z x"
     replies = simulate(only: [], () => tasks.map(["a", "b"], each => send(each, request)))
     expect replies.sorted() == ["ERR exists", "OK 9000-01-01T12:00:00.000Z"]
+  })
+}
+
+// ## Sending
+
+// Schedules a release, and returns when its window opens.
+fn schedule(name: Str, after: Duration) -> Moment {
+  opens = Clock.now() + after
+  expect send("press", "RELEASE {name} {time.format(opens)} Edition of 40")
+    == "OK {time.format(opens)}"
+  opens
+}
+
+// Makes one release, whose window opens 20 s from now. Each visit has to be sent one copy, as many
+// milliseconds after that as `offsets` says, or no copy if it says none.
+fn expect_departures(visits: [Visit], offsets: [Int?]) {
+  opens = Clock.now() + 20s
+  heard = with_galleries(visits, () => {
+    sign_in_publisher()
+    _ = schedule("heron", opens - Clock.now())
+    wait(25s)
+  })
+
+  for i, copies in heard {
+    expect copies.size == if offsets[i] is none { 0 } else { 1 }
+    if offsets[i] is some(offset) {
+      expect copies[0].line == "ANNOUNCE heron Edition of 40"
+      expect is_on_time(copies[0].at, opens + Duration.from_ms(offset))
+    }
+  }
+}
+
+// A copy follows two waits, and the simulator rounds each one up to a whole millisecond.
+fn is_on_time(actual: Moment, planned: Moment) -> Bool { planned <= actual < planned + 2ms }
+
+test "the farthest gallery's copy leaves first, and all are due at the same time" {
+  with_server(() => {
+    visits = [visit("paris", 8ms), visit("kyoto", 240ms), visit("oslo", 60ms)]
+    expect_departures(visits, [150 - 4, 150 - 120, 150 - 30])
+  })
+}
+
+test "the slowest answers earn only the cap, and their copy waits for the window" {
+  with_server(() => expect_departures([visit("paris", 0ms), visit("oslo", 1500ms)], [150, 0]))
+}
+
+test "a slow extra connection gets its copy with the gallery's quick one" {
+  with_server(() => expect_departures([visit("oslo", 280ms), visit("oslo", 20ms)], [140, 140]))
+}
+
+test "a connection that opens after the plan is made gets no head start" {
+  with_server(() => {
+    measured = Visit { ..visit("oslo", 280ms), stays: 19500ms }
+    swapped_in = Visit { ..visit("oslo", 0ms), arrives: 19500ms }
+    newcomer = Visit { ..visit("paris", 0ms), arrives: 19500ms }
+    too_late = Visit { ..visit("kyoto", 0ms), arrives: 20200ms }
+    expect_departures([measured, swapped_in, newcomer, too_late], [none, 150, 150, none])
+  })
+}
+
+test "setting the clock back makes a planned release wait" {
+  with_server(() => {
+    heard = with_galleries([visit("oslo", 300ms)], () => {
+      sign_in_publisher()
+      _ = schedule("heron", 20s)
+      wait(19500ms)
+      scenarios.move_clock(-1h)
+      wait(30s)
+    })
+
+    expect heard == [[]]
   })
 }

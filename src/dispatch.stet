@@ -1,0 +1,83 @@
+// Takes each release from its schedule to its record: it saves the plan, has the copies sent, and
+// saves what happened. No copy is sent without a saved plan.
+import tasks
+import server/rules
+import ./links { Links }
+import ./plan { Cap }
+import ./protocol { Announcement, Name }
+import ./sender { Job }
+import ./state { Attendee, database, Outcome }
+
+// How long before its window a release is planned.
+const planning_lead = 1s
+
+// After a start, the galleries get this long to connect and be measured.
+const warm_up = 10s
+
+// This keeps a burst of announcements small enough for any socket's buffer.
+const max_releases_at_once = 8
+
+const poll_interval = 100ms
+const retry_interval = 1s
+
+// Runs until it's canceled.
+pub fn run(galleries: [Text], cap: Cap) {
+  if tasks.sleep(warm_up) is not :woke { return }
+  tasks.workers(
+    max_tasks: max_releases_at_once,
+    () => next_job(galleries, cap),
+    job => carry_out(job, galleries),
+  )
+}
+
+fn next_job(galleries: [Text], cap: Cap) -> tasks.Next<Job> {
+  loop {
+    if database.state().next_release() is some((name, release))
+        and release.opens <= Clock.now() + planning_lead {
+      if prepare(name, release.text, galleries, cap) is some(job) { return :ok(job) }
+    }
+
+    if tasks.sleep(poll_interval) is not :woke { return :done }
+  }
+}
+
+fn prepare(name: Name, text: Announcement, galleries: [Text], cap: Cap) -> Job? {
+  // Nothing waits between these two, so they see the same connections.
+  newest_link = Links.newest_id()
+  attendees = galleries.filter_map(gallery => attendee(gallery))
+  saved = database.change(
+    rules.no_caller(),
+    (state, tx) => state.begin(name, attendees, cap, tx.now),
+  ) catch e {
+    Log.line("can't save the plan for {name}: {e}")
+    _ = tasks.sleep(retry_interval)
+    return none
+  }
+
+  Job { name, text, plan: try saved, newest_link }
+}
+
+fn attendee(gallery: Str) -> Attendee? {
+  delays = Links.of(gallery).map(link => link.delay)
+  if delays.is_empty() { none } else { Attendee { gallery, delays } }
+}
+
+fn carry_out(job: Job, galleries: [Text]) {
+  outcome = sender.send_all(job, galleries) catch _ { return }
+  save_outcome(job.name, outcome)
+}
+
+// Records something that has already happened, and so tries until it's saved or the broker stops.
+fn save_outcome(name: Name, outcome: Outcome) {
+  loop {
+    tasks.uncanceled(2s, () => database.change(rules.no_caller(), (state, tx) => {
+      tx.allow_when_full()
+      state.finish(name, outcome)
+    })) catch e {
+      Log.line("can't save the outcome of {name}: {e}")
+      if tasks.sleep(retry_interval) is :woke { continue }
+    }
+
+    return
+  }
+}
