@@ -1,5 +1,6 @@
 // Publishers and galleries for the scenes in main.tests.
 import net
+import queue
 import streams
 import tasks
 import server/scenarios { write_bytes }
@@ -51,15 +52,23 @@ fn make_visit(visit: Visit) -> List<Heard> {
 fn listen(visit: Visit, edit heard: List<Heard>) {
   socket = net.connect("127.0.0.1", scenarios.port)
   socket.add("HELLO {token(visit.gallery)}\n")
-  var lines = streams.LineReader.new(2_048), probes = 0
-  while socket.next_line(edit lines) {
-    line = lines.line().utf8_lossy()
-    if line.strip_prefix("PING ") is some(number) {
-      _ = tasks.sleep(visit.round_trips[probes % visit.round_trips.size])
-      socket.add("PONG {number}\n")
-      probes += 1
-    } else if line != "OK gallery {visit.gallery}" {
-      heard.push(Heard { line, at: Clock.now() })
-    }
-  }
+
+  // Each answer has a task of its own, so that a slow one doesn't hold up the reading.
+  queue.Queue<Int>.new(1).feed_workers(
+    start => {
+      var lines = streams.LineReader.new(2_048)
+      while socket.next_line(edit lines) {
+        line = lines.line().utf8_lossy()
+        if line.strip_prefix("PING ")?.to_int() is some(number) {
+          if not start(number) { return }
+        } else if line != "OK gallery {visit.gallery}" {
+          heard.push(Heard { line, at: Clock.now() })
+        }
+      }
+    },
+    number => {
+      _ = tasks.sleep(visit.round_trips[(number - 1) % visit.round_trips.size])
+      _ = Net.write(socket, "PONG {number}\n")
+    },
+  )
 }

@@ -212,3 +212,81 @@ test "setting the clock back makes a planned release wait" {
     expect heard == [[]]
   })
 }
+
+// ## The record
+
+// The lines of a release's record that begin with this word, without it.
+fn entries(name: Str, kind: Str) -> List<Text> {
+  send("press", "RECORD {name}").lines().filter_map(line => copy line.strip_prefix("{kind} "))
+}
+
+// The galleries that were sent a copy, in order.
+fn recipients(name: Str) -> List<Text> { entries(name, "sent").map(entry => copy entry.cut(' ').0) }
+
+test "the record has every planned and actual send, and survives a power failure" {
+  with_server(() => {
+    opens = Clock.now() + 20s
+    leaves = Visit { ..visit("paris", 60ms), stays: 19500ms }
+    heard = with_galleries([visit("oslo", 20ms), visit("kyoto", 900ms), leaves], () => {
+      sign_in_publisher("before")
+      _ = send("before", "RELEASE heron {time.format(opens)} Edition of 40")
+      expect send("before", "RECORD heron")
+        == "OK 3\nstatus scheduled\nopens {time.format(opens)}\ntext Edition of 40"
+      expect send("before", "RECORD egret") == "ERR missing"
+      wait(25s)
+    })
+
+    power_loss()
+    start([])
+    sign_in_publisher()
+    expect entries("heron", "status") == ["sent"] and entries("heron", "cap") == ["150ms"]
+    expect entries("heron", "planned") == [
+      "kyoto {time.format(opens)} delay=450ms head_start=150ms",
+      "paris {time.format(opens + 120ms)} delay=30ms head_start=30ms",
+      "oslo {time.format(opens + 140ms)} delay=10ms head_start=10ms",
+    ]
+    expect recipients("heron") == ["kyoto", "oslo"] and entries("heron", "missed") == ["paris"]
+
+    // The recorded times are when the galleries saw their copies leave. The simulated wall clock
+    // only agrees with the steady one to the millisecond.
+    times = entries("heron", "sent").filter_map(entry => time.parse(try entry.cut(' ').1))
+    expect times.map(at => at.ms()) == [heard[1][0].at.ms(), heard[0][0].at.ms()]
+  })
+}
+
+test "equally distant galleries take turns going first, even across a restart" {
+  with_server(() => {
+    visits = [visit("paris", 40ms), visit("oslo", 40ms), visit("kyoto", 40ms)]
+    for names in [["a", "b"], ["c", "d"]] {
+      _ = with_galleries(visits, () => {
+        sign_in_publisher()
+        for name in names { _ = schedule(name, 15s) }
+        wait(20s)
+      })
+
+      power_loss()
+      start([])
+      close("press")
+    }
+
+    sign_in_publisher()
+    expect ["a", "b", "c", "d"].map(name => recipients(name).join(" "))
+      == ["kyoto oslo paris", "oslo paris kyoto", "paris kyoto oslo", "kyoto oslo paris"]
+  })
+}
+
+test "of ten releases at one time, eight go out together and the rest follow" {
+  with_server(() => {
+    opens = Clock.now() + 20s
+    [heard] = with_galleries([visit("oslo", 300ms)], () => {
+      sign_in_publisher()
+      for i in 0..10 { _ = schedule("print-{i}", opens - Clock.now()) }
+      wait(25s)
+    }) else panic("there's one visit")
+
+    expect heard.map(each => each.line).sorted()
+      == List.filled_by(10, i => "ANNOUNCE print-{i} Edition of 40")
+    expect heard.count(each => opens <= each.at < opens + 150ms) == 8
+    expect heard.all(each => opens <= each.at < opens + 1s)
+  })
+}

@@ -26,11 +26,15 @@ pub type Rejection =
   | text     // The announcement is empty, is too long or has a control character.
   | past     // The time has already passed.
   | exists   // A release already has that name.
+  | missing  // No release has that name.
 
 pub type Opening = now | at(Moment)
 
 // What a publisher may ask.
-pub type Request = release(name: Name, opening: Opening, text: Announcement) | galleries
+pub type Request =
+  | release(name: Name, opening: Opening, text: Announcement)
+  | record(name: Name)
+  | galleries
 
 // Returns the token in a connection's first line.
 pub fn parse_hello(line: [u8]) -> Str {
@@ -40,6 +44,7 @@ pub fn parse_hello(line: [u8]) -> Str {
 pub fn parse_request(line: [u8]) -> Request {
   match line.cut(' ') {
     ("RELEASE", some(arguments)) => parse_release(arguments)
+    ("RECORD", some(name)) => :record(parse_name(name))
     ("GALLERIES", none) => :galleries
     else => fail Rejection.unknown
   }

@@ -3,9 +3,11 @@ import error
 import time
 import server/listener
 import server/rules
+import server/store
 import ./access { Roster }
 import ./links { Links }
 import ./protocol { Rejection, Request }
+import ./record
 import ./state { database }
 
 pub fn serve(edit connection: listener.Connection, roster: Roster) {
@@ -38,6 +40,8 @@ fn respond(request: Request, roster: Roster) -> Text {
       )
       "OK {time.format(opens)}"
     }
+    :record(name) =>
+      listing(record.lines(store.read_state(database.state(), state => state.record(name))))
     :galleries => listing(roster.gallery_names().map(name => describe_gallery(name)))
   }
 }

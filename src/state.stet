@@ -21,6 +21,8 @@ pub data Send { gallery: Text, at: Moment }
 // `missed` has the galleries that weren't sent any copy.
 pub data Outcome { sends: List<Send>, missed: List<Text> }
 
+pub data Record { release: Release, plan: Plan?, outcome: Outcome? }
+
 data LastTurn { plan_number: Size }
 
 data ReleaseIndexes { scheduled: store.Index<Moment> }
@@ -86,6 +88,11 @@ pub fn State.schedule(
   if opens < now { fail Rejection.past }
   @releases.insert(name, Release { opens, text })
   opens
+}
+
+pub fn State.record(self, name: Name) -> Record {
+  release = @releases.get(name) else fail Rejection.missing
+  Record { release, plan: @plans.get(name), outcome: @outcomes.get(name) }
 }
 
 // The scheduled release that opens first.

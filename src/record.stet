@@ -1,0 +1,32 @@
+// Words a release's record for the publisher.
+import time
+import ./plan { Plan, Slot }
+import ./state { Record }
+
+// The release comes first, and then what was planned, what was sent and who was missed.
+pub fn lines(record: Record) -> List<Text> {
+  release = record.release
+  var out: List<Text> = [
+    "status {release.status.name}",
+    "opens {time.format(release.opens)}",
+    "text {release.text}",
+  ]
+  if record.plan is some(plan) {
+    out.push("cap {plan.cap}ms")
+    for slot in plan.slots { out.push(describe_slot(plan, slot)) }
+  }
+
+  if record.outcome is some(outcome) {
+    for send in outcome.sends { out.push("sent {send.gallery} {time.format(send.at)}") }
+    for gallery in outcome.missed { out.push("missed {gallery}") }
+  }
+
+  out
+}
+
+fn describe_slot(plan: Plan, slot: Slot) -> Text {
+  proved require plan.slots.has(slot)
+
+  at = time.format(plan.start + plan.offset(slot))
+  "planned {slot.gallery} {at} delay={slot.delay}ms head_start={slot.head_start}ms"
+}
