@@ -1,6 +1,7 @@
 // Takes each release from its schedule to its record: it saves the plan, has the copies sent, and
 // saves what happened. No copy is sent without a saved plan.
 import tasks
+import server/listener
 import server/rules
 import ./links { Links }
 import ./plan { Cap }
@@ -20,8 +21,14 @@ const max_releases_at_once = 8
 const poll_interval = 100ms
 const retry_interval = 1s
 
-// Runs until it's canceled.
+// How long the galleries' connections have to stay open after SIGTERM, so that a release that has
+// been planned can finish. The last part is for a slow disk.
+pub fn time_to_finish(cap: Cap) -> Duration { planning_lead + Duration.from_ms(cap) + 1s }
+
+// Runs until the broker stops.
 pub fn run(galleries: [Text], cap: Cap) {
+  for name in database.state().being_sent() { save_outcome(name, none) }
+
   if tasks.sleep(warm_up) is not :woke { return }
   tasks.workers(
     max_tasks: max_releases_at_once,
@@ -31,14 +38,16 @@ pub fn run(galleries: [Text], cap: Cap) {
 }
 
 fn next_job(galleries: [Text], cap: Cap) -> tasks.Next<Job> {
-  loop {
+  while not listener.is_stopping() {
     if database.state().next_release() is some((name, release))
         and release.opens <= Clock.now() + planning_lead {
       if prepare(name, release.text, galleries, cap) is some(job) { return :ok(job) }
     }
 
-    if tasks.sleep(poll_interval) is not :woke { return :done }
+    if tasks.sleep(poll_interval) is not :woke { break }
   }
+
+  :done
 }
 
 fn prepare(name: Name, text: Announcement, galleries: [Text], cap: Cap) -> Job? {
@@ -50,6 +59,9 @@ fn prepare(name: Name, text: Announcement, galleries: [Text], cap: Cap) -> Job? 
     (state, tx) => state.begin(name, attendees, cap, tx.now),
   ) catch e {
     Log.line("can't save the plan for {name}: {e}")
+
+    // If the plan was saved after all, nothing else would end the release.
+    if not e.had_no_effect() { save_outcome(name, none) }
     _ = tasks.sleep(retry_interval)
     return none
   }
@@ -63,12 +75,16 @@ fn attendee(gallery: Str) -> Attendee? {
 }
 
 fn carry_out(job: Job, galleries: [Text]) {
-  outcome = sender.send_all(job, galleries) catch _ { return }
+  outcome = tasks.isolated(() => sender.send_all(job, galleries)) catch _ {
+    Log.line("the sending of {job.name} was interrupted")
+    return save_outcome(job.name, none)
+  }
+
   save_outcome(job.name, outcome)
 }
 
 // Records something that has already happened, and so tries until it's saved or the broker stops.
-fn save_outcome(name: Name, outcome: Outcome) {
+fn save_outcome(name: Name, outcome: Outcome?) {
   loop {
     tasks.uncanceled(2s, () => database.change(rules.no_caller(), (state, tx) => {
       tx.allow_when_full()

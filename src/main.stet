@@ -25,7 +25,7 @@ fn serve(address: net.Address, roster: Roster, cap: Cap) {
   has_listened = listener.serve(
     address.host,
     address.port,
-    talk.options,
+    talk.options(dispatch.time_to_finish(cap)),
     port => Console.line("listening on {address.line_with_port(port)}"),
     connection => talk.handle_connection(edit connection, roster),
     talk.send_goodbye,

@@ -2,7 +2,9 @@
 import sim
 import tasks
 import time
-import server/scenarios { checkpoint, close, power_loss, set_disk_fault, start, wait, write_bytes }
+import server/scenarios {
+  checkpoint, kill, send_sigterm, close, power_loss, set_disk_fault, start, wait, write_bytes,
+}
 import ./clients { Visit, send, sign_in_publisher, token, with_galleries }
 
 with scenarios
@@ -56,7 +58,7 @@ test "a gallery can't use a publisher's commands" {
 
 test "the broker doesn't start with a shared token or a malformed name" {
   with_server(() => {
-    scenarios.kill()
+    kill()
     since = checkpoint()
     start(["GALLERIES=oslo:{token("press")}"])
     start(["GALLERIES=os/lo:{token("oslo")}"])
@@ -171,7 +173,7 @@ fn expect_departures(visits: [Visit], offsets: [Int?]) {
   }
 }
 
-// A copy follows two waits, and the simulator rounds each one up to a whole millisecond.
+// The simulator rounds a wait up to a whole millisecond, and may take another to deliver a line.
 fn is_on_time(actual: Moment, planned: Moment) -> Bool { planned <= actual < planned + 2ms }
 
 test "the farthest gallery's copy leaves first, and all are due at the same time" {
@@ -223,6 +225,10 @@ fn entries(name: Str, kind: Str) -> List<Text> {
 // The galleries that were sent a copy, in order.
 fn recipients(name: Str) -> List<Text> { entries(name, "sent").map(entry => copy entry.cut(' ').0) }
 
+fn send_times(name: Str) -> List<Moment> {
+  entries(name, "sent").filter_map(entry => time.parse(try entry.cut(' ').1))
+}
+
 test "the record has every planned and actual send, and survives a power failure" {
   with_server(() => {
     opens = Clock.now() + 20s
@@ -249,8 +255,7 @@ test "the record has every planned and actual send, and survives a power failure
 
     // The recorded times are when the galleries saw their copies leave. The simulated wall clock
     // only agrees with the steady one to the millisecond.
-    times = entries("heron", "sent").filter_map(entry => time.parse(try entry.cut(' ').1))
-    expect times.map(at => at.ms()) == [heard[1][0].at.ms(), heard[0][0].at.ms()]
+    expect send_times("heron").map(at => at.ms()) == [heard[1][0].at.ms(), heard[0][0].at.ms()]
   })
 }
 
@@ -288,5 +293,113 @@ test "of ten releases at one time, eight go out together and the rest follow" {
       == List.filled_by(10, i => "ANNOUNCE print-{i} Edition of 40")
     expect heard.count(each => opens <= each.at < opens + 150ms) == 8
     expect heard.all(each => opens <= each.at < opens + 1s)
+  })
+}
+
+// ## Failures
+
+test "a shutdown finishes a planned release, and keeps the next one until galleries can be back" {
+  with_server(() => {
+    visits = [visit("oslo", 0ms), visit("kyoto", 300ms)]
+    opens = Clock.now() + 20s
+    before = with_galleries(visits, () => {
+      sign_in_publisher("before")
+      _ = send("before", "RELEASE heron {time.format(opens)} first")
+      _ = send("before", "RELEASE egret {time.format(opens + 500ms)} second")
+      wait(opens - 800ms - Clock.now())
+      since = checkpoint()
+      send_sigterm()
+      expect since.exit_codes() == [0]
+    })
+
+    start([])
+    after = with_galleries(visits.map(each => Visit { ..each, arrives: 8s }), () => wait(15s))
+    for i in 0..2 {
+      expect before[i].map(each => each.line) == ["ANNOUNCE heron first"]
+      expect after[i].map(each => each.line) == ["ANNOUNCE egret second"]
+    }
+
+    sign_in_publisher()
+    expect recipients("heron") == ["kyoto", "oslo"] and recipients("egret") == ["kyoto", "oslo"]
+  })
+}
+
+test "a release that a crash cuts off keeps its plan, and isn't sent again" {
+  with_server(() => {
+    visits = [visit("oslo", 0ms), visit("kyoto", 300ms)]
+    before = with_galleries(visits, () => {
+      sign_in_publisher()
+      wait(schedule("heron", 20s) + 75ms - Clock.now())
+      power_loss()
+    })
+
+    expect before.map(heard => heard.size) == [0, 1]
+
+    start([])
+    close("press")
+    expect with_galleries(visits, () => wait(15s)) == [[], []]
+    sign_in_publisher()
+    expect entries("heron", "status") == ["interrupted"] and entries("heron", "planned").size == 2
+  })
+}
+
+test "no copy leaves until its plan can be saved" {
+  with_server(() => {
+    [heard] = with_galleries([visit("oslo", 0ms)], () => {
+      sign_in_publisher()
+      _ = schedule("heron", 15s)
+      set_disk_fault(:full)
+      wait(30s)
+      expect entries("heron", "status") == ["scheduled"]
+      set_disk_fault(:ok)
+      wait(5s)
+    }) else panic("there's one visit")
+
+    expect heard.size == 1 and heard[0].at > Clock.now() - 5s
+  })
+}
+
+test "when a slow disk makes a release late, its copies are still staggered" {
+  with_server(() => {
+    opens = Clock.now() + 20s
+    heard = with_galleries([visit("oslo", 0ms), visit("kyoto", 200ms)], () => {
+      sign_in_publisher()
+      _ = schedule("heron", opens - Clock.now())
+      set_disk_fault(:slow(3s))
+      wait(30s)
+    })
+
+    times = send_times("heron")
+    expect times[0] > opens + 1s and times[1] - times[0] == 100ms
+    expect is_on_time(heard[1][0].at, times[0]) and is_on_time(heard[0][0].at, times[1])
+  })
+}
+
+test "whatever fails, no copy is early, repeated or left out of the record" {
+  with_server(() => {
+    opens = Clock.now() + 12s
+    heard = with_galleries([visit("oslo", 0ms), visit("kyoto", 300ms)], () => {
+      sign_in_publisher()
+      _ = schedule("heron", opens - Clock.now())
+      wait(10s)
+      simulate(() => wait(3s))
+      wait(15s)
+    })
+
+    close("press")
+    sign_in_publisher()
+    status = entries("heron", "status")
+    expect status == ["sent"] or status == ["interrupted"]
+    for i, gallery in ["oslo", "kyoto"] {
+      copies = heard[i].filter(each => each.line.starts_with("ANNOUNCE"))
+      expect copies.size <= 1 and copies.all(each => each.at >= opens)
+      if copies.size == 1 {
+        expect entries("heron", "planned").any(it => it.starts_with(gallery))
+      }
+
+      if status == ["sent"] {
+        expect recipients("heron").has(gallery) == (copies.size == 1)
+      }
+    }
   })
 }

@@ -9,9 +9,10 @@ import ./protocol { Announcement, Name, Opening, Rejection }
 const time_to_save = 250ms
 
 pub type Status =
-  | scheduled  // It has no plan yet.
-  | sending    // Its plan is saved, and copies may have left.
-  | sent       // Its outcome is saved.
+  | scheduled    // It has no plan yet.
+  | sending      // Its plan is saved, and copies may have left.
+  | sent         // Its outcome is saved.
+  | interrupted  // The broker failed while it was sending, so nobody knows which copies left.
 
 pub data Release { opens: Moment, text: Announcement, status: Status = :scheduled }
 
@@ -65,9 +66,9 @@ pub State is saved_state.Stored {
 }
 
 table may_follow(before: Status, after: Status) -> Bool {
-  :scheduled | :sending => true
-  :sending   | :sent    => true
-  _          | _        => false
+  :scheduled | :sending              => true
+  :sending   | :sent or :interrupted => true
+  _          | _                     => false
 }
 
 // Returns when the window opens. A name is only used once, so it's safe to repeat a request.
@@ -100,6 +101,15 @@ pub fn State.next_release(self) -> (Name, Release)? {
   @releases.all_by(it => it.scheduled).limit(1).to_list().first()
 }
 
+pub fn State.being_sent(self) -> List<Name> {
+  var names = List<Name>()
+  for row in @releases.all() {
+    if row.value().status is :sending { names.push(row.key()) }
+  }
+
+  names
+}
+
 // A gallery that's connected, with the delay of each of its connections.
 pub data Attendee { gallery: Text, delays: List<Milliseconds> } where delays.size > 0
 
@@ -130,10 +140,11 @@ pub fn State.begin(edit self, name: Name, attendees: [Attendee], cap: Cap, now: 
   plan
 }
 
-// It's safe to repeat this after a save whose result is unknown.
-pub fn State.finish(edit self, name: Name, take outcome: Outcome) {
+// Ends a release that's being sent, which was interrupted if there's no outcome. It's safe to
+// repeat this after a save whose result is unknown.
+pub fn State.finish(edit self, name: Name, outcome: Outcome?) {
   if @releases.get(name)?.status != :sending { return }
-  @outcomes.insert(name, outcome)
+  @outcomes.insert(name, outcome else return @set_status(name, :interrupted))
   @set_status(name, :sent)
 }
 

@@ -6,11 +6,14 @@ import ./gallery
 import ./protocol
 import ./publisher
 
-pub const options: listener.Options = listener.Options {
-  idle_timeout: 10s,
-  request_read_timeout: 10s,
-  shutdown_timeout: 4s,
-  files_per_connection: 0,
+pub fn options(shutdown_delay: Duration) -> listener.Options {
+  listener.Options {
+    idle_timeout: 10s,
+    request_read_timeout: 10s,
+    shutdown_delay,
+    shutdown_timeout: shutdown_delay + 4s,
+    files_per_connection: 0,
+  }
 }
 
 pub fn handle_connection(edit connection: listener.Connection, roster: Roster) {
