@@ -296,6 +296,42 @@ test "of ten releases at one time, eight go out together and the rest follow" {
   })
 }
 
+// ## Canceling
+
+test "a release can be canceled until it's planned" {
+  with_server(() => {
+    [heard] = with_galleries([visit("oslo", 0ms)], () => {
+      sign_in_publisher()
+      _ = schedule("egret", 15s)
+      opens = schedule("heron", 20s)
+      for _ in 0..2 { expect send("press", "CANCEL egret") == "OK" }
+      expect send("press", "CANCEL crane") == "ERR missing"
+      wait(opens - 500ms - Clock.now())
+      expect send("press", "CANCEL heron") == "ERR late"
+      wait(5s)
+    }) else panic("there's one visit")
+
+    expect heard.map(each => each.line) == ["ANNOUNCE heron Edition of 40"]
+    expect entries("egret", "status") == ["canceled"]
+  })
+}
+
+test "a cancellation that races with the plan is confirmed only if no copy leaves" {
+  with_server(() => {
+    [heard] = with_galleries([visit("oslo", 0ms)], () => {
+      sign_in_publisher()
+      opens = schedule("heron", 12s)
+      set_disk_fault(:slow(200ms))  // The one change is still being saved when the other is made.
+      wait(opens - each(1150ms, 1050ms, 950ms, 850ms) - Clock.now())
+      reply = send("press", "CANCEL heron")
+      wait(5s)
+      expect (reply, entries("heron", "status")[0]) is ("OK", "canceled") | ("ERR late", "sent")
+    }) else panic("there's one visit")
+
+    expect heard.size == if entries("heron", "status") == ["sent"] { 1 } else { 0 }
+  })
+}
+
 // ## Failures
 
 test "a shutdown finishes a planned release, and keeps the next one until galleries can be back" {

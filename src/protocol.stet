@@ -27,12 +27,14 @@ pub type Rejection =
   | past     // The time has already passed.
   | exists   // A release already has that name.
   | missing  // No release has that name.
+  | late     // The release has been planned, so it can't be canceled.
 
 pub type Opening = now | at(Moment)
 
 // What a publisher may ask.
 pub type Request =
   | release(name: Name, opening: Opening, text: Announcement)
+  | cancel(name: Name)
   | record(name: Name)
   | galleries
 
@@ -44,6 +46,7 @@ pub fn parse_hello(line: [u8]) -> Str {
 pub fn parse_request(line: [u8]) -> Request {
   match line.cut(' ') {
     ("RELEASE", some(arguments)) => parse_release(arguments)
+    ("CANCEL", some(name)) => :cancel(parse_name(name))
     ("RECORD", some(name)) => :record(parse_name(name))
     ("GALLERIES", none) => :galleries
     else => fail Rejection.unknown

@@ -40,6 +40,10 @@ fn respond(request: Request, roster: Roster) -> Text {
       )
       "OK {time.format(opens)}"
     }
+    :cancel(name) => {
+      database.change(rules.no_caller(), (state, _) => state.cancel(name))
+      "OK"
+    }
     :record(name) =>
       listing(record.lines(store.read_state(database.state(), state => state.record(name))))
     :galleries => listing(roster.gallery_names().map(name => describe_gallery(name)))

@@ -10,6 +10,7 @@ const time_to_save = 250ms
 
 pub type Status =
   | scheduled    // It has no plan yet.
+  | canceled     // The publisher withdrew it before it was planned.
   | sending      // Its plan is saved, and copies may have left.
   | sent         // Its outcome is saved.
   | interrupted  // The broker failed while it was sending, so nobody knows which copies left.
@@ -66,7 +67,7 @@ pub State is saved_state.Stored {
 }
 
 table may_follow(before: Status, after: Status) -> Bool {
-  :scheduled | :sending              => true
+  :scheduled | :sending or :canceled => true
   :sending   | :sent or :interrupted => true
   _          | _                     => false
 }
@@ -89,6 +90,15 @@ pub fn State.schedule(
   if opens < now { fail Rejection.past }
   @releases.insert(name, Release { opens, text })
   opens
+}
+
+pub fn State.cancel(edit self, name: Name) {
+  release = @releases.get(name) else fail Rejection.missing
+  match release.status {
+    :scheduled => @set_status(name, :canceled)
+    :canceled => {}
+    :sending | :sent | :interrupted => fail Rejection.late
+  }
 }
 
 pub fn State.record(self, name: Name) -> Record {
