@@ -411,6 +411,28 @@ test "when a slow disk makes a release late, its copies are still staggered" {
   })
 }
 
+test "a gallery that stops reading is disconnected, and doesn't hold up the others" {
+  with_server(() => {
+    opens = Clock.now() + 20s
+    [heard] = with_galleries([visit("oslo", 0ms)], () => {
+      sign_in_publisher()
+      requests = List.filled_by(
+        80,
+        i => "RELEASE print-{i.zero_pad(2)} {time.format(opens)} {"x".repeat(1_000)}",
+      )
+      _ = send("press", requests.join("\n"))
+      wait(opens - 2s - Clock.now())
+      _ = send("paris", "HELLO {token("paris")}")  // The simulator buffers 64 KB for it.
+      wait(8s)
+      expect entries("print-00", "missed") == ["kyoto"]
+      expect entries("print-79", "missed") == ["kyoto", "paris"]
+      expect send("press", "GALLERIES").ends_with("paris offline")
+    }) else panic("there's one visit")
+
+    expect heard.size == 80
+  })
+}
+
 test "whatever fails, no copy is early, repeated or left out of the record" {
   with_server(() => {
     opens = Clock.now() + 12s

@@ -1,9 +1,22 @@
 #!/usr/bin/env python3
-"""Tries the built broker on real sockets, with its path in PROGRAM and a free port in PORT."""
+"""Tries the built broker on real sockets, with 2,000 galleries and the longest announcement.
+
+The program's path is in PROGRAM, and a free port in PORT. A busy machine can make any copy late,
+so this checks order and earliness, and only prints how late the copies were.
+"""
 import asyncio
 import os
+import resource
+import time
+from datetime import datetime, timezone
 
 PORT = int(os.environ["PORT"])
+CAP_MS = 150
+TEXT = "x" * 1000
+
+# Each gallery's round trip, in seconds. Those in the crowd are all beyond the cap, so they tie.
+CROWD = [f"crowd-{i:04}" for i in range(1998)]
+ROUND_TRIPS = {"near": 0, "middle": 0.1, **{name: 0.4 for name in CROWD}}
 
 
 def token(name):
@@ -29,27 +42,86 @@ class Client:
         self.send(line)
         return await self.receive()
 
+    async def ask_for_listing(self, line):
+        reply = await self.ask(line)
+        assert reply.startswith("OK "), reply
+        return [(await self.receive()).split(" ") for _ in range(int(reply[3:]))]
+
+
+async def listen(gallery, round_trip, count):
+    """Answers probes until `count` other lines have come, and returns those with their times."""
+    heard = []
+    while len(heard) < count:
+        line = await gallery.receive()
+        if line.startswith("PING "):
+            asyncio.get_running_loop().call_later(round_trip, gallery.send, f"PONG {line[5:]}")
+        else:
+            heard.append((line, time.time()))
+    return heard
+
+
+async def finished_record(press, name):
+    while (record := await press.ask_for_listing(f"RECORD {name}"))[0] != ["status", "sent"]:
+        await asyncio.sleep(0.2)
+    return record
+
+
+def times_in(record, kind):
+    return {
+        words[1]: datetime.fromisoformat(words[2].replace("Z", "+00:00")).timestamp()
+        for words in record
+        if words[0] == kind
+    }
+
+
+def check_record(record, opens):
+    """Returns the gallery that went first."""
+    planned, sent = times_in(record, "planned"), times_in(record, "sent")
+    assert list(sent) == list(planned) and set(sent) == set(ROUND_TRIPS)
+    assert list(sent)[-2:] == ["middle", "near"]
+    assert all(opens <= planned[name] <= sent[name] for name in sent)
+    assert round((planned["near"] - min(planned.values())) * 1000) <= CAP_MS
+    late = {name: (sent[name] - planned[name]) * 1000 for name in sent}
+    print(f"the last copy was {late['near']:.2f} ms late, and the worst {max(late.values()):.2f} ms")
+    return next(iter(sent))
+
 
 async def check_broker():
+    listeners = []
+    for name, round_trip in ROUND_TRIPS.items():
+        gallery = await Client.sign_in("gallery", name)
+        listeners.append(asyncio.create_task(listen(gallery, round_trip, count=2)))
+
     press = await Client.sign_in("publisher", "press")
-    oslo = await Client.sign_in("gallery", "oslo")
-    assert await oslo.receive() == "PING 1"
-    assert (await press.ask("RELEASE heron now Heron, edition of 40")).startswith("OK ")
+    now = int(time.time())
+    windows = {"heron": now + 13, "egret": now + 15}
+    for name, opens in windows.items():
+        moment = datetime.fromtimestamp(opens, timezone.utc).isoformat()
+        assert (await press.ask(f"RELEASE {name} {moment} {TEXT}")).startswith("OK ")
+
+    for heard in await asyncio.gather(*listeners):
+        for (line, at), (name, opens) in zip(heard, windows.items()):
+            assert line == f"ANNOUNCE {name} {TEXT}" and at >= opens
+
+    firsts = [check_record(await finished_record(press, name), windows[name]) for name in windows]
+    assert firsts == CROWD[:2], firsts
 
 
 async def main():
+    _, max_files = resource.getrlimit(resource.RLIMIT_NOFILE)
+    resource.setrlimit(resource.RLIMIT_NOFILE, (min(max_files, 8192), max_files))
     broker = await asyncio.create_subprocess_exec(
-        os.environ["PROGRAM"], "--listen", f"127.0.0.1:{PORT}",
+        os.environ["PROGRAM"], "--listen", f"127.0.0.1:{PORT}", "--cap-ms", str(CAP_MS),
         env={
             **os.environ,
             "PUBLISHERS": f"press:{token('press')}",
-            "GALLERIES": f"oslo:{token('oslo')}",
+            "GALLERIES": ",".join(f"{name}:{token(name)}" for name in ROUND_TRIPS),
         },
         stdout=asyncio.subprocess.PIPE,
     )
     try:
         assert (await broker.stdout.readline()).startswith(b"listening on")
-        await asyncio.wait_for(check_broker(), 120)
+        await asyncio.wait_for(check_broker(), 50)
     finally:
         broker.terminate()
         await broker.wait()
