@@ -14,3 +14,16 @@
 5. Galleries with equal delays take turns going first across releases.
 6. The publisher has a record of every planned and actual send, and nobody can change it.
 7. Only the publisher can schedule a release, or learn of one before it's sent.
+
+## Other rules that a user would notice
+- Delays are whole milliseconds, rounded down. Galleries tie if their head starts are equal.
+- A connection's delay is 0 until it has answered three probes. Those come 100 ms apart, and until then its gallery has no head start.
+- A connection that opens after a release is planned gets its copy after all the planned ones, with no head start. It has a `sent` line in the record, and no `planned` line of its own.
+- Only going first in a tie uses up a turn. Galleries that have never had one go in the order of their names. Turns survive a restart.
+- A plan starts at least 250 ms after it's made, so a release for `now` leaves that much later. If its start is missed, as with a slow disk, every copy moves by as much.
+- No copy leaves until its plan is on disk. While the disk is full, releases wait.
+- Up to eight releases are sent at once, and any more wait for one of those to end.
+- A gallery's connection is closed if it has left so much unread that a whole line doesn't fit.
+- After SIGTERM, no more releases are planned, and the broker stays up for two seconds plus the cap to finish those that are.
+- All publishers see the same releases. A publisher's connection is closed after ten silent minutes, and any connection that hasn't signed in after ten seconds.
+- A change to the galleries, the tokens or the cap takes a restart.
