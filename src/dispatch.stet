@@ -1,5 +1,8 @@
 // Takes each release from its schedule to its record: it saves the plan, has the copies sent, and
 // saves what happened. No copy is sent without a saved plan.
+//
+// Each of those steps is isolated, so that a panic in one can't leave a release `sending` for good.
+import error
 import tasks
 import server/listener
 import server/rules
@@ -54,14 +57,17 @@ fn prepare(name: Name, text: Announcement, galleries: [Text], cap: Cap) -> Job? 
   // Nothing waits between these two, so they see the same connections.
   newest_link = Links.newest_id()
   attendees = galleries.filter_map(gallery => attendee(gallery))
-  saved = database.change(
-    rules.no_caller(),
-    (state, tx) => state.begin(name, attendees, cap, tx.now),
+  saved = tasks.isolated(
+    () => database.change(
+      rules.no_caller(),
+      (state, tx) => state.begin(name, attendees, cap, tx.now),
+    )
   ) catch e {
     Log.line("can't save the plan for {name}: {e}")
 
     // If the plan was saved after all, nothing else would end the release.
-    if not e.had_no_effect() { save_outcome(name, none) }
+    had_no_effect = e is error.Error(failure) and failure.had_no_effect()
+    if not had_no_effect { save_outcome(name, none) }
     _ = tasks.sleep(retry_interval)
     return none
   }
@@ -86,14 +92,18 @@ fn carry_out(job: Job, galleries: [Text]) {
 // Records something that has already happened, and so tries until it's saved or the broker stops.
 fn save_outcome(name: Name, outcome: Outcome?) {
   loop {
-    tasks.uncanceled(2s, () => database.change(rules.no_caller(), (state, tx) => {
-      tx.allow_when_full()
-      state.finish(name, outcome)
-    })) catch e {
+    tasks.uncanceled(2s, () => tasks.isolated(() => try_to_save(name, outcome))) catch e {
       Log.line("can't save the outcome of {name}: {e}")
       if tasks.sleep(retry_interval) is :woke { continue }
     }
 
     return
   }
+}
+
+fn try_to_save(name: Name, outcome: Outcome?) {
+  database.change(rules.no_caller(), (state, tx) => {
+    tx.allow_when_full()
+    state.finish(name, outcome)
+  })
 }

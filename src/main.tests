@@ -461,3 +461,14 @@ test "whatever fails, no copy is early, repeated or left out of the record" {
     }
   })
 }
+
+test "a task that's stopped while it saves doesn't leave its release being sent" {
+  with_server(() => {
+    sign_in_publisher()
+    _ = schedule("heron", 12s)
+    wait(10s)
+    simulate(replay: "task_panic(Disk.sync_yielding, 1)", () => wait(3s))
+    wait(5s)
+    expect entries("heron", "status") == ["interrupted"]
+  })
+}
