@@ -6,11 +6,12 @@ import error
 import tasks
 import server/listener
 import server/rules
-import ./links { Links }
-import ./plan { Cap }
+import server/saved_state
+import ./links { Link, Links }
+import ./plan { Cap, Plan }
 import ./protocol { Announcement, Name }
 import ./sender { Job }
-import ./state { Attendee, database, Outcome }
+import ./state { Attendee, database, Outcome, State }
 
 // How long before its window a release is planned.
 const planning_lead = 1s
@@ -54,6 +55,38 @@ fn next_job(galleries: [Text], cap: Cap) -> tasks.Next<Job> {
 }
 
 fn prepare(name: Name, text: Announcement, galleries: [Text], cap: Cap) -> Job? {
+  // The plan is made from the galleries that are connected, each with all of its connections.
+  claim before State.begin(_, _, given, _, _) {
+    every gallery in galleries {
+      any Links.of(asked) returned found {
+        asked == gallery and (found.is_empty() or given.any(each => is_for(each, gallery, found)))
+      }
+    }
+  }
+
+  claim before State.begin(_, _, given, _, _) {
+    every each in given {
+      any Links.of(asked) returned found { is_for(each, asked, found) }
+    }
+  }
+
+  // The newest connection is noted first, so none up to that one can be left out of the plan.
+  claim before Links.newest_id { Links.of never called }
+  claim if result is some(job) { Links.newest_id returned job.newest_link }
+
+  // A job has the plan that was made for its release, and that plan is on disk.
+  claim if result is some(job) {
+    job.name == name
+      and job.text == text
+      and any State.begin(_, begun, _, used_cap, _) returned plan {
+        begun == name and used_cap == cap and plan == job.plan
+      }
+  }
+
+  claim if result is some(job) {
+    any saved_state.Database<State>.change<Plan?>(_, _) returned saved { saved == job.plan }
+  }
+
   // Nothing waits between these two, so they see the same connections.
   newest_link = Links.newest_id()
   attendees = galleries.filter_map(gallery => attendee(gallery))
@@ -73,6 +106,10 @@ fn prepare(name: Name, text: Announcement, galleries: [Text], cap: Cap) -> Job? 
   }
 
   Job { name, text, plan: try saved, newest_link }
+}
+
+spec fn is_for(given: Attendee, gallery: Str, connections: [Link]) -> Bool {
+  given.gallery == gallery and given.delays == connections.map(link => link.delay)
 }
 
 fn attendee(gallery: Str) -> Attendee? {

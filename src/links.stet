@@ -16,6 +16,10 @@ pub data Link { id: LinkId, gallery: Text, socket: net.ConnId, delay: Millisecon
 pub shared port Links = Registry { join, leave, set_delay, of, newest_id, newer_than }
 
 pub type Registry { by_gallery: Map<Text, List<Link>> = Map(), last_id: LinkId = 0 }
+  // A link is filed under its own gallery, and one that joins later has a larger id.
+  claim every gallery, links in @by_gallery {
+    every link in links { link.gallery == gallery and link.id <= @last_id }
+  }
 
 pub fn Registry.new() -> Registry { Registry {} }
 
@@ -25,6 +29,20 @@ pub unique type Membership { pub readonly gallery: Text, pub readonly id: LinkId
 
 // Returns none if the gallery has too many connections already.
 pub fn Registry.join(edit self, gallery: Str, socket: net.ConnId) -> Membership? {
+  // A new connection has no delay, and is newer than any that a plan has counted.
+  claim (result is not none) == ((old self).of(gallery).size < 4)
+  claim if result is some(member) {
+    member.gallery == gallery
+      and member.id > (old self).newest_id()
+      and @of(gallery)
+        == (old self).of(gallery) + [Link { id: member.id, gallery, socket, delay: 0 }]
+  }
+
+  claim @newest_id() >= (old self).newest_id()
+  claim every other: Text {
+    if other != gallery or result is none { @of(other) == (old self).of(other) }
+  }
+
   edit links = @by_gallery.get_or_insert(gallery, [])
   if links.size >= max_links_per_gallery { return none }
   @last_id = @last_id.checked_add(1) else panic("there can't have been 2^63 connections")
@@ -33,21 +51,56 @@ pub fn Registry.join(edit self, gallery: Str, socket: net.ConnId) -> Membership?
 }
 
 pub fn Registry.leave(edit self, gallery: Str, id: LinkId) {
+  // Only that connection is forgotten, and its id isn't used again.
+  claim @of(gallery) == (old self).of(gallery).filter(link => link.id != id)
+  claim every other: Text {
+    if other != gallery { @of(other) == (old self).of(other) }
+  }
+
+  claim @newest_id() == (old self).newest_id()
+
   if edit @by_gallery.get(gallery) is some(links) { links.retain(link => link.id != id) }
 }
 
 pub fn Registry.set_delay(edit self, gallery: Str, id: LinkId, delay: Milliseconds) {
+  claim if (old self).of(gallery).any(link => link.id == id) {
+    @of(gallery).any(link => link.id == id and link.delay == delay)
+  }
+
+  // One connection's answers can't change another's delay.
+  claim @of(gallery).size == (old self).of(gallery).size
+  claim every i, was in (old self).of(gallery) {
+    @of(gallery)[i] == was or (was.id == id and @of(gallery)[i] == Link { ..was, delay })
+  }
+
+  claim every other: Text {
+    if other != gallery { @of(other) == (old self).of(other) }
+  }
+
+  claim @newest_id() == (old self).newest_id()
+
   edit links = @by_gallery.get(gallery) else return
   if edit links.first_where(link => link.id == id) is some(link) { link.delay = delay }
 }
 
 // A gallery's connections, oldest first.
-pub fn Registry.of(self, gallery: Str) -> List<Link> { @by_gallery.get(gallery) else [] }
+pub fn Registry.of(self, gallery: Str) -> List<Link> {
+  claim every link in result { link.gallery == gallery and link.id <= @newest_id() }
+
+  @by_gallery.get(gallery) else []
+}
 
 pub fn Registry.newest_id(self) -> LinkId { @last_id }
 
 // The connections that signed in after this one, oldest first.
 pub fn Registry.newer_than(self, id: LinkId) -> List<Link> {
+  claim every link in result { link.id > id and @of(link.gallery).has(link) }
+  claim every _, links in @by_gallery {
+    every link in links {
+      if link.id > id { result.has(link) }
+    }
+  }
+
   var newer = List<Link>()
   for _, links in @by_gallery { newer.append(links.filter(link => link.id > id)) }
   newer.sorted_by(link => link.id)

@@ -54,13 +54,17 @@ pub fn Plan.new(candidates: [Candidate], start: Moment, cap: Cap) -> Plan {
   claim is_permutation(result.slots, candidates.map(candidate => slot_for(candidate, cap)))
 
   // The farthest goes first, and in a tie, the one that has waited longest for its turn.
-  claim every i in 0..result.slots.size {
-    every j in i + 1..result.slots.size { may_precede(result.slots[i], result.slots[j]) }
-  }
+  claim result.is_in_order()
 
   var slots = candidates.map(candidate => slot_for(candidate, cap))
   slots.sort_by(slot => (-slot.head_start, slot.last_turn))
   Plan { start, cap, slots }
+}
+
+pub spec fn Plan.is_in_order(self) -> Bool {
+  every i in 0..@slots.size {
+    every j in i + 1..@slots.size { may_precede(@slots[i], @slots[j]) }
+  }
 }
 
 spec fn may_precede(first: Slot, second: Slot) -> Bool {

@@ -2,7 +2,7 @@
 import server/saved_state
 import server/store
 import ./delay { Milliseconds }
-import ./plan { Candidate, Cap, Plan }
+import ./plan { Candidate, Cap, Plan, Slot }
 import ./protocol { Announcement, Name, Opening, Rejection }
 
 // A plan starts at least this far ahead, so that it's on disk in time.
@@ -123,12 +123,41 @@ pub fn State.being_sent(self) -> List<Name> {
 // A gallery that's connected, with the delay of each of its connections.
 pub data Attendee { gallery: Text, delays: List<Milliseconds> } where delays.size > 0
 
+// The slot has the delay of the attendee's quickest connection, and that much head start, up to the
+// cap.
+pub spec fn is_slot_of(slot: Slot, attendee: Attendee, cap: Cap) -> Bool {
+  slot.gallery == attendee.gallery
+    and attendee.delays.has(slot.delay)
+    and (every delay in attendee.delays { slot.delay <= delay })
+    and slot.head_start == min(slot.delay, cap)
+}
+
 // Plans a release and uses up the turns that it gives. Returns none unless it's still scheduled.
 pub fn State.begin(edit self, name: Name, attendees: [Attendee], cap: Cap, now: Moment) -> Plan? {
+  // Every scheduled release gets a plan, and the one that's returned is the one that's saved.
+  claim (result is not none) == ((old @releases).row(name)?.status == :scheduled)
+  claim if result is some(plan) {
+    @plans.row(name) == plan and @releases.row(name)?.status == :sending
+  }
+
   // The plan never starts before the release's window opens.
   claim if result is some(plan) {
-    (old @releases).get(name) is some(release) and plan.start >= release.opens and plan.cap == cap
+    (old @releases).row(name) is some(release) and plan.start >= release.opens and plan.cap == cap
   }
+
+  // Each attendee has a slot, which is timed by all of its connections, and there are no others.
+  claim if result is some(plan) {
+    plan.slots.size == attendees.size
+      and (every attendee in attendees {
+        any slot in plan.slots { is_slot_of(slot, attendee, cap) }
+      })
+      and (every slot in plan.slots {
+        any attendee in attendees { is_slot_of(slot, attendee, cap) }
+      })
+  }
+
+  // The farthest goes first.
+  claim if result is some(plan) { plan.is_in_order() }
 
   release = try @releases.get(name)
   if release.status is not :scheduled { return none }
