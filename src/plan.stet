@@ -87,10 +87,33 @@ pub fn Plan.offset(self, slot: Slot) -> Duration {
 
 // The galleries that go first in a tie, and so use up their turn.
 pub fn Plan.tie_winners(self) -> List<Text> {
+  proved require @is_in_order()
+
+  claim every gallery: Text { result.has(gallery) == @is_tie_winner(gallery) }
+
   var winners = List<Text>()
-  for tied in @slots.chunks_by(slot => slot.head_start) {
-    if tied.size > 1 { winners.push(tied[0].gallery) }
+  for i, slot in @slots {
+    invariant every gallery: Text {
+      winners.has(gallery) == any j in 0..i { @slots[j].gallery == gallery and @leads_a_tie(j) }
+    }
+
+    is_first = @slots.get(i - 1)?.head_start != slot.head_start
+    is_tied = @slots.get(i + 1)?.head_start == slot.head_start
+    prove (is_first and is_tied) == @leads_a_tie(i)
+    if is_first and is_tied { winners.push(slot.gallery) }
   }
 
   winners
+}
+
+pub spec fn Plan.is_tie_winner(self, gallery: Str) -> Bool {
+  any i in 0..@slots.size { @slots[i].gallery == gallery and @leads_a_tie(i) }
+}
+
+// No earlier slot has the same head start as this one, and a later one does.
+spec fn Plan.leads_a_tie(self, at: Int) -> Bool {
+  require 0 <= at < @slots.size
+
+  (every i in 0..at { @slots[i].head_start != @slots[at].head_start })
+    and any i in at + 1..@slots.size { @slots[i].head_start == @slots[at].head_start }
 }

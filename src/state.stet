@@ -1,4 +1,6 @@
 // The saved data, and the rules that every change to it has to follow.
+part fairness
+
 import server/saved_state
 import server/store
 import ./delay { Milliseconds }
@@ -63,8 +65,37 @@ pub State is saved_state.Stored {
     is_record_fixed = after.plans.all_old_rows(before.plans, _ => false)
       and after.outcomes.all_old_rows(before.outcomes, _ => false)
     tx.guard_rule("a record is never changed or removed", is_record_fixed)
+
+    // No other change can give a turn, take one back or save a plan without using up its turns.
+    if not tx.skips_proof {
+      proved require every gallery: Text {
+        after.last_turn(gallery)
+          == if wins_new_tie(before, after, gallery) {
+            after.plan_count
+          } else {
+            before.last_turn(gallery)
+          }
+      }
+
+      proved require if before.has_valid_turns() { after.has_valid_turns() }
+    }
   }
 }
+
+spec fn wins_new_tie(before: State, after: State, gallery: Str) -> Bool {
+  any name: Name {
+    before.plans.row(name) is none
+      and after.plans.row(name) is some(plan)
+      and plan.is_tie_winner(gallery)
+  }
+}
+
+// No turn is from a plan that's still to come, so whoever has the next one goes to the very back.
+pub spec fn State.has_valid_turns(self) -> Bool {
+  every gallery: Text { @last_turn(gallery) <= @plan_count }
+}
+
+pub proof fn new_state_is_valid() { claim State {}.has_valid_turns() }
 
 table may_follow(before: Status, after: Status) -> Bool {
   :scheduled | :sending or :canceled => true
@@ -132,6 +163,8 @@ pub spec fn is_slot_of(slot: Slot, attendee: Attendee, cap: Cap) -> Bool {
     and slot.head_start == min(slot.delay, cap)
 }
 
+spec fn State.last_turn(self, gallery: Str) -> Int { @last_turns.row(gallery)?.plan_number else 0 }
+
 // Plans a release and uses up the turns that it gives. Returns none unless it's still scheduled.
 pub fn State.begin(edit self, name: Name, attendees: [Attendee], cap: Cap, now: Moment) -> Plan? {
   // Every scheduled release gets a plan, and the one that's returned is the one that's saved.
@@ -159,6 +192,21 @@ pub fn State.begin(edit self, name: Name, attendees: [Attendee], cap: Cap, now: 
   // The farthest goes first.
   claim if result is some(plan) { plan.is_in_order() }
 
+  // Ties are settled by the saved turns, and only those who go first in one use up theirs.
+  claim if result is some(plan) {
+    every slot in plan.slots { slot.last_turn == (old self).last_turn(slot.gallery) }
+  }
+
+  claim @plan_count == old @plan_count + if result is none { 0 } else { 1 }
+  claim every gallery: Text {
+    @last_turn(gallery)
+      == if result is some(plan) and plan.is_tie_winner(gallery) {
+        @plan_count
+      } else {
+        (old self).last_turn(gallery)
+      }
+  }
+
   release = try @releases.get(name)
   if release.status is not :scheduled { return none }
 
@@ -169,14 +217,29 @@ pub fn State.begin(edit self, name: Name, attendees: [Attendee], cap: Cap, now: 
   })
 
   plan = Plan(candidates, max(release.opens, now + time_to_save), cap)
-  @plan_count += 1
-  for gallery in plan.tie_winners() {
-    @last_turns.put(gallery, LastTurn { plan_number: @plan_count })
-  }
-
+  @use_turns(plan.tie_winners())
   @plans.insert(name, plan)
   @set_status(name, :sending)
   plan
+}
+
+// Counts another plan, and sends these galleries to the back of any tie.
+fn State.use_turns(edit self, winners: [Text]) {
+  claim @plan_count == old @plan_count + 1
+  claim every gallery: Text {
+    @last_turn(gallery)
+      == if winners.has(gallery) { @plan_count } else { (old self).last_turn(gallery) }
+  }
+
+  @plan_count += 1
+  for done, winner in winners {
+    invariant every gallery: Text {
+      @last_turn(gallery)
+        == if winners[..done].has(gallery) { @plan_count } else { (old self).last_turn(gallery) }
+    }
+
+    @last_turns.put(winner, LastTurn { plan_number: @plan_count })
+  }
 }
 
 // Ends a release that's being sent, which was interrupted if there's no outcome. It's safe to
