@@ -60,14 +60,35 @@ pub State is saved_state.Stored {
         and may_follow(old_release.status, release.status)
     })
 
-    tx.guard_rule("a release keeps its time and its text, and is sent only once", moves_forward)
+    kept_moves_forward =
+      tx.keeps_rule("a release keeps its time and its text, and is sent only once", moves_forward)
+    proved require kept_moves_forward
 
     is_record_fixed = after.plans.all_old_rows(before.plans, _ => false)
       and after.outcomes.all_old_rows(before.outcomes, _ => false)
-    tx.guard_rule("a record is never changed or removed", is_record_fixed)
+    kept_record_fixed = tx.keeps_rule("a record is never changed or removed", is_record_fixed)
+    proved require kept_record_fixed
 
-    // No other change can give a turn, take one back or save a plan without using up its turns.
+    starts_in_window = after.plans.all_changes(before.plans, (name, _, is_now) => {
+      plan = is_now else return true
+      after.releases.get(name) is some(release) and plan.start >= release.opens
+    })
+
+    kept_window = tx.keeps_rule("a plan starts inside its release's window", starts_in_window)
+    proved require kept_window
+
+    is_complete = after.releases.all_changes(
+      before.releases,
+      (name, _, _) => after.is_complete(name),
+    )
+      and after.plans.all_changes(before.plans, (name, _, _) => after.is_complete(name))
+      and after.outcomes.all_changes(before.outcomes, (name, _, _) => after.is_complete(name))
+    tx.guard_rule("a release has the plan and the outcome that its status calls for", is_complete)
+
     if not tx.skips_proof {
+      proved require if before.has_valid_records() { after.has_valid_records() and is_complete }
+
+      // No change can give a turn, take one back or save a plan without using up its turns.
       proved require every gallery: Text {
         after.last_turn(gallery)
           == if wins_new_tie(before, after, gallery) {
@@ -78,6 +99,28 @@ pub State is saved_state.Stored {
       }
 
       proved require if before.has_valid_turns() { after.has_valid_turns() }
+    }
+  }
+}
+
+fn State.is_complete(self, name: Name) -> Bool {
+  status = @releases.get(name)?.status
+  @plans.has(name) == (status is some(:sending | :sent | :interrupted))
+    and @outcomes.has(name) == (status is some(:sent))
+}
+
+// Each release that has begun has a plan that starts inside its window, and each that's sent has an
+// outcome. There are no other plans or outcomes.
+spec fn State.has_valid_records(self) -> Bool {
+  every name: Name {
+    match (@releases.row(name), @plans.row(name), @outcomes.row(name)) {
+      (none, none, none) => true
+      (some(release), none, none) => release.status is :scheduled | :canceled
+      (some(release), some(plan), none) =>
+        release.status is :sending | :interrupted and plan.start >= release.opens
+      (some(release), some(plan), some(_)) =>
+        release.status is :sent and plan.start >= release.opens
+      else => false
     }
   }
 }
@@ -95,7 +138,9 @@ pub spec fn State.has_valid_turns(self) -> Bool {
   every gallery: Text { @last_turn(gallery) <= @plan_count }
 }
 
-pub proof fn new_state_is_valid() { claim State {}.has_valid_turns() }
+pub proof fn new_state_is_valid() {
+  claim State {}.has_valid_records() and State {}.has_valid_turns()
+}
 
 table may_follow(before: Status, after: Status) -> Bool {
   :scheduled | :sending or :canceled => true
@@ -111,6 +156,13 @@ pub fn State.schedule(
   text: Announcement,
   now: Moment,
 ) -> Moment {
+  // It's refused only if the name is taken or the time has passed, and is saved as it was given.
+  claim fails == ((old @releases).row(name) is not none or (opening is :at(asked) and asked < now))
+  claim if succeeds {
+    result == (if opening is :at(asked) { asked } else { now })
+      and @releases.row(name) == Release { opens: result, text, status: :scheduled }
+  }
+
   if @releases.has(name) { fail Rejection.exists }
   opens = match opening {
     :now => now
@@ -124,6 +176,9 @@ pub fn State.schedule(
 }
 
 pub fn State.cancel(edit self, name: Name) {
+  claim succeeds == ((old @releases).row(name)?.status is some(:scheduled | :canceled))
+  claim if succeeds { @releases.row(name)?.status == :canceled }
+
   release = @releases.get(name) else fail Rejection.missing
   match release.status {
     :scheduled => @set_status(name, :canceled)
@@ -133,6 +188,13 @@ pub fn State.cancel(edit self, name: Name) {
 }
 
 pub fn State.record(self, name: Name) -> Record {
+  claim fails == (@releases.row(name) is none)
+  claim if succeeds {
+    @releases.row(name) == result.release
+      and @plans.row(name) == result.plan
+      and @outcomes.row(name) == result.outcome
+  }
+
   release = @releases.get(name) else fail Rejection.missing
   Record { release, plan: @plans.get(name), outcome: @outcomes.get(name) }
 }
@@ -143,6 +205,10 @@ pub fn State.next_release(self) -> (Name, Release)? {
 }
 
 pub fn State.being_sent(self) -> List<Name> {
+  claim every name: Name {
+    result.has(name) == (@releases.row(name)?.status == :sending)
+  }
+
   var names = List<Name>()
   for row in @releases.all() {
     if row.value().status is :sending { names.push(row.key()) }
@@ -245,6 +311,14 @@ fn State.use_turns(edit self, winners: [Text]) {
 // Ends a release that's being sent, which was interrupted if there's no outcome. It's safe to
 // repeat this after a save whose result is unknown.
 pub fn State.finish(edit self, name: Name, outcome: Outcome?) {
+  claim if (old @releases).row(name)?.status == :sending {
+    if outcome is none {
+      @releases.row(name)?.status == :interrupted
+    } else {
+      @releases.row(name)?.status == :sent and @outcomes.row(name) == outcome
+    }
+  }
+
   if @releases.get(name)?.status != :sending { return }
   @outcomes.insert(name, outcome else return @set_status(name, :interrupted))
   @set_status(name, :sent)

@@ -53,18 +53,21 @@ test "whoever comes and goes, nobody goes first twice in a tie with one that has
   }
 }
 
-// Returns whether the rules allow this edit, in a State where "heron" has been sent.
-fn is_allowed(make_edit: fn(edit State)) -> Bool {
+// Returns the rule that this edit breaks, in a State where "heron" has been sent, "egret" is being
+// sent and "crane" is scheduled.
+fn broken_rule(make_edit: fn(edit State)) -> Text? {
   var before = State {}
-  _ = before.schedule("heron", :now, "x", noon)
-  _ = before.begin("heron", [], 100, noon)
+  for name in ["heron", "egret", "crane"] { _ = before.schedule(name, :now, "x", noon) }
+  for name in ["heron", "egret"] { _ = before.begin(name, [], 100, noon) }
   before.finish("heron", Outcome { sends: [], missed: ["oslo"] })
 
   var after = copy before, tx = saved_state.fake_tx("", noon)
   make_edit(edit after)
   saved_state.run_rules(before, after, edit tx)
-  tx.broken_rule is none
+  "{try tx.broken_rule}"
 }
+
+fn is_allowed(make_edit: fn(edit State)) -> Bool { broken_rule(make_edit) is none }
 
 test "a release can't be sent again, and its record can't be changed" {
   expect is_allowed(state => state.finish("heron", Outcome { sends: [], missed: [] }))
@@ -72,4 +75,30 @@ test "a release can't be sent again, and its record can't be changed" {
   expect not is_allowed(state => state.releases.remove("heron"))
   expect not is_allowed(state => state.plans.remove("heron"))
   expect not is_allowed(state => state.outcomes.put("heron", Outcome { sends: [], missed: [] }))
+}
+
+test "a release's status can't be saved without its plan or outcome, or those without the status" {
+  rule = "a release has the plan and the outcome that its status calls for"
+  outcome = Outcome { sends: [], missed: [] }
+  expect broken_rule(state => state.set_status("crane", :sending)) == rule
+  expect broken_rule(state => state.set_status("egret", :sent)) == rule
+  expect broken_rule(state => state.plans.put("crane", Plan([], noon, 100))) == rule
+  expect broken_rule(state => state.outcomes.put("egret", outcome)) == rule
+  expect broken_rule(state => state.outcomes.put("unknown", outcome)) == rule
+  expect broken_rule(state => state.releases.put("new", Release {
+    opens: noon,
+    text: "x",
+    status: :sent,
+  })) == rule
+}
+
+fn begin_crane_at(edit state: State, start: Moment) {
+  state.plans.put("crane", Plan([], start, 100))
+  state.set_status("crane", :sending)
+}
+
+test "a plan that starts before its window opens can't be saved" {
+  expect is_allowed(state => begin_crane_at(edit state, noon))
+  expect broken_rule(state => begin_crane_at(edit state, noon - 1us))
+    == "a plan starts inside its release's window"
 }
