@@ -23,7 +23,12 @@ pub fn read_roster() -> Roster {
 }
 
 // These are in alphabetical order.
-pub fn Roster.gallery_names(self) -> List<Text> { @galleries.names() }
+pub fn Roster.gallery_names(self) -> List<Text> {
+  // A gallery with two tokens is still one gallery. `names` says so too, but not in a claim.
+  claim result.all_distinct(name => name)
+
+  Set.of(@galleries.names()).keys()
+}
 
 pub fn Roster.identify(self, socket: net.Conn, token: Str) -> Identity {
   if owner(socket, token, @galleries) is some(name) { return :gallery(name) }

@@ -31,6 +31,8 @@ pub fn time_to_finish(cap: Cap) -> Duration { planning_lead + Duration.from_ms(c
 
 // Runs until the broker stops.
 pub fn run(galleries: [Text], cap: Cap) {
+  proved require galleries.all_distinct(gallery => gallery)
+
   for name in database.state().being_sent() { save_outcome(name, none) }
 
   if tasks.sleep(warm_up) is not :woke { return }
@@ -42,6 +44,8 @@ pub fn run(galleries: [Text], cap: Cap) {
 }
 
 fn next_job(galleries: [Text], cap: Cap) -> tasks.Next<Job> {
+  proved require galleries.all_distinct(gallery => gallery)
+
   while not listener.is_stopping() {
     if database.state().next_release() is some((name, release))
         and release.opens <= Clock.now() + planning_lead {
@@ -55,6 +59,8 @@ fn next_job(galleries: [Text], cap: Cap) -> tasks.Next<Job> {
 }
 
 fn prepare(name: Name, text: Announcement, galleries: [Text], cap: Cap) -> Job? {
+  proved require galleries.all_distinct(gallery => gallery)
+
   // The plan is made from the galleries that are connected, each with all of its connections.
   claim before State.begin(_, _, given, _, _) {
     every gallery in galleries {
@@ -90,6 +96,7 @@ fn prepare(name: Name, text: Announcement, galleries: [Text], cap: Cap) -> Job? 
   // Nothing waits between these two, so they see the same connections.
   newest_link = Links.newest_id()
   attendees = galleries.filter_map(gallery => attendee(gallery))
+  prove attendees.all_distinct(each => each.gallery)
   saved = tasks.isolated(
     () => database.change(
       rules.no_caller(),
@@ -105,7 +112,7 @@ fn prepare(name: Name, text: Announcement, galleries: [Text], cap: Cap) -> Job? 
     return none
   }
 
-  Job { name, text, plan: try saved, newest_link }
+  Job(name, text, try saved, newest_link)
 }
 
 spec fn is_for(given: Attendee, gallery: Str, connections: [Link]) -> Bool {

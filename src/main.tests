@@ -259,6 +259,24 @@ test "the record has every planned and actual send, and survives a power failure
   })
 }
 
+test "a gallery with two tokens has one place in the plan, and one copy for each connection" {
+  with_server(() => {
+    kill()
+    start(["GALLERIES=oslo:{token("oslo")},oslo:{token("spare")}"])
+    wait(15s)
+    for name in ["oslo", "spare"] {
+      expect send(name, "HELLO {token(name)}") == "OK gallery oslo\nPING 1"
+    }
+
+    sign_in_publisher()
+    wait(schedule("heron", 2s) + 1s - Clock.now())
+    expect entries("heron", "planned").size == 1 and recipients("heron") == ["oslo", "oslo"]
+    for name in ["oslo", "spare"] {
+      expect write_bytes(name, "", 1s).bytes() == "ANNOUNCE heron Edition of 40\n"
+    }
+  })
+}
+
 test "equally distant galleries take turns going first, even across a restart" {
   with_server(() => {
     visits = [visit("paris", 40ms), visit("oslo", 40ms), visit("kyoto", 40ms)]

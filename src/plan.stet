@@ -52,6 +52,7 @@ pub fn Plan.new(candidates: [Candidate], start: Moment, cap: Cap) -> Plan {
 
   // Each gallery has one slot.
   claim is_permutation(result.slots, candidates.map(candidate => slot_for(candidate, cap)))
+  claim if candidates.all_distinct(candidate => candidate.gallery) { result.has_one_slot_each() }
 
   // The farthest goes first, and in a tie, the one that has waited longest for its turn.
   claim result.is_in_order()
@@ -60,6 +61,8 @@ pub fn Plan.new(candidates: [Candidate], start: Moment, cap: Cap) -> Plan {
   slots.sort_by(slot => (-slot.head_start, slot.last_turn))
   Plan { start, cap, slots }
 }
+
+pub spec fn Plan.has_one_slot_each(self) -> Bool { @slots.all_distinct(slot => slot.gallery) }
 
 pub spec fn Plan.is_in_order(self) -> Bool {
   every i in 0..@slots.size {

@@ -9,7 +9,19 @@ import ./protocol { Announcement, Name }
 import ./state { Outcome, Send }
 
 // `newest_link` is the last connection that had signed in when the plan was made.
-pub data Job { name: Name, text: Announcement, plan: Plan, newest_link: LinkId }
+pub type Job {
+  pub readonly name: Name,
+  pub readonly text: Announcement,
+  pub readonly plan: Plan,
+  pub readonly newest_link: LinkId,
+}
+  claim @plan.is_in_order() and @plan.has_one_slot_each()
+
+pub fn Job.new(name: Name, text: Announcement, plan: Plan, newest_link: LinkId) -> Job {
+  proved require plan.is_in_order() and plan.has_one_slot_each()
+
+  Job { name, text, plan, newest_link }
+}
 
 // The task was canceled, so some copies weren't sent.
 pub data Stopped {}

@@ -255,6 +255,10 @@ pub fn State.begin(edit self, name: Name, attendees: [Attendee], cap: Cap, now: 
       })
   }
 
+  claim if result is some(plan) and attendees.all_distinct(attendee => attendee.gallery) {
+    plan.has_one_slot_each()
+  }
+
   // The farthest goes first.
   claim if result is some(plan) { plan.is_in_order() }
 
