@@ -13,15 +13,46 @@ pub type LinkId = Int
 
 pub data Link { id: LinkId, gallery: Text, socket: net.ConnId, delay: Milliseconds = 0 }
 
-pub shared port Links = Registry { join, leave, set_delay, of, newest_id, newer_than }
+// Each operation is the Registry's method of the same name. A port that's made from a list of
+// methods would lose their claims, and the sender's proof needs these two.
+pub port Links {
+  join(gallery: Str, socket: net.ConnId) -> Membership?
+  leave(gallery: Str, id: LinkId)
+  set_delay(gallery: Str, id: LinkId, delay: Milliseconds)
+  newest_id() -> LinkId
+
+  of(gallery: Str) -> List<Link>
+    claim every link in result { link.gallery == gallery }
+
+  newer_than(id: LinkId) -> List<Link>
+    claim every link in result { link.id > id }
+}
+
+pub shared type SharedRegistry { registry: Registry }
+
+pub fn SharedRegistry.new() -> SharedRegistry { SharedRegistry { registry: Registry {} } }
+
+pub SharedRegistry is Links {
+  fn join(edit self, gallery: Str, socket: net.ConnId) -> Membership? {
+    @registry.join(gallery, socket)
+  }
+
+  fn leave(edit self, gallery: Str, id: LinkId) { @registry.leave(gallery, id) }
+
+  fn set_delay(edit self, gallery: Str, id: LinkId, delay: Milliseconds) {
+    @registry.set_delay(gallery, id, delay)
+  }
+
+  fn newest_id(self) -> LinkId { @registry.newest_id() }
+  fn of(self, gallery: Str) -> List<Link> { @registry.of(gallery) }
+  fn newer_than(self, id: LinkId) -> List<Link> { @registry.newer_than(id) }
+}
 
 pub type Registry { by_gallery: Map<Text, List<Link>> = Map(), last_id: LinkId = 0 }
   // A link is filed under its own gallery, and one that joins later has a larger id.
   claim every gallery, links in @by_gallery {
     every link in links { link.gallery == gallery and link.id <= @last_id }
   }
-
-pub fn Registry.new() -> Registry { Registry {} }
 
 // However a connection ends, even in a panic, its Membership is dropped, and that removes its link.
 pub unique type Membership { pub readonly gallery: Text, pub readonly id: LinkId }

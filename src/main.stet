@@ -9,7 +9,7 @@ import server/saved_state
 import server/saved_state_disk
 import ./access { Roster }
 import ./dispatch
-import ./links { Links, Registry }
+import ./links { Links, SharedRegistry }
 import ./plan { Cap }
 import ./state { database }
 import ./talk
@@ -41,7 +41,7 @@ fn main() {
   options = cli.read<Options>("broker")
   roster = access.read_roster()
   data: Path = options.data?.path() else "data"
-  with saved_state.Store = saved_state_disk.open_in(database, data), Links = Registry.new() {
+  with saved_state.Store = saved_state_disk.open_in(database, data), Links = SharedRegistry.new() {
     database.upkeep().run(() => serve(options.listen, roster, options.cap_ms))
   }
 }

@@ -3,6 +3,7 @@
 // One task writes to all of the sockets. If each connection's own task did, the order within a tie
 // would be up to the scheduler.
 import clock
+import ./delay { Milliseconds }
 import ./links { Link, LinkId, Links }
 import ./plan { Plan }
 import ./protocol { Announcement, Name }
@@ -36,13 +37,51 @@ pub fn send_all(job: Job, galleries: [Text]) -> Outcome fails Stopped {
     any Clock.now() returned now { now >= job.plan.start }
   }
 
+  claim never uses Net.write except [send_copy]
+  claim never uses Timer except [wait_for_start, wait_until]
+  claim never uses tasks
+
+  // Every copy is timed from one instant, which isn't before the plan's start.
+  claim wait_for_start.calls.size <= 1
+  claim before send_copy(_, _, origin, _) { wait_for_start(job.plan.start) returned origin }
+
+  // No copy leaves before it's due, so none gets more than its head start.
+  claim before send_copy(link, _, origin, _) {
+    any Clock.monotonic() returned now { now >= job.due(link, origin) }
+  }
+
+  // Nor is one held back for any later time, which would add to the others' head starts.
+  claim before send_copy(link, _, origin, _) {
+    every wait_until(due) returned _ { due <= job.due(link, origin) }
+  }
+
+  // So only a busy machine can put two copies more than the cap apart.
+  claim before send_copy(_, _, origin, _) {
+    every wait_until(due) returned _ { due <= origin.steady + Duration.from_ms(job.plan.cap) }
+  }
+
+  // They leave in the plan's order, and none follows a copy that has a smaller head start.
+  claim before send_copy(link, _, _, _) {
+    every send_copy(earlier, _, _, _) returned _ {
+      job.place(earlier) <= job.place(link) and job.head_start(earlier) >= job.head_start(link)
+    }
+  }
+
   // If the start is late, every copy moves by as much, and their arrivals still line up.
   origin = wait_for_start(job.plan.start)
   line = "ANNOUNCE {job.name} {job.text}"
   var sends = List<Send>()
-  for slot in job.plan.slots {
+  for done, slot in job.plan.slots {
+    invariant every send_copy(earlier, _, _, _) returned _ { job.place(earlier) < done }
+    invariant every wait_until(due) returned _ {
+      any i in 0..done { due == origin.steady + job.plan.offset(job.plan.slots[i]) }
+    }
+
     wait_until(origin.steady + job.plan.offset(slot))
     for link in Links.of(slot.gallery) {
+      invariant every send_copy(earlier, _, _, _) returned _ { job.place(earlier) <= done }
+
+      prove if link.id <= job.newest_link { job.place(link) == done }
       if link.id <= job.newest_link { send_copy(link, line, origin, edit sends) }
     }
   }
@@ -56,12 +95,39 @@ pub fn send_all(job: Job, galleries: [Text]) -> Outcome fails Stopped {
   Outcome { sends, missed: galleries.filter(gallery => not reached.has(gallery)) }
 }
 
+// Where a connection comes in the order. One that's newer than the plan comes after every slot.
+spec fn Job.place(self, link: Link) -> Int {
+  if link.id > @newest_link { return @plan.slots.size }
+  @plan.slots.find_where(slot => slot.gallery == link.gallery) else @plan.slots.size
+}
+
+spec fn Job.head_start(self, link: Link) -> Milliseconds {
+  @plan.slots.get(@place(link))?.head_start else 0
+}
+
+spec fn Job.due(self, link: Link, origin: Origin) -> MonotonicTime {
+  origin.steady + Duration.from_ms(@plan.cap - @head_start(link))
+}
+
 fn send_copy(link: Link, line: Str, origin: Origin, edit sends: List<Send>) {
+  claim Net.write_some.calls.size == 1
+  claim before Net.write_some(socket, bytes) {
+    socket == link.socket and bytes == line.bytes + ['\n']
+  }
+
   at = origin.wall + (Clock.monotonic() - origin.steady)
   if links.write_line(link.socket, line) { sends.push(Send { gallery: link.gallery, at }) }
 }
 
 fn wait_for_start(start: Moment) -> Origin fails Stopped {
+  // The steady clock is read only once the wall clock has reached the start.
+  claim before Clock.monotonic { last Clock.now() returned now and now >= start }
+  claim if succeeds {
+    last Clock.now returned result.wall and Clock.monotonic returned result.steady
+  }
+
+  claim if succeeds { result.wall >= start }
+
   loop {
     wall = Clock.now()
     if wall >= start { return Origin { wall, steady: Clock.monotonic() } }
@@ -70,6 +136,11 @@ fn wait_for_start(start: Moment) -> Origin fails Stopped {
 }
 
 fn wait_until(due: MonotonicTime) fails Stopped {
-  remaining = due - Clock.monotonic()
-  if remaining > 0s and Timer.sleep(remaining) is not :woke { fail Stopped {} }
+  claim before Timer.sleep(time) { last Clock.monotonic() returned now and time == due - now }
+
+  loop {
+    remaining = due - Clock.monotonic()
+    if remaining <= 0s { return }
+    if Timer.sleep(remaining) is not :woke { fail Stopped {} }
+  }
 }
