@@ -125,6 +125,14 @@ fn attendee(gallery: Str) -> Attendee? {
 }
 
 fn carry_out(job: Job, galleries: [Text]) {
+  // A job is sent once, and what's saved under its name is what the sender reported.
+  claim sender.send_all.calls.size <= 1
+  claim save_outcome(job.name) called
+  claim before State.finish(_, name, outcome) {
+    name == job.name
+      and if outcome is some(reported) { sender.send_all(job, galleries) returned reported }
+  }
+
   outcome = tasks.isolated(() => sender.send_all(job, galleries)) catch _ {
     Log.line("the sending of {job.name} was interrupted")
     return save_outcome(job.name, none)

@@ -5,6 +5,21 @@ import ./state { Record }
 
 // The release comes first, and then what was planned, what was sent and who was missed.
 pub fn lines(record: Record) -> List<Text> {
+  // Each planned send, actual send and missed gallery has its line, and there are no more lines.
+  claim if record.plan is some(plan) {
+    every slot in plan.slots { result.has(describe_slot(plan, slot)) }
+  }
+
+  claim if record.outcome is some(outcome) {
+    (every send in outcome.sends { result.has("sent {send.gallery} {time.format(send.at)}") })
+      and every gallery in outcome.missed { result.has("missed {gallery}") }
+  }
+
+  claim result.size
+    == 3
+      + (if record.plan is some(plan) { 1 + plan.slots.size } else { 0 })
+      + (if record.outcome is some(outcome) { outcome.sends.size + outcome.missed.size } else { 0 })
+
   release = record.release
   var out: List<Text> = [
     "status {release.status.name}",

@@ -5,7 +5,7 @@
 import clock
 import ./delay { Milliseconds }
 import ./links { Link, LinkId, Links }
-import ./plan { Plan }
+import ./plan { Plan, Slot }
 import ./protocol { Announcement, Name }
 import ./state { Outcome, Send }
 
@@ -43,27 +43,50 @@ pub fn send_all(job: Job, galleries: [Text]) -> Outcome fails Stopped {
 
   // Every copy is timed from one instant, which isn't before the plan's start.
   claim wait_for_start.calls.size <= 1
-  claim before send_copy(_, _, origin, _) { wait_for_start(job.plan.start) returned origin }
+  claim before send_copy(_, _, origin) { wait_for_start(job.plan.start) returned origin }
 
   // No copy leaves before it's due, so none gets more than its head start.
-  claim before send_copy(link, _, origin, _) {
+  claim before send_copy(link, _, origin) {
     any Clock.monotonic() returned now { now >= job.due(link, origin) }
   }
 
   // Nor is one held back for any later time, which would add to the others' head starts.
-  claim before send_copy(link, _, origin, _) {
+  claim before send_copy(link, _, origin) {
     every wait_until(due) returned _ { due <= job.due(link, origin) }
   }
 
   // So only a busy machine can put two copies more than the cap apart.
-  claim before send_copy(_, _, origin, _) {
+  claim before send_copy(_, _, origin) {
     every wait_until(due) returned _ { due <= origin.steady + Duration.from_ms(job.plan.cap) }
   }
 
   // They leave in the plan's order, and none follows a copy that has a smaller head start.
-  claim before send_copy(link, _, _, _) {
-    every send_copy(earlier, _, _, _) returned _ {
+  claim before send_copy(link, _, _) {
+    every send_copy(earlier, _, _) returned _ {
       job.place(earlier) <= job.place(link) and job.head_start(earlier) >= job.head_start(link)
+    }
+  }
+
+  claim before send_copy(_, line, _) { line == "ANNOUNCE {job.name} {job.text}" }
+
+  // No connection is left out.
+  claim if succeeds {
+    every slot in job.plan.slots { job.has_served(slot) }
+  }
+
+  claim if succeeds {
+    any Links.newer_than(asked) returned found {
+      asked == job.newest_link and every link in found { send_copy(link) called }
+    }
+  }
+
+  // The outcome has each copy that was accepted, in order, and each gallery that had none.
+  claim if succeeds { result.sends == accepted_copies() }
+
+  claim if succeeds {
+    every gallery: Text {
+      result.missed.has(gallery)
+        == (galleries.has(gallery) and not result.sends.any(send => send.gallery == gallery))
     }
   }
 
@@ -72,24 +95,43 @@ pub fn send_all(job: Job, galleries: [Text]) -> Outcome fails Stopped {
   line = "ANNOUNCE {job.name} {job.text}"
   var sends = List<Send>()
   for done, slot in job.plan.slots {
-    invariant every send_copy(earlier, _, _, _) returned _ { job.place(earlier) < done }
+    invariant every send_copy(earlier, _, _) returned _ { job.place(earlier) < done }
     invariant every wait_until(due) returned _ {
       any i in 0..done { due == origin.steady + job.plan.offset(job.plan.slots[i]) }
     }
 
+    invariant every i in 0..done { job.has_served(job.plan.slots[i]) }
+    invariant sends == accepted_copies()
+
     wait_until(origin.steady + job.plan.offset(slot))
-    for link in Links.of(slot.gallery) {
-      invariant every send_copy(earlier, _, _, _) returned _ { job.place(earlier) <= done }
+    connections = Links.of(slot.gallery)
+    for at, link in connections {
+      invariant every i in 0..at {
+        connections[i].id > job.newest_link or send_copy(connections[i]) called
+      }
+
+      invariant sends == accepted_copies()
+      invariant every send_copy(earlier, _, _) returned _ { job.place(earlier) <= done }
 
       prove if link.id <= job.newest_link { job.place(link) == done }
-      if link.id <= job.newest_link { send_copy(link, line, origin, edit sends) }
+      if link.id <= job.newest_link and send_copy(link, line, origin) is some(send) {
+        sends.push(send)
+      }
     }
+
+    prove job.has_served(slot)
   }
 
   // A newer connection comes last. If it shared its gallery's slot, a gallery could be measured on
   // a slow connection, and then collect its copy on a quick one.
   wait_until(origin.steady + Duration.from_ms(job.plan.cap))
-  for link in Links.newer_than(job.newest_link) { send_copy(link, line, origin, edit sends) }
+  newcomers = Links.newer_than(job.newest_link)
+  for at, link in newcomers {
+    invariant every i in 0..at { send_copy(newcomers[i]) called }
+    invariant sends == accepted_copies()
+
+    if send_copy(link, line, origin) is some(send) { sends.push(send) }
+  }
 
   reached = Set.of(sends.map(send => send.gallery))
   Outcome { sends, missed: galleries.filter(gallery => not reached.has(gallery)) }
@@ -109,14 +151,33 @@ spec fn Job.due(self, link: Link, origin: Origin) -> MonotonicTime {
   origin.steady + Duration.from_ms(@plan.cap - @head_start(link))
 }
 
-fn send_copy(link: Link, line: Str, origin: Origin, edit sends: List<Send>) {
+spec fn Job.has_served(self, slot: Slot) -> Bool {
+  any Links.of(asked) returned found {
+    asked == slot.gallery
+      and every link in found { link.id > @newest_link or send_copy(link) called }
+  }
+}
+
+spec fn accepted_copies() -> [Send] { send_copy.calls.filter_map(call => call.result else none) }
+
+// Returns none if the connection has closed, or has no room.
+fn send_copy(link: Link, line: Str, origin: Origin) -> Send? {
   claim Net.write_some.calls.size == 1
   claim before Net.write_some(socket, bytes) {
     socket == link.socket and bytes == line.bytes + ['\n']
   }
 
+  // A copy is recorded if the system took all of it, with the time just before it did.
+  claim (result is not none) == (Net.write_some returned :sent(line.size + 1))
+  claim if result is some(send) {
+    send.gallery == link.gallery
+      and any Clock.monotonic() returned now { send.at == origin.wall + (now - origin.steady) }
+  }
+
+  claim before Clock.monotonic { Net.write_some never called }
+
   at = origin.wall + (Clock.monotonic() - origin.steady)
-  if links.write_line(link.socket, line) { sends.push(Send { gallery: link.gallery, at }) }
+  if links.write_line(link.socket, line) { Send { gallery: link.gallery, at } } else { none }
 }
 
 fn wait_for_start(start: Moment) -> Origin fails Stopped {
