@@ -31,6 +31,15 @@ pub fn Roster.gallery_names(self) -> List<Text> {
 }
 
 pub fn Roster.identify(self, socket: net.Conn, token: Str) -> Identity {
+  // A role takes one of that role's tokens.
+  claim if succeeds {
+    match result {
+      :publisher(name) =>
+        auth_throttle.verify_token_text(_, token, @publishers) returned :valid(name)
+      :gallery(name) => auth_throttle.verify_token_text(_, token, @galleries) returned :valid(name)
+    }
+  }
+
   if owner(socket, token, @galleries) is some(name) { return :gallery(name) }
   :publisher(owner(socket, token, @publishers) else fail Rejection.denied)
 }

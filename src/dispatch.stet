@@ -33,6 +33,9 @@ pub fn time_to_finish(cap: Cap) -> Duration { planning_lead + Duration.from_ms(c
 pub fn run(galleries: [Text], cap: Cap) {
   proved require galleries.all_distinct(gallery => gallery)
 
+  // The copies are all that it sends to anyone.
+  claim never uses network except [sender.send_all, saved_state.Store]
+
   for name in database.state().being_sent() { save_outcome(name, none) }
 
   if tasks.sleep(warm_up) is not :woke { return }
@@ -45,6 +48,13 @@ pub fn run(galleries: [Text], cap: Cap) {
 
 fn next_job(galleries: [Text], cap: Cap) -> tasks.Next<Job> {
   proved require galleries.all_distinct(gallery => gallery)
+
+  // A job has its own release's text.
+  claim before prepare(name, text, _, _) {
+    last State.next_release returned some((found, release))
+      and found == name
+      and release.text == text
+  }
 
   while not listener.is_stopping() {
     if database.state().next_release() is some((name, release))

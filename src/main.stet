@@ -9,10 +9,28 @@ import server/saved_state
 import server/saved_state_disk
 import ./access { Roster }
 import ./dispatch
+import ./gallery
 import ./links { Links, SharedRegistry }
 import ./plan { Cap }
-import ./state { database }
+import ./publisher
+import ./sender
+import ./state { database, State }
 import ./talk
+
+// Only a publisher who has signed in can schedule, cancel or look up a release.
+claim never uses publisher.serve except [talk.handle_connection]
+claim never uses State.schedule except [publisher.serve]
+claim never uses State.cancel except [publisher.serve]
+claim never uses State.record except [publisher.serve]
+
+// Copies are only sent for a job, and a job only comes from a saved plan.
+claim never uses sender.send_all except [dispatch.carry_out]
+claim never uses sender.Job.new except [dispatch.prepare]
+
+// Only a gallery's own connection changes the registry, so no release can leave a trace there.
+claim never uses Links.join except [gallery.serve]
+claim never uses Links.set_delay except [gallery.serve]
+claim never uses Links.leave except [gallery.serve]
 
 // Sends each announcement to the farthest galleries first.
 data Options is cli.Cli {

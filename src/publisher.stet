@@ -3,6 +3,7 @@ import error
 import time
 import server/listener
 import server/rules
+import server/saved_state
 import server/store
 import ./access { Roster }
 import ./links { Links }
@@ -11,6 +12,13 @@ import ./record
 import ./state { database }
 
 pub fn serve(edit connection: listener.Connection, roster: Roster) {
+  // Nothing that a publisher asks for reaches a gallery from here.
+  claim never uses network except [
+    listener.Connection.read_line,
+    listener.Connection.send,
+    saved_state.Store,
+  ]
+
   connection.idle_timeout = 10m
   loop {
     connection.mark_idle()

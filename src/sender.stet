@@ -37,7 +37,7 @@ pub fn send_all(job: Job, galleries: [Text]) -> Outcome fails Stopped {
     any Clock.now() returned now { now >= job.plan.start }
   }
 
-  claim never uses Net.write except [send_copy]
+  claim never uses network except [send_copy]
   claim never uses Timer except [wait_for_start, wait_until]
   claim never uses tasks
 

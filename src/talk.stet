@@ -1,6 +1,7 @@
 // Signs each connection in, and hands it to the code for its role.
 import net
 import server/listener
+import server/saved_state
 import ./access { Roster }
 import ./gallery
 import ./protocol
@@ -17,6 +18,11 @@ pub fn options(shutdown_delay: Duration) -> listener.Options {
 }
 
 pub fn handle_connection(edit connection: listener.Connection, roster: Roster) {
+  // Only a publisher's connection can read or change the saved data, which has every release.
+  claim never uses saved_state.Store except [publisher.serve]
+  claim before publisher.serve { Roster.identify(roster) returned :publisher(_) }
+  claim before gallery.serve(_, name) { Roster.identify(roster) returned :gallery(name) }
+
   connection.mark_idle()
   line = connection.read_line(protocol.max_line_size)
   identity = roster.identify(connection.socket, protocol.parse_hello(line)) catch reason {
@@ -33,6 +39,8 @@ pub fn handle_connection(edit connection: listener.Connection, roster: Roster) {
 }
 
 pub fn send_goodbye(socket: net.Conn, reason: listener.EndReason) {
+  claim never uses saved_state.Store
+
   match reason {
     :full => _ = Net.write(socket, "ERR busy\n")
     :idle => _ = Net.write(socket, "ERR timeout\n")
