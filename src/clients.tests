@@ -23,9 +23,10 @@ pub data Visit {
   round_trips: List<Duration>,
   arrives: Duration = 0s,
   stays: Duration = forever,
+  notes_probes: Bool = false,
 }
 
-// A line other than the greeting or a probe, and when the broker sent it.
+// A line, and when the broker sent it. The greeting isn't noted, and nor are probes by default.
 pub data Heard { line: Text, at: Moment }
 
 // Runs `scene` while these galleries are connected, and returns what each visit heard.
@@ -60,6 +61,7 @@ fn listen(visit: Visit, edit heard: List<Heard>) {
       while socket.next_line(edit lines) {
         line = lines.line().utf8_lossy()
         if line.strip_prefix("PING ")?.to_int() is some(number) {
+          if visit.notes_probes { heard.push(Heard { line, at: Clock.now() }) }
           if not start(number) { return }
         } else if line != "OK gallery {visit.gallery}" {
           heard.push(Heard { line, at: Clock.now() })

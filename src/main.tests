@@ -298,6 +298,20 @@ test "equally distant galleries take turns going first, even across a restart" {
   })
 }
 
+test "turns go by the order of planning, even if a release for now then leaves first" {
+  with_server(() => {
+    [heard, _] = with_galleries([visit("oslo", 400ms), visit("paris", 400ms)], () => {
+      sign_in_publisher()
+      wait(schedule("heron", 15s) - 700ms - Clock.now())
+      _ = send("press", "RELEASE egret now x")
+      wait(2s)
+    }) else panic("there are two visits")
+
+    expect heard.map(each => each.line) == ["ANNOUNCE egret x", "ANNOUNCE heron Edition of 40"]
+    expect recipients("heron") == ["oslo", "paris"] and recipients("egret") == ["paris", "oslo"]
+  })
+}
+
 test "of ten releases at one time, eight go out together and the rest follow" {
   with_server(() => {
     opens = Clock.now() + 20s
@@ -348,6 +362,76 @@ test "a cancellation that races with the plan is confirmed only if no copy leave
 
     expect heard.size == if entries("heron", "status") == ["sent"] { 1 } else { 0 }
   })
+}
+
+// ## Secrecy
+
+type Secret = nothing | far_off | about_to_be_planned | canceled
+
+// `timed` has each line that a gallery heard, with how far into the scene that was.
+data View { replies: List<Text> = [], order: List<Text> = [], timed: List<(Text, Duration)> = [] }
+
+// All that the galleries and a stranger are told while "heron" is released and the publisher has
+// this secret. Oslo and Paris tie, so their order shows whether a turn was used up.
+fn outsiders_view(secret: Secret) -> View {
+  var view = View {}
+  with_server(() => {
+    began = Clock.now()
+    visits = [visit("oslo", 400ms), visit("paris", 400ms), visit("kyoto", 0ms)]
+    heard = with_galleries(visits.map(each => Visit { ..each, notes_probes: true }), () => {
+      sign_in_publisher()
+      _ = schedule("heron", began + 14s - Clock.now())
+      match secret {
+        :nothing => {}
+        :far_off => _ = schedule("egret", 24h)
+        :about_to_be_planned => _ = schedule("egret", began + 20200ms - Clock.now())
+        :canceled => {
+          _ = schedule("egret", began + 12s - Clock.now())
+          expect send("press", "CANCEL egret") == "OK"
+        }
+      }
+
+      wait(began + 16s - Clock.now())
+      view.replies = replies_to_guesses()
+      view.order = recipients("heron")
+      wait(began + 19s - Clock.now())
+    })
+
+    for i, lines in heard {
+      for each in lines {
+        view.timed.push(("{visits[i].gallery} {each.line}", each.at - began))
+      }
+    }
+  })
+
+  view
+}
+
+// Tries each of a publisher's requests, as a stranger and as a gallery.
+fn replies_to_guesses() -> List<Text> {
+  var replies = List<Text>()
+  for greeting in ["", "HELLO egret\n", "HELLO {token("oslo")}\n"] {
+    for request in ["RECORD egret", "CANCEL egret", "RELEASE egret now x", "GALLERIES"] {
+      replies.push(send("guess", "{greeting}{request}"))
+      close("guess")
+    }
+  }
+
+  replies
+}
+
+test "no gallery or stranger can tell that a release is scheduled, or was canceled" {
+  without = outsiders_view(:nothing)
+  expect without.order == ["oslo", "paris", "kyoto"]
+  expect without.replies.count(reply => reply.ends_with("ERR unknown")) == 8
+
+  view = outsiders_view(each(:far_off, :about_to_be_planned, :canceled))
+  expect view.replies == without.replies and view.order == without.order
+  expect view.timed.map(each => each.0) == without.timed.map(each => each.0)
+
+  // The simulator may take a millisecond over each line, and that adds up over a gallery's probes.
+  // So even two runs with no secret differ by a few.
+  for i, (_, at) in view.timed { expect at - 15ms < without.timed[i].1 < at + 15ms }
 }
 
 // ## Failures

@@ -1,5 +1,5 @@
 // The saved data, and the rules that every change to it has to follow.
-part fairness
+part fairness, secrecy
 
 import server/saved_state
 import server/store
@@ -201,6 +201,17 @@ pub fn State.record(self, name: Name) -> Record {
 
 // The scheduled release that opens first.
 pub fn State.next_release(self) -> (Name, Release)? {
+  // A release that's later, or was canceled, can't hold up one that's due.
+  claim if result is some((name, release)) {
+    @releases.row(name) == release and release.status is :scheduled
+  }
+
+  claim every name: Name {
+    if @releases.row(name) is some(other) and other.status is :scheduled {
+      result is some((_, release)) and release.opens <= other.opens
+    }
+  }
+
   @releases.all_by(it => it.scheduled).limit(1).to_list().first()
 }
 
@@ -267,6 +278,10 @@ pub fn State.begin(edit self, name: Name, attendees: [Attendee], cap: Cap, now: 
     every slot in plan.slots { slot.last_turn == (old self).last_turn(slot.gallery) }
   }
 
+  claim if result is some(plan) {
+    plan == make_plan(attendees, old @last_turns, plan.start, cap)
+  }
+
   claim @plan_count == old @plan_count + if result is none { 0 } else { 1 }
   claim every gallery: Text {
     @last_turn(gallery)
@@ -280,17 +295,27 @@ pub fn State.begin(edit self, name: Name, attendees: [Attendee], cap: Cap, now: 
   release = try @releases.get(name)
   if release.status is not :scheduled { return none }
 
-  candidates = attendees.map(attendee => Candidate {
-    gallery: attendee.gallery,
-    delays: attendee.delays,
-    last_turn: @last_turns.get(attendee.gallery)?.plan_number else 0,
-  })
-
-  plan = Plan(candidates, max(release.opens, now + time_to_save), cap)
+  plan = make_plan(attendees, @last_turns, max(release.opens, now + time_to_save), cap)
   @use_turns(plan.tie_winners())
   @plans.insert(name, plan)
   @set_status(name, :sending)
   plan
+}
+
+// Of the saved data, this is given only the turns, so no other release can affect a plan.
+fn make_plan(
+  attendees: [Attendee],
+  last_turns: store.Table<Text, LastTurn>,
+  start: Moment,
+  cap: Cap,
+) -> Plan {
+  candidates = attendees.map(attendee => Candidate {
+    gallery: attendee.gallery,
+    delays: attendee.delays,
+    last_turn: last_turns.get(attendee.gallery)?.plan_number else 0,
+  })
+
+  Plan(candidates, start, cap)
 }
 
 // Counts another plan, and sends these galleries to the back of any tie.

@@ -1,0 +1,26 @@
+// A release that's still to be planned leaves no trace in another's plan, and so none in the order
+// or the times of its copies. Nothing calls this. It's proved to return true whatever it's given.
+part of state
+
+// Makes the same plan with and without another release, which may also be canceled.
+pub fn keeps_secret(
+  edit state: State,
+  round: Round,
+  secret: Name,
+  opening: Opening,
+  text: Announcement,
+  now: Moment,
+  is_canceled: Bool,
+) -> Bool fails nothing {
+  claim result
+
+  if secret == round.name { return true }
+  var without = copy state
+  _ = state.schedule(secret, opening, text, now) catch _ {}
+  if is_canceled {
+    state.cancel(secret) catch _ {}
+  }
+
+  // allow(lost-edit): it's only there to be compared.
+  state.play(round) == without.play(round)
+}
