@@ -9,7 +9,7 @@ import ./clients { Visit, send, sign_in_publisher, token, with_galleries }
 
 with scenarios
 
-fn with_server(scenario: fn()) {
+fn with_server(flags: [Str] = [], scenario: fn()) {
   sim.set_max_delay(0ms)  // The only delays are those that a test asks for.
   galleries = ["kyoto", "oslo", "paris"].map(name => "{name}:{token(name)}").join(",")
   scenarios.run(
@@ -19,7 +19,7 @@ fn with_server(scenario: fn()) {
       "127.0.0.1:8090",
       "PUBLISHERS=press:{token("press")}",
       "GALLERIES={galleries}",
-    ],
+    ] + flags,
     scenario,
   )
 }
@@ -259,6 +259,22 @@ test "the record has every planned and actual send, and survives a power failure
   })
 }
 
+test "the cap is the one that the broker was started with" {
+  cap = each(0, 40, 2_000)
+  with_server(flags: ["--cap-ms", "{cap}"], () => {
+    opens = Clock.now() + 20s
+    heard = with_galleries([visit("paris", 0ms), visit("oslo", 4500ms)], () => {
+      sign_in_publisher()
+      _ = schedule("heron", opens - Clock.now())
+      wait(25s)
+    })
+
+    times = send_times("heron")
+    expect heard.all(copies => copies.size == 1) and recipients("heron") == ["oslo", "paris"]
+    expect is_on_time(times[0], opens) and times[1] - times[0] == Duration.from_ms(cap)
+  })
+}
+
 test "a gallery with two tokens has one place in the plan, and one copy for each connection" {
   with_server(() => {
     kill()
@@ -494,6 +510,23 @@ test "no copy leaves until its plan can be saved" {
     }) else panic("there's one visit")
 
     expect heard.size == 1 and heard[0].at > Clock.now() - 5s
+  })
+}
+
+test "if the disk fills up after a release is planned, its sends are saved once there's room" {
+  with_server(() => {
+    [heard] = with_galleries([visit("oslo", 0ms)], () => {
+      sign_in_publisher()
+      wait(schedule("heron", 15s) - 500ms - Clock.now())
+      set_disk_fault(:full)
+      wait(10s)
+      expect entries("heron", "status") == ["sending"]
+      set_disk_fault(:ok)
+      wait(5s)
+    }) else panic("there's one visit")
+
+    expect entries("heron", "status") == ["sent"] and heard.size == 1
+    expect send_times("heron").map(at => at.ms()) == [heard[0].at.ms()]
   })
 }
 
