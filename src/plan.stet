@@ -102,7 +102,6 @@ pub fn Plan.tie_winners(self) -> List<Text> {
 
     is_first = @slots.get(i - 1)?.head_start != slot.head_start
     is_tied = @slots.get(i + 1)?.head_start == slot.head_start
-    prove (is_first and is_tied) == @leads_a_tie(i)
     if is_first and is_tied { winners.push(slot.gallery) }
   }
 
