@@ -5,6 +5,7 @@
 - **Should a release still go out if the broker was down at its time?** For now it does, however late.
 - **Should a gallery that was offline get its copy later?** For now it doesn't, and the record lists it as `missed`.
 - **Among galleries beyond the cap, does the farthest go first?** For now they count as equal and take turns. Otherwise the slowest answer would always win first place, which is more than the cap allows.
+- **May a release that's planned, but not yet sent, affect one that overtakes it?** A release is planned about a second before its window, and one that's scheduled in that second can leave first. For now the first has already taken its turn, so a gallery can be seen to go first twice running, though nobody gains or loses a turn. The first also counts toward the eight that are sent at once, so it can delay the other by about a second plus the cap. Both bend rules 5 and 7 a little. The cure would be to give every release, even one for `now`, the same lead.
 
 ## Rules that must always hold
 1. No copy leaves before the release window opens.
@@ -17,9 +18,10 @@
 
 ## Other rules that a user would notice
 - Delays are whole milliseconds, rounded down. Galleries tie if their head starts are equal.
+- A gallery may have several tokens, and is still one gallery, with one place in a plan.
 - A connection's delay is 0 until it has answered three probes. Those come 100 ms apart, and until then its gallery has no head start.
 - A connection that opens after a release is planned gets its copy after all the planned ones, with no head start. It has a `sent` line in the record, and no `planned` line of its own.
-- Only going first in a tie uses up a turn. Galleries that have never had one go in the order of their names. Turns survive a restart.
+- Only going first in a tie uses up a turn. Galleries that have never had one go in the order of their names. Turns survive a restart. A turn is used when the plan is saved, even if the gallery then goes offline or the release is interrupted.
 - A plan starts at least 250 ms after it's made, so a release for `now` leaves that much later. If its start is missed, as with a slow disk, every copy moves by as much.
 - No copy leaves until its plan is on disk. While the disk is full, releases wait.
 - Up to eight releases are sent at once, and any more wait for one of those to end.

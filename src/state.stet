@@ -278,10 +278,6 @@ pub fn State.begin(edit self, name: Name, attendees: [Attendee], cap: Cap, now: 
     every slot in plan.slots { slot.last_turn == (old self).last_turn(slot.gallery) }
   }
 
-  claim if result is some(plan) {
-    plan == make_plan(attendees, old @last_turns, plan.start, cap)
-  }
-
   claim @plan_count == old @plan_count + if result is none { 0 } else { 1 }
   claim every gallery: Text {
     @last_turn(gallery)
@@ -290,6 +286,11 @@ pub fn State.begin(edit self, name: Name, attendees: [Attendee], cap: Cap, now: 
       } else {
         (old self).last_turn(gallery)
       }
+  }
+
+  // The slots depend on nothing else that's saved, which `keeps_secret` relies on.
+  claim if result is some(plan) {
+    plan == make_plan(attendees, old @last_turns, plan.start, cap)
   }
 
   release = try @releases.get(name)
