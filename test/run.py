@@ -18,6 +18,9 @@ TEXT = "x" * 1000
 CROWD = [f"crowd-{i:04}" for i in range(1998)]
 ROUND_TRIPS = {"near": 0, "middle": 0.1, **{name: 0.4 for name in CROWD}}
 
+# The same galleries, when the crowd is nearby and so has to wait for its copies.
+NEAR_CROWD_ROUND_TRIPS = {**{name: 0 for name in ROUND_TRIPS}, "middle": 0.4}
+
 
 def token(name):
     return f"{name}-0123456789abcdef"
@@ -86,30 +89,47 @@ def check_record(record, opens):
     return next(iter(sent))
 
 
-async def check_broker():
+async def make_releases(round_trips, windows):
+    """Checks that every gallery hears each release, in order, and returns their records."""
     listeners = []
-    for name, round_trip in ROUND_TRIPS.items():
+    for name, round_trip in round_trips.items():
         gallery = await Client.sign_in("gallery", name)
-        listeners.append(asyncio.create_task(listen(gallery, round_trip, count=2)))
+        listeners.append(asyncio.create_task(listen(gallery, round_trip, count=len(windows))))
 
     press = await Client.sign_in("publisher", "press")
-    now = int(time.time())
-    windows = {"heron": now + 13, "egret": now + 15}
     for name, opens in windows.items():
         moment = datetime.fromtimestamp(opens, timezone.utc).isoformat()
         assert (await press.ask(f"RELEASE {name} {moment} {TEXT}")).startswith("OK ")
 
+    opens_by_line = {f"ANNOUNCE {name} {TEXT}": opens for name, opens in windows.items()}
     for heard in await asyncio.gather(*listeners):
-        for (line, at), (name, opens) in zip(heard, windows.items()):
-            assert line == f"ANNOUNCE {name} {TEXT}" and at >= opens
+        assert {line for line, _ in heard} == set(opens_by_line)
+        assert [opens_by_line[line] for line, _ in heard] == sorted(windows.values())
+        assert all(at >= opens_by_line[line] for line, at in heard)
 
-    firsts = [check_record(await finished_record(press, name), windows[name]) for name in windows]
+    return {name: await finished_record(press, name) for name in windows}
+
+
+async def check_two_releases():
+    now = int(time.time())
+    windows = {"heron": now + 13, "egret": now + 15}
+    records = await make_releases(ROUND_TRIPS, windows)
+    firsts = [check_record(records[name], windows[name]) for name in windows]
     assert firsts == CROWD[:2], firsts
 
 
-async def main():
-    _, max_files = resource.getrlimit(resource.RLIMIT_NOFILE)
-    resource.setrlimit(resource.RLIMIT_NOFILE, (min(max_files, 8192), max_files))
+async def check_shared_window():
+    """A copy that waits behind another release's adds to the head start of those that have left."""
+    opens = int(time.time()) + 13
+    records = await make_releases(NEAR_CROWD_ROUND_TRIPS, {f"print-{i}": opens for i in range(8)})
+    times = [times_in(record, "sent").values() for record in records.values()]
+    spans = sorted((min(each), max(each)) for each in times)
+    longest = max(last - first for first, last in spans) * 1000
+    print(f"with eight releases in one window, the longest head start was {longest:.0f} ms")
+    assert all(last <= following for (_, last), (following, _) in zip(spans, spans[1:]))
+
+
+async def with_broker(check):
     broker = await asyncio.create_subprocess_exec(
         os.environ["PROGRAM"], "--listen", f"127.0.0.1:{PORT}", "--cap-ms", str(CAP_MS),
         env={
@@ -121,11 +141,14 @@ async def main():
     )
     try:
         assert (await broker.stdout.readline()).startswith(b"listening on")
-        await asyncio.wait_for(check_broker(), 50)
+        await asyncio.wait_for(check(), 50)
     finally:
         broker.terminate()
         await broker.wait()
     assert broker.returncode == 0
 
 
-asyncio.run(main())
+_, max_files = resource.getrlimit(resource.RLIMIT_NOFILE)
+resource.setrlimit(resource.RLIMIT_NOFILE, (min(max_files, 8192), max_files))
+asyncio.run(with_broker(check_two_releases))
+asyncio.run(with_broker(check_shared_window))
