@@ -5,7 +5,7 @@ import time
 import server/scenarios {
   checkpoint, kill, send_sigterm, close, power_loss, set_disk_fault, start, wait, write_bytes,
 }
-import ./clients { Visit, send, sign_in_publisher, token, with_galleries }
+import ./clients { Heard, Visit, send, sign_in_publisher, token, with_galleries }
 
 with scenarios
 
@@ -229,6 +229,10 @@ fn send_times(name: Str) -> List<Moment> {
   entries(name, "sent").filter_map(entry => time.parse(try entry.cut(' ').1))
 }
 
+fn release_name(announcement: Heard) -> Text {
+  copy announcement.line.words().get(1) else panic("an announcement has a name")
+}
+
 test "the record has every planned and actual send, and survives a power failure" {
   with_server(() => {
     opens = Clock.now() + 20s
@@ -314,17 +318,17 @@ test "equally distant galleries take turns going first, even across a restart" {
   })
 }
 
-test "turns go by the order of planning, even if a release for now then leaves first" {
+test "galleries take turns even if a release for now comes just before another's window" {
   with_server(() => {
     [heard, _] = with_galleries([visit("oslo", 400ms), visit("paris", 400ms)], () => {
       sign_in_publisher()
+      _ = schedule("crane", 12s)
       wait(schedule("heron", 15s) - 700ms - Clock.now())
       _ = send("press", "RELEASE egret now x")
       wait(2s)
     }) else panic("there are two visits")
 
-    expect heard.map(each => each.line) == ["ANNOUNCE egret x", "ANNOUNCE heron Edition of 40"]
-    expect recipients("heron") == ["oslo", "paris"] and recipients("egret") == ["paris", "oslo"]
+    expect heard.map(each => recipients(release_name(each))[0]) == ["oslo", "paris", "oslo"]
   })
 }
 
