@@ -36,6 +36,15 @@ pub fn run(galleries: [Text], cap: Cap) {
   // The copies are all that it sends to anyone.
   claim never uses network except [sender.send_all, saved_state.Store]
 
+  // No release is planned until the one before it has ended. So turns are used in the order that
+  // the galleries see, and no copy waits behind another release's, which would stretch a head
+  // start.
+  claim before prepare {
+    every prepare returned planned {
+      if planned is some(job) { carry_out(job) returned _ }
+    }
+  }
+
   for name in database.state().being_sent() { save_outcome(name, none) }
 
   if tasks.sleep(warm_up) is not :woke { return }

@@ -27,6 +27,11 @@ claim never uses State.record except [publisher.serve]
 claim never uses sender.send_all except [dispatch.carry_out]
 claim never uses sender.Job.new except [dispatch.prepare]
 
+// All planning and sending goes through `dispatch.run`, which takes one release at a time.
+claim never uses State.begin except [dispatch.prepare]
+claim never uses dispatch.prepare except [dispatch.run]
+claim never uses dispatch.carry_out except [dispatch.run]
+
 // Only a gallery's own connection changes the registry, so no release can leave a trace there.
 claim never uses Links.join except [gallery.serve]
 claim never uses Links.set_delay except [gallery.serve]

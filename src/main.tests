@@ -332,6 +332,42 @@ test "galleries take turns even if a release for now comes just before another's
   })
 }
 
+type Tenths = Int where 0 <= it <= 15
+
+// The publisher pauses, and then asks for a window that's this far ahead, or else for `now`.
+data Order { pause: Tenths, notice: Tenths? }
+
+// This looks only at what the galleries hear. Kyoto and Oslo tie, and Paris is next door.
+test "however releases crowd together, each has the broker to itself, and the turns go in order" (
+  orders: [Order; 4],
+) {
+  with_server(() => {
+    visits = [visit("kyoto", 400ms), visit("oslo", 400ms), visit("paris", 0ms)]
+    [kyoto, oslo, paris] = with_galleries(visits, () => {
+      sign_in_publisher()
+      wait(10s)
+      for i, order in orders {
+        wait(100ms * order.pause)
+        match order.notice {
+          some(notice) => _ = schedule("print-{i}", 50ms + 100ms * notice)
+          none => expect send("press", "RELEASE print-{i} now x").starts_with("OK ")
+        }
+      }
+
+      wait(4s)
+    }) else panic("there are three visits")
+
+    names = paris.map(each => release_name(each))
+    expect names.sorted() == ["print-0", "print-1", "print-2", "print-3"]
+    for far in [kyoto, oslo] {
+      expect far.map(each => release_name(each)) == names
+      for i in 1..4 { expect paris[i - 1].at < far[i].at }
+    }
+
+    expect names.map(name => recipients(name)[0]) == ["kyoto", "oslo", "kyoto", "oslo"]
+  })
+}
+
 test "of ten releases at one time, eight go out together and the rest follow" {
   with_server(() => {
     opens = Clock.now() + 20s
