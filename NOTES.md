@@ -5,7 +5,7 @@
 - **Should a release still go out if the broker was down at its time?** For now it does, however late.
 - **Should a gallery that was offline get its copy later?** For now it doesn't, and the record lists it as `missed`.
 - **Among galleries beyond the cap, does the farthest go first?** For now they count as equal and take turns. Otherwise the slowest answer would always win first place, which is more than the cap allows.
-- **May a release that's planned, but not yet sent, affect one that overtakes it?** A release is planned about a second before its window, and one that's scheduled in that second can leave first. For now the first has already taken its turn, so a gallery can be seen to go first twice running, though nobody gains or loses a turn. The first also counts toward the eight that are sent at once, so it can delay the other by about a second plus the cap. Both bend rules 5 and 7 a little. The cure would be to give every release, even one for `now`, the same lead.
+- **May releases with the same window go out one after another?** For now they do, 250 ms plus the cap apart, so the tenth is 3.6 s late for every gallery alike. Sent together, they hold up each other's copies, which with 2,000 galleries nearly doubles the largest head start.
 
 ## Rules that must always hold
 1. No copy leaves before the release window opens.
@@ -24,8 +24,9 @@
 - Only going first in a tie uses up a turn. Galleries that have never had one go in the order of their names. Turns survive a restart. A turn is used when the plan is saved, even if the gallery then goes offline or the release is interrupted.
 - A plan starts at least 250 ms after it's made, so a release for `now` leaves that much later. If its start is missed, as with a slow disk, every copy moves by as much.
 - No copy leaves until its plan is on disk. While the disk is full, releases wait.
-- Up to eight releases are sent at once, and any more wait for one of those to end.
+- Releases are sent one at a time, earliest window first. One that's already planned keeps its place, so it can delay a release for `now` by about a second plus the cap.
+- If the clock is set back while a release is planned, that release waits for its window, and all others wait behind it.
 - A gallery's connection is closed if it has left so much unread that a whole line doesn't fit.
-- After SIGTERM, no more releases are planned, and the broker stays up for two seconds plus the cap to finish those that are.
+- After SIGTERM, no more releases are planned, and the broker stays up for two seconds plus the cap to finish one that is.
 - All publishers see the same releases. A publisher's connection is closed after ten silent minutes, and any connection that hasn't signed in after ten seconds.
 - A change to the galleries, the tokens or the cap takes a restart.

@@ -19,9 +19,6 @@ const planning_lead = 1s
 // After a start, the galleries get this long to connect and be measured.
 const warm_up = 10s
 
-// This keeps a burst of announcements small enough for any socket's buffer.
-const max_releases_at_once = 8
-
 const poll_interval = 100ms
 const retry_interval = 1s
 
@@ -48,14 +45,11 @@ pub fn run(galleries: [Text], cap: Cap) {
   for name in database.state().being_sent() { save_outcome(name, none) }
 
   if tasks.sleep(warm_up) is not :woke { return }
-  tasks.workers(
-    max_tasks: max_releases_at_once,
-    () => next_job(galleries, cap),
-    job => carry_out(job, galleries),
-  )
+  while next_job(galleries, cap) is some(job) { carry_out(job, galleries) }
 }
 
-fn next_job(galleries: [Text], cap: Cap) -> tasks.Next<Job> {
+// Waits for a release to be due, and plans it. Returns none once the broker is stopping.
+fn next_job(galleries: [Text], cap: Cap) -> Job? {
   proved require galleries.all_distinct(gallery => gallery)
 
   // A job has its own release's text.
@@ -68,13 +62,13 @@ fn next_job(galleries: [Text], cap: Cap) -> tasks.Next<Job> {
   while not listener.is_stopping() {
     if database.state().next_release() is some((name, release))
         and release.opens <= Clock.now() + planning_lead {
-      if prepare(name, release.text, galleries, cap) is some(job) { return :ok(job) }
+      if prepare(name, release.text, galleries, cap) is some(job) { return job }
     }
 
     if tasks.sleep(poll_interval) is not :woke { break }
   }
 
-  :done
+  none
 }
 
 fn prepare(name: Name, text: Announcement, galleries: [Text], cap: Cap) -> Job? {

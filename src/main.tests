@@ -1,4 +1,5 @@
 // These tests run the real main on a simulated network, disk and clock.
+import net
 import sim
 import tasks
 import time
@@ -368,7 +369,7 @@ test "however releases crowd together, each has the broker to itself, and the tu
   })
 }
 
-test "of ten releases at one time, eight go out together and the rest follow" {
+test "ten releases at one time go out one after another" {
   with_server(() => {
     opens = Clock.now() + 20s
     [heard] = with_galleries([visit("oslo", 300ms)], () => {
@@ -377,10 +378,12 @@ test "of ten releases at one time, eight go out together and the rest follow" {
       wait(25s)
     }) else panic("there's one visit")
 
-    expect heard.map(each => each.line).sorted()
+    expect heard.map(each => each.line)
       == List.filled_by(10, i => "ANNOUNCE print-{i} Edition of 40")
-    expect heard.count(each => opens <= each.at < opens + 150ms) == 8
-    expect heard.all(each => opens <= each.at < opens + 1s)
+    expect is_on_time(heard[0].at, opens)
+
+    // Each takes the cap, and the next is planned 250 ms ahead. Each of those waits is rounded.
+    for i in 1..10 { expect 395ms < heard[i].at - heard[i - 1].at < 405ms }
   })
 }
 
@@ -586,6 +589,20 @@ test "when a slow disk makes a release late, its copies are still staggered" {
   })
 }
 
+test "a disk that stays slow delays each release, but strands none" {
+  with_server(() => {
+    [heard] = with_galleries([visit("oslo", 0ms)], () => {
+      sign_in_publisher()
+      for name in ["crane", "egret", "heron"] { _ = schedule(name, 15s) }
+      set_disk_fault(:slow(3s))
+      wait(40s)
+    }) else panic("there's one visit")
+
+    expect heard.map(each => release_name(each)) == ["crane", "egret", "heron"]
+    for each in heard { expect recipients(release_name(each)) == ["oslo"] }
+  })
+}
+
 test "a gallery that stops reading is disconnected, and doesn't hold up the others" {
   with_server(() => {
     opens = Clock.now() + 20s
@@ -597,9 +614,17 @@ test "a gallery that stops reading is disconnected, and doesn't hold up the othe
       )
       _ = send("press", requests.join("\n"))
       wait(opens - 2s - Clock.now())
-      _ = send("paris", "HELLO {token("paris")}")  // The simulator buffers 64 KB for it.
-      wait(8s)
-      expect entries("print-00", "missed") == ["kyoto"]
+
+      // Paris answers its probes unread, so only its full buffer can get it disconnected. The
+      // simulator buffers 64 KB for it.
+      paris = net.connect("127.0.0.1", scenarios.port)
+      paris.add("HELLO {token("paris")}\n")
+      for number in 1..=5 {
+        wait(8s)
+        _ = Net.write(paris, "PONG {number}\n")
+      }
+
+      for name in ["print-00", "print-60"] { expect entries(name, "missed") == ["kyoto"] }
       expect entries("print-79", "missed") == ["kyoto", "paris"]
       expect send("press", "GALLERIES").ends_with("paris offline")
     }) else panic("there's one visit")
