@@ -216,6 +216,22 @@ test "setting the clock back makes a planned release wait" {
   })
 }
 
+test "just after the clock is set back, a time to come is accepted, and now means now" {
+  with_server(() => {
+    [heard] = with_galleries([visit("oslo", 0ms)], () => {
+      sign_in_publisher()
+      wait(12s)
+      _ = schedule("crane", 24h)
+      scenarios.move_clock(-30s)
+      _ = schedule("heron", 3s)
+      _ = send("press", "RELEASE egret now x")
+      wait(4s)
+    }) else panic("there's one visit")
+
+    expect heard.map(each => release_name(each)) == ["egret", "heron"]
+  })
+}
+
 // ## The record
 
 // The lines of a release's record that begin with this word, without it.
