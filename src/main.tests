@@ -232,6 +232,28 @@ test "just after the clock is set back, a time to come is accepted, and now mean
   })
 }
 
+test "however the clock has been set, releases are accepted and sent by what it says now" {
+  step = each(-1h, -61s, -59s, -5s, -500ms, 500ms, 59s, 1h)
+  with_server(() => {
+    var due = List<Moment>()
+    [heard] = with_galleries([visit("oslo", 400ms)], () => {
+      sign_in_publisher()
+      wait(12s)
+      _ = schedule("crane", 24h)
+      scenarios.move_clock(step)
+      due.push(Clock.now() + 250ms)
+      _ = send("press", "RELEASE egret now x")
+      due.push(schedule("heron", 2s))
+      expect send("press", "RELEASE ibis {time.format(Clock.now() - 2ms)} x") == "ERR past"
+      wait(3s)
+    }) else panic("there's one visit")
+
+    // The broker looks for a release that's due every 100 ms.
+    expect heard.size == due.size
+    for i, each in heard { expect due[i] - 1ms <= each.at < due[i] + 105ms }
+  })
+}
+
 // ## The record
 
 // The lines of a release's record that begin with this word, without it.
