@@ -113,7 +113,7 @@ fn prepare(name: Name, text: Announcement, galleries: [Text], cap: Cap) -> Job? 
   saved = tasks.isolated(
     () => database.change(
       rules.no_caller(),
-      (state, tx) => state.begin(name, attendees, cap, tx.now),
+      (state, _) => state.begin(name, attendees, cap, Clock.now()),
     )
   ) catch e {
     Log.line("can't save the plan for {name}: {e}")

@@ -42,9 +42,10 @@ pub fn serve(edit connection: listener.Connection, roster: Roster) {
 fn respond(request: Request, roster: Roster) -> Text {
   match request {
     :release(name, opening, text) => {
+      // The store's `tx.now` won't do, since it stands still for a while if the clock is set back.
       opens = database.change(
         rules.no_caller(),
-        (state, tx) => state.schedule(name, opening, text, tx.now),
+        (state, _) => state.schedule(name, opening, text, Clock.now()),
       )
       "OK {time.format(opens)}"
     }
