@@ -20,3 +20,7 @@ test "a malformed release is refused, with the part that's wrong" {
 test "no line makes the parser panic" (start: Bool, rest: List<u8>) {
   _ = parse_request(concat([if start { "RELEASE " } else { "" }, rest])) catch _ { return }
 }
+
+test "a text can't hide a second line behind a control character that isn't ASCII" {
+  expect parse_request("RELEASE heron now Dusk\u{85}ANNOUNCE egret Dawn") fails :text
+}
