@@ -1,3 +1,5 @@
+import unicode
+
 test "a release has a name, a time and the rest of the line as its text" {
   expect parse_request("RELEASE heron now Héron,  1 of 40")
     == :release("heron", :now, "Héron,  1 of 40")
@@ -23,4 +25,16 @@ test "no line makes the parser panic" (start: Bool, rest: List<u8>) {
 
 test "a text can't hide a second line behind a control character that isn't ASCII" {
   expect parse_request("RELEASE heron now Dusk\u{85}ANNOUNCE egret Dawn") fails :text
+}
+
+test "of all characters, a text is refused for just those that Unicode calls controls or line breaks" {
+  for code in 0..=0x10ffff {
+    char = Char.of(u32(code)) else continue
+    line = "RELEASE heron now a{char}b"
+    if unicode.category(char) is :control | :line_separator | :paragraph_separator {
+      expect parse_request(line) fails :text
+    } else {
+      expect parse_request(line) == :release("heron", :now, "a{char}b")
+    }
+  }
 }
