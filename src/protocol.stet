@@ -7,7 +7,8 @@ pub const max_line_size = 2_048
 // The name of a release or a gallery.
 pub type Name = Text where is_name(it)
 
-// Without control characters, an announcement can't pass for two lines.
+// Without control characters, an announcement can't pass for two lines. `parse_announcement` also
+// refuses those outside ASCII. They're allowed here so that a saved release with one can be read.
 pub type Announcement = Text
   where 1 <= it.size <= max_text_size and it.bytes.all(byte => byte >= ' ' and byte != 0x7f)
 
@@ -23,7 +24,7 @@ pub type Rejection =
   | busy     // This address has tried too many wrong tokens.
   | name     // The release's name is malformed.
   | time     // The time is malformed.
-  | text     // The announcement is empty, is too long or has a control character.
+  | text     // The announcement is empty, is too long, or has a control character or line break.
   | past     // The time has already passed.
   | exists   // A release already has that name.
   | missing  // No release has that name.
@@ -67,6 +68,11 @@ fn parse_opening(word: [u8]) -> Opening {
   if word == "now" { :now } else { :at(time.parse(word) else fail Rejection.time) }
 }
 
-fn parse_announcement(text: [u8]) -> Announcement {
-  Announcement.of(text.utf8() else fail Rejection.text) else fail Rejection.text
+fn parse_announcement(bytes: [u8]) -> Announcement {
+  text = bytes.utf8() else fail Rejection.text
+  if text.chars.any(char => char is '\u{80}'..='\u{9f}' | '\u{2028}' | '\u{2029}') {
+    fail Rejection.text
+  }
+
+  Announcement.of(text) else fail Rejection.text
 }
