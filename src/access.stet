@@ -27,6 +27,9 @@ pub fn Roster.gallery_names(self) -> List<Text> {
   // A gallery with two tokens is still one gallery. `names` says so too, but not in a claim.
   claim result.all_distinct(name => name)
 
+  // No gallery that has a token is left out of the plans or the record.
+  claim every name: Text { result.has(name) == @galleries.names().has(name) }
+
   Set.of(@galleries.names()).keys()
 }
 
