@@ -461,6 +461,21 @@ test "a cancellation that races with the plan is confirmed only if no copy leave
   })
 }
 
+test "while syncs fail, a cancellation of a planned release is told that it's late" {
+  with_server(() => {
+    [heard] = with_galleries([visit("oslo", 0ms)], () => {
+      sign_in_publisher()
+      wait(schedule("wren", 15s) - 500ms - Clock.now())
+      set_disk_fault(:error)
+      expect send("press", "RELEASE egret now x") == "ERR down"
+      expect send("press", "CANCEL wren") == "ERR late"
+      wait(1s)
+    }) else panic("there's one visit")
+
+    expect heard.map(each => release_name(each)) == ["wren"]
+  })
+}
+
 // ## Secrecy
 
 type Secret = nothing | far_off | about_to_be_planned | canceled
