@@ -476,6 +476,44 @@ test "while syncs fail, a cancellation of a planned release is told that it's la
   })
 }
 
+test "no failure of the disk changes the reply to a cancellation that has nothing to save" {
+  fault = each(scenarios.DiskFault.full, :error)
+  with_server(() => {
+    sign_in_publisher()
+    wait(schedule("interrupted", 15s) - 500ms - Clock.now())
+    kill()
+    start([])
+    close("press")
+    sign_in_publisher()
+    for name in ["sent", "canceled"] { _ = schedule(name, 12s) }
+    expect send("press", "CANCEL canceled") == "OK"
+    wait(schedule("sending", 15s) - 900ms - Clock.now())
+
+    set_disk_fault(fault)
+    expect send("press", "RELEASE unsaved now x") == "ERR down"
+    for (name, reply) in [
+      ("sending", "ERR late"),
+      ("sent", "ERR late"),
+      ("interrupted", "ERR late"),
+      ("canceled", "OK"),
+      ("unknown", "ERR missing"),
+      ("unsaved", "ERR missing"),
+    ] {
+      expect send("press", "CANCEL {name}") == reply
+    }
+
+    set_disk_fault(:ok)
+    wait(5s)
+    for name in ["sent", "interrupted", "canceled"] { expect entries(name, "status") == [name] }
+    expect entries("sending", "status") == ["sent"]
+    for name in ["unknown", "unsaved"] {
+      expect send("press", "RELEASE {name} now x").starts_with("OK ")
+      wait(2s)
+      expect entries(name, "status") == ["sent"]
+    }
+  })
+}
+
 // ## Secrecy
 
 type Secret = nothing | far_off | about_to_be_planned | canceled
