@@ -9,7 +9,7 @@ import ./access { Roster }
 import ./links { Links }
 import ./protocol { Rejection, Request }
 import ./record
-import ./state { database }
+import ./state { database, needs_canceling }
 
 pub fn serve(edit connection: listener.Connection, roster: Roster) {
   // Nothing that a publisher asks for reaches a gallery from here.
@@ -50,7 +50,14 @@ fn respond(request: Request, roster: Roster) -> Text {
       "OK {time.format(opens)}"
     }
     :cancel(name) => {
-      database.change(rules.no_caller(), (state, _) => state.cancel(name))
+      database.change(
+        rules.no_caller(),
+        (state, _) => state.cancel(name),
+      ) catch error.Error(failure) {
+        // After a failed sync, the store refuses even a change that has nothing to save.
+        if needs_canceling(database.state().status(name)) { fail failure }
+      }
+
       "OK"
     }
     :record(name) =>

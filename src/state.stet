@@ -179,13 +179,20 @@ pub fn State.cancel(edit self, name: Name) {
   claim succeeds == ((old @releases).row(name)?.status is some(:scheduled | :canceled))
   claim if succeeds { @releases.row(name)?.status == :canceled }
 
-  release = @releases.get(name) else fail Rejection.missing
-  match release.status {
-    :scheduled => @set_status(name, :canceled)
-    :canceled => {}
+  if needs_canceling(@status(name)) { @set_status(name, :canceled) }
+}
+
+// Returns false for a release that's canceled already, and fails for one that can't be.
+pub fn needs_canceling(status: Status?) -> Bool {
+  known = status else fail Rejection.missing
+  match known {
+    :scheduled => true
+    :canceled => false
     :sending | :sent | :interrupted => fail Rejection.late
   }
 }
+
+pub fn State.status(self, name: Name) -> Status? { @releases.get(name)?.status }
 
 pub fn State.record(self, name: Name) -> Record {
   claim fails == (@releases.row(name) is none)
