@@ -514,6 +514,43 @@ test "no failure of the disk changes the reply to a cancellation that has nothin
   })
 }
 
+// Runs `scene` with a publisher signed in, and two galleries that tie. They have to hear the same
+// releases, whose names it returns.
+fn releases_heard(scene: fn()) -> List<Text> {
+  [kyoto, oslo] = with_galleries([visit("kyoto", 400ms), visit("oslo", 400ms)], () => {
+    sign_in_publisher()
+    wait(11s)
+    scene()
+  }) else panic("there are two visits")
+
+  expect kyoto.map(each => each.line) == oslo.map(each => each.line)
+  kyoto.map(each => release_name(each))
+}
+
+test "a release whose cancellation can't be saved is held back, and canceled once there's room" {
+  with_server(() => {
+    heard = releases_heard(() => {
+      opens = schedule("heron", 3s)
+      set_disk_fault(:full)
+      wait(opens + 3s - Clock.now())
+      expect send("press", "CANCEL heron") == "ERR down"
+      expect entries("heron", "status") == ["scheduled"]
+      close("press")
+      set_disk_fault(:ok)
+      wait(5s)
+    })
+
+    expect heard == []
+    sign_in_publisher()
+    expect entries("heron", "status") == ["canceled"]
+
+    power_loss()
+    start([])
+    sign_in_publisher("later")
+    expect send("later", "RECORD heron").lines()[1] == "status canceled"
+  })
+}
+
 // ## Secrecy
 
 type Secret = nothing | far_off | about_to_be_planned | canceled
