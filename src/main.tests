@@ -551,6 +551,75 @@ test "a release whose cancellation can't be saved is held back, and canceled onc
   })
 }
 
+type Disk = working | full | failing | slow
+type OneOfThree = Int where 0 <= it < 3
+
+// The disk gets into this condition, and after a pause the publisher may cancel a release.
+data Step { disk: Disk, pause: Tenths, cancels: OneOfThree? }
+
+// The first reply to a cancellation settles whether its release goes out, and the others all do.
+test "whatever the disk does, a release goes out unless its cancellation got OK or ERR down" (
+  steps: [Step; 5],
+) {
+  with_server(() => {
+    names: List<Text> = ["crane", "egret", "heron"]
+    var withdrawn = Set<Text>(), late = Set<Text>()
+    heard = releases_heard(() => {
+      for i, name in names { _ = schedule(name, 2s + 700ms * i) }
+      for step in steps {
+        fault: scenarios.DiskFault = match step.disk {
+          :working => :ok
+          :full => :full
+          :failing => :error
+          :slow => :slow(400ms)
+        }
+
+        set_disk_fault(fault, optional: true)
+        wait(100ms * step.pause)
+        name = names[step.cancels else continue]
+        reply = send("press", "CANCEL {name}")
+        expect reply is "OK" | "ERR late" or (reply == "ERR down" and step.disk is :full | :failing)
+        if reply == "ERR late" { late.add(name) } else { withdrawn.add(name) }
+      }
+
+      set_disk_fault(:ok)
+      wait(5s)
+      for name in withdrawn { expect entries(name, "status") == ["canceled"] }
+      wait(2s)
+    })
+
+    expect not late.has_any(withdrawn)
+    expect heard == names.filter(name => not withdrawn.has(name))
+
+    // No turn was used but those that the galleries saw.
+    for i, name in heard { expect recipients(name)[0] == ["kyoto", "oslo"][i % 2] }
+  })
+}
+
+test "whatever fails as two cancellations race with the plan, their replies are kept to" {
+  with_server(() => {
+    var replies = List<Text>()
+    since = checkpoint()
+    [heard] = with_galleries([visit("oslo", 0ms)], () => {
+      for connection in ["press", "spare"] { sign_in_publisher(connection) }
+      wait(schedule("heron", 12s) - each(1300ms, 1000ms, 950ms) - Clock.now())
+      replies = simulate(() => tasks.map(["press", "spare"], each => send(each, "CANCEL heron")))
+      wait(15s)
+    }) else panic("there's one visit")
+
+    close("press")
+    sign_in_publisher()
+    status = entries("heron", "status")
+    has_left = heard.any(each => each.line.starts_with("ANNOUNCE"))
+    if replies.has("OK") { expect not has_left and status == ["canceled"] }
+    if replies.has("ERR down") { expect not has_left }
+    if not since.output().contains("listening on") {  // It wasn't restarted.
+      if replies.has("ERR down") { expect status == ["canceled"] }
+      if replies.has("ERR late") { expect status == ["sent"] or status == ["interrupted"] }
+    }
+  })
+}
+
 // ## Secrecy
 
 type Secret = nothing | far_off | about_to_be_planned | canceled
