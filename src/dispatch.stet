@@ -7,6 +7,7 @@ import tasks
 import server/listener
 import server/rules
 import server/saved_state
+import ./holds { Holds }
 import ./links { Link, Links }
 import ./plan { Cap, Plan }
 import ./protocol { Announcement, Name }
@@ -60,7 +61,7 @@ fn next_job(galleries: [Text], cap: Cap) -> Job? {
   }
 
   while not listener.is_stopping() {
-    if database.state().next_release() is some((name, release))
+    if database.state().next_release(Holds.names()) is some((name, release))
         and release.opens <= Clock.now() + planning_lead {
       if prepare(name, release.text, galleries, cap) is some(job) { return job }
     }
@@ -106,16 +107,19 @@ fn prepare(name: Name, text: Announcement, galleries: [Text], cap: Cap) -> Job? 
     any saved_state.Database<State>.change<Plan?>(_, _) returned saved { saved == job.plan }
   }
 
+  // No held release is planned, and none can be held while its plan is being saved.
+  claim before State.begin(_, begun, _, _, _) { Holds.start_planning(begun) returned true }
+  claim before save_plan { Holds.end_planning never called }
+  claim after Holds.start_planning(_) returned true { Holds.end_planning called }
+
+  if not Holds.start_planning(name) { return none }
+
   // Nothing waits between these two, so they see the same connections.
   newest_link = Links.newest_id()
   attendees = galleries.filter_map(gallery => attendee(gallery))
   prove attendees.all_distinct(each => each.gallery)
-  saved = tasks.isolated(
-    () => database.change(
-      rules.no_caller(),
-      (state, _) => state.begin(name, attendees, cap, Clock.now()),
-    )
-  ) catch e {
+  saved = save_plan(name, attendees, cap) catch e {
+    Holds.end_planning()
     Log.line("can't save the plan for {name}: {e}")
 
     // If the plan was saved after all, nothing else would end the release.
@@ -125,7 +129,17 @@ fn prepare(name: Name, text: Announcement, galleries: [Text], cap: Cap) -> Job? 
     return none
   }
 
+  Holds.end_planning()
   Job(name, text, try saved, newest_link)
+}
+
+fn save_plan(name: Name, attendees: [Attendee], cap: Cap) -> Plan? {
+  tasks.isolated(
+    () => database.change(
+      rules.no_caller(),
+      (state, _) => state.begin(name, attendees, cap, Clock.now()),
+    )
+  )
 }
 
 spec fn is_for(given: Attendee, gallery: Str, connections: [Link]) -> Bool {

@@ -8,8 +8,10 @@ import server/listener
 import server/saved_state
 import server/saved_state_disk
 import ./access { Roster }
+import ./cancellation
 import ./dispatch
 import ./gallery
+import ./holds { HoldList, Holds }
 import ./links { Links, SharedRegistry }
 import ./plan { Cap }
 import ./publisher
@@ -20,15 +22,23 @@ import ./talk
 // Only a publisher who has signed in can schedule, cancel or look up a release.
 claim never uses publisher.serve except [talk.handle_connection]
 claim never uses State.schedule except [publisher.serve]
-claim never uses State.cancel except [publisher.serve]
+claim never uses cancellation.cancel except [publisher.serve]
 claim never uses State.record except [publisher.serve]
+
+// A release is only held if a publisher tried to cancel it, and stays so until that's saved.
+claim never uses Holds.add except [cancellation.cancel]
+claim never uses Holds.remove except [cancellation.drop_finished_holds]
+claim never uses State.cancel except [cancellation.cancel, cancellation.save_if_held]
+claim never uses Holds.start_planning except [dispatch.prepare]
+claim never uses Holds.end_planning except [dispatch.prepare]
 
 // Copies are only sent for a job, and a job only comes from a saved plan.
 claim never uses sender.send_all except [dispatch.carry_out]
 claim never uses sender.Job.new except [dispatch.prepare]
 
 // All planning and sending goes through `dispatch.run`, which takes one release at a time.
-claim never uses State.begin except [dispatch.prepare]
+claim never uses State.begin except [dispatch.save_plan]
+claim never uses dispatch.save_plan except [dispatch.prepare]
 claim never uses dispatch.prepare except [dispatch.run]
 claim never uses dispatch.carry_out except [dispatch.run]
 
@@ -52,7 +62,9 @@ fn serve(address: net.Address, roster: Roster, cap: Cap) {
     port => Console.line("listening on {address.line_with_port(port)}"),
     connection => talk.handle_connection(edit connection, roster),
     talk.send_goodbye,
-    background: () => dispatch.run(roster.gallery_names(), cap),
+    background: () => {
+      _ = tasks.all(() => dispatch.run(roster.gallery_names(), cap), cancellation.save_held)
+    },
   )
   if not has_listened { tasks.quit(1) }
 }
@@ -64,7 +76,9 @@ fn main() {
   options = cli.read<Options>("broker")
   roster = access.read_roster()
   data: Path = options.data?.path() else "data"
-  with saved_state.Store = saved_state_disk.open_in(database, data), Links = SharedRegistry.new() {
+  with saved_state.Store = saved_state_disk.open_in(database, data),
+      Links = SharedRegistry.new(),
+      Holds = HoldList.new() {
     database.upkeep().run(() => serve(options.listen, roster, options.cap_ms))
   }
 }

@@ -563,7 +563,7 @@ test "whatever the disk does, a release goes out unless its cancellation got OK 
 ) {
   with_server(() => {
     names: List<Text> = ["crane", "egret", "heron"]
-    var withdrawn = Set<Text>(), late = Set<Text>()
+    var withdrawn = Set<Text>(), late = Set<Text>(), recovers = Clock.now()
     heard = releases_heard(() => {
       for i, name in names { _ = schedule(name, 2s + 700ms * i) }
       for step in steps {
@@ -576,10 +576,16 @@ test "whatever the disk does, a release goes out unless its cancellation got OK 
 
         set_disk_fault(fault, optional: true)
         wait(100ms * step.pause)
-        name = names[step.cancels else continue]
-        reply = send("press", "CANCEL {name}")
-        expect reply is "OK" | "ERR late" or (reply == "ERR down" and step.disk is :full | :failing)
-        if reply == "ERR late" { late.add(name) } else { withdrawn.add(name) }
+        is_broken = step.disk is :full | :failing
+        if step.cancels is some(i) {
+          may_fail = is_broken or (Clock.now() < recovers and not withdrawn.has(names[i]))
+          reply = send("press", "CANCEL {names[i]}")
+          expect reply is "OK" | "ERR late" or (reply == "ERR down" and may_fail)
+          if reply == "ERR late" { late.add(names[i]) } else { withdrawn.add(names[i]) }
+        }
+
+        // For a second more, the store may refuse a change without trying the disk.
+        if is_broken { recovers = Clock.now() + 1s }
       }
 
       set_disk_fault(:ok)

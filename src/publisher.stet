@@ -6,10 +6,11 @@ import server/rules
 import server/saved_state
 import server/store
 import ./access { Roster }
+import ./cancellation
 import ./links { Links }
 import ./protocol { Rejection, Request }
 import ./record
-import ./state { database, needs_canceling }
+import ./state { database }
 
 pub fn serve(edit connection: listener.Connection, roster: Roster) {
   // Nothing that a publisher asks for reaches a gallery from here.
@@ -32,6 +33,7 @@ pub fn serve(edit connection: listener.Connection, roster: Roster) {
           Log.line("can't use the store: {failure}")
           "ERR down"
         }
+        cancellation.Stopped(_) => return  // No reply is known to be true.
       }
     }
 
@@ -50,14 +52,7 @@ fn respond(request: Request, roster: Roster) -> Text {
       "OK {time.format(opens)}"
     }
     :cancel(name) => {
-      database.change(
-        rules.no_caller(),
-        (state, _) => state.cancel(name),
-      ) catch error.Error(failure) {
-        // After a failed sync, the store refuses even a change that has nothing to save.
-        if needs_canceling(database.state().status(name)) { fail failure }
-      }
-
+      cancellation.cancel(name)
       "OK"
     }
     :record(name) =>

@@ -206,20 +206,27 @@ pub fn State.record(self, name: Name) -> Record {
   Record { release, plan: @plans.get(name), outcome: @outcomes.get(name) }
 }
 
-// The scheduled release that opens first.
-pub fn State.next_release(self) -> (Name, Release)? {
-  // A release that's later, or was canceled, can't hold up one that's due.
+// The scheduled release that opens first, of those that aren't held.
+pub fn State.next_release(self, held: Set<Name>) -> (Name, Release)? {
+  // A release that's later, is held or was canceled can't hold up one that's due.
   claim if result is some((name, release)) {
-    @releases.row(name) == release and release.status is :scheduled
+    @releases.row(name) == release and release.status is :scheduled and not held.has(name)
   }
 
   claim every name: Name {
-    if @releases.row(name) is some(other) and other.status is :scheduled {
+    if @releases.row(name) is some(other) and other.status is :scheduled and not held.has(name) {
       result is some((_, release)) and release.opens <= other.opens
     }
   }
 
-  @releases.all_by(it => it.scheduled).limit(1).to_list().first()
+  // This looks further only while all that it has found are held.
+  var count: Size = 1
+  loop {
+    earliest = @releases.all_by(it => it.scheduled).limit(count).to_list()
+    if earliest.first_where(((name, _)) => not held.has(name)) is some(next) { return next }
+    if earliest.size < count { return none }
+    count *= 2
+  }
 }
 
 pub fn State.being_sent(self) -> List<Name> {

@@ -13,11 +13,25 @@ test "releases come up in the order of their times, and each is planned once" {
   var state = State {}
   _ = state.schedule("a-later", :at(noon + 2h), "x", noon)
   _ = state.schedule("b-sooner", :at(noon + 1h), "x", noon)
-  expect state.next_release() is some(("b-sooner", _))
+  expect state.next_release(Set()) is some(("b-sooner", _))
   expect state.begin("b-sooner", [], 100, noon)?.start == noon + 1h
   expect state.begin("b-sooner", [], 100, noon) is none
-  expect state.next_release() is some(("a-later", _))
+  expect state.next_release(Set()) is some(("a-later", _))
   expect state.begin("a-later", [], 100, noon + 3h)?.start == noon + 3h + 250ms
+}
+
+test "the next release is the earliest that isn't held, however many are" {
+  var state = State {}, held = Set<Name>()
+  for i in 0..9 {
+    _ = state.schedule("print-{i}", :at(noon + 1h * (i / 2)), "x", noon)
+  }
+
+  for i in 0..9 {
+    expect state.next_release(held) is some((name, _)) and name == "print-{i}"
+    held.add("print-{i}")
+  }
+
+  expect state.next_release(held) is none
 }
 
 test "each tie rotates by itself" {

@@ -4,6 +4,7 @@ import server/listener
 import server/saved_state
 import ./access { Roster }
 import ./gallery
+import ./holds { Holds }
 import ./protocol
 import ./publisher
 
@@ -18,8 +19,10 @@ pub fn options(shutdown_delay: Duration) -> listener.Options {
 }
 
 pub fn handle_connection(edit connection: listener.Connection, roster: Roster) {
-  // Only a publisher's connection can read or change the saved data, which has every release.
+  // Only a publisher's connection can read or change the saved data, which has every release, or
+  // the holds.
   claim never uses saved_state.Store except [publisher.serve]
+  claim never uses Holds except [publisher.serve]
   claim before publisher.serve { Roster.identify(roster) returned :publisher(_) }
   claim before gallery.serve(_, name) { Roster.identify(roster) returned :gallery(name) }
 
@@ -40,6 +43,7 @@ pub fn handle_connection(edit connection: listener.Connection, roster: Roster) {
 
 pub fn send_goodbye(socket: net.Conn, reason: listener.EndReason) {
   claim never uses saved_state.Store
+  claim never uses Holds
 
   match reason {
     :full => _ = Net.write(socket, "ERR busy\n")

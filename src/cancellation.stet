@@ -1,0 +1,98 @@
+// Cancels releases. Each is held back from the moment that the publisher asks, and until its
+// cancellation is on disk, however long the disk takes to recover.
+import error
+import tasks
+import server/rules
+import server/saved_state
+import ./holds { Holds, planning_ended }
+import ./protocol { Name }
+import ./state { database, needs_canceling, State, Status }
+
+const retry_interval = 1s
+
+// After a write has failed, the store refuses changes for up to a second without trying the disk.
+const store_recovery_time = 1100ms
+
+// Changes that overlap share a sync, so a slow disk doesn't take its time over each one.
+const saves_at_once = 1_000
+
+// The task was canceled before it knew whether the release could be held.
+pub data Stopped {}
+
+// Fails with the store's error only if the release is still scheduled, and is now held.
+pub fn cancel(name: Name) {
+  claim if fails error.Error { Holds.add(name) returned true }
+  claim if succeeds {
+    save(name) returned _ or hold_if_scheduled(name) returned some(:canceled)
+  }
+
+  // No other release is touched.
+  claim before Holds.add(held) { held == name }
+  claim before State.cancel(_, canceled) { canceled == name }
+
+  is_repeat = Holds.has(name)
+  try_to_cancel(name) catch error.Error(failure) {
+    // A repeat has to succeed if the disk works again, even just after one of our own retries has
+    // failed. A first request is answered at once, so as not to delay holding the next release.
+    if not is_repeat or tasks.sleep(store_recovery_time) is not :woke { fail failure }
+    try_to_cancel(name)
+  }
+}
+
+fn try_to_cancel(name: Name) {
+  _ = hold_if_scheduled(name)
+  save(name) catch error.Error(failure) {
+    // After a failed sync, the store refuses even a change that has nothing to save. The status is
+    // read again, since the release itself may have been saved only just now.
+    if needs_canceling(hold_if_scheduled(name)) { fail failure }
+  }
+}
+
+// Returns the saved status. If the release's plan is being saved, this waits to see how that ends.
+fn hold_if_scheduled(name: Name) -> Status? fails Stopped {
+  claim if succeeds { last State.status(_, name) returned result }
+  claim before Holds.add { last State.status(_, name) returned some(:scheduled) }
+
+  loop {
+    status = database.state().status(name)
+    if status != :scheduled or Holds.add(name) { return status }
+    if planning_ended.wait() is not :woke { fail Stopped {} }
+  }
+}
+
+fn save(name: Name) {
+  database.change(rules.no_caller(), (state, _) => state.cancel(name))
+}
+
+// Saves the cancellations of the held releases, and then lets go of them. Runs until it's canceled.
+pub fn save_held() {
+  claim never uses network except [saved_state.Store]
+
+  while tasks.sleep(retry_interval) is :woke {
+    drop_finished_holds()
+    unsaved = Holds.names().keys()
+    if unsaved.is_empty() { continue }
+    _ = tasks.isolated(
+      () => tasks.map(unsaved, max_tasks: saves_at_once, name => save_if_held(name))
+    ) catch e {
+      Log.line("can't save the cancellations of the held releases: {e}")
+    }
+  }
+}
+
+fn save_if_held(name: Name) {
+  claim before State.cancel(_, canceled) { Holds.has(canceled) returned true }
+
+  if Holds.has(name) { save(name) }
+}
+
+fn drop_finished_holds() {
+  // A hold lasts for as long as the saved release could be planned.
+  claim before Holds.remove(name) {
+    last State.status(_, name) returned status and status != :scheduled
+  }
+
+  for name in Holds.names() {
+    if database.state().status(name) != :scheduled { Holds.remove(name) }
+  }
+}
