@@ -551,6 +551,134 @@ test "a release whose cancellation can't be saved is held back, and canceled onc
   })
 }
 
+test "a held release doesn't keep the next one from going out, and uses nobody's turn" {
+  with_server(() => {
+    heard = releases_heard(() => {
+      opens = schedule("heron", 3s)
+      _ = schedule("egret", opens + 500ms - Clock.now())
+      set_disk_fault(:full)
+      wait(opens + 3s - Clock.now())
+      expect send("press", "CANCEL heron") == "ERR down"
+      set_disk_fault(:ok)
+      wait(5s)
+      _ = schedule("crane", 2s)
+      wait(3s)
+    })
+
+    expect heard == ["egret", "crane"]
+    expect recipients("egret") == ["kyoto", "oslo"] and recipients("crane") == ["oslo", "kyoto"]
+  })
+}
+
+test "canceling again gets ERR down while the disk fails, and OK as soon as it works" {
+  fault = each(scenarios.DiskFault.full, :error)
+  outage = 10s + 250ms * each(0..4)  // It ends at each point between two of the broker's retries.
+  with_server(() => {
+    heard = releases_heard(() => {
+      _ = schedule("ibis", 1m)
+      set_disk_fault(fault)
+      for _ in 0..2 { expect send("press", "CANCEL ibis") == "ERR down" }
+      wait(outage)
+      set_disk_fault(:ok)
+      expect send("press", "CANCEL ibis") == "OK"
+      expect entries("ibis", "status") == ["canceled"]
+      wait(1m)
+    })
+
+    expect heard == []
+  })
+}
+
+test "canceling a name that isn't in use holds nothing back" {
+  with_server(() => {
+    heard = releases_heard(() => {
+      set_disk_fault(:full, optional: true)
+      expect send("press", "CANCEL crane") == "ERR missing"
+      set_disk_fault(:ok)
+      expect send("press", "RELEASE crane now Crane in Snow").starts_with("OK ")
+      wait(2s)
+    })
+
+    expect heard == ["crane"]
+  })
+}
+
+test "a planned release goes out on time, though it's canceled while the disk is full" {
+  with_server(() => {
+    opens = Clock.now() + 15s
+    heard = with_galleries([visit("kyoto", 400ms), visit("oslo", 400ms)], () => {
+      sign_in_publisher()
+      wait(schedule("wren", opens - Clock.now()) - 500ms - Clock.now())
+      set_disk_fault(:full)
+      expect send("press", "CANCEL wren") == "ERR late"
+      wait(3s)
+      set_disk_fault(:ok)
+      wait(5s)
+    })
+
+    expect heard.all(copies => copies.size == 1 and is_on_time(copies[0].at, opens))
+    expect entries("wren", "status") == ["sent"]
+  })
+}
+
+test "a restart loses a hold, and leaves ten seconds to cancel again" {
+  notice = each(1h, 5s)
+  with_server(() => {
+    _ = releases_heard(() => {
+      _ = schedule("gull", notice)
+      set_disk_fault(:full)
+      expect send("press", "CANCEL gull") == "ERR down"
+      kill()
+    })
+
+    set_disk_fault(:ok)
+    start([])
+    close("press")
+    heard = with_galleries([visit("oslo", 0ms)], () => {
+      sign_in_publisher()
+      wait(9s)
+      expect entries("gull", "status") == ["scheduled"]
+      expect send("press", "CANCEL gull") == "OK"
+      wait(5s)
+    })
+
+    expect heard == [[]]
+  })
+}
+
+test "a cancellation is saved even if the publisher doesn't wait for the reply" {
+  with_server(() => {
+    heard = releases_heard(() => {
+      _ = schedule("heron", 3s)
+      set_disk_fault(each(scenarios.DiskFault.full, :error))
+      net.connect("127.0.0.1", scenarios.port).add("HELLO {token("press")}\nCANCEL heron\n")
+      wait(2m)
+      set_disk_fault(:ok)
+      wait(5s)
+    })
+
+    expect heard == [] and entries("heron", "status") == ["canceled"]
+  })
+}
+
+test "many cancellations are saved within five seconds, on a slow disk and just after a start" {
+  with_server(() => {
+    names = List.filled_by(40, i => "print-{i}")
+    sign_in_publisher()
+    _ = send("press", names.map(name => "RELEASE {name} 9000-01-01T12:00:00Z x").join("\n"))
+    set_disk_fault(:full)
+    expect send("press", names.map(name => "CANCEL {name}").join("\n")).count("ERR down") == 40
+    set_disk_fault(:slow(300ms))
+    wait(5s)
+    power_loss()
+    set_disk_fault(:ok)
+    start([])
+    close("press")
+    sign_in_publisher()
+    for name in names { expect entries(name, "status") == ["canceled"] }
+  })
+}
+
 type Disk = working | full | failing | slow
 type OneOfThree = Int where 0 <= it < 3
 
@@ -628,7 +756,7 @@ test "whatever fails as two cancellations race with the plan, their replies are 
 
 // ## Secrecy
 
-type Secret = nothing | far_off | about_to_be_planned | canceled
+type Secret = nothing | far_off | about_to_be_planned | canceled | held
 
 // `timed` has each line that a gallery heard, with how far into the scene that was.
 data View { replies: List<Text> = [], order: List<Text> = [], timed: List<(Text, Duration)> = [] }
@@ -651,11 +779,18 @@ fn outsiders_view(secret: Secret) -> View {
           _ = schedule("egret", began + 12s - Clock.now())
           expect send("press", "CANCEL egret") == "OK"
         }
+        :held => {
+          _ = schedule("egret", began + 17s - Clock.now())
+          wait(began + 15s - Clock.now())
+          set_disk_fault(:full)
+          expect send("press", "CANCEL egret") == "ERR down"
+        }
       }
 
       wait(began + 16s - Clock.now())
       view.replies = replies_to_guesses()
       view.order = recipients("heron")
+      if secret is :held { set_disk_fault(:ok) }
       wait(began + 19s - Clock.now())
     })
 
@@ -682,12 +817,12 @@ fn replies_to_guesses() -> List<Text> {
   replies
 }
 
-test "no gallery or stranger can tell that a release is scheduled, or was canceled" {
+test "no gallery or stranger can tell that a release is scheduled, is held or was canceled" {
   without = outsiders_view(:nothing)
   expect without.order == ["oslo", "paris", "kyoto"]
   expect without.replies.count(reply => reply.ends_with("ERR unknown")) == 8
 
-  view = outsiders_view(each(:far_off, :about_to_be_planned, :canceled))
+  view = outsiders_view(each(:far_off, :about_to_be_planned, :canceled, :held))
   expect view.replies == without.replies and view.order == without.order
   expect view.timed.map(each => each.0) == without.timed.map(each => each.0)
 
