@@ -13,8 +13,9 @@ const retry_interval = 1s
 // After a write has failed, the store refuses changes for up to a second without trying the disk.
 const store_recovery_time = 1100ms
 
-// Changes that overlap share a sync, so a slow disk doesn't take its time over each one.
-const saves_at_once = 1_000
+// Changes that overlap share a sync, so a slow disk doesn't take its time over each one. Many more
+// at once would hold up another release's copies.
+const saves_at_once = 200
 
 // The task was canceled before it knew whether the release could be held.
 pub data Stopped {}

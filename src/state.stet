@@ -222,8 +222,11 @@ pub fn State.next_release(self, held: Set<Name>) -> (Name, Release)? {
   // This looks further only while all that it has found are held.
   var count: Size = 1
   loop {
-    earliest = @releases.all_by(it => it.scheduled).limit(count).to_list()
-    if earliest.first_where(((name, _)) => not held.has(name)) is some(next) { return next }
+    earliest = @releases.all_by(it => it.scheduled).limit(count).keys()
+    if earliest.first_where(name => not held.has(name)) is some(next) {
+      return (next, @releases.get(next) else panic("the index only has saved releases"))
+    }
+
     if earliest.size < count { return none }
     count *= 2
   }
