@@ -110,7 +110,7 @@ async def make_releases(round_trips, windows):
     return {name: await finished_record(press, name) for name in windows}
 
 
-async def check_two_releases():
+async def check_two_releases(_broker):
     now = int(time.time())
     windows = {"heron": now + 13, "egret": now + 15}
     records = await make_releases(ROUND_TRIPS, windows)
@@ -118,7 +118,7 @@ async def check_two_releases():
     assert firsts == CROWD[:2], firsts
 
 
-async def check_shared_window():
+async def check_shared_window(_broker):
     """A copy that waits behind another release's adds to the head start of those that have left."""
     opens = int(time.time()) + 13
     records = await make_releases(NEAR_CROWD_ROUND_TRIPS, {f"print-{i}": opens for i in range(8)})
@@ -127,6 +127,40 @@ async def check_shared_window():
     longest = max(last - first for first, last in spans) * 1000
     print(f"with eight releases in one window, the longest head start was {longest:.0f} ms")
     assert all(last <= following for (_, last), (following, _) in zip(spans, spans[1:]))
+
+
+async def check_held_releases(broker):
+    """Cancels 10,000 releases while no file can be written. One more isn't canceled."""
+    listener = asyncio.create_task(listen(await Client.sign_in("gallery", "near"), 0, count=1))
+    press = await Client.sign_in("publisher", "press")
+    names = [f"held-{i}" for i in range(10_000)]
+    publishers = [await Client.sign_in("publisher", "press") for _ in range(200)]
+
+    async def ask_about_all(request):
+        async def ask_share(i):
+            return [await publishers[i].ask(request(name)) for name in names[i :: len(publishers)]]
+
+        shares = await asyncio.gather(*map(ask_share, range(len(publishers))))
+        return {reply for share in shares for reply in share}
+
+    opens = datetime.fromtimestamp(int(time.time()) + 13, timezone.utc)
+    replies = await ask_about_all(lambda name: f"RELEASE {name} {opens.isoformat()} {TEXT}")
+    assert all(reply.startswith("OK ") for reply in replies), replies
+    assert (await press.ask(f"RELEASE kept {opens.isoformat()} {TEXT}")).startswith("OK ")
+
+    limits = resource.prlimit(broker.pid, resource.RLIMIT_FSIZE)
+    resource.prlimit(broker.pid, resource.RLIMIT_FSIZE, (0, limits[1]))
+    assert await ask_about_all(lambda name: f"CANCEL {name}") == {"ERR down"}
+    await asyncio.sleep(opens.timestamp() + 1 - time.time())
+    resource.prlimit(broker.pid, resource.RLIMIT_FSIZE, limits)
+
+    mended = time.time()
+    assert [line for line, _ in await listener] == [f"ANNOUNCE kept {TEXT}"]
+    for name in names:
+        while (status := (await press.ask_for_listing(f"RECORD {name}"))[0][1]) == "scheduled":
+            await asyncio.sleep(0.1)
+        assert status == "canceled", status
+    print(f"10,000 held releases were canceled, and read back, in {time.time() - mended:.1f} s")
 
 
 async def with_broker(check):
@@ -138,10 +172,11 @@ async def with_broker(check):
             "GALLERIES": ",".join(f"{name}:{token(name)}" for name in ROUND_TRIPS),
         },
         stdout=asyncio.subprocess.PIPE,
+        restore_signals=False,  # So that a write beyond the limit fails, and doesn't raise SIGXFSZ.
     )
     try:
         assert (await broker.stdout.readline()).startswith(b"listening on")
-        await asyncio.wait_for(check(), 50)
+        await asyncio.wait_for(check(broker), 50)
     finally:
         broker.terminate()
         await broker.wait()
@@ -152,3 +187,4 @@ _, max_files = resource.getrlimit(resource.RLIMIT_NOFILE)
 resource.setrlimit(resource.RLIMIT_NOFILE, (min(max_files, 8192), max_files))
 asyncio.run(with_broker(check_two_releases))
 asyncio.run(with_broker(check_shared_window))
+asyncio.run(with_broker(check_held_releases))
