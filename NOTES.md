@@ -1,7 +1,7 @@
 # Notes
 
 ## Open questions about the spec
-- **Should a cancellation that can't be saved still hold a release back?** For now it doesn't. If the disk is full, `CANCEL` gets `ERR down`, and the release goes out once there's room, perhaps before the publisher can try again.
+None.
 
 ## Rules that must always hold
 1. No copy leaves before the release window opens.
@@ -10,7 +10,9 @@
 4. Extra connections never earn a gallery an earlier copy, though one that leaves its tie keeps its turn.
 5. Galleries with equal delays take turns going first across releases.
 6. The publisher has a record of every planned and actual send, and nobody can change it. A crash may lose a release's actual sends, as long as its status says `interrupted`.
-7. Only the publisher can schedule a release, or learn of one before it's sent.
+7. Only the publisher can schedule a release, or learn of one before it's sent. No gallery or stranger is told anything of a held release.
+8. Once `CANCEL` has been answered `OK`, no copy of that release ever leaves. Once it has been answered `ERR down`, none leaves until the broker is restarted, and none ever if the cancellation was saved by then.
+9. A release that nobody tried to cancel is never held back or canceled.
 
 ## Other rules that a user would notice
 - Delays are whole milliseconds, rounded down. Galleries tie if their head starts are equal, so those beyond the cap count as equal, and take turns.
@@ -21,6 +23,9 @@
 - A gallery that leaves its tie, by going offline or opening a quicker connection, keeps its turn for when it rejoins.
 - A plan starts at least 250 ms after it's made, so a release for `now` leaves that much later. If its start is missed, as with a slow disk, every copy moves by as much.
 - No copy leaves until its plan is on disk. While the disk is full, releases wait.
+- A `CANCEL` that arrives while its release's plan is being saved waits for that. It gets `ERR late` if the plan was saved, and otherwise holds the release back. If the save is cut off and turns out to have worked, the release ends up `interrupted`, with its turn used and no copy sent.
+- While the disk fails, `ERR missing`, `ERR late` and `OK` for a canceled release go by what's known to be saved, as `RECORD` does, and hold nothing back.
+- For up to a second after the disk works again, a `RELEASE` or a first `CANCEL` may still get `ERR down`. A repeated `CANCEL` waits that second out, so its `ERR down` takes that long.
 - Releases are sent one at a time, earliest window first, so those that share a window go out one after another. One that's already planned keeps its place, so it can delay a release for `now` by about a second plus the cap.
 - A release that came due while the broker was down still goes out, however late. A gallery that's offline when a release goes out is `missed`, and gets no copy later.
 - A release that's cut off is `interrupted`, even if no copy had left, and the broker doesn't start it over. A crash cuts one off, and so does a shutdown if the disk takes over two seconds to save its plan.
