@@ -62,6 +62,10 @@ fn hold_if_scheduled(name: Name) -> Status? fails Stopped {
 }
 
 fn save(name: Name) {
+  claim if succeeds {
+    State.cancel(_, name) returned _ and saved_state.Database.change returned _
+  }
+
   database.change(rules.no_caller(), (state, _) => state.cancel(name))
 }
 
