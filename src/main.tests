@@ -754,6 +754,36 @@ test "whatever fails as two cancellations race with the plan, their replies are 
   })
 }
 
+// ## Closing times
+
+test "a window has to be well formed and five seconds long, and its record has both ends" {
+  with_server(() => {
+    sign_in_publisher()
+    expect send("press", "RELEASE a 2030-03-01T12:00:00Z/2030-03-01T12:00:05Z x")
+      == "OK 2030-03-01T12:00:00.000Z"
+    for (request, reply) in [
+      ("b 2030-03-01T12:00:00Z/2030-03-01T12:00:04.999Z", "ERR window"),
+      ("b 2030-03-01T12:00:00Z/2030-03-01T11:00:00Z", "ERR window"),
+      ("b now/2020-01-01T00:00:00Z", "ERR window"),
+      ("b now/now", "ERR time"),
+      ("b now/", "ERR time"),
+      ("b /2030-03-01T12:00:00Z", "ERR time"),
+      ("b 1999-01-01T00:00:00Z/1999-01-01T00:00:01Z", "ERR past"),
+      ("a now/2020-01-01T00:00:00Z", "ERR exists"),
+    ] {
+      expect send("press", "RELEASE {request} x") == reply
+    }
+
+    expect send("press", "RECORD a").lines() == [
+      "OK 4",
+      "status scheduled",
+      "opens 2030-03-01T12:00:00.000Z",
+      "closes 2030-03-01T12:00:05.000Z",
+      "text x",
+    ]
+  })
+}
+
 // ## Secrecy
 
 type Secret = nothing | far_off | about_to_be_planned | canceled | held

@@ -26,6 +26,7 @@ pub type Rejection =
   | time     // The time is malformed.
   | text     // The announcement is empty, is too long, or has a control character or line break.
   | past     // The time has already passed.
+  | window   // The window would be open for less than five seconds.
   | exists   // A release already has that name.
   | missing  // No release has that name.
   | late     // The release has been planned, so it can't be canceled.
@@ -34,7 +35,7 @@ pub type Opening = now | at(Moment)
 
 // What a publisher may ask.
 pub type Request =
-  | release(name: Name, opening: Opening, text: Announcement)
+  | release(name: Name, opening: Opening, closes: Moment?, text: Announcement)
   | cancel(name: Name)
   | record(name: Name)
   | galleries
@@ -56,8 +57,14 @@ pub fn parse_request(line: [u8]) -> Request {
 
 fn parse_release(arguments: [u8]) -> Request {
   (name, rest) = arguments.cut(' ')
-  (opening, text) = (rest else []).cut(' ')
-  :release(parse_name(name), parse_opening(opening), parse_announcement(text else []))
+  (window, text) = (rest else []).cut(' ')
+  (opening, closes) = window.cut('/')
+  :release(
+    parse_name(name),
+    parse_opening(opening),
+    closes.map(word => parse_time(word)),
+    parse_announcement(text else []),
+  )
 }
 
 fn parse_name(word: [u8]) -> Name {
@@ -65,8 +72,10 @@ fn parse_name(word: [u8]) -> Name {
 }
 
 fn parse_opening(word: [u8]) -> Opening {
-  if word == "now" { :now } else { :at(time.parse(word) else fail Rejection.time) }
+  if word == "now" { :now } else { :at(parse_time(word)) }
 }
+
+fn parse_time(word: [u8]) -> Moment { time.parse(word) else fail Rejection.time }
 
 fn parse_announcement(bytes: [u8]) -> Announcement {
   text = bytes.utf8() else fail Rejection.text

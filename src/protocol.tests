@@ -2,9 +2,19 @@ import unicode
 
 test "a release has a name, a time and the rest of the line as its text" {
   expect parse_request("RELEASE heron now Héron,  1 of 40")
-    == :release("heron", :now, "Héron,  1 of 40")
+    == :release("heron", :now, none, "Héron,  1 of 40")
   expect parse_request("RELEASE heron 1970-01-01T01:00:02+01:00 x")
-    == :release("heron", :at(Moment.from_seconds(2)), "x")
+    == :release("heron", :at(Moment.from_seconds(2)), none, "x")
+}
+
+test "a window may have a closing time, which can't be now" {
+  expect parse_request("RELEASE heron now/1970-01-01T01:00:09+01:00 a/b")
+    == :release("heron", :now, Moment.from_seconds(9), "a/b")
+
+  end = "2030-03-01T12:00:00Z"
+  for window in ["/", "now/", "now/now", "/{end}", "soon/{end}", "now/{end}/", "now/{end}/{end}"] {
+    expect parse_request("RELEASE heron {window} x") fails :time
+  }
 }
 
 test "a malformed release is refused, with the part that's wrong" {
@@ -34,7 +44,7 @@ test "of all characters, a text is refused for just those that Unicode calls con
     if unicode.category(char) is :control | :line_separator | :paragraph_separator {
       expect parse_request(line) fails :text
     } else {
-      expect parse_request(line) == :release("heron", :now, "a{char}b")
+      expect parse_request(line) == :release("heron", :now, none, "a{char}b")
     }
   }
 }

@@ -43,11 +43,11 @@ pub fn serve(edit connection: listener.Connection, roster: Roster) {
 
 fn respond(request: Request, roster: Roster) -> Text {
   match request {
-    :release(name, opening, text) => {
+    :release(name, opening, closes, text) => {
       // The store's `tx.now` won't do, since it stands still for a while if the clock is set back.
       opens = database.change(
         rules.no_caller(),
-        (state, _) => state.schedule(name, opening, text, Clock.now()),
+        (state, _) => state.schedule(name, opening, text, Clock.now(), closes),
       )
       "OK {time.format(opens)}"
     }

@@ -17,15 +17,14 @@ pub fn lines(record: Record) -> List<Text> {
 
   claim result.size
     == 3
+      + (if record.release.closes is none { 0 } else { 1 })
       + (if record.plan is some(plan) { 1 + plan.slots.size } else { 0 })
       + (if record.outcome is some(outcome) { outcome.sends.size + outcome.missed.size } else { 0 })
 
   release = record.release
-  var out: List<Text> = [
-    "status {release.status.name}",
-    "opens {time.format(release.opens)}",
-    "text {release.text}",
-  ]
+  var out: List<Text> = ["status {release.status.name}", "opens {time.format(release.opens)}"]
+  if release.closes is some(closes) { out.push("closes {time.format(closes)}") }
+  out.push("text {release.text}")
   if record.plan is some(plan) {
     out.push("cap {plan.cap}ms")
     for slot in plan.slots { out.push(describe_slot(plan, slot)) }

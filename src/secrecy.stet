@@ -8,6 +8,7 @@ pub fn keeps_secret(
   round: Round,
   secret: Name,
   opening: Opening,
+  closes: Moment?,
   text: Announcement,
   now: Moment,
   is_canceled: Bool,
@@ -16,7 +17,7 @@ pub fn keeps_secret(
 
   if secret == round.name { return true }
   var without = copy state
-  _ = state.schedule(secret, opening, text, now) catch _ {}
+  _ = state.schedule(secret, opening, text, now, closes) catch _ {}
   if is_canceled {
     state.cancel(secret) catch _ {}
   }

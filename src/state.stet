@@ -10,6 +10,8 @@ import ./protocol { Announcement, Name, Opening, Rejection }
 // A plan starts at least this far ahead, so that it's on disk in time.
 const time_to_save = 250ms
 
+const shortest_window = 5s
+
 pub type Status =
   | scheduled    // It has no plan yet.
   | canceled     // The publisher withdrew it before it was planned.
@@ -17,7 +19,12 @@ pub type Status =
   | sent         // Its outcome is saved.
   | interrupted  // The broker failed while it was sending, so nobody knows which copies left.
 
-pub data Release { opens: Moment, text: Announcement, status: Status = :scheduled }
+pub data Release {
+  opens: Moment,
+  text: Announcement,
+  status: Status = :scheduled,
+  closes: Moment? = none,
+}
 
 // A copy that the system accepted for one of a gallery's connections.
 pub data Send { gallery: Text, at: Moment }
@@ -56,6 +63,7 @@ pub State is saved_state.Stored {
       old_release = was else return true
       is_now is some(release)
         and release.opens == old_release.opens
+        and release.closes == old_release.closes
         and release.text == old_release.text
         and may_follow(old_release.status, release.status)
     })
@@ -155,12 +163,17 @@ pub fn State.schedule(
   opening: Opening,
   text: Announcement,
   now: Moment,
+  closes: Moment? = none,
 ) -> Moment {
-  // It's refused only if the name is taken or the time has passed, and is saved as it was given.
-  claim fails == ((old @releases).row(name) is not none or (opening is :at(asked) and asked < now))
+  // It's refused only if the name is taken, the time has passed or the window is too short, and is
+  // saved as it was given.
+  claim fails
+    == ((old @releases).row(name) is not none
+      or (opening is :at(asked) and asked < now)
+      or (closes is some(end) and end - (if opening is :at(asked) { asked } else { now }) < 5s))
   claim if succeeds {
     result == (if opening is :at(asked) { asked } else { now })
-      and @releases.row(name) == Release { opens: result, text, status: :scheduled }
+      and @releases.row(name) == Release { opens: result, text, status: :scheduled, closes }
   }
 
   if @releases.has(name) { fail Rejection.exists }
@@ -171,7 +184,8 @@ pub fn State.schedule(
 
   // A mistyped date mustn't send an announcement at once.
   if opens < now { fail Rejection.past }
-  @releases.insert(name, Release { opens, text })
+  if closes is some(end) and end - opens < shortest_window { fail Rejection.window }
+  @releases.insert(name, Release { opens, text, closes })
   opens
 }
 
