@@ -10,9 +10,9 @@ import server/saved_state
 import ./holds { Holds }
 import ./links { Link, Links }
 import ./plan { Cap, Plan }
-import ./protocol { Announcement, Name }
+import ./protocol { Name }
 import ./sender { Job }
-import ./state { Attendee, database, Outcome, State }
+import ./state { Attendee, database, Outcome, Release, State }
 
 // How long before its window a release is planned.
 const planning_lead = 1s
@@ -53,17 +53,15 @@ pub fn run(galleries: [Text], cap: Cap) {
 fn next_job(galleries: [Text], cap: Cap) -> Job? {
   proved require galleries.all_distinct(gallery => gallery)
 
-  // A job has its own release's text.
-  claim before prepare(name, text, _, _) {
-    last State.next_release returned some((found, release))
-      and found == name
-      and release.text == text
+  // A job has its own release's text and closing time.
+  claim before prepare(name, given, _, _) {
+    last State.next_release returned some((found, release)) and found == name and release == given
   }
 
   while not listener.is_stopping() {
     if database.state().next_release(Holds.names()) is some((name, release))
         and release.opens <= Clock.now() + planning_lead {
-      if prepare(name, release.text, galleries, cap) is some(job) { return job }
+      if prepare(name, release, galleries, cap) is some(job) { return job }
     }
 
     if tasks.sleep(poll_interval) is not :woke { break }
@@ -72,7 +70,7 @@ fn next_job(galleries: [Text], cap: Cap) -> Job? {
   none
 }
 
-fn prepare(name: Name, text: Announcement, galleries: [Text], cap: Cap) -> Job? {
+fn prepare(name: Name, release: Release, galleries: [Text], cap: Cap) -> Job? {
   proved require galleries.all_distinct(gallery => gallery)
 
   // The plan is made from the galleries that are connected, each with all of its connections.
@@ -97,7 +95,8 @@ fn prepare(name: Name, text: Announcement, galleries: [Text], cap: Cap) -> Job? 
   // A job has the plan that was made for its release, and that plan is on disk.
   claim if result is some(job) {
     job.name == name
-      and job.text == text
+      and job.text == release.text
+      and job.closes == release.closes
       and any State.begin(_, begun, _, used_cap, _) returned plan {
         begun == name and used_cap == cap and plan == job.plan
       }
@@ -130,7 +129,7 @@ fn prepare(name: Name, text: Announcement, galleries: [Text], cap: Cap) -> Job? 
   }
 
   Holds.end_planning()
-  Job(name, text, try saved, newest_link)
+  Job(name, release, try saved, newest_link)
 }
 
 fn save_plan(name: Name, attendees: [Attendee], cap: Cap) -> Plan? {

@@ -784,6 +784,63 @@ test "a window has to be well formed and five seconds long, and its record has b
   })
 }
 
+const kyoto_and_oslo: List<Visit> = [visit("kyoto", 240ms), visit("oslo", 30ms)]
+
+fn schedule_window(name: Str, opens: Moment, length: Duration = 60s) {
+  window = "{time.format(opens)}/{time.format(opens + length)}"
+  expect send("press", "RELEASE {name} {window} Edition of 40") == "OK {time.format(opens)}"
+}
+
+fn wait_until(moment: Moment) { wait(moment - Clock.now()) }
+
+// The releases that each visit heard of, in order.
+fn names_heard(heard: [List<Heard>]) -> List<Text> {
+  heard.map(copies => copies.map(each => release_name(each)).join(" "))
+}
+
+// Runs `scene` with a publisher signed in, and "heron" scheduled for a minute's window, whose
+// opening it passes. That's 15 s from now, and the visits' times count from then, if they're given.
+fn with_heron(visits: [Visit], scene: fn(Moment)) -> List<List<Heard>> {
+  opens = Clock.now() + 15s
+  timed = visits.map(each => {
+    Visit { ..each, arrives: if each.arrives == 0s { 0s } else { 15s + each.arrives } }
+  })
+
+  with_galleries(timed, () => {
+    sign_in_publisher()
+    schedule_window("heron", opens)
+    scene(opens)
+  })
+}
+
+test "a round that runs late drops just the copies that would leave at or after the closing time" {
+  with_server(flags: ["--cap-ms", "2000"], () => {
+    opens = Clock.now() + 15s
+    heard = with_galleries([visit("kyoto", 4s), visit("oslo", 0ms)], () => {
+      sign_in_publisher()
+      schedule_window("heron", opens, 5s)
+      set_disk_fault(:slow(5s))  // The round starts about four seconds late.
+      wait_until(opens + 15s)
+    })
+
+    expect names_heard(heard) == ["heron", ""] and opens + 3s < heard[0][0].at < opens + 5s
+    expect entries("heron", "status") == ["sent"] and recipients("heron") == ["kyoto"]
+    expect entries("heron", "missed") == ["oslo", "paris"]
+  })
+}
+
+test "if the clock is set past the closing time during a round, the other copies are dropped" {
+  with_server(() => {
+    heard = with_heron(kyoto_and_oslo, opens => {
+      wait_until(opens + 80ms)
+      scenarios.move_clock(1m)
+      wait(5s)
+    })
+
+    expect names_heard(heard) == ["heron", ""] and recipients("heron") == ["kyoto"]
+  })
+}
+
 // ## Secrecy
 
 type Secret = nothing | far_off | about_to_be_planned | canceled | held

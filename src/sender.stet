@@ -7,21 +7,22 @@ import ./delay { Milliseconds }
 import ./links { Link, LinkId, Links }
 import ./plan { Plan, Slot }
 import ./protocol { Announcement, Name }
-import ./state { Outcome, Send }
+import ./state { Outcome, Release, Send }
 
 // `newest_link` is the last connection that had signed in when the plan was made.
 pub type Job {
   pub readonly name: Name,
   pub readonly text: Announcement,
+  pub readonly closes: Moment?,
   pub readonly plan: Plan,
   pub readonly newest_link: LinkId,
 }
   claim @plan.is_in_order() and @plan.has_one_slot_each()
 
-pub fn Job.new(name: Name, text: Announcement, plan: Plan, newest_link: LinkId) -> Job {
+pub fn Job.new(name: Name, release: Release, plan: Plan, newest_link: LinkId) -> Job {
   proved require plan.is_in_order() and plan.has_one_slot_each()
 
-  Job { name, text, plan, newest_link }
+  Job { name, text: release.text, closes: release.closes, plan, newest_link }
 }
 
 // The task was canceled, so some copies weren't sent.
@@ -37,37 +38,44 @@ pub fn send_all(job: Job, galleries: [Text]) -> Outcome fails Stopped {
     any Clock.now() returned now { now >= job.plan.start }
   }
 
+  // Nor once it has reached the closing time.
+  claim before Net.write_some(_, _) {
+    if job.closes is some(closes) { last Clock.now() returned now and now < closes }
+  }
+
+  claim before send_copy(_, _, _, closes) { closes == job.closes }
+
   claim never uses network except [send_copy]
   claim never uses Timer except [wait_for_start, wait_until]
   claim never uses tasks
 
   // Every copy is timed from one instant, which isn't before the plan's start.
   claim wait_for_start.calls.size <= 1
-  claim before send_copy(_, _, origin) { wait_for_start(job.plan.start) returned origin }
+  claim before send_copy(_, _, origin, _) { wait_for_start(job.plan.start) returned origin }
 
   // No copy leaves before it's due, so none gets more than its head start.
-  claim before send_copy(link, _, origin) {
+  claim before send_copy(link, _, origin, _) {
     any Clock.monotonic() returned now { now >= job.due(link, origin) }
   }
 
   // Nor is one held back for any later time, which would add to the others' head starts.
-  claim before send_copy(link, _, origin) {
+  claim before send_copy(link, _, origin, _) {
     every wait_until(due) returned _ { due <= job.due(link, origin) }
   }
 
   // So only a busy machine can put two copies more than the cap apart.
-  claim before send_copy(_, _, origin) {
+  claim before send_copy(_, _, origin, _) {
     every wait_until(due) returned _ { due <= origin.steady + Duration.from_ms(job.plan.cap) }
   }
 
   // They leave in the plan's order, and none follows a copy that has a smaller head start.
-  claim before send_copy(link, _, _) {
-    every send_copy(earlier, _, _) returned _ {
+  claim before send_copy(link, _, _, _) {
+    every send_copy(earlier, _, _, _) returned _ {
       job.place(earlier) <= job.place(link) and job.head_start(earlier) >= job.head_start(link)
     }
   }
 
-  claim before send_copy(_, line, _) { line == "ANNOUNCE {job.name} {job.text}" }
+  claim before send_copy(_, line, _, _) { line == "ANNOUNCE {job.name} {job.text}" }
 
   // No connection is left out.
   claim if succeeds {
@@ -95,7 +103,7 @@ pub fn send_all(job: Job, galleries: [Text]) -> Outcome fails Stopped {
   line = "ANNOUNCE {job.name} {job.text}"
   var sends = List<Send>()
   for done, slot in job.plan.slots {
-    invariant every send_copy(earlier, _, _) returned _ { job.place(earlier) < done }
+    invariant every send_copy(earlier, _, _, _) returned _ { job.place(earlier) < done }
     invariant every wait_until(due) returned _ {
       any i in 0..done { due == origin.steady + job.plan.offset(job.plan.slots[i]) }
     }
@@ -111,10 +119,10 @@ pub fn send_all(job: Job, galleries: [Text]) -> Outcome fails Stopped {
       }
 
       invariant sends == accepted_copies()
-      invariant every send_copy(earlier, _, _) returned _ { job.place(earlier) <= done }
+      invariant every send_copy(earlier, _, _, _) returned _ { job.place(earlier) <= done }
 
       prove if link.id <= job.newest_link { job.place(link) == done }
-      if link.id <= job.newest_link and send_copy(link, line, origin) is some(send) {
+      if link.id <= job.newest_link and send_copy(link, line, origin, job.closes) is some(send) {
         sends.push(send)
       }
     }
@@ -130,7 +138,7 @@ pub fn send_all(job: Job, galleries: [Text]) -> Outcome fails Stopped {
     invariant every i in 0..at { send_copy(newcomers[i]) called }
     invariant sends == accepted_copies()
 
-    if send_copy(link, line, origin) is some(send) { sends.push(send) }
+    if send_copy(link, line, origin, job.closes) is some(send) { sends.push(send) }
   }
 
   reached = Set.of(sends.map(send => send.gallery))
@@ -160,9 +168,19 @@ spec fn Job.has_served(self, slot: Slot) -> Bool {
 
 spec fn accepted_copies() -> [Send] { send_copy.calls.filter_map(call => call.result else none) }
 
-// Returns none if the connection has closed, or has no room.
-fn send_copy(link: Link, line: Str, origin: Origin) -> Send? {
-  claim Net.write_some.calls.size == 1
+// Returns none if the window or the connection has closed, or the connection has no room.
+fn send_copy(link: Link, line: Str, origin: Origin, closes: Moment?) -> Send? {
+  // It's written once, unless one of the clocks has reached the closing time.
+  claim Net.write_some.calls.size <= 1
+  claim Net.write_some called
+    or (closes is some(end)
+      and ((any Clock.now() returned now { now >= end })
+        or any Clock.monotonic() returned now { origin.wall + (now - origin.steady) >= end }))
+  claim before Net.write_some(_, _) {
+    if closes is some(end) { last Clock.now() returned now and now < end }
+  }
+
+  claim if result is some(send) and closes is some(end) { send.at < end }
   claim before Net.write_some(socket, bytes) {
     socket == link.socket and bytes == line.bytes + ['\n']
   }
@@ -177,6 +195,9 @@ fn send_copy(link: Link, line: Str, origin: Origin) -> Send? {
   claim before Clock.monotonic { Net.write_some never called }
 
   at = origin.wall + (Clock.monotonic() - origin.steady)
+
+  // The wall clock may have been set either way since the origin, so both times have to be early.
+  if closes is some(end) and max(at, Clock.now()) >= end { return none }
   if links.write_line(link.socket, line) { Send { gallery: link.gallery, at } } else { none }
 }
 
