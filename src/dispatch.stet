@@ -7,6 +7,7 @@ import tasks
 import server/listener
 import server/rules
 import server/saved_state
+import ./expiry
 import ./holds { Holds }
 import ./links { Link, Links }
 import ./plan { Cap, Plan }
@@ -45,7 +46,12 @@ pub fn run(galleries: [Text], cap: Cap) {
 
   for name in database.state().being_sent() { save_outcome(name, none) }
 
-  if tasks.sleep(warm_up) is not :woke { return }
+  ready = Clock.monotonic() + warm_up
+  while Clock.monotonic() < ready {
+    expiry.expire_overdue(cap)
+    if tasks.sleep(poll_interval) is not :woke { return }
+  }
+
   while next_job(galleries, cap) is some(job) { carry_out(job, galleries) }
 }
 
@@ -59,6 +65,7 @@ fn next_job(galleries: [Text], cap: Cap) -> Job? {
   }
 
   while not listener.is_stopping() {
+    expiry.expire_overdue(cap)
     if database.state().next_release(Holds.names()) is some((name, release))
         and release.opens <= Clock.now() + planning_lead {
       if prepare(name, release, galleries, cap) is some(job) { return job }

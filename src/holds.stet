@@ -11,25 +11,25 @@ pub shared port Holds = HoldList { add, remove, has, names, start_planning, end_
 
 pub const planning_ended = tasks.Notify.new()
 
-// `planning` is the release whose plan is being saved.
-pub type HoldList { held: Set<Name> = Set(), planning: Name? = none }
+// `planning` has the release whose plan is being saved, or those whose expiry is.
+pub type HoldList { held: Set<Name> = Set(), planning: Set<Name> = Set() }
   // Whichever comes first, a hold or a plan, shuts the other out.
-  claim if @planning is some(name) { not @held.has(name) }
+  claim every name in @planning { not @held.has(name) }
 
 pub fn HoldList.new() -> HoldList {
-  claim result.held.is_empty() and result.planning is none
+  claim result.held.is_empty() and result.planning.is_empty()
 
   HoldList {}
 }
 
 // Returns false, and holds nothing, while this release's plan is being saved.
 pub fn HoldList.add(edit self, name: Name) -> Bool {
-  claim result == (old @planning != name) and @planning == old @planning
+  claim result == not @planning.has(name) and @planning == old @planning
   claim every each: Name {
     @held.has(each) == ((old @held).has(each) or (result and each == name))
   }
 
-  if @planning == name { return false }
+  if @planning.has(name) { return false }
   @held.add(name)
   true
 }
@@ -48,16 +48,18 @@ pub fn HoldList.names(self) -> Set<Name> { @held }
 // Returns false if the release is held.
 pub fn HoldList.start_planning(edit self, name: Name) -> Bool {
   claim result == not @held.has(name) and @held == old @held
-  claim if result { @planning == name }
+  claim every each: Name {
+    @planning.has(each) == ((old @planning).has(each) or (result and each == name))
+  }
 
   if @held.has(name) { return false }
-  @planning = name
+  @planning.add(name)
   true
 }
 
 pub fn HoldList.end_planning(edit self) {
-  claim @planning is none and @held == old @held
+  claim @planning.is_empty() and @held == old @held
 
-  @planning = none
+  @planning = Set()
   planning_ended.wake_all()
 }

@@ -10,6 +10,7 @@ import server/saved_state_disk
 import ./access { Roster }
 import ./cancellation
 import ./dispatch
+import ./expiry
 import ./gallery
 import ./holds { HoldList, Holds }
 import ./links { Links, SharedRegistry }
@@ -29,8 +30,9 @@ claim never uses State.record except [publisher.serve]
 claim never uses Holds.add except [cancellation.cancel]
 claim never uses Holds.remove except [cancellation.drop_finished_holds]
 claim never uses State.cancel except [cancellation.cancel, cancellation.save_if_held]
-claim never uses Holds.start_planning except [dispatch.prepare]
-claim never uses Holds.end_planning except [dispatch.prepare]
+claim never uses State.expire except [expiry.expire_overdue]
+claim never uses Holds.start_planning except [dispatch.prepare, expiry.expire_overdue]
+claim never uses Holds.end_planning except [dispatch.prepare, expiry.expire_overdue]
 
 // Copies are only sent for a job, and a job only comes from a saved plan.
 claim never uses sender.send_all except [dispatch.carry_out]

@@ -841,6 +841,77 @@ test "if the clock is set past the closing time during a round, the other copies
   })
 }
 
+fn restart() {
+  start([])
+  close("press")
+  sign_in_publisher()
+}
+
+test "a release whose window ran out during an outage expires, and uses nobody's turn" {
+  with_server(() => {
+    opens = Clock.now() + 25s
+    sign_in_publisher()
+    schedule_window("heron", opens)
+    wait_until(opens - 10s)
+    kill()
+    wait_until(opens + 55s)
+    restart()
+    heard = with_galleries([visit("oslo", 40ms), visit("kyoto", 40ms)], () => {
+      wait_until(opens + 59s)
+      expect entries("heron", "status") == ["scheduled"]
+      wait_until(opens + 60s)  // The broker is still in its first ten seconds.
+      expect entries("heron", "status") == ["expired"]
+      wait_until(opens + 70s)
+      expect send("press", "RECORD heron").lines() == [
+        "OK 4",
+        "status expired",
+        "opens {time.format(opens)}",
+        "closes {time.format(opens + 60s)}",
+        "text Edition of 40",
+      ]
+      expect send("press", "CANCEL heron") == "ERR late"
+      wait_until(schedule("egret", 2s) + 1s)
+    })
+
+    expect names_heard(heard) == ["egret", "egret"] and recipients("egret") == ["kyoto", "oslo"]
+  })
+}
+
+test "when the disk outlasts their windows, a held release ends canceled and another expires" {
+  fault = each(scenarios.DiskFault.full, :error)
+  cancels_after = each(1s, 10s)
+  with_server(() => {
+    heard = releases_heard(() => {
+      opens = Clock.now() + 2s
+      for name in ["heron", "egret"] { schedule_window(name, opens, 5s) }
+      _ = schedule("wren", 3s)
+      set_disk_fault(fault)
+      wait_until(opens + cancels_after)
+      expect send("press", "CANCEL heron") == "ERR down"
+      wait_until(opens + 15s)
+      set_disk_fault(:ok)
+      wait(5s)
+    })
+
+    expect heard == ["wren"]
+    expect entries("heron", "status") == ["canceled"] and entries("egret", "status") == ["expired"]
+  })
+}
+
+test "of many releases that share a short window, those that don't fit expire" {
+  with_server(() => {
+    names = List.filled_by(20, i => "print-{i.zero_pad(2)}")
+    heard = releases_heard(() => {
+      opens = Clock.now() + 5s
+      for name in names { schedule_window(name, opens, 5s) }
+      wait_until(opens + 6s)
+    })
+
+    expect heard == names[..13]  // They're 400 ms apart, and each takes 150 ms.
+    for name in names[13..] { expect entries(name, "status") == ["expired"] }
+  })
+}
+
 // ## Secrecy
 
 type Secret = nothing | far_off | about_to_be_planned | canceled | held

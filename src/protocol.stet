@@ -29,7 +29,7 @@ pub type Rejection =
   | window   // The window would be open for less than five seconds.
   | exists   // A release already has that name.
   | missing  // No release has that name.
-  | late     // The release has been planned, so it can't be canceled.
+  | late     // The release has been planned or has expired, so it can't be canceled.
 
 pub type Opening = now | at(Moment)
 

@@ -18,12 +18,22 @@ pub type Status =
   | sending      // Its plan is saved, and copies may have left.
   | sent         // Its outcome is saved.
   | interrupted  // The broker failed while it was sending, so nobody knows which copies left.
+  | expired      // Its first round no longer fitted before its closing time.
 
 pub data Release {
   opens: Moment,
   text: Announcement,
   status: Status = :scheduled,
   closes: Moment? = none,
+}
+
+// When a round that's planned now would start.
+pub fn Release.start(self, now: Moment) -> Moment { max(@opens, now + time_to_save) }
+
+// Whether all of a round's copies would be due before the closing time.
+pub fn Release.fits(self, start: Moment, cap: Cap) -> Bool {
+  closes = @closes else return true
+  start + Duration.from_ms(cap) < closes
 }
 
 // A copy that the system accepted for one of a gallery's connections.
@@ -36,11 +46,15 @@ pub data Record { release: Release, plan: Plan?, outcome: Outcome? }
 
 data LastTurn { plan_number: Size }
 
-data ReleaseIndexes { scheduled: store.Index<Moment> }
+data ReleaseIndexes {
+  scheduled: store.Index<Moment>,  // by opening
+  expiring: store.Index<Moment>,   // those that are scheduled, by closing time
+}
 
 ReleaseIndexes is store.Indexes<Name, Release> {
   fn add_keys(edit self, _name: Name, release: Release) {
     if release.status is :scheduled { @scheduled.add(release.opens) }
+    if release.status is :scheduled and release.closes is some(closes) { @expiring.add(closes) }
   }
 }
 
@@ -77,12 +91,14 @@ pub State is saved_state.Stored {
     kept_record_fixed = tx.keeps_rule("a record is never changed or removed", is_record_fixed)
     proved require kept_record_fixed
 
-    starts_in_window = after.plans.all_changes(before.plans, (name, _, is_now) => {
+    is_in_window = after.plans.all_changes(before.plans, (name, _, is_now) => {
       plan = is_now else return true
-      after.releases.get(name) is some(release) and plan.start >= release.opens
+      after.releases.get(name) is some(release)
+        and plan.start >= release.opens
+        and release.fits(plan.start, plan.cap)
     })
 
-    kept_window = tx.keeps_rule("a plan starts inside its release's window", starts_in_window)
+    kept_window = tx.keeps_rule("a plan lies inside its release's window", is_in_window)
     proved require kept_window
 
     is_complete = after.releases.all_changes(
@@ -123,7 +139,7 @@ spec fn State.has_valid_records(self) -> Bool {
   every name: Name {
     match (@releases.row(name), @plans.row(name), @outcomes.row(name)) {
       (none, none, none) => true
-      (some(release), none, none) => release.status is :scheduled | :canceled
+      (some(release), none, none) => release.status is :scheduled | :canceled | :expired
       (some(release), some(plan), none) =>
         release.status is :sending | :interrupted and plan.start >= release.opens
       (some(release), some(plan), some(_)) =>
@@ -151,9 +167,9 @@ pub proof fn new_state_is_valid() {
 }
 
 table may_follow(before: Status, after: Status) -> Bool {
-  :scheduled | :sending or :canceled => true
-  :sending   | :sent or :interrupted => true
-  _          | _                     => false
+  :scheduled | :sending or :canceled or :expired => true
+  :sending   | :sent or :interrupted             => true
+  _          | _                                 => false
 }
 
 // Returns when the window opens. A name is only used once, so it's safe to repeat a request.
@@ -202,7 +218,7 @@ pub fn needs_canceling(status: Status?) -> Bool {
   match known {
     :scheduled => true
     :canceled => false
-    :sending | :sent | :interrupted => fail Rejection.late
+    :sending | :sent | :interrupted | :expired => fail Rejection.late
   }
 }
 
@@ -246,6 +262,28 @@ pub fn State.next_release(self, held: Set<Name>) -> (Name, Release)? {
   }
 }
 
+// The scheduled releases whose first rounds no longer fit.
+pub fn State.overdue(self, cap: Cap, now: Moment) -> List<Name> {
+  @releases.all_by(it => it.expiring).through(now + time_to_save + Duration.from_ms(cap)).keys()
+}
+
+pub fn State.expire(edit self, name: Name, cap: Cap, now: Moment) {
+  // A release expires only if it's scheduled and can't be planned.
+  claim if (old @releases).row(name) is some(was) {
+    @releases.row(name)
+      == if was.status is :scheduled and not was.fits(was.start(now), cap) {
+        Release { ..was, status: :expired }
+      } else {
+        was
+      }
+  }
+
+  release = @releases.get(name) else return
+  if release.status is :scheduled and not release.fits(release.start(now), cap) {
+    @set_status(name, :expired)
+  }
+}
+
 pub fn State.being_sent(self) -> List<Name> {
   claim every name: Name {
     result.has(name) == (@releases.row(name)?.status == :sending)
@@ -273,10 +311,15 @@ pub spec fn is_slot_of(slot: Slot, attendee: Attendee, cap: Cap) -> Bool {
 
 spec fn State.last_turn(self, gallery: Str) -> Int { @last_turns.row(gallery)?.plan_number else 0 }
 
-// Plans a release and uses up the turns that it gives. Returns none unless it's still scheduled.
+// Plans a release and uses up the turns that it gives. Returns none unless it's still scheduled,
+// and the round fits.
 pub fn State.begin(edit self, name: Name, attendees: [Attendee], cap: Cap, now: Moment) -> Plan? {
-  // Every scheduled release gets a plan, and the one that's returned is the one that's saved.
-  claim (result is not none) == ((old @releases).row(name)?.status == :scheduled)
+  // Every scheduled release that fits gets a plan, and the one that's returned is the one that's
+  // saved.
+  claim (result is not none)
+    == ((old @releases).row(name) is some(release)
+      and release.status is :scheduled
+      and release.fits(release.start(now), cap))
   claim if result is some(plan) {
     @plans.row(name) == plan and @releases.row(name)?.status == :sending
   }
@@ -284,6 +327,11 @@ pub fn State.begin(edit self, name: Name, attendees: [Attendee], cap: Cap, now: 
   // The plan never starts before the release's window opens.
   claim if result is some(plan) {
     (old @releases).row(name) is some(release) and plan.start >= release.opens and plan.cap == cap
+  }
+
+  // Its last copy is due before the closing time.
+  claim if result is some(plan) and (old @releases).row(name)?.closes is some(closes) {
+    plan.start + Duration.from_ms(cap) < closes
   }
 
   // Each attendee has a slot, which is timed by all of its connections, and there are no others.
@@ -325,9 +373,10 @@ pub fn State.begin(edit self, name: Name, attendees: [Attendee], cap: Cap, now: 
   }
 
   release = try @releases.get(name)
-  if release.status is not :scheduled { return none }
+  start = release.start(now)
+  if release.status is not :scheduled or not release.fits(start, cap) { return none }
 
-  plan = make_plan(attendees, @last_turns, max(release.opens, now + time_to_save), cap)
+  plan = make_plan(attendees, @last_turns, start, cap)
   @use_turns(plan.tie_winners())
   @plans.insert(name, plan)
   @set_status(name, :sending)

@@ -114,5 +114,32 @@ fn begin_crane_at(edit state: State, start: Moment) {
 test "a plan that starts before its window opens can't be saved" {
   expect is_allowed(state => begin_crane_at(edit state, noon))
   expect broken_rule(state => begin_crane_at(edit state, noon - 1us))
-    == "a plan starts inside its release's window"
+    == "a plan lies inside its release's window"
+}
+
+test "a release is either planned or overdue, and which changes as the cap reaches its closing time" {
+  cap = each(0, 150, 2_000)
+  last_chance = noon + 5s - 250ms - Duration.from_ms(cap) - 1us
+  for now in [noon - 1h, last_chance, last_chance + 1us, noon + 24h] {
+    var state = State {}
+    _ = state.schedule("heron", :now, "x", noon, noon + 5s)
+    _ = state.schedule("wren", :now, "x", noon)
+    fits = now <= last_chance
+    expect state.overdue(cap, now).size == if fits { 0 } else { 1 }
+    var expired = copy state
+    for name in ["heron", "wren"] { expired.expire(name, cap, now) }
+    expect (expired.status("heron") == :scheduled) == fits and expired.status("wren") == :scheduled
+    expect (state.begin("heron", [], cap, now) is not none) == fits
+  }
+}
+
+test "a plan that runs up to the closing time can't be saved" {
+  plan_at = each(noon + 4899ms, noon + 4900ms)
+  rule = broken_rule(state => {
+    _ = state.schedule("ibis", :now, "x", noon, noon + 5s)
+    state.plans.put("ibis", Plan([], plan_at, 100))
+    state.set_status("ibis", :sending)
+  })
+
+  expect (rule == "a plan lies inside its release's window") == (plan_at == noon + 4900ms)
 }
