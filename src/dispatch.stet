@@ -81,7 +81,7 @@ fn prepare(name: Name, release: Release, galleries: [Text], cap: Cap) -> Job? {
   proved require galleries.all_distinct(gallery => gallery)
 
   // The plan is made from the galleries that are connected, each with all of its connections.
-  claim before State.begin(_, _, given, _, _) {
+  claim before State.begin(_, _, given, _, _, _) {
     every gallery in galleries {
       any Links.of(asked) returned found {
         asked == gallery and (found.is_empty() or given.any(each => is_for(each, gallery, found)))
@@ -89,7 +89,7 @@ fn prepare(name: Name, release: Release, galleries: [Text], cap: Cap) -> Job? {
     }
   }
 
-  claim before State.begin(_, _, given, _, _) {
+  claim before State.begin(_, _, given, _, _, _) {
     every each in given {
       any Links.of(asked) returned found { is_for(each, asked, found) }
     }
@@ -104,7 +104,7 @@ fn prepare(name: Name, release: Release, galleries: [Text], cap: Cap) -> Job? {
     job.name == name
       and job.text == release.text
       and job.closes == release.closes
-      and any State.begin(_, begun, _, used_cap, _) returned plan {
+      and any State.begin(_, begun, _, used_cap, _, _) returned plan {
         begun == name and used_cap == cap and plan == job.plan
       }
   }
@@ -114,7 +114,7 @@ fn prepare(name: Name, release: Release, galleries: [Text], cap: Cap) -> Job? {
   }
 
   // No held release is planned, and none can be held while its plan is being saved.
-  claim before State.begin(_, begun, _, _, _) { Holds.start_planning(begun) returned true }
+  claim before State.begin(_, begun, _, _, _, _) { Holds.start_planning(begun) returned true }
   claim before save_plan { Holds.end_planning never called }
   claim after Holds.start_planning(_) returned true { Holds.end_planning called }
 

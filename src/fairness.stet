@@ -3,10 +3,10 @@
 part of state
 
 // The arguments for making one plan.
-pub data Round { name: Name, attendees: List<Attendee>, cap: Cap, now: Moment }
+pub data Round { name: Name, attendees: List<Attendee>, cap: Cap, now: Moment, later: Later? }
 
 fn State.play(edit self, round: Round) -> Plan? {
-  @begin(round.name, round.attendees, round.cap, round.now)
+  @begin(round.name, round.attendees, round.cap, round.now, round.later)
 }
 
 // Once a gallery has gone first in a tie, it's behind any other that it ties with, until that one

@@ -88,6 +88,9 @@ pub fn Plan.offset(self, slot: Slot) -> Duration {
   Duration.from_ms(@cap - slot.head_start)
 }
 
+// No copy is planned for later than this.
+pub fn Plan.end(self) -> Moment { @start + Duration.from_ms(@cap) }
+
 // The galleries that go first in a tie, and so use up their turn.
 pub fn Plan.tie_winners(self) -> List<Text> {
   proved require @is_in_order()

@@ -1,5 +1,5 @@
 // The saved data, and the rules that every change to it has to follow.
-part fairness, secrecy
+part fairness, later_rounds, secrecy
 
 import server/saved_state
 import server/store
@@ -25,6 +25,7 @@ pub data Release {
   text: Announcement,
   status: Status = :scheduled,
   closes: Moment? = none,
+  round_being_sent: Int? = none,  // The number of a later round. `status` is about the first.
 }
 
 // When a round that's planned now would start.
@@ -42,7 +43,8 @@ pub data Send { gallery: Text, at: Moment }
 // `missed` has the galleries that weren't sent any copy.
 pub data Outcome { sends: List<Send>, missed: List<Text> }
 
-pub data Record { release: Release, plan: Plan?, outcome: Outcome? }
+// `plan` and `outcome` are the first round's.
+pub data Record { release: Release, plan: Plan?, outcome: Outcome?, later_rounds: List<LaterRound> }
 
 data LastTurn { plan_number: Size }
 
@@ -63,6 +65,7 @@ pub type State {
   releases: store.Table<Name, Release, store.InMemory, ReleaseIndexes> = store.Table(),
   plans: store.Table<Name, Plan, store.OnDisk> = store.Table(),
   outcomes: store.Table<Name, Outcome, store.OnDisk> = store.Table(),
+  later_rounds: store.Table<(Name, Int), LaterRound, store.OnDisk> = store.Table(),  // from 2
   last_turns: store.Table<Text, LastTurn> = store.Table(),
   plan_count: Size = 0,
 }
@@ -79,24 +82,31 @@ pub State is saved_state.Stored {
         and release.opens == old_release.opens
         and release.closes == old_release.closes
         and release.text == old_release.text
-        and may_follow(old_release.status, release.status)
+        and (release.status == old_release.status or may_follow(old_release.status, release.status))
     })
 
     kept_moves_forward =
-      tx.keeps_rule("a release keeps its time and its text, and is sent only once", moves_forward)
+      tx.keeps_rule("a release keeps its time and its text, and has one first round", moves_forward)
     proved require kept_moves_forward
 
     is_record_fixed = after.plans.all_old_rows(before.plans, _ => false)
       and after.outcomes.all_old_rows(before.outcomes, _ => false)
+      and after.later_rounds.all_changes(before.later_rounds, ((name, number), was, is_now) => {
+        old_round = was else return true
+        before.releases.get(name)?.round_being_sent == number
+          and after.releases.get(name)?.round_being_sent != number
+          and is_now?.plan == old_round.plan
+      })
+
     kept_record_fixed = tx.keeps_rule("a record is never changed or removed", is_record_fixed)
     proved require kept_record_fixed
 
     is_in_window = after.plans.all_changes(before.plans, (name, _, is_now) => {
-      plan = is_now else return true
-      after.releases.get(name) is some(release)
-        and plan.start >= release.opens
-        and release.fits(plan.start, plan.cap)
+      after.is_in_window(name, is_now else return true)
     })
+      and after.later_rounds.all_changes(before.later_rounds, ((name, _), was, is_now) => {
+        was is not none or after.is_in_window(name, is_now?.plan else return true)
+      })
 
     kept_window = tx.keeps_rule("a plan lies inside its release's window", is_in_window)
     proved require kept_window
@@ -127,6 +137,11 @@ pub State is saved_state.Stored {
   }
 }
 
+fn State.is_in_window(self, name: Name, plan: Plan) -> Bool {
+  release = @releases.get(name) else return false
+  plan.start >= release.opens and release.fits(plan.start, plan.cap)
+}
+
 fn State.is_complete(self, name: Name) -> Bool {
   status = @releases.get(name)?.status
   @plans.has(name) == (status is some(:sending | :sent | :interrupted))
@@ -150,11 +165,16 @@ spec fn State.has_valid_records(self) -> Bool {
 }
 
 spec fn wins_new_tie(before: State, after: State, gallery: Str) -> Bool {
-  any name: Name {
+  (any name: Name {
     before.plans.row(name) is none
       and after.plans.row(name) is some(plan)
       and plan.is_tie_winner(gallery)
-  }
+  })
+    or any key: (Name, Int) {
+      before.later_rounds.row(key) is none
+        and after.later_rounds.row(key) is some(round)
+        and round.plan.is_tie_winner(gallery)
+    }
 }
 
 // No turn is from a plan that's still to come, so whoever has the next one goes to the very back.
@@ -230,10 +250,20 @@ pub fn State.record(self, name: Name) -> Record {
     @releases.row(name) == result.release
       and @plans.row(name) == result.plan
       and @outcomes.row(name) == result.outcome
+      and (every number: Int {
+        if @later_rounds.row((name, number)) is some(round) { result.later_rounds.has(round) }
+      })
+      and every round in result.later_rounds {
+        any number: Int { @later_rounds.row((name, number)) == round }
+      }
   }
 
-  release = @releases.get(name) else fail Rejection.missing
-  Record { release, plan: @plans.get(name), outcome: @outcomes.get(name) }
+  @record_of(name, @releases.get(name) else fail Rejection.missing)
+}
+
+fn State.record_of(self, name: Name, release: Release) -> Record {
+  later_rounds = @later_rounds.all().under(name).values()
+  Record { release, plan: @plans.get(name), outcome: @outcomes.get(name), later_rounds }
 }
 
 // The scheduled release that opens first, of those that aren't held.
@@ -286,12 +316,15 @@ pub fn State.expire(edit self, name: Name, cap: Cap, now: Moment) {
 
 pub fn State.being_sent(self) -> List<Name> {
   claim every name: Name {
-    result.has(name) == (@releases.row(name)?.status == :sending)
+    result.has(name)
+      == (@releases.row(name) is some(release)
+        and (release.status is :sending or release.round_being_sent is not none))
   }
 
   var names = List<Name>()
   for row in @releases.all() {
-    if row.value().status is :sending { names.push(row.key()) }
+    release = row.value()
+    if release.status is :sending or release.round_being_sent is not none { names.push(row.key()) }
   }
 
   names
@@ -311,17 +344,32 @@ pub spec fn is_slot_of(slot: Slot, attendee: Attendee, cap: Cap) -> Bool {
 
 spec fn State.last_turn(self, gallery: Str) -> Int { @last_turns.row(gallery)?.plan_number else 0 }
 
-// Plans a release and uses up the turns that it gives. Returns none unless it's still scheduled,
-// and the round fits.
-pub fn State.begin(edit self, name: Name, attendees: [Attendee], cap: Cap, now: Moment) -> Plan? {
+// Plans a release's first round, or a later one, and uses up the turns that it gives. Returns none
+// if the release can't have that round now.
+pub fn State.begin(
+  edit self,
+  name: Name,
+  attendees: [Attendee],
+  cap: Cap,
+  now: Moment,
+  later: Later? = none,
+) -> Plan? {
   // Every scheduled release that fits gets a plan, and the one that's returned is the one that's
   // saved.
-  claim (result is not none)
-    == ((old @releases).row(name) is some(release)
-      and release.status is :scheduled
-      and release.fits(release.start(now), cap))
-  claim if result is some(plan) {
+  claim if later is none {
+    (result is not none)
+      == ((old @releases).row(name) is some(release)
+        and release.status is :scheduled
+        and release.fits(release.start(now), cap))
+  }
+
+  claim if result is some(plan) and later is none {
     @plans.row(name) == plan and @releases.row(name)?.status == :sending
+  }
+
+  claim if result is some(plan) and later is not none {
+    @releases.row(name)?.round_being_sent is some(number)
+      and @later_rounds.row((name, number)) == LaterRound { plan }
   }
 
   // The plan never starts before the release's window opens.
@@ -374,12 +422,22 @@ pub fn State.begin(edit self, name: Name, attendees: [Attendee], cap: Cap, now: 
 
   release = try @releases.get(name)
   start = release.start(now)
-  if release.status is not :scheduled or not release.fits(start, cap) { return none }
+  is_allowed = match later {
+    none => release.status is :scheduled
+    some(asked) => @allows_later_round(@record_of(name, release), attendees, asked, cap, now)
+  }
+
+  if not is_allowed or not release.fits(start, cap) { return none }
 
   plan = make_plan(attendees, @last_turns, start, cap)
   @use_turns(plan.tie_winners())
-  @plans.insert(name, plan)
-  @set_status(name, :sending)
+  if later is none {
+    @plans.insert(name, plan)
+    @set_status(name, :sending)
+  } else {
+    @add_later_round(name, plan)
+  }
+
   plan
 }
 
@@ -418,7 +476,7 @@ fn State.use_turns(edit self, winners: [Text]) {
   }
 }
 
-// Ends a release that's being sent, which was interrupted if there's no outcome. It's safe to
+// Ends the round that's being sent, which was interrupted if there's no outcome. It's safe to
 // repeat this after a save whose result is unknown.
 pub fn State.finish(edit self, name: Name, outcome: Outcome?) {
   claim if (old @releases).row(name)?.status == :sending {
@@ -429,13 +487,27 @@ pub fn State.finish(edit self, name: Name, outcome: Outcome?) {
     }
   }
 
-  if @releases.get(name)?.status != :sending { return }
+  claim if (old @releases).row(name) is some(was)
+      and was.status is not :sending
+      and was.round_being_sent is some(number) {
+    @releases.row(name) == Release { ..was, round_being_sent: none }
+      and @later_rounds.row((name, number)) is some(round)
+      and round.sends == outcome?.sends
+  }
+
+  release = @releases.get(name) else return
+  if release.status is not :sending {
+    return @finish_later_round(name, release.round_being_sent else return, outcome)
+  }
+
   @outcomes.insert(name, outcome else return @set_status(name, :interrupted))
   @set_status(name, :sent)
 }
 
 fn State.set_status(edit self, name: Name, status: Status) {
-  if not @releases.update(name, release => { release.status = status }) {
-    panic("a release is never removed")
-  }
+  @update_release(name, release => { release.status = status })
+}
+
+fn State.update_release(edit self, name: Name, change: fn(edit Release)) {
+  if not @releases.update(name, change) { panic("a release is never removed") }
 }

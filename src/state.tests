@@ -74,7 +74,10 @@ fn broken_rule(make_edit: fn(edit State)) -> Text? {
   for name in ["heron", "egret", "crane"] { _ = before.schedule(name, :now, "x", noon) }
   for name in ["heron", "egret"] { _ = before.begin(name, [], 100, noon) }
   before.finish("heron", Outcome { sends: [], missed: ["oslo"] })
+  rule_broken_by(before, make_edit)
+}
 
+fn rule_broken_by(before: State, make_edit: fn(edit State)) -> Text? {
   var after = copy before, tx = saved_state.fake_tx("", noon)
   make_edit(edit after)
   saved_state.run_rules(before, after, edit tx)
@@ -142,4 +145,92 @@ test "a plan that runs up to the closing time can't be saved" {
   })
 
   expect (rule == "a plan lies inside its release's window") == (plan_at == noon + 4900ms)
+}
+
+// ## Later rounds
+
+// "heron" stands for a minute from noon, and its first round reached oslo but not kyoto.
+fn after_first_round() -> State {
+  var state = State {}
+  _ = state.schedule("heron", :at(noon), "x", noon - 1h, noon + 1m)
+  _ = state.begin("heron", attendees(["kyoto", "oslo"]), 100, noon - 1s)
+  state.finish("heron", outcome_for("oslo"))
+  state
+}
+
+fn attendees(galleries: [Text]) -> List<Attendee> {
+  galleries.map(gallery => Attendee { gallery, delays: [0] })
+}
+
+fn outcome_for(gallery: Str) -> Outcome {
+  Outcome { sends: [Send { gallery, at: noon }], missed: [] }
+}
+
+fn State.offer(edit self, galleries: [Text], now: Moment, held: [Name] = []) -> Bool {
+  later = Later { audience: copy galleries, held: Set.of(held) }
+  @begin("heron", attendees(galleries), 100, now, later) is not none
+}
+
+test "a later round is only for galleries with no sent line, and waits for the one before it" {
+  var state = after_first_round()
+  expect not state.offer([], noon + 1s) and not state.offer(["kyoto", "oslo"], noon + 1s)
+  expect state.offer(["kyoto"], noon + 1s) and state.being_sent() == ["heron"]
+  expect not state.offer(["paris"], noon + 2s)
+  state.finish("heron", outcome_for("kyoto"))
+  expect state.being_sent() == [] and not state.offer(["kyoto"], noon + 3s)
+  expect state.record("heron").owed(["kyoto", "oslo", "paris"]) == ["paris"]
+}
+
+test "a later round comes after the first one's planned copies, and fits before the closing time" {
+  for (now, is_planned) in [
+    (noon - 1h, false),
+    (noon + 99ms, false),
+    (noon + 100ms, true),
+    (noon + 59649ms, true),
+    (noon + 59650ms, false),
+  ] {
+    var state = after_first_round()
+    expect state.offer(["paris"], now) == is_planned
+  }
+}
+
+test "a later round gives way to a scheduled release, unless that's held" {
+  var state = after_first_round()
+  _ = state.schedule("ibis", :at(noon + 20s), "x", noon)
+  expect not state.offer(["paris"], noon + 16901ms) and not state.offer(["paris"], noon + 30s)
+  expect state.offer(["paris"], noon + 16900ms)
+  state.finish("heron", none)
+  expect state.offer(["paris"], noon + 19s, held: ["ibis"])
+}
+
+test "a gallery is planned five times at most, counting the first round and interrupted ones" {
+  for (gallery, later_plans) in [("kyoto", 4), ("paris", 5)] {
+    var state = after_first_round()
+    for i in 0..later_plans {
+      expect state.offer([gallery], noon + 1s)
+      state.finish("heron", if i % 2 == 0 { none } else { Outcome { sends: [], missed: [] } })
+    }
+
+    expect not state.offer([gallery], noon + 1s) and state.offer(["rome"], noon + 1s)
+  }
+}
+
+test "a later round's record can't be changed once it has ended, nor its plan before" {
+  var sending = after_first_round()
+  expect sending.offer(["paris"], noon + 1s)
+  var ended = copy sending
+  ended.finish("heron", each(none, outcome_for("paris")))
+
+  rule = "a record is never changed or removed"
+  expect rule_broken_by(sending, state => state.finish("heron", outcome_for("paris"))) is none
+  expect rule_broken_by(ended, state => state.later_rounds.remove(("heron", 2))) == rule
+  expect rule_broken_by(ended, state => state.finish_later_round("heron", 2, outcome_for("rome")))
+    == rule
+  expect rule_broken_by(sending, state => {
+    state.finish("heron", none)
+    state.later_rounds.put(("heron", 2), LaterRound { plan: Plan([], noon, 100) })
+  }) == rule
+
+  expect rule_broken_by(ended, state => state.add_later_round("heron", Plan([], noon + 1m, 0)))
+    == "a plan lies inside its release's window"
 }

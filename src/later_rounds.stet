@@ -1,0 +1,95 @@
+// The rounds after a release's first, for the galleries that it hasn't reached.
+part of state
+
+// This counts the first round's plan.
+const max_plans_per_gallery = 5
+
+// How long a later round leaves free before another release's window, besides the cap. That's a
+// second each for saving its plan, its sends and the other's plan, so a disk that's quick enough
+// for the other to be on time is quick enough for all three.
+const clearance = 3s
+
+// It has no `sends` while it's being sent, or if it was interrupted.
+pub data LaterRound { plan: Plan, sends: List<Send>? = none }
+
+// Asks for a later round, whose copies may only go to `audience`. It needn't give way to the
+// releases that are `held`.
+pub data Later { audience: List<Text>, held: Set<Name> }
+
+pub fn Release.has_ended_first_round(self) -> Bool { @status is :sent | :interrupted }
+
+// Whether later rounds may follow, for as long as they fit.
+fn Release.is_standing(self) -> Bool { @has_ended_first_round() and @closes is not none }
+
+// The galleries that have a `sent` line.
+pub fn Record.reached(self) -> Set<Text> {
+  claim every gallery: Text { result.has(gallery) == @has_sent_line(gallery) }
+
+  first = @outcome?.sends else []
+  later = @later_rounds.flat_map(round => round.sends else [])
+  Set.of((first + later).map(send => send.gallery))
+}
+
+pub spec fn Record.has_sent_line(self, gallery: Str) -> Bool {
+  (@outcome is some(outcome) and any send in outcome.sends { send.gallery == gallery })
+    or any round in @later_rounds {
+      round.sends is some(sends) and any send in sends { send.gallery == gallery }
+    }
+}
+
+// Those of these galleries that a later round may be planned for.
+pub fn Record.owed(self, galleries: [Text]) -> List<Text> {
+  var plan_counts = Map<Text, Int>()
+  for slot in @slots() { plan_counts.increment(slot.gallery) }
+  reached = @reached()
+  galleries.filter(gallery => {
+    not reached.has(gallery) and (plan_counts.get(gallery) else 0) < max_plans_per_gallery
+  })
+}
+
+// The slots of all its rounds.
+fn Record.slots(self) -> List<Slot> {
+  (@plan?.slots else []) + @later_rounds.flat_map(round => round.plan.slots)
+}
+
+// Whether a later round that's planned now would be over before any scheduled release needs the
+// broker.
+pub fn State.has_room(self, held: Set<Name>, cap: Cap, now: Moment) -> Bool {
+  (_, next) = @next_release(held) else return true
+  now + Duration.from_ms(cap) + clearance <= next.opens
+}
+
+fn State.allows_later_round(
+  self,
+  record: Record,
+  attendees: [Attendee],
+  later: Later,
+  cap: Cap,
+  now: Moment,
+) -> Bool {
+  release = record.release
+  if not release.is_standing() or release.round_being_sent is not none { return false }
+
+  // A first round that was cut off may have ended before its copies were due.
+  first = record.plan else return false
+  if now < first.end() or not @has_room(later.held, cap, now) { return false }
+
+  owed = Set.of(record.owed(later.audience))
+  later.audience.all(gallery => owed.has(gallery))
+    and attendees.all(attendee => owed.has(attendee.gallery))
+    and not attendees.is_empty()
+}
+
+fn State.add_later_round(edit self, name: Name, plan: Plan) {
+  number = @later_rounds.count_under(name) + 2
+  @later_rounds.insert((name, number), LaterRound { plan })
+  @update_release(name, release => { release.round_being_sent = number })
+}
+
+fn State.finish_later_round(edit self, name: Name, number: Int, outcome: Outcome?) {
+  if not @later_rounds.update((name, number), round => { round.sends = outcome?.sends }) {
+    panic("a round is never removed")
+  }
+
+  @update_release(name, release => { release.round_being_sent = none })
+}
