@@ -55,8 +55,10 @@ fn respond(request: Request, roster: Roster) -> Text {
       cancellation.cancel(name)
       "OK"
     }
-    :record(name) =>
-      listing(record.lines(store.read_state(database.state(), state => state.record(name))))
+    :record(name) => {
+      saved = store.read_state(database.state(), state => state.record(name))
+      listing(record.lines(saved, roster.gallery_names()))
+    }
     :galleries => listing(roster.gallery_names().map(name => describe_gallery(name)))
   }
 }
