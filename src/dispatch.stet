@@ -1,19 +1,20 @@
-// Takes each release from its schedule to its record: it saves the plan, has the copies sent, and
-// saves what happened. No copy is sent without a saved plan.
+// Takes each release from its schedule to its record. For each round it saves the plan, has the
+// copies sent, and saves what happened. No copy is sent without a saved plan.
 //
-// Each of those steps is isolated, so that a panic in one can't leave a release `sending` for good.
+// Each of those steps is isolated, so that a panic in one can't leave a round `sending` for good.
 import error
 import tasks
 import server/listener
 import server/rules
 import server/saved_state
+import ./backlog { Backlog }
 import ./expiry
 import ./holds { Holds }
 import ./links { Link, Links }
 import ./plan { Cap, Plan }
 import ./protocol { Name }
 import ./sender { Job }
-import ./state { Attendee, database, Outcome, Release, State }
+import ./state { Attendee, database, Later, Outcome, Release, State }
 
 // How long before its window a release is planned.
 const planning_lead = 1s
@@ -35,9 +36,8 @@ pub fn run(galleries: [Text], cap: Cap) {
   // The copies are all that it sends to anyone.
   claim never uses network except [sender.send_all, saved_state.Store]
 
-  // No release is planned until the one before it has ended. So turns are used in the order that
-  // the galleries see, and no copy waits behind another release's, which would stretch a head
-  // start.
+  // No round is planned until the one before it has ended. So turns are used in the order that the
+  // galleries see, and no copy waits behind another round's, which would stretch a head start.
   claim before prepare {
     every prepare returned planned {
       if planned is some(job) { carry_out(job) returned _ }
@@ -52,23 +52,32 @@ pub fn run(galleries: [Text], cap: Cap) {
     if tasks.sleep(poll_interval) is not :woke { return }
   }
 
-  while next_job(galleries, cap) is some(job) { carry_out(job, galleries) }
+  var backlog = Backlog.new()
+  while next_job(edit backlog, galleries, cap) is some(job) { carry_out(job, galleries) }
 }
 
-// Waits for a release to be due, and plans it. Returns none once the broker is stopping.
-fn next_job(galleries: [Text], cap: Cap) -> Job? {
+// Waits for a round to be due, and plans it. Returns none once the broker is stopping.
+fn next_job(edit backlog: Backlog, galleries: [Text], cap: Cap) -> Job? {
   proved require galleries.all_distinct(gallery => gallery)
 
   // A job has its own release's text and closing time.
-  claim before prepare(name, given, _, _) {
-    last State.next_release returned some((found, release)) and found == name and release == given
+  claim before prepare(name, given, _, _, later) {
+    if later is none {
+      last State.next_release returned some((found, release)) and found == name and release == given
+    } else {
+      last State.release(_, name) returned some(release) and release == given
+    }
   }
 
   while not listener.is_stopping() {
     expiry.expire_overdue(cap)
     if database.state().next_release(Holds.names()) is some((name, release))
         and release.opens <= Clock.now() + planning_lead {
-      if prepare(name, release, galleries, cap) is some(job) { return job }
+      if prepare(name, release, galleries, cap, none) is some(job) { return job }
+    } else if backlog.next(galleries, cap) is some((name, later)) {
+      backlog.forget(name)
+      release = database.state().release(name) else panic("a release is never removed")
+      if prepare(name, release, galleries, cap, later) is some(job) { return job }
     }
 
     if tasks.sleep(poll_interval) is not :woke { break }
@@ -77,15 +86,17 @@ fn next_job(galleries: [Text], cap: Cap) -> Job? {
   none
 }
 
-fn prepare(name: Name, release: Release, galleries: [Text], cap: Cap) -> Job? {
+fn prepare(name: Name, release: Release, galleries: [Text], cap: Cap, later: Later?) -> Job? {
   proved require galleries.all_distinct(gallery => gallery)
 
-  // The plan is made from the galleries that are connected, each with all of its connections.
+  // The plan is made from the round's galleries that are connected, each with all of its
+  // connections.
   claim before State.begin(_, _, given, _, _, _) {
     every gallery in galleries {
-      any Links.of(asked) returned found {
-        asked == gallery and (found.is_empty() or given.any(each => is_for(each, gallery, found)))
-      }
+      (later is some(round) and not round.audience.has(gallery))
+        or any Links.of(asked) returned found {
+          asked == gallery and (found.is_empty() or given.any(each => is_for(each, gallery, found)))
+        }
     }
   }
 
@@ -122,13 +133,15 @@ fn prepare(name: Name, release: Release, galleries: [Text], cap: Cap) -> Job? {
 
   // Nothing waits between these two, so they see the same connections.
   newest_link = Links.newest_id()
-  attendees = galleries.filter_map(gallery => attendee(gallery))
+  audience = later.map(round => Set.of(round.audience))
+  invited = galleries.filter(gallery => sender.admits(audience, gallery))
+  attendees = invited.filter_map(gallery => attendee(gallery))
   prove attendees.all_distinct(each => each.gallery)
-  saved = save_plan(name, attendees, cap) catch e {
+  saved = save_plan(name, attendees, cap, later) catch e {
     Holds.end_planning()
     Log.line("can't save the plan for {name}: {e}")
 
-    // If the plan was saved after all, nothing else would end the release.
+    // If the plan was saved after all, nothing else would end the round.
     had_no_effect = e is error.Error(failure) and failure.had_no_effect()
     if not had_no_effect { save_outcome(name, none) }
     _ = tasks.sleep(retry_interval)
@@ -136,14 +149,14 @@ fn prepare(name: Name, release: Release, galleries: [Text], cap: Cap) -> Job? {
   }
 
   Holds.end_planning()
-  Job(name, release, try saved, newest_link)
+  Job(name, release, try saved, audience, newest_link)
 }
 
-fn save_plan(name: Name, attendees: [Attendee], cap: Cap) -> Plan? {
+fn save_plan(name: Name, attendees: [Attendee], cap: Cap, later: Later?) -> Plan? {
   tasks.isolated(
     () => database.change(
       rules.no_caller(),
-      (state, _) => state.begin(name, attendees, cap, Clock.now()),
+      (state, _) => state.begin(name, attendees, cap, Clock.now(), later),
     )
   )
 }

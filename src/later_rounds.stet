@@ -16,6 +16,9 @@ pub data LaterRound { plan: Plan, sends: List<Send>? = none }
 // releases that are `held`.
 pub data Later { audience: List<Text>, held: Set<Name> }
 
+// The galleries that a release's later rounds are for, and how soon one may be planned.
+pub data Debt { galleries: List<Text>, due: Moment }
+
 pub fn Release.has_ended_first_round(self) -> Bool { @status is :sent | :interrupted }
 
 // Whether later rounds may follow, for as long as they fit.
@@ -38,7 +41,7 @@ pub spec fn Record.has_sent_line(self, gallery: Str) -> Bool {
 }
 
 // Those of these galleries that a later round may be planned for.
-pub fn Record.owed(self, galleries: [Text]) -> List<Text> {
+fn Record.owed(self, galleries: [Text]) -> List<Text> {
   var plan_counts = Map<Text, Int>()
   for slot in @slots() { plan_counts.increment(slot.gallery) }
   reached = @reached()
@@ -50,6 +53,18 @@ pub fn Record.owed(self, galleries: [Text]) -> List<Text> {
 // The slots of all its rounds.
 fn Record.slots(self) -> List<Slot> {
   (@plan?.slots else []) + @later_rounds.flat_map(round => round.plan.slots)
+}
+
+// The releases that could still fit a later round in, earliest opening first.
+pub fn State.standing(self, cap: Cap, now: Moment) -> List<Name> {
+  rows = @releases.all_by(it => it.standing).after(earliest_end(cap, now)).to_list()
+  rows.map(((name, release)) => (release.opens, name)).sorted().map(((_, name)) => name)
+}
+
+pub fn State.debt(self, name: Name, galleries: [Text]) -> Debt {
+  record = @record_of(name, @releases.get(name) else panic("a release is never removed"))
+  first = record.plan else panic("a standing release has had its first round")
+  Debt { galleries: record.owed(galleries), due: first.end() }
 }
 
 // Whether a later round that's planned now would be over before any scheduled release needs the

@@ -912,6 +912,104 @@ test "of many releases that share a short window, those that don't fit expire" {
   })
 }
 
+// ## Later rounds
+
+// A gallery next door, which signs in this long after the window has opened.
+fn returns(gallery: Str, after: Duration) -> Visit {
+  Visit { ..visit(gallery, 0ms), arrives: after }
+}
+
+fn record_lines(name: Str) -> List<Text> {
+  send("press", "RECORD {name}").lines()[1..].map(line => copy line)
+}
+
+// The first two words of each line after the text.
+fn outline(name: Str) -> Text {
+  lines = record_lines(name)
+  text_at = lines.find_where(line => line.starts_with("text ")) else panic("a record has a text")
+  lines[text_at + 1..].map(line => line.words().list().first_items(2).join(" ")).join(", ")
+}
+
+const first_round = "cap 150ms, planned kyoto, planned oslo, sent kyoto, sent oslo, missed paris"
+
+fn planned_times(name: Str) -> List<Moment> {
+  entries(name, "planned").filter_map(entry => time.parse(try entry.words().get(1)))
+}
+
+test "a gallery that missed a release gets it once when it returns, and nobody gets it again" {
+  with_server(() => {
+    var record = List<Text>(), due = Clock.now()
+    again = [returns("paris", 20s), returns("kyoto", 25s), returns("paris", 25s)]
+    heard = with_heron(kyoto_and_oslo + again, opens => {
+      due = opens + 23150ms
+      wait_until(opens + 10s)
+      expect planned_times("heron") == [opens + 30ms, opens + 135ms]
+      expect outline("heron") == "{first_round}, unreached paris"
+      wait_until(opens + 29s)
+      expect outline("heron") == "{first_round}, round 2, cap 150ms, planned paris, sent paris"
+      expect entries("heron", "status") == ["sent"] and entries("heron", "round") == ["2 sent"]
+      record = record_lines("heron")
+      kill()
+    })
+
+    expect names_heard(heard) == ["heron", "heron", "heron", "", ""]
+    expect heard[2][0].line == "ANNOUNCE heron Edition of 40" and heard[2][0].at <= due
+
+    restart()
+    expect with_galleries(kyoto_and_oslo + [visit("paris", 0ms)], () => wait(20s)) == [[], [], []]
+    expect record_lines("heron") == record
+  })
+}
+
+test "a gallery gets no release whose window has closed, or that has no closing time" {
+  with_server(() => {
+    heard = with_heron(kyoto_and_oslo + [returns("paris", 61s)], opens => {
+      wait_until(opens + 5s)
+      _ = send("press", "RELEASE wren now x")
+      wait_until(opens + 70s)
+    })
+
+    expect names_heard(heard) == ["heron wren", "heron wren", ""]
+    expect outline("heron") == "{first_round}, unreached paris"
+    expect outline("wren") == first_round and entries("wren", "closes") == []
+  })
+}
+
+test "a later round makes up for one that a crash cut off, ten seconds after the start" {
+  with_server(() => {
+    var opened = Clock.now()
+    before = with_heron(kyoto_and_oslo, opens => {
+      opened = opens
+      wait_until(opens - 500ms)
+      kill()
+    })
+
+    wait_until(opened + 2s)
+    restart()
+    after = with_galleries(kyoto_and_oslo, () => wait(20s))
+    expect before == [[], []] and names_heard(after) == ["heron", "heron"]
+    expect after.all(copies => copies[0].at >= opened + 12s)
+
+    plan = "cap 150ms, planned kyoto, planned oslo"
+    expect outline("heron") == "{plan}, round 2, {plan}, sent kyoto, sent oslo, unreached paris"
+    expect entries("heron", "status") == ["interrupted"] and entries("heron", "round") == ["2 sent"]
+    times = planned_times("heron")
+    expect times[..2] == [opened + 30ms, opened + 135ms] and times[3] - times[2] == 105ms
+  })
+}
+
+test "a later round gives way to a release that's about to open" {
+  with_server(flags: ["--cap-ms", "2000"], () => {
+    heard = with_heron(kyoto_and_oslo + [returns("paris", 18500ms)], opens => {
+      _ = schedule("ibis", opens + 20s - Clock.now())
+      wait_until(opens + 30s)
+      expect planned_times("ibis")[0] == opens + 20s + 2000ms - 120ms
+    })
+
+    expect names_heard(heard) == ["heron ibis", "heron ibis", "ibis heron"]
+  })
+}
+
 // ## Secrecy
 
 type Secret = nothing | far_off | about_to_be_planned | canceled | held

@@ -1,4 +1,4 @@
-// Sends the copies of one release, each at its planned time.
+// Sends the copies of one round, each at its planned time.
 //
 // One task writes to all of the sockets. If each connection's own task did, the order within a tie
 // would be up to the scheduler.
@@ -9,21 +9,33 @@ import ./plan { Plan, Slot }
 import ./protocol { Announcement, Name }
 import ./state { Outcome, Release, Send }
 
-// `newest_link` is the last connection that had signed in when the plan was made.
+// `newest_link` is the last connection that had signed in when the plan was made. A first
+// round has no `audience`, since it's for every gallery.
 pub type Job {
   pub readonly name: Name,
   pub readonly text: Announcement,
   pub readonly closes: Moment?,
   pub readonly plan: Plan,
+  pub readonly audience: Set<Text>?,
   pub readonly newest_link: LinkId,
 }
   claim @plan.is_in_order() and @plan.has_one_slot_each()
+  claim every slot in @plan.slots { admits(@audience, slot.gallery) }
 
-pub fn Job.new(name: Name, release: Release, plan: Plan, newest_link: LinkId) -> Job {
+pub fn Job.new(
+  name: Name,
+  release: Release,
+  plan: Plan,
+  audience: Set<Text>?,
+  newest_link: LinkId,
+) -> Job {
   proved require plan.is_in_order() and plan.has_one_slot_each()
+  proved require every slot in plan.slots { admits(audience, slot.gallery) }
 
-  Job { name, text: release.text, closes: release.closes, plan, newest_link }
+  Job { name, text: release.text, closes: release.closes, plan, audience, newest_link }
 }
+
+pub fn admits(audience: Set<Text>?, gallery: Str) -> Bool { audience?.has(gallery) else true }
 
 // The task was canceled, so some copies weren't sent.
 pub data Stopped {}
@@ -77,14 +89,22 @@ pub fn send_all(job: Job, galleries: [Text]) -> Outcome fails Stopped {
 
   claim before send_copy(_, line, _, _) { line == "ANNOUNCE {job.name} {job.text}" }
 
-  // No connection is left out.
+  // A later round's copies only go to its audience, whichever connections are open.
+  claim before send_copy(link, _, _, _) {
+    if job.audience is some(audience) { audience.has(link.gallery) }
+  }
+
+  // No other connection is left out.
   claim if succeeds {
     every slot in job.plan.slots { job.has_served(slot) }
   }
 
   claim if succeeds {
     any Links.newer_than(asked) returned found {
-      asked == job.newest_link and every link in found { send_copy(link) called }
+      asked == job.newest_link and every link in found {
+        (job.audience is some(audience) and not audience.has(link.gallery))
+          or send_copy(link) called
+      }
     }
   }
 
@@ -133,7 +153,7 @@ pub fn send_all(job: Job, galleries: [Text]) -> Outcome fails Stopped {
   // A newer connection comes last. If it shared its gallery's slot, a gallery could be measured on
   // a slow connection, and then collect its copy on a quick one.
   wait_until(origin.steady + Duration.from_ms(job.plan.cap))
-  newcomers = Links.newer_than(job.newest_link)
+  newcomers = Links.newer_than(job.newest_link).filter(link => admits(job.audience, link.gallery))
   for at, link in newcomers {
     invariant every i in 0..at { send_copy(newcomers[i]) called }
     invariant sends == accepted_copies()

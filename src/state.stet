@@ -51,12 +51,15 @@ data LastTurn { plan_number: Size }
 data ReleaseIndexes {
   scheduled: store.Index<Moment>,  // by opening
   expiring: store.Index<Moment>,   // those that are scheduled, by closing time
+  standing: store.Index<Moment>,   // those that may have later rounds, by closing time
 }
 
 ReleaseIndexes is store.Indexes<Name, Release> {
   fn add_keys(edit self, _name: Name, release: Release) {
     if release.status is :scheduled { @scheduled.add(release.opens) }
-    if release.status is :scheduled and release.closes is some(closes) { @expiring.add(closes) }
+    closes = release.closes else return
+    if release.status is :scheduled { @expiring.add(closes) }
+    if release.is_standing() { @standing.add(closes) }
   }
 }
 
@@ -242,6 +245,8 @@ pub fn needs_canceling(status: Status?) -> Bool {
   }
 }
 
+pub fn State.release(self, name: Name) -> Release? { @releases.get(name) }
+
 pub fn State.status(self, name: Name) -> Status? { @releases.get(name)?.status }
 
 pub fn State.record(self, name: Name) -> Record {
@@ -292,9 +297,12 @@ pub fn State.next_release(self, held: Set<Name>) -> (Name, Release)? {
   }
 }
 
+// The soonest that a round could end, if it's planned now.
+fn earliest_end(cap: Cap, now: Moment) -> Moment { now + time_to_save + Duration.from_ms(cap) }
+
 // The scheduled releases whose first rounds no longer fit.
 pub fn State.overdue(self, cap: Cap, now: Moment) -> List<Name> {
-  @releases.all_by(it => it.expiring).through(now + time_to_save + Duration.from_ms(cap)).keys()
+  @releases.all_by(it => it.expiring).through(earliest_end(cap, now)).keys()
 }
 
 pub fn State.expire(edit self, name: Name, cap: Cap, now: Moment) {

@@ -1,0 +1,61 @@
+// Finds the release that should have a later round next. This only proposes one, and `State.begin`
+// checks it against the saved record.
+import tasks
+import server/store
+import ./holds { Holds }
+import ./links { LinkId, Links }
+import ./plan { Cap }
+import ./protocol { Name }
+import ./state { database, Debt, Later }
+
+const retry_interval = 1s
+
+// `checked_up_to` is a connection such that none up to it belongs to a gallery that's owed.
+data Entry { debt: Debt, checked_up_to: LinkId = 0 }
+
+// What each open window still owes. The records are on disk, so they're only read again after a
+// round.
+pub type Backlog { entries: Map<Name, Entry> = Map() }
+
+pub fn Backlog.new() -> Backlog { Backlog {} }
+
+// The release that opened first, of those that owe a connected gallery a copy. Returns none while
+// a scheduled release is near.
+pub fn Backlog.next(edit self, galleries: [Text], cap: Cap) -> (Name, Later)? {
+  standing = Set.of(database.state().standing(cap, Clock.now()))
+  @entries.retain((name, _) => standing.has(name))
+  for name in standing {
+    if not @entries.has(name) {
+      // After a start there may be many to read, and that mustn't make a release late either.
+      if not has_room(cap) { return none }
+      @entries[name] = Entry { debt: try read_debt(name, galleries) }
+    }
+
+    edit entry = @entries.get(name) else panic("it has just been added")
+    newest_link = Links.newest_id()
+    if entry.checked_up_to == newest_link or Clock.now() < entry.debt.due { continue }
+    if entry.debt.galleries.any(gallery => not Links.of(gallery).is_empty()) {
+      if not has_room(cap) { return none }
+      return (name, Later { audience: entry.debt.galleries, held: Holds.names() })
+    }
+
+    entry.checked_up_to = newest_link
+  }
+
+  none
+}
+
+// Call this whenever a release's record may be about to change.
+pub fn Backlog.forget(edit self, name: Name) { @entries.swap_remove(name) }
+
+fn has_room(cap: Cap) -> Bool { database.state().has_room(Holds.names(), cap, Clock.now()) }
+
+fn read_debt(name: Name, galleries: [Text]) -> Debt? {
+  tasks.isolated(
+    () => store.read_state(database.state(), state => state.debt(name, galleries))
+  ) catch e {
+    Log.line("can't read the record of {name}: {e}")
+    _ = tasks.sleep(retry_interval)
+    none
+  }
+}
