@@ -8,20 +8,38 @@ import ./plan { Cap }
 import ./protocol { Name }
 import ./state { database, Debt, Later }
 
+// How long a later round waits for new connections to be measured. Without their delays, galleries
+// that return together would all tie. The rest of the three seconds is for saving the plan.
+const time_to_measure = 2s
+
 const retry_interval = 1s
 
 // `checked_up_to` is a connection such that none up to it belongs to a gallery that's owed.
 data Entry { debt: Debt, checked_up_to: LinkId = 0 }
 
 // What each open window still owes. The records are on disk, so they're only read again after a
-// round.
-pub type Backlog { entries: Map<Name, Entry> = Map() }
+// round. `waiting_since` is when a round was first put off.
+pub type Backlog { entries: Map<Name, Entry> = Map(), waiting_since: MonotonicTime? = none }
 
 pub fn Backlog.new() -> Backlog { Backlog {} }
 
-// The release that opened first, of those that owe a connected gallery a copy. Returns none while
-// a scheduled release is near.
+// Returns none while a scheduled release is near, or the round's galleries are being measured.
 pub fn Backlog.next(edit self, galleries: [Text], cap: Cap) -> (Name, Later)? {
+  now = Clock.monotonic()
+  since = @waiting_since.take() else now
+  (name, audience) = try @first_owed(galleries, cap)
+  is_measured = audience.all(gallery => Links.of(gallery).all(link => link.is_measured))
+  if has_room(cap) and (is_measured or now - since >= time_to_measure) {
+    return (name, Later { audience, held: Holds.names() })
+  }
+
+  @waiting_since = since
+  none
+}
+
+// The release that opened first, of those that owe a connected gallery a copy, and all that it
+// owes.
+fn Backlog.first_owed(edit self, galleries: [Text], cap: Cap) -> (Name, List<Text>)? {
   standing = Set.of(database.state().standing(cap, Clock.now()))
   @entries.retain((name, _) => standing.has(name))
   for name in standing {
@@ -35,8 +53,7 @@ pub fn Backlog.next(edit self, galleries: [Text], cap: Cap) -> (Name, Later)? {
     newest_link = Links.newest_id()
     if entry.checked_up_to == newest_link or Clock.now() < entry.debt.due { continue }
     if entry.debt.galleries.any(gallery => not Links.of(gallery).is_empty()) {
-      if not has_room(cap) { return none }
-      return (name, Later { audience: entry.debt.galleries, held: Holds.names() })
+      return (name, entry.debt.galleries)
     }
 
     entry.checked_up_to = newest_link

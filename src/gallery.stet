@@ -21,14 +21,10 @@ pub fn serve(edit connection: listener.Connection, name: Str) {
   loop {
     probe_number += 1
     round_trips.add(probe(edit connection, probe_number) else break)
-    Links.set_delay(name, membership.id, round_trips.delay())
+    is_measured = probe_number >= delay.min_round_trips
+    if is_measured { Links.set_delay(name, membership.id, round_trips.delay()) }
 
-    pause = if probe_number < delay.min_round_trips {
-      first_probes_interval
-    } else {
-      probe_interval
-    }
-
+    pause = if is_measured { probe_interval } else { first_probes_interval }
     if not stays_silent(edit connection, pause) { break }
   }
 

@@ -11,7 +11,13 @@ const max_links_per_gallery = 4
 // Counts from 1, in the order that connections sign in.
 pub type LinkId = Int
 
-pub data Link { id: LinkId, gallery: Text, socket: net.ConnId, delay: Milliseconds = 0 }
+pub data Link {
+  id: LinkId,
+  gallery: Text,
+  socket: net.ConnId,
+  delay: Milliseconds = 0,
+  is_measured: Bool = false,
+}
 
 // Each operation is the Registry's method of the same name. A port that's made from a list of
 // methods would lose their claims, and the sender's proof needs these two.
@@ -95,13 +101,14 @@ pub fn Registry.leave(edit self, gallery: Str, id: LinkId) {
 
 pub fn Registry.set_delay(edit self, gallery: Str, id: LinkId, delay: Milliseconds) {
   claim if (old self).of(gallery).any(link => link.id == id) {
-    @of(gallery).any(link => link.id == id and link.delay == delay)
+    @of(gallery).any(link => link.id == id and link.delay == delay and link.is_measured)
   }
 
   // One connection's answers can't change another's delay.
   claim @of(gallery).size == (old self).of(gallery).size
   claim every i, was in (old self).of(gallery) {
-    @of(gallery)[i] == was or (was.id == id and @of(gallery)[i] == Link { ..was, delay })
+    @of(gallery)[i] == was
+      or (was.id == id and @of(gallery)[i] == Link { ..was, delay, is_measured: true })
   }
 
   claim every other: Text {
@@ -111,7 +118,9 @@ pub fn Registry.set_delay(edit self, gallery: Str, id: LinkId, delay: Millisecon
   claim @newest_id() == (old self).newest_id()
 
   edit links = @by_gallery.get(gallery) else return
-  if edit links.first_where(link => link.id == id) is some(link) { link.delay = delay }
+  edit link = links.first_where(each => each.id == id) else return
+  link.delay = delay
+  link.is_measured = true
 }
 
 // A gallery's connections, oldest first.

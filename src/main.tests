@@ -799,7 +799,8 @@ fn names_heard(heard: [List<Heard>]) -> List<Text> {
 }
 
 // Runs `scene` with a publisher signed in, and "heron" scheduled for a minute's window, whose
-// opening it passes. That's 15 s from now, and the visits' times count from then, if they're given.
+// opening it passes. That's 15 s from now, and a visit that doesn't arrive at once counts from
+// then.
 fn with_heron(visits: [Visit], scene: fn(Moment)) -> List<List<Heard>> {
   opens = Clock.now() + 15s
   timed = visits.map(each => {
@@ -1007,6 +1008,48 @@ test "a later round gives way to a release that's about to open" {
     })
 
     expect names_heard(heard) == ["heron ibis", "heron ibis", "ibis heron"]
+  })
+}
+
+test "galleries that return together are measured, so that the farthest goes first" {
+  with_server(() => {
+    decoy = visit("oslo", 280ms)
+    visits = (kyoto_and_oslo + [decoy]).map(each => Visit { ..each, arrives: 20s })
+    heard = with_heron(visits, opens => wait_until(opens + 23150ms))
+    expect names_heard(heard) == ["heron", "heron", "heron"]
+    expect recipients("heron") == ["kyoto", "oslo", "oslo"]
+
+    // The simulator may add a millisecond to each leg of a probe.
+    delays = entries("heron", "planned").filter_map(entry => {
+      entry.words().get(2)?.strip_prefix("delay=")?.strip_suffix("ms")?.to_int()
+    })
+
+    expect delays[0] is 120 | 121 and delays[1] is 15 | 16
+    times = send_times("heron")
+    expect times[1] - times[0] == Duration.from_ms(delays[0] - delays[1]) and times[2] == times[1]
+  })
+}
+
+test "however slowly a returning gallery answers, its copy takes at most three seconds plus the cap" {
+  cap = each(0, 2_000)
+  round_trip = each(0ms, 590ms, 700ms, 9s)
+  with_server(flags: ["--cap-ms", "{cap}"], () => {
+    heard = with_heron([Visit { ..visit("paris", round_trip), arrives: 20s }], opens => {
+      wait_until(opens + 23s + Duration.from_ms(cap))
+    })
+
+    expect names_heard(heard) == ["heron"]
+  })
+}
+
+test "a gallery that keeps opening connections doesn't keep another from its later round" {
+  with_server(() => {
+    flapping = List.filled_by(6, i => {
+      Visit { ..visit("kyoto", 9s), arrives: 20s + 700ms * i, stays: 1s }
+    })
+
+    heard = with_heron([returns("paris", 20100ms)] + flapping, opens => wait_until(opens + 23250ms))
+    expect heard[0].size == 1
   })
 }
 
