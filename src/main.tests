@@ -1053,6 +1053,118 @@ test "a gallery that keeps opening connections doesn't keep another from its lat
   })
 }
 
+test "later rounds go earliest opening first, whatever their names and closing times" {
+  with_server(() => {
+    heard = with_heron([returns("paris", 20s)], opens => {
+      schedule_window("wren", opens - 2s, 1h)
+      schedule_window("crane", opens + 2s, 30s)
+      wait_until(opens + 30s)
+    })
+
+    expect names_heard(heard) == ["wren heron crane"]
+  })
+}
+
+test "a tie in a later round uses up a turn" {
+  with_server(() => {
+    tied = ["kyoto", "oslo"].map(name => Visit { ..visit(name, 400ms), arrives: 5s })
+    _ = with_heron(tied, opens => wait_until(schedule("egret", opens + 15s - Clock.now()) + 1s))
+    expect recipients("heron") == ["kyoto", "oslo"] and recipients("egret") == ["oslo", "kyoto"]
+  })
+}
+
+test "of connections that open during a later round, only an unreached gallery's gets a copy" {
+  with_server(flags: ["--cap-ms", "2000"], () => {
+    visits = [
+      visit("oslo", 0ms),
+      returns("paris", 20s),
+      returns("oslo", 21s),
+      returns("kyoto", 21s),
+    ]
+    heard = with_heron(visits, opens => wait_until(opens + 30s))
+    expect names_heard(heard) == ["heron", "heron", "", "heron"]
+    expect outline("heron").ends_with("round 2, cap 2000ms, planned paris, sent paris, sent kyoto")
+  })
+}
+
+test "a gallery that keeps dropping out is planned five times, and then gets nothing" {
+  with_server(flags: ["--cap-ms", "2000"], () => {
+    drops_out = List.filled_by(7, i => Visit { ..returns("paris", 5s + 4s * i), stays: 1s })
+
+    // Nor can it get a copy by signing in during another gallery's round.
+    stays = [returns("paris", 35s), returns("kyoto", 40s), returns("paris", 41s)]
+    heard = with_heron(stays + drops_out, opens => wait_until(opens + 50s))
+    expect names_heard(heard).join("") == "heron" and heard[1].size == 1
+    expect entries("heron", "planned").count(entry => entry.starts_with("paris")) == 5
+    expect entries("heron", "round") == List.filled_by(6, i => "{i + 2} sent")
+    expect entries("heron", "unreached") == ["oslo", "paris"]
+  })
+}
+
+test "a later round that a crash cuts off is interrupted, and its galleries may hear twice" {
+  with_server(flags: ["--cap-ms", "2000"], () => {
+    visits = [visit("kyoto", 560ms), visit("oslo", 0ms)]
+    before = with_heron(visits.map(each => Visit { ..each, arrives: 5s }), opens => {
+      wait_until(opens + 8s)
+      expect entries("heron", "round") == ["2 sending"]
+      wait_until(planned_times("heron")[0] + 100ms)
+      power_loss()
+    })
+
+    restart()
+    after = with_galleries(visits, () => wait(20s))
+    expect names_heard(before) == ["heron", ""] and names_heard(after) == ["heron", "heron"]
+    expect entries("heron", "round") == ["2 interrupted", "3 sent"]
+    expect entries("heron", "status") == ["sent"] and recipients("heron") == ["kyoto", "oslo"]
+  })
+}
+
+test "whenever a gallery returns, its later round doesn't make a release late, even on a slow disk" {
+  returns_after = 500ms * each(30..40)
+  with_server(() => {
+    heard = with_heron([visit("kyoto", 400ms), returns("paris", returns_after)], opens => {
+      ibis_opens = schedule("ibis", opens + 20s - Clock.now())
+      wait_until(opens + 5s)
+      set_disk_fault(:slow(800ms))
+      wait_until(opens + 26s)
+      expect is_on_time(send_times("ibis")[0], ibis_opens)
+    })
+
+    expect heard.all(copies => copies.size == 2)
+  })
+}
+
+test "a held release doesn't keep a later round waiting" {
+  with_server(() => {
+    heard = with_heron([returns("paris", 8s)], opens => {
+      _ = schedule("ibis", opens + 10s - Clock.now())
+      wait_until(opens + 5s)
+      set_disk_fault(:full)
+      expect send("press", "CANCEL ibis") == "ERR down"
+      wait_until(opens + 12s)
+      set_disk_fault(:ok)
+      wait(3s)
+    })
+
+    expect names_heard(heard) == ["heron"]
+  })
+}
+
+test "a later round waits for the window if the clock is set back, and doesn't hold others up" {
+  with_server(() => {
+    heard = with_heron([returns("paris", 6s)], opens => {
+      wait_until(opens + 5s)
+      scenarios.move_clock(-30s)
+      wait(5s)
+      _ = send("press", "RELEASE wren now x")
+      wait_until(opens + 3s)
+      expect send_times("heron")[0] > opens + 150ms
+    })
+
+    expect names_heard(heard) == ["wren heron"]
+  })
+}
+
 // ## Secrecy
 
 type Secret = nothing | far_off | about_to_be_planned | canceled | held
