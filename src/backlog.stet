@@ -43,6 +43,7 @@ fn Backlog.first_owed(edit self, galleries: [Text], cap: Cap) -> (Name, List<Tex
   standing = Set.of(database.state().standing(cap, Clock.now()))
   @entries.retain((name, _) => standing.has(name))
   for name in standing {
+    if Holds.has(name) or Holds.closure(name) is not none { continue }
     if not @entries.has(name) {
       // After a start there may be many to read, and that mustn't make a release late either.
       if not has_room(cap) { return none }

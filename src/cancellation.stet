@@ -1,12 +1,15 @@
 // Cancels releases. Each is held back from the moment that the publisher asks, and until its
 // cancellation is on disk, however long the disk takes to recover.
+part closing
+
 import error
 import tasks
 import server/rules
 import server/saved_state
 import ./holds { Holds, planning_ended }
-import ./protocol { Name }
-import ./state { database, needs_canceling, State, Status }
+import ./plan { Cap }
+import ./protocol { Name, Rejection }
+import ./state { Closure, database, needs_canceling, State, Status }
 
 const retry_interval = 1s
 
@@ -69,18 +72,21 @@ fn save(name: Name) {
   database.change(rules.no_caller(), (state, _) => state.cancel(name))
 }
 
-// Saves the cancellations of the held releases, and then lets go of them. Runs until it's canceled.
+// Saves the cancellations and closures of the held releases, and then lets go of them. Runs until
+// it's canceled.
 pub fn save_held() {
   claim never uses network except [saved_state.Store]
 
   while tasks.sleep(retry_interval) is :woke {
     drop_finished_holds()
-    unsaved = Holds.names().keys()
+    drop_saved_closures()
+    unsaved = Holds.names().keys() + Holds.closing()
     if unsaved.is_empty() { continue }
-    _ = tasks.isolated(
-      () => tasks.map(unsaved, max_tasks: saves_at_once, name => save_if_held(name))
-    ) catch e {
-      Log.line("can't save the cancellations of the held releases: {e}")
+    _ = tasks.isolated(() => tasks.map(unsaved, max_tasks: saves_at_once, name => {
+      save_if_held(name)
+      save_closure_if_held(name)
+    })) catch e {
+      Log.line("can't cancel or close the held releases: {e}")
     }
   }
 }

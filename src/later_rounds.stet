@@ -22,7 +22,37 @@ pub data Debt { galleries: List<Text>, due: Moment }
 pub fn Release.has_ended_first_round(self) -> Bool { @status is :sent | :interrupted }
 
 // Whether later rounds may follow, for as long as they fit.
-fn Release.is_standing(self) -> Bool { @has_ended_first_round() and @closes is not none }
+fn Release.is_standing(self) -> Bool {
+  @has_ended_first_round() and @closes is not none and @closure is none
+}
+
+// Returns false for a release that can have no later rounds, and fails for one that's scheduled.
+pub fn Release.needs_closing(self) -> Bool {
+  match @status {
+    :scheduled => fail Rejection.early
+    :canceled | :expired => false
+    :sending | :sent | :interrupted => @closes is not none and @closure is none
+  }
+}
+
+pub fn Release.closure_at(self, cap: Cap, now: Moment) -> Closure {
+  if @fits(@start(now), cap) { :early(now) } else { :too_late }
+}
+
+pub fn State.close(edit self, name: Name, closure: Closure) {
+  claim if succeeds { @releases.row(name) is some(release) and release.is_over() }
+
+  release = @releases.get(name) else fail Rejection.missing
+  if release.needs_closing() {
+    @update_release(name, row => { row.closure = closure })
+  }
+}
+
+// No round is ever planned for it, whatever the time.
+pub spec fn Release.is_over(self) -> Bool {
+  @status is :canceled | :expired
+    or (@status is not :scheduled and (@closes is none or @closure is not none))
+}
 
 // The galleries that have a `sent` line.
 pub fn Record.reached(self) -> Set<Text> {

@@ -20,16 +20,21 @@ import ./sender
 import ./state { database, State }
 import ./talk
 
-// Only a publisher who has signed in can schedule, cancel or look up a release.
+// Only a publisher who has signed in can schedule, cancel, close or look up a release.
 claim never uses publisher.serve except [talk.handle_connection]
 claim never uses State.schedule except [publisher.serve]
 claim never uses cancellation.cancel except [publisher.serve]
+claim never uses cancellation.close except [publisher.serve]
 claim never uses State.record except [publisher.serve]
 
-// A release is only held if a publisher tried to cancel it, and stays so until that's saved.
+// A release is only held if a publisher tried to cancel or close it, and stays so until that's
+// saved.
 claim never uses Holds.add except [cancellation.cancel]
 claim never uses Holds.remove except [cancellation.drop_finished_holds]
 claim never uses State.cancel except [cancellation.cancel, cancellation.save_if_held]
+claim never uses Holds.add_closure except [cancellation.close]
+claim never uses Holds.remove_closure except [cancellation.drop_saved_closures]
+claim never uses State.close except [cancellation.close, cancellation.save_closure_if_held]
 claim never uses State.expire except [expiry.expire_overdue]
 claim never uses Holds.start_planning except [dispatch.prepare, expiry.expire_overdue]
 claim never uses Holds.end_planning except [dispatch.prepare, expiry.expire_overdue]
@@ -62,7 +67,7 @@ fn serve(address: net.Address, roster: Roster, cap: Cap) {
     address.port,
     talk.options(dispatch.time_to_finish(cap)),
     port => Console.line("listening on {address.line_with_port(port)}"),
-    connection => talk.handle_connection(edit connection, roster),
+    connection => talk.handle_connection(edit connection, roster, cap),
     talk.send_goodbye,
     background: () => {
       _ = tasks.all(() => dispatch.run(roster.gallery_names(), cap), cancellation.save_held)

@@ -52,7 +52,7 @@ test "a client that's silent, or sends too long a line, is told why it's disconn
 
 test "a gallery can't use a publisher's commands" {
   with_server(() => {
-    reply = write_bytes("oslo", "HELLO {token("oslo")}\nRELEASE a now x\n", 1s)
+    reply = write_bytes("oslo", "HELLO {token("oslo")}\n{each("RELEASE a now x", "CLOSE a")}\n", 1s)
     expect reply.bytes() == "OK gallery oslo\nPING 1\nERR unknown\n" and reply.is_closed()
   })
 }
@@ -870,7 +870,8 @@ test "a release whose window ran out during an outage expires, and uses nobody's
         "closes {time.format(opens + 60s)}",
         "text Edition of 40",
       ]
-      expect send("press", "CANCEL heron") == "ERR late"
+      expect send("press", "CANCEL heron") == "ERR late" and send("press", "CLOSE heron") == "OK"
+      expect record_lines("heron").size == 4
       wait_until(schedule("egret", 2s) + 1s)
     })
 
@@ -1165,6 +1166,139 @@ test "a later round waits for the window if the clock is set back, and doesn't h
   })
 }
 
+// ## Closing early
+
+// Sends a `CLOSE`, and returns when it did and when it had the reply.
+fn expect_close(name: Str, reply: Str) -> (Moment, Moment) {
+  sent_at = Clock.now()
+  expect send("press", "CLOSE {name}") == reply
+  (sent_at, Clock.now())
+}
+
+fn was_closed_at(name: Str, span: (Moment, Moment)) -> Bool {
+  [_, _, _, line, ..] = record_lines(name) else return false
+  line.strip_prefix("closed ") is some(word)
+    and time.parse(word) is some(at)
+    and span.0 <= at < span.1
+    and entries(name, "closed").size == 1
+}
+
+test "a window can be closed once its first round is planned, and stays so after a restart" {
+  with_server(() => {
+    var closed_at = (Clock.now(), Clock.now())
+    heard = with_heron(kyoto_and_oslo + [returns("paris", 20s)], opens => {
+      _ = expect_close("heron", "ERR early")
+      wait_until(opens + 10s)
+      expect send("press", "CANCEL heron") == "ERR late"
+      closed_at = expect_close("heron", "OK")
+      _ = expect_close("heron", "OK")
+      _ = expect_close("crane", "ERR missing")
+      _ = expect_close("a/b", "ERR name")
+      wait_until(opens + 30s)
+      power_loss()
+    })
+
+    restart()
+    expect names_heard(heard) == ["heron", "heron", ""]
+    expect with_galleries([visit("paris", 0ms)], () => wait(20s)) == [[]]
+    expect was_closed_at("heron", closed_at)
+      and outline("heron") == "{first_round}, unreached paris"
+  })
+}
+
+test "a closing that can't be saved holds further rounds back, and is saved once there's room" {
+  fault = each(scenarios.DiskFault.full, :error)
+  with_server(() => {
+    heard = with_heron(kyoto_and_oslo + [returns("paris", 10s)], opens => {
+      wait_until(opens + 5s)
+      set_disk_fault(fault)
+      wait_until(opens + 15s)
+      closed_at = expect_close("heron", "ERR down")
+      expect entries("heron", "closed") == []
+      close("press")
+      set_disk_fault(:ok)
+      wait(5s)
+      sign_in_publisher()
+      expect was_closed_at("heron", closed_at)
+      wait(10s)
+    })
+
+    expect names_heard(heard) == ["heron", "heron", ""]
+  })
+}
+
+test "closing again gets ERR down while the disk fails, and OK as soon as it works" {
+  fault = each(scenarios.DiskFault.full, :error)
+  outage = 3s + 250ms * each(0..4)
+  with_server(() => {
+    heard = with_heron([returns("paris", 6s)], opens => {
+      schedule_window("wren", opens + 1s)
+      wait_until(opens + 5s)
+      set_disk_fault(fault)
+      closed_at = expect_close("heron", "ERR down")
+      _ = expect_close("heron", "ERR down")
+      wait(outage)
+      set_disk_fault(:ok)
+      _ = expect_close("heron", "OK")
+      expect was_closed_at("heron", closed_at)
+      wait(5s)
+    })
+
+    expect names_heard(heard) == ["wren"]
+  })
+}
+
+test "a round that's planned when its window is closed finishes, and no other follows" {
+  closes_after = each(-500ms, 6s)  // in the first round, and in the second
+  with_server(flags: ["--cap-ms", "2000"], () => {
+    visits = [visit("oslo", 0ms), returns("paris", 5s), returns("kyoto", 10s)]
+    heard = with_heron(visits, opens => {
+      wait_until(opens + closes_after)
+      _ = expect_close("heron", "OK")
+      wait_until(opens + 20s)
+    })
+
+    expect names_heard(heard) == ["heron", if closes_after > 0s { "heron" } else { "" }, ""]
+  })
+}
+
+test "closing a release that can have no more rounds gets OK and changes nothing, on any disk" {
+  fault = each(scenarios.DiskFault.ok, :full, :error)
+  with_server(() => {
+    _ = with_heron([], opens => {
+      for name in ["canceled", "nearly-over"] { schedule_window(name, opens + 1s) }
+      _ = schedule("endless", 20s)
+      _ = schedule("scheduled", 1h)
+      expect send("press", "CANCEL canceled") == "OK"
+      wait_until(opens + 59s)
+      names = ["nearly-over", "heron", "canceled", "endless"]
+      records = names.map(name => record_lines(name))
+      set_disk_fault(fault, optional: true)
+      wait_until(opens + 60700ms)
+      for name in names { _ = expect_close(name, "OK") }
+      _ = expect_close("scheduled", "ERR early")
+      _ = expect_close("unknown", "ERR missing")
+      set_disk_fault(:ok)
+      wait(5s)
+      expect names.map(name => record_lines(name)) == records
+    })
+  })
+}
+
+test "setting the clock back doesn't reopen a window that ran out before it was closed" {
+  with_server(() => {
+    _ = with_heron([], opens => {
+      wait_until(opens + 61s)
+      _ = expect_close("heron", "OK")
+      power_loss()
+    })
+
+    scenarios.move_clock(-50s)
+    restart()
+    expect with_galleries([visit("paris", 0ms)], () => wait(20s)) == [[]]
+  })
+}
+
 // ## Secrecy
 
 type Secret = nothing | far_off | about_to_be_planned | canceled | held
@@ -1219,7 +1353,13 @@ fn outsiders_view(secret: Secret) -> View {
 fn replies_to_guesses() -> List<Text> {
   var replies = List<Text>()
   for greeting in ["", "HELLO egret\n", "HELLO {token("oslo")}\n"] {
-    for request in ["RECORD egret", "CANCEL egret", "RELEASE egret now x", "GALLERIES"] {
+    for request in [
+      "RECORD egret",
+      "CANCEL egret",
+      "CLOSE egret",
+      "RELEASE egret now x",
+      "GALLERIES",
+    ] {
       replies.push(send("guess", "{greeting}{request}"))
       close("guess")
     }
@@ -1231,7 +1371,7 @@ fn replies_to_guesses() -> List<Text> {
 test "no gallery or stranger can tell that a release is scheduled, is held or was canceled" {
   without = outsiders_view(:nothing)
   expect without.order == ["oslo", "paris", "kyoto"]
-  expect without.replies.count(reply => reply.ends_with("ERR unknown")) == 8
+  expect without.replies.count(reply => reply.ends_with("ERR unknown")) == 10
 
   view = outsiders_view(each(:far_off, :about_to_be_planned, :canceled, :held))
   expect view.replies == without.replies and view.order == without.order

@@ -30,6 +30,7 @@ pub type Rejection =
   | exists   // A release already has that name.
   | missing  // No release has that name.
   | late     // The release has been planned or has expired, so it can't be canceled.
+  | early    // The release is still scheduled, so it can't be closed.
 
 pub type Opening = now | at(Moment)
 
@@ -37,6 +38,7 @@ pub type Opening = now | at(Moment)
 pub type Request =
   | release(name: Name, opening: Opening, closes: Moment?, text: Announcement)
   | cancel(name: Name)
+  | close(name: Name)
   | record(name: Name)
   | galleries
 
@@ -49,6 +51,7 @@ pub fn parse_request(line: [u8]) -> Request {
   match line.cut(' ') {
     ("RELEASE", some(arguments)) => parse_release(arguments)
     ("CANCEL", some(name)) => :cancel(parse_name(name))
+    ("CLOSE", some(name)) => :close(parse_name(name))
     ("RECORD", some(name)) => :record(parse_name(name))
     ("GALLERIES", none) => :galleries
     else => fail Rejection.unknown

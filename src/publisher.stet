@@ -8,11 +8,12 @@ import server/store
 import ./access { Roster }
 import ./cancellation
 import ./links { Links }
+import ./plan { Cap }
 import ./protocol { Rejection, Request }
 import ./record
 import ./state { database }
 
-pub fn serve(edit connection: listener.Connection, roster: Roster) {
+pub fn serve(edit connection: listener.Connection, roster: Roster, cap: Cap) {
   // Nothing that a publisher asks for reaches a gallery from here.
   claim never uses network except [
     listener.Connection.read_line,
@@ -24,7 +25,7 @@ pub fn serve(edit connection: listener.Connection, roster: Roster) {
   loop {
     connection.mark_idle()
     line = connection.read_line(protocol.max_line_size)
-    reply = respond(protocol.parse_request(line), roster) catch e {
+    reply = respond(protocol.parse_request(line), roster, cap) catch e {
       match e {
         // The client may be speaking another protocol, so its later lines mustn't run as commands.
         Rejection(:unknown) => return connection.send("ERR unknown\n")
@@ -41,7 +42,7 @@ pub fn serve(edit connection: listener.Connection, roster: Roster) {
   }
 }
 
-fn respond(request: Request, roster: Roster) -> Text {
+fn respond(request: Request, roster: Roster, cap: Cap) -> Text {
   match request {
     :release(name, opening, closes, text) => {
       // The store's `tx.now` won't do, since it stands still for a while if the clock is set back.
@@ -53,6 +54,10 @@ fn respond(request: Request, roster: Roster) -> Text {
     }
     :cancel(name) => {
       cancellation.cancel(name)
+      "OK"
+    }
+    :close(name) => {
+      cancellation.close(name, cap)
       "OK"
     }
     :record(name) => {

@@ -21,6 +21,7 @@ pub fn lines(record: Record, galleries: [Text]) -> List<Text> {
   claim result.size
     == 3
       + (if record.release.closes is none { 0 } else { 1 })
+      + (if record.release.closure is some(:early(_)) { 1 } else { 0 })
       + (if record.plan is some(plan) { 1 + plan.slots.size } else { 0 })
       + (if record.outcome is some(outcome) { outcome.sends.size + outcome.missed.size } else { 0 })
       + record.later_rounds.sum(round => line_count(round))
@@ -29,6 +30,7 @@ pub fn lines(record: Record, galleries: [Text]) -> List<Text> {
   release = record.release
   var out: List<Text> = ["status {release.status.name}", "opens {time.format(release.opens)}"]
   if release.closes is some(closes) { out.push("closes {time.format(closes)}") }
+  if release.closure is some(:early(at)) { out.push("closed {time.format(at)}") }
   out.push("text {release.text}")
   if record.plan is some(plan) { out.append(describe_plan(plan)) }
   if record.outcome is some(outcome) {

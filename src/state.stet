@@ -20,11 +20,16 @@ pub type Status =
   | interrupted  // The broker failed while it was sending, so nobody knows which copies left.
   | expired      // Its first round no longer fitted before its closing time.
 
+// What a `CLOSE` came to. One that came too late to stop any round isn't in the record, but is
+// saved so that setting the clock back can't reopen the window.
+pub type Closure = early(Moment) | too_late
+
 pub data Release {
   opens: Moment,
   text: Announcement,
   status: Status = :scheduled,
   closes: Moment? = none,
+  closure: Closure? = none,
   round_being_sent: Int? = none,  // The number of a later round. `status` is about the first.
 }
 
@@ -113,6 +118,16 @@ pub State is saved_state.Stored {
 
     kept_window = tx.keeps_rule("a plan lies inside its release's window", is_in_window)
     proved require kept_window
+
+    stays_closed = after.releases.all_changes(before.releases, (_, was, is_now) => {
+      is_now?.closure == (was?.closure else return true)
+    })
+      and after.later_rounds.all_changes(before.later_rounds, ((name, _), was, _) => {
+        was is not none or before.releases.get(name)?.closure is none
+      })
+
+    kept_closed = tx.keeps_rule("a closed release stays so, and has no new round", stays_closed)
+    proved require kept_closed
 
     is_complete = after.releases.all_changes(
       before.releases,

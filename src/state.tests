@@ -234,3 +234,18 @@ test "a later round's record can't be changed once it has ended, nor its plan be
   expect rule_broken_by(ended, state => state.add_later_round("heron", Plan([], noon + 1m, 0)))
     == "a plan lies inside its release's window"
 }
+
+test "a closed release can't be reopened, or be given another round" {
+  var closed = after_first_round()
+  closed.close("heron", each(Closure.early(noon + 1s), :too_late))
+  expect not closed.offer(["paris"], noon + 1s) and closed.standing(100, noon + 1s) == []
+
+  rule = "a closed release stays so, and has no new round"
+  expect rule_broken_by(closed, state => state.close("heron", :early(noon + 2s))) is none
+  expect rule_broken_by(closed, state => state.update_release("heron", row => {
+    row.closure = none
+  })) == rule
+
+  expect rule_broken_by(closed, state => state.add_later_round("heron", Plan([], noon + 2s, 0)))
+    == rule
+}

@@ -5,6 +5,7 @@ import server/saved_state
 import ./access { Roster }
 import ./gallery
 import ./holds { Holds }
+import ./plan { Cap }
 import ./protocol
 import ./publisher
 
@@ -18,7 +19,7 @@ pub fn options(shutdown_delay: Duration) -> listener.Options {
   }
 }
 
-pub fn handle_connection(edit connection: listener.Connection, roster: Roster) {
+pub fn handle_connection(edit connection: listener.Connection, roster: Roster, cap: Cap) {
   // Only a publisher's connection can read or change the saved data, which has every release, or
   // the holds.
   claim never uses saved_state.Store except [publisher.serve]
@@ -35,7 +36,7 @@ pub fn handle_connection(edit connection: listener.Connection, roster: Roster) {
   match identity {
     :publisher(name) => {
       connection.send("OK publisher {name}\n")
-      publisher.serve(edit connection, roster)
+      publisher.serve(edit connection, roster, cap)
     }
     :gallery(name) => gallery.serve(edit connection, name)
   }

@@ -1,0 +1,59 @@
+// Closes windows early. As with a cancellation, the release is held back from the moment that the
+// publisher asks, and until the closure is on disk.
+part of cancellation
+
+// Fails with the store's error only if the release could have had another round, and is now held.
+pub fn close(name: Name, cap: Cap) {
+  claim if fails error.Error { Holds.add_closure(name) returned some(:early(_)) }
+
+  // No other release is touched.
+  claim before Holds.add_closure(held, _) { held == name }
+  claim before State.close(_, closed, _) { closed == name }
+
+  is_repeat = Holds.closure(name) is not none
+  try_to_close(name, cap) catch error.Error(failure) {
+    if not is_repeat or tasks.sleep(store_recovery_time) is not :woke { fail failure }
+    try_to_close(name, cap)
+  }
+}
+
+fn try_to_close(name: Name, cap: Cap) {
+  closure = hold_if_open(name, cap) else return
+  save_closure(name, closure) catch error.Error(failure) {
+    // Another task may have saved it just now.
+    is_saved = database.state().release(name)?.closure is not none
+    if closure is :early(_) and not is_saved { fail failure }
+  }
+}
+
+// Returns the closure to save, which is the first that was asked for, or none if there's nothing to
+// close. If a later round's plan is being saved, this waits for that.
+fn hold_if_open(name: Name, cap: Cap) -> Closure? {
+  loop {
+    release = database.state().release(name) else fail Rejection.missing
+    if not release.needs_closing() { return none }
+    if Holds.add_closure(name, release.closure_at(cap, Clock.now())) is some(held) { return held }
+    if planning_ended.wait() is not :woke { fail Stopped {} }
+  }
+}
+
+fn save_closure(name: Name, closure: Closure) {
+  database.change(rules.no_caller(), (state, _) => state.close(name, closure))
+}
+
+fn save_closure_if_held(name: Name) {
+  claim before State.close(_, closed, closure) { Holds.closure(closed) returned some(closure) }
+
+  save_closure(name, Holds.closure(name) else return)
+}
+
+fn drop_saved_closures() {
+  // A hold lasts until the saved release is closed.
+  claim before Holds.remove_closure(name) {
+    last State.release(_, name) returned some(release) and release.closure is not none
+  }
+
+  for name in Holds.closing() {
+    if database.state().release(name)?.closure is not none { Holds.remove_closure(name) }
+  }
+}
