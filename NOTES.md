@@ -26,7 +26,7 @@ None.
 - A gallery that leaves its tie, by going offline or opening a quicker connection, keeps its turn for when it rejoins.
 - A plan starts at least 250 ms after it's made, so a release for `now` leaves that much later. If its start is missed, as with a slow disk, every copy moves by as much.
 - No copy leaves until its plan is on disk. While the disk is full, releases wait.
-- A `CANCEL` that arrives while its release's plan is being saved waits for that. It gets `ERR late` if the plan was saved, and otherwise holds the release back. If the save is cut off and turns out to have worked, the release ends up `interrupted`, with its turn used and no copy sent. If it has a closing time, the hold then closes it early, so that no later round sends it.
+- A `CANCEL` that arrives while its release's plan is being saved waits for that. It gets `ERR late` if the plan was saved, and otherwise holds the release back. If the save is cut off and turns out to have worked, the release ends up `interrupted`, with its turn used and no copy sent. If it has a closing time and the `CANCEL` got `ERR down`, it's then closed early, so that no later round sends it.
 - While the disk fails, `ERR missing`, `ERR late` and `OK` for a canceled release go by what's known to be saved, as `RECORD` does, and hold nothing back.
 - For up to a second after the disk works again, a `RELEASE`, or a first `CANCEL` or `CLOSE`, may still get `ERR down`. A repeated `CANCEL` or `CLOSE` waits that second out, so its `ERR down` takes that long.
 - Rounds are sent one at a time, earliest window first, so releases that share a window go out one after another. A round that's already planned keeps its place, so it can delay a release for `now` by about a second plus the cap.

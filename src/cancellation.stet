@@ -32,6 +32,7 @@ pub fn cancel(name: Name) {
 
   // No other release is touched.
   claim before Holds.add(held) { held == name }
+  claim before Holds.add_closure(held, _) { held == name }
   claim before State.cancel(_, canceled) { canceled == name }
 
   is_repeat = Holds.has(name)
@@ -48,7 +49,15 @@ fn try_to_cancel(name: Name) {
   save(name) catch error.Error(failure) {
     // After a failed sync, the store refuses even a change that has nothing to save. The status is
     // read again, since the release itself may have been saved only just now.
-    if needs_canceling(hold_if_scheduled(name)) { fail failure }
+    if not needs_canceling(hold_if_scheduled(name)) { return }
+
+    // A plan whose save was cut off may still turn up. The release then can't be canceled, and a
+    // later round would send what this reply promises to hold back.
+    if database.state().release(name)?.closes is not none {
+      _ = Holds.add_closure(name, :early(Clock.now()))
+    }
+
+    fail failure
   }
 }
 
@@ -79,7 +88,7 @@ pub fn save_held() {
 
   while tasks.sleep(retry_interval) is :woke {
     drop_finished_holds()
-    drop_saved_closures()
+    drop_finished_closures()
     unsaved = Holds.names().keys() + Holds.closing()
     if unsaved.is_empty() { continue }
     _ = tasks.isolated(() => tasks.map(unsaved, max_tasks: saves_at_once, name => {

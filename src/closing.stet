@@ -31,6 +31,7 @@ fn try_to_close(name: Name, cap: Cap) {
 fn hold_if_open(name: Name, cap: Cap) -> Closure? {
   loop {
     release = database.state().release(name) else fail Rejection.missing
+    if release.status is :scheduled { fail Rejection.early }
     if not release.needs_closing() { return none }
     if Holds.add_closure(name, release.closure_at(cap, Clock.now())) is some(held) { return held }
     if planning_ended.wait() is not :woke { fail Stopped {} }
@@ -44,16 +45,20 @@ fn save_closure(name: Name, closure: Closure) {
 fn save_closure_if_held(name: Name) {
   claim before State.close(_, closed, closure) { Holds.closure(closed) returned some(closure) }
 
-  save_closure(name, Holds.closure(name) else return)
+  closure = Holds.closure(name) else return
+  if database.state().release(name)?.needs_closing() == true { save_closure(name, closure) }
 }
 
-fn drop_saved_closures() {
-  // A hold lasts until the saved release is closed.
+fn drop_finished_closures() {
+  // A hold lasts for as long as the saved release could have a round.
   claim before Holds.remove_closure(name) {
-    last State.release(_, name) returned some(release) and release.closure is not none
+    last State.release(_, name) returned some(release) and release.is_over()
   }
 
   for name in Holds.closing() {
-    if database.state().release(name)?.closure is not none { Holds.remove_closure(name) }
+    release = database.state().release(name) else continue
+    if release.status is not :scheduled and not release.needs_closing() {
+      Holds.remove_closure(name)
+    }
   }
 }

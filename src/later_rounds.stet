@@ -26,13 +26,9 @@ fn Release.is_standing(self) -> Bool {
   @has_ended_first_round() and @closes is not none and @closure is none
 }
 
-// Returns false for a release that can have no later rounds, and fails for one that's scheduled.
+// Whether its first round has been planned, and only the time would keep others from following.
 pub fn Release.needs_closing(self) -> Bool {
-  match @status {
-    :scheduled => fail Rejection.early
-    :canceled | :expired => false
-    :sending | :sent | :interrupted => @closes is not none and @closure is none
-  }
+  @status is :sending | :sent | :interrupted and @closes is not none and @closure is none
 }
 
 pub fn Release.closure_at(self, cap: Cap, now: Moment) -> Closure {
@@ -43,6 +39,7 @@ pub fn State.close(edit self, name: Name, closure: Closure) {
   claim if succeeds { @releases.row(name) is some(release) and release.is_over() }
 
   release = @releases.get(name) else fail Rejection.missing
+  if release.status is :scheduled { fail Rejection.early }
   if release.needs_closing() {
     @update_release(name, row => { row.closure = closure })
   }

@@ -32,8 +32,8 @@ claim never uses State.record except [publisher.serve]
 claim never uses Holds.add except [cancellation.cancel]
 claim never uses Holds.remove except [cancellation.drop_finished_holds]
 claim never uses State.cancel except [cancellation.cancel, cancellation.save_if_held]
-claim never uses Holds.add_closure except [cancellation.close]
-claim never uses Holds.remove_closure except [cancellation.drop_saved_closures]
+claim never uses Holds.add_closure except [cancellation.cancel, cancellation.close]
+claim never uses Holds.remove_closure except [cancellation.drop_finished_closures]
 claim never uses State.close except [cancellation.close, cancellation.save_closure_if_held]
 claim never uses State.expire except [expiry.expire_overdue]
 claim never uses Holds.start_planning except [dispatch.prepare, expiry.expire_overdue]

@@ -1299,6 +1299,36 @@ test "setting the clock back doesn't reopen a window that ran out before it was 
   })
 }
 
+test "if a plan's save is cut off as its release is canceled, no later round breaks the reply" {
+  fault = each(scenarios.DiskFault.full, :error)
+  fails_after = each(1100ms, 2500ms, 3500ms, 5500ms)
+  cancels_after = each(0ms, 1s)
+  with_server(() => {
+    var reply = ""
+    [heard] = with_heron([visit("oslo", 0ms)], opens => {
+      wait_until(opens - 2s)
+      set_disk_fault(:slow(2s))
+      simulate(replay: "task_panic(Disk.sync_yielding, 1)", () => {
+        _ = tasks.all(
+          () => {
+            _ = tasks.sleep(1200ms + cancels_after)
+            reply = send("press", "CANCEL heron")
+          },
+          () => {
+            _ = tasks.sleep(fails_after)
+            set_disk_fault(fault, optional: true)
+          },
+        )
+      })
+
+      set_disk_fault(:ok)
+      wait(20s)
+    }) else panic("there's one visit")
+
+    expect (reply, heard.size) is ("OK" | "ERR down", 0) | ("ERR late", 1)
+  })
+}
+
 // ## Secrecy
 
 type Secret = nothing | far_off | about_to_be_planned | canceled | held
