@@ -682,6 +682,15 @@ test "many cancellations are saved within five seconds, on a slow disk and just 
 type Disk = working | full | failing | slow
 type OneOfThree = Int where 0 <= it < 3
 
+fn fault_of(disk: Disk) -> scenarios.DiskFault {
+  match disk {
+    :working => :ok
+    :full => :full
+    :failing => :error
+    :slow => :slow(400ms)
+  }
+}
+
 // The disk gets into this condition, and after a pause the publisher may cancel a release.
 data Step { disk: Disk, pause: Tenths, cancels: OneOfThree? }
 
@@ -695,14 +704,7 @@ test "whatever the disk does, a release goes out unless its cancellation got OK 
     heard = releases_heard(() => {
       for i, name in names { _ = schedule(name, 2s + 700ms * i) }
       for step in steps {
-        fault: scenarios.DiskFault = match step.disk {
-          :working => :ok
-          :full => :full
-          :failing => :error
-          :slow => :slow(400ms)
-        }
-
-        set_disk_fault(fault, optional: true)
+        set_disk_fault(fault_of(step.disk), optional: true)
         wait(100ms * step.pause)
         is_broken = step.disk is :full | :failing
         if step.cancels is some(i) {
@@ -1326,6 +1328,117 @@ test "if a plan's save is cut off as its release is canceled, no later round bre
     }) else panic("there's one visit")
 
     expect (reply, heard.size) is ("OK" | "ERR down", 0) | ("ERR late", 1)
+  })
+}
+
+type Seconds = Int where 0 <= it <= 8
+
+// One connection. `arrives` counts half seconds, from just before the first round is planned.
+data Stay { gallery: OneOfThree, is_far: Bool, arrives: Tenths, stays: Seconds }
+
+// The disk gets into this condition, and after a pause the publisher may close the window.
+data Phase { disk: Disk, pause: Tenths, closes: OneOfThree }
+
+// The galleries with a `sent` line in each round.
+fn recipients_by_round(name: Str) -> List<Set<Text>> {
+  var rounds: List<Set<Text>> = [Set()]
+  for line in record_lines(name) {
+    match line.words().list() {
+      ["round", ..] => rounds.push(Set())
+      ["sent", gallery, ..] => _ = rounds[rounds.size - 1].add(gallery)
+      else => {}
+    }
+  }
+
+  rounds
+}
+
+test "whoever comes and goes, and whatever the disk does, a window keeps its promises" (
+  stays: [Stay; 4],
+  phases: [Phase; 4],
+) {
+  with_server(() => {
+    roster = ["kyoto", "oslo", "paris"]
+    opens = Clock.now() + 11s
+    visits = stays.map(stay => Visit {
+      ..visit(roster[stay.gallery], if stay.is_far { 240ms } else { 0ms }),
+      arrives: 9500ms + 500ms * stay.arrives,
+      stays: 300ms + 1s * stay.stays,
+    })
+
+    var rounds_at_close: List<Text>? = none
+    heard = with_galleries(visits, () => {
+      sign_in_publisher()
+      schedule_window("heron", opens, 8s)
+      wait_until(opens - 500ms)
+      for phase in phases {
+        set_disk_fault(fault_of(phase.disk), optional: true)
+        wait(200ms * phase.pause)
+        if phase.closes == 0 and rounds_at_close is none {
+          expect send("press", "CLOSE heron") is "OK" | "ERR down"
+          rounds_at_close = entries("heron", "cap")
+        }
+      }
+
+      set_disk_fault(:ok)
+      wait(5s)
+      wait_until(max(Clock.now(), opens + 10s))
+    })
+
+    if rounds_at_close is some(rounds) { expect entries("heron", "cap") == rounds }
+    for copies in heard {
+      expect copies.size <= 1 and copies.all(each => opens <= each.at < opens + 8s + 2ms)
+    }
+
+    rounds = recipients_by_round("heron")
+    for gallery in roster {
+      copies = [0, 1, 2, 3].sum(i => if visits[i].gallery == gallery { heard[i].size } else { 0 })
+      expect rounds.count(reached => reached.has(gallery)) <= 1
+      expect copies <= recipients("heron").count(each => each == gallery)
+      expect entries("heron", "unreached").has(gallery) == not recipients("heron").has(gallery)
+    }
+
+    expect send_times("heron").is_sorted() and send_times("heron").all(at => at < opens + 8s)
+  })
+}
+
+test "whatever fails around a later round, every gallery hears, and none again once it's recorded" {
+  with_server(() => {
+    var record = List<Text>()
+    before = with_heron([visit("oslo", 0ms), returns("paris", 2s)], opens => {
+      wait_until(opens + 1900ms)
+      simulate(() => wait(1500ms))
+      wait(2s)
+      close("press")
+      sign_in_publisher()
+      record = recipients("heron")
+    })
+
+    after = with_galleries([visit("oslo", 0ms), visit("paris", 0ms)], () => wait(15s))
+    expect before[0].count(each => each.line.starts_with("ANNOUNCE")) == 1 and after[0] == []
+    expect after[1].size == if record.has("paris") { 0 } else { 1 }
+    expect recipients("heron") == ["oslo", "paris"]
+    expect entries("heron", "round").all(entry => not entry.ends_with("sending"))
+  })
+}
+
+test "whatever fails as two closings race with a later round, no round is planned after an OK" {
+  with_server(() => {
+    var replies = List<Text>()
+    _ = with_heron([returns("paris", 2s)], opens => {
+      sign_in_publisher("spare")
+      wait_until(opens + each(2200ms, 2300ms))
+      replies = simulate(() => tasks.map(["press", "spare"], each => send(each, "CLOSE heron")))
+    })
+
+    close("press")
+    sign_in_publisher()
+    rounds = entries("heron", "round").size
+    heard = with_galleries([visit("kyoto", 0ms)], () => wait(15s))
+    if replies.has("OK") {
+      expect entries("heron", "round").size == rounds and entries("heron", "closed").size == 1
+      expect recipients_by_round("heron")[rounds].has("kyoto") == (heard != [[]])
+    }
   })
 }
 
