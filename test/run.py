@@ -1,18 +1,15 @@
 #!/usr/bin/env python3
 """Tries the built broker on real sockets, with 2,000 galleries and the longest announcement.
 
-The program's path is in PROGRAM, and a free port in PORT. A busy machine can make any copy late,
-so this checks order and earliness, and only prints how late the copies were.
+A busy machine can make any copy late, so this checks order and earliness, and only prints how late
+the copies were.
 """
 import asyncio
-import os
 import resource
 import time
 from datetime import datetime, timezone
 
-PORT = int(os.environ["PORT"])
-CAP_MS = 150
-TEXT = "x" * 1000
+from harness import CAP_MS, TEXT, Client, finished_record, listen, times_in, with_broker
 
 # Each gallery's round trip, in seconds. Those in the crowd are all beyond the cap, so they tie.
 CROWD = [f"crowd-{i:04}" for i in range(1998)]
@@ -20,61 +17,6 @@ ROUND_TRIPS = {"near": 0, "middle": 0.1, **{name: 0.4 for name in CROWD}}
 
 # The same galleries, when the crowd is nearby and so has to wait for its copies.
 NEAR_CROWD_ROUND_TRIPS = {**{name: 0 for name in ROUND_TRIPS}, "middle": 0.4}
-
-
-def token(name):
-    return f"{name}-0123456789abcdef"
-
-
-class Client:
-    @classmethod
-    async def sign_in(cls, role, name):
-        client = cls()
-        client.reader, client.writer = await asyncio.open_connection("127.0.0.1", PORT)
-        reply = await client.ask(f"HELLO {token(name)}")
-        assert reply == f"OK {role} {name}", reply
-        return client
-
-    def send(self, line):
-        self.writer.write(f"{line}\n".encode())
-
-    async def receive(self):
-        return (await self.reader.readline()).decode().rstrip("\n")
-
-    async def ask(self, line):
-        self.send(line)
-        return await self.receive()
-
-    async def ask_for_listing(self, line):
-        reply = await self.ask(line)
-        assert reply.startswith("OK "), reply
-        return [(await self.receive()).split(" ") for _ in range(int(reply[3:]))]
-
-
-async def listen(gallery, round_trip, count):
-    """Answers probes until `count` other lines have come, and returns those with their times."""
-    heard = []
-    while len(heard) < count:
-        line = await gallery.receive()
-        if line.startswith("PING "):
-            asyncio.get_running_loop().call_later(round_trip, gallery.send, f"PONG {line[5:]}")
-        else:
-            heard.append((line, time.time()))
-    return heard
-
-
-async def finished_record(press, name):
-    while (record := await press.ask_for_listing(f"RECORD {name}"))[0] != ["status", "sent"]:
-        await asyncio.sleep(0.2)
-    return record
-
-
-def times_in(record, kind):
-    return {
-        words[1]: datetime.fromisoformat(words[2].replace("Z", "+00:00")).timestamp()
-        for words in record
-        if words[0] == kind
-    }
 
 
 def check_record(record, opens):
@@ -163,28 +105,6 @@ async def check_held_releases(broker):
     print(f"10,000 held releases were canceled, and read back, in {time.time() - mended:.1f} s")
 
 
-async def with_broker(check):
-    broker = await asyncio.create_subprocess_exec(
-        os.environ["PROGRAM"], "--listen", f"127.0.0.1:{PORT}", "--cap-ms", str(CAP_MS),
-        env={
-            **os.environ,
-            "PUBLISHERS": f"press:{token('press')}",
-            "GALLERIES": ",".join(f"{name}:{token(name)}" for name in ROUND_TRIPS),
-        },
-        stdout=asyncio.subprocess.PIPE,
-        restore_signals=False,  # So that a write beyond the limit fails, and doesn't raise SIGXFSZ.
-    )
-    try:
-        assert (await broker.stdout.readline()).startswith(b"listening on")
-        await asyncio.wait_for(check(broker), 50)
-    finally:
-        broker.terminate()
-        await broker.wait()
-    assert broker.returncode == 0
-
-
-_, max_files = resource.getrlimit(resource.RLIMIT_NOFILE)
-resource.setrlimit(resource.RLIMIT_NOFILE, (min(max_files, 8192), max_files))
-asyncio.run(with_broker(check_two_releases))
-asyncio.run(with_broker(check_shared_window))
-asyncio.run(with_broker(check_held_releases))
+asyncio.run(with_broker(ROUND_TRIPS, check_two_releases))
+asyncio.run(with_broker(ROUND_TRIPS, check_shared_window))
+asyncio.run(with_broker(ROUND_TRIPS, check_held_releases))
