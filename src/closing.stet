@@ -6,6 +6,16 @@ part of cancellation
 pub fn close(name: Name, cap: Cap) {
   claim if fails error.Error { Holds.add_closure(name) returned some(:early(_)) }
 
+  // It succeeds only if the release is saved as one that can have no more rounds, or if the time
+  // has ruled them out and it's held until that's saved.
+  claim if succeeds {
+    save_closure(name) returned _
+      or Holds.add_closure(name) returned some(:too_late)
+      or any State.release(_, asked) returned found {
+        asked == name and found is some(release) and release.is_over()
+      }
+  }
+
   // No other release is touched.
   claim before Holds.add_closure(held, _) { held == name }
   claim before State.close(_, closed, _) { closed == name }
@@ -21,7 +31,7 @@ fn try_to_close(name: Name, cap: Cap) {
   closure = hold_if_open(name, cap) else return
   save_closure(name, closure) catch error.Error(failure) {
     // Another task may have saved it just now.
-    is_saved = database.state().release(name)?.closure is not none
+    is_saved = database.state().release(name)?.has_no_more_rounds() == true
     if closure is :early(_) and not is_saved { fail failure }
   }
 }
@@ -32,13 +42,17 @@ fn hold_if_open(name: Name, cap: Cap) -> Closure? {
   loop {
     release = database.state().release(name) else fail Rejection.missing
     if release.status is :scheduled { fail Rejection.early }
-    if not release.needs_closing() { return none }
+    if release.has_no_more_rounds() { return none }
     if Holds.add_closure(name, release.closure_at(cap, Clock.now())) is some(held) { return held }
     if planning_ended.wait() is not :woke { fail Stopped {} }
   }
 }
 
 fn save_closure(name: Name, closure: Closure) {
+  claim if succeeds {
+    State.close(_, name) returned _ and saved_state.Database.change returned _
+  }
+
   database.change(rules.no_caller(), (state, _) => state.close(name, closure))
 }
 
@@ -56,9 +70,6 @@ fn drop_finished_closures() {
   }
 
   for name in Holds.closing() {
-    release = database.state().release(name) else continue
-    if release.status is not :scheduled and not release.needs_closing() {
-      Holds.remove_closure(name)
-    }
+    if database.state().release(name)?.has_no_more_rounds() == true { Holds.remove_closure(name) }
   }
 }

@@ -14,7 +14,7 @@ import ./links { Link, Links }
 import ./plan { Cap, Plan }
 import ./protocol { Name }
 import ./sender { Job }
-import ./state { Attendee, database, Later, Outcome, Release, State }
+import ./state { Attendee, database, Later, Outcome, State }
 
 // How long before its window a release is planned.
 const planning_lead = 1s
@@ -60,24 +60,14 @@ pub fn run(galleries: [Text], cap: Cap) {
 fn next_job(edit backlog: Backlog, galleries: [Text], cap: Cap) -> Job? {
   proved require galleries.all_distinct(gallery => gallery)
 
-  // A job has its own release's text and closing time.
-  claim before prepare(name, given, _, _, later) {
-    if later is none {
-      last State.next_release returned some((found, release)) and found == name and release == given
-    } else {
-      last State.release(_, name) returned some(release) and release == given
-    }
-  }
-
   while not listener.is_stopping() {
     expiry.expire_overdue(cap)
     if database.state().next_release(Holds.names()) is some((name, release))
         and release.opens <= Clock.now() + planning_lead {
-      if prepare(name, release, galleries, cap, none) is some(job) { return job }
+      if prepare(name, galleries, cap, none) is some(job) { return job }
     } else if backlog.next(galleries, cap) is some((name, later)) {
       backlog.forget(name)
-      release = database.state().release(name) else panic("a release is never removed")
-      if prepare(name, release, galleries, cap, later) is some(job) { return job }
+      if prepare(name, galleries, cap, later) is some(job) { return job }
     }
 
     if tasks.sleep(poll_interval) is not :woke { break }
@@ -86,35 +76,43 @@ fn next_job(edit backlog: Backlog, galleries: [Text], cap: Cap) -> Job? {
   none
 }
 
-fn prepare(name: Name, release: Release, galleries: [Text], cap: Cap, later: Later?) -> Job? {
+fn prepare(name: Name, galleries: [Text], cap: Cap, later: Later?) -> Job? {
   proved require galleries.all_distinct(gallery => gallery)
 
   // The plan is made from the round's galleries that are connected, each with all of its
   // connections.
   claim before State.begin(_, _, given, _, _, _) {
     every gallery in galleries {
-      (later is some(round) and not round.audience.has(gallery))
-        or any Links.of(asked) returned found {
-          asked == gallery and (found.is_empty() or given.any(each => is_for(each, gallery, found)))
-        }
+      (later is some(round) and not round.audience.has(gallery)) or is_counted(gallery, given)
     }
   }
 
   claim before State.begin(_, _, given, _, _, _) {
-    every each in given {
-      any Links.of(asked) returned found { is_for(each, asked, found) }
-    }
+    every each in given { was_found(each) }
   }
 
   // The newest connection is noted first, so none up to that one can be left out of the plan.
   claim before Links.newest_id { Links.of never called }
   claim if result is some(job) { Links.newest_id returned job.newest_link }
 
+  // A job has its own release's text and closing time.
+  claim if result is some(job) {
+    any State.release(_, asked) returned found {
+      asked == name and found is some(row) and job.text == row.text and job.closes == row.closes
+    }
+  }
+
+  // Its audience is the one that was checked against the record, as the plan was made.
+  claim before State.begin(_, _, _, _, _, given) { given == later }
+  claim if result is some(job) and later is some(round) {
+    job.audience is some(names) and every gallery in names { round.audience.has(gallery) }
+  }
+
+  claim if result is some(job) and later is none { job.audience is none }
+
   // A job has the plan that was made for its release, and that plan is on disk.
   claim if result is some(job) {
     job.name == name
-      and job.text == release.text
-      and job.closes == release.closes
       and any State.begin(_, begun, _, used_cap, _, _) returned plan {
         begun == name and used_cap == cap and plan == job.plan
       }
@@ -129,14 +127,14 @@ fn prepare(name: Name, release: Release, galleries: [Text], cap: Cap, later: Lat
   claim before save_plan { Holds.end_planning never called }
   claim after Holds.start_planning(_) returned true { Holds.end_planning called }
 
+  release = database.state().release(name) else panic("a release is never removed")
   if not Holds.start_planning(name) { return none }
+
+  audience = later.map(round => Set.of(round.audience))
 
   // Nothing waits between these two, so they see the same connections.
   newest_link = Links.newest_id()
-  audience = later.map(round => Set.of(round.audience))
-  invited = galleries.filter(gallery => sender.admits(audience, gallery))
-  attendees = invited.filter_map(gallery => attendee(gallery))
-  prove attendees.all_distinct(each => each.gallery)
+  attendees = connected(galleries, audience)
   saved = save_plan(name, attendees, cap, later) catch e {
     Holds.end_planning()
     Log.line("can't save the plan for {name}: {e}")
@@ -165,9 +163,40 @@ spec fn is_for(given: Attendee, gallery: Str, connections: [Link]) -> Bool {
   given.gallery == gallery and given.delays == connections.map(link => link.delay)
 }
 
-fn attendee(gallery: Str) -> Attendee? {
-  delays = Links.of(gallery).map(link => link.delay)
-  if delays.is_empty() { none } else { Attendee { gallery, delays } }
+fn connected(galleries: [Text], audience: Set<Text>?) -> List<Attendee> {
+  proved require galleries.all_distinct(gallery => gallery)
+
+  claim result.all_distinct(each => each.gallery)
+  claim every each in result { sender.admits(audience, each.gallery) and was_found(each) }
+  claim every gallery in galleries {
+    if sender.admits(audience, gallery) { is_counted(gallery, result) }
+  }
+
+  var attendees = List<Attendee>()
+  for done, gallery in galleries {
+    invariant attendees.all_distinct(each => each.gallery)
+    invariant every each in attendees { galleries[..done].has(each.gallery) }
+    invariant every each in attendees { sender.admits(audience, each.gallery) and was_found(each) }
+    invariant every i in 0..done {
+      if sender.admits(audience, galleries[i]) { is_counted(galleries[i], attendees) }
+    }
+
+    if not sender.admits(audience, gallery) { continue }
+    delays = Links.of(gallery).map(link => link.delay)
+    if not delays.is_empty() { attendees.push(Attendee { gallery, delays }) }
+  }
+
+  attendees
+}
+
+spec fn was_found(given: Attendee) -> Bool {
+  any Links.of(asked) returned found { is_for(given, asked, found) }
+}
+
+spec fn is_counted(gallery: Str, given: [Attendee]) -> Bool {
+  any Links.of(asked) returned found {
+    asked == gallery and (found.is_empty() or given.any(each => is_for(each, gallery, found)))
+  }
 }
 
 fn carry_out(job: Job, galleries: [Text]) {

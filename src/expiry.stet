@@ -13,7 +13,9 @@ const retry_interval = 1s
 
 pub fn expire_overdue(cap: Cap) {
   // A held release is left to be canceled, and none can be held while its expiry is being saved.
-  claim before State.expire(_, name, _, _) { Holds.start_planning(name) returned true }
+  claim before State.expire(_, names, _, _) {
+    every name in names { Holds.start_planning(name) returned true }
+  }
 
   for batch in database.state().overdue(cap, Clock.now()).chunks(releases_per_save) {
     var names = List<Name>()
@@ -36,7 +38,7 @@ pub fn expire_overdue(cap: Cap) {
 }
 
 fn save(names: [Name], cap: Cap) {
-  tasks.isolated(() => database.change(rules.no_caller(), (state, _) => {
-    for name in names { state.expire(name, cap, Clock.now()) }
-  }))
+  tasks.isolated(
+    () => database.change(rules.no_caller(), (state, _) => state.expire(names, cap, Clock.now()))
+  )
 }

@@ -31,6 +31,10 @@ pub fn Release.needs_closing(self) -> Bool {
   @status is :sending | :sent | :interrupted and @closes is not none and @closure is none
 }
 
+pub fn Release.has_no_more_rounds(self) -> Bool {
+  @status is not :scheduled and not @needs_closing()
+}
+
 pub fn Release.closure_at(self, cap: Cap, now: Moment) -> Closure {
   if @fits(@start(now), cap) { :early(now) } else { :too_late }
 }
@@ -67,10 +71,44 @@ pub spec fn Record.has_sent_line(self, gallery: Str) -> Bool {
     }
 }
 
+// These are all of the release's later rounds, and no other's.
+spec fn State.has_later_rounds(self, name: Name, rounds: [LaterRound]) -> Bool {
+  (every key: (Name, Int) {
+    if key.0 == name and @later_rounds.row(key) is some(round) { rounds.has(round) }
+  })
+    and every round in rounds {
+      any key: (Name, Int) { key.0 == name and @later_rounds.row(key) == round }
+    }
+}
+
+spec fn State.has_sent_line(self, name: Name, gallery: Str) -> Bool {
+  (@outcomes.row(name) is some(outcome) and any send in outcome.sends { send.gallery == gallery })
+    or any key: (Name, Int) {
+      key.0 == name
+        and @later_rounds.row(key)?.sends is some(sends)
+        and any send in sends { send.gallery == gallery }
+    }
+}
+
 // Those of these galleries that a later round may be planned for.
 fn Record.owed(self, galleries: [Text]) -> List<Text> {
+  claim every gallery: Text {
+    result.has(gallery)
+      == (galleries.has(gallery)
+        and not @has_sent_line(gallery)
+        and @slots().count(slot => slot.gallery == gallery) < 5)
+  }
+
   var plan_counts = Map<Text, Int>()
-  for slot in @slots() { plan_counts.increment(slot.gallery) }
+  slots = @slots()
+  for done, slot in slots {
+    invariant every gallery: Text {
+      (plan_counts.get(gallery) else 0) == slots[..done].count(each => each.gallery == gallery)
+    }
+
+    plan_counts.increment(slot.gallery)
+  }
+
   reached = @reached()
   galleries.filter(gallery => {
     not reached.has(gallery) and (plan_counts.get(gallery) else 0) < max_plans_per_gallery
@@ -97,24 +135,48 @@ pub fn State.debt(self, name: Name, galleries: [Text]) -> Debt {
 // Whether a later round that's planned now would be over before any scheduled release needs the
 // broker.
 pub fn State.has_room(self, held: Set<Name>, cap: Cap, now: Moment) -> Bool {
+  claim if result { @leaves_room(held, now + Duration.from_ms(cap)) }
+
   (_, next) = @next_release(held) else return true
   now + Duration.from_ms(cap) + clearance <= next.opens
 }
 
+// No scheduled release opens until three seconds after this, unless it's held.
+spec fn State.leaves_room(self, held: Set<Name>, moment: Moment) -> Bool {
+  every name: Name {
+    if @releases.row(name) is some(other) and other.status is :scheduled and not held.has(name) {
+      moment + 3s <= other.opens
+    }
+  }
+}
+
 fn State.allows_later_round(
   self,
-  record: Record,
+  name: Name,
   attendees: [Attendee],
   later: Later,
   cap: Cap,
   now: Moment,
 ) -> Bool {
-  release = record.release
+  claim if result {
+    @releases.row(name) is some(release)
+      and release.is_standing()
+      and @plans.row(name) is some(first)
+      and now >= max(release.opens, first.end())
+  }
+
+  claim if result { @leaves_room(later.held, now + Duration.from_ms(cap)) }
+  claim if result {
+    every gallery in later.audience { not @has_sent_line(name, gallery) }
+  }
+
+  release = @releases.get(name) else return false
   if not release.is_standing() or release.round_being_sent is not none { return false }
+  record = @record_of(name, release)
 
   // A first round that was cut off may have ended before its copies were due.
   first = record.plan else return false
-  if now < first.end() or not @has_room(later.held, cap, now) { return false }
+  if now < max(release.opens, first.end()) or not @has_room(later.held, cap, now) { return false }
 
   owed = Set.of(record.owed(later.audience))
   later.audience.all(gallery => owed.has(gallery))

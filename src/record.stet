@@ -27,19 +27,56 @@ pub fn lines(record: Record, galleries: [Text]) -> List<Text> {
       + record.later_rounds.sum(round => line_count(round))
       + unreached(record, galleries).size
 
-  release = record.release
+  describe_release(record.release)
+    + describe_first_round(record)
+    + describe_later_rounds(record)
+    + unreached(record, galleries).map(gallery => "unreached {gallery}")
+}
+
+fn describe_release(release: Release) -> List<Text> {
   var out: List<Text> = ["status {release.status.name}", "opens {time.format(release.opens)}"]
   if release.closes is some(closes) { out.push("closes {time.format(closes)}") }
   if release.closure is some(:early(at)) { out.push("closed {time.format(at)}") }
   out.push("text {release.text}")
+  out
+}
+
+fn describe_first_round(record: Record) -> List<Text> {
+  claim if record.plan is some(plan) {
+    every slot in plan.slots { result.has(describe_slot(plan, slot)) }
+  }
+
+  claim if record.outcome is some(outcome) {
+    (every send in outcome.sends { result.has("sent {send.gallery} {time.format(send.at)}") })
+      and every gallery in outcome.missed { result.has("missed {gallery}") }
+  }
+
+  claim result.size
+    == (if record.plan is some(plan) { 1 + plan.slots.size } else { 0 })
+      + (if record.outcome is some(outcome) { outcome.sends.size + outcome.missed.size } else { 0 })
+
+  var out = List<Text>()
   if record.plan is some(plan) { out.append(describe_plan(plan)) }
   if record.outcome is some(outcome) {
     for send in outcome.sends { out.push(describe_send(send)) }
     for gallery in outcome.missed { out.push("missed {gallery}") }
   }
 
-  for i, round in record.later_rounds { out.append(describe_round(release, i + 2, round)) }
-  for gallery in unreached(record, galleries) { out.push("unreached {gallery}") }
+  out
+}
+
+fn describe_later_rounds(record: Record) -> List<Text> {
+  claim every round in record.later_rounds { has_lines_for(result, round) }
+  claim result.size == record.later_rounds.sum(round => line_count(round))
+
+  var out = List<Text>()
+  for done, round in record.later_rounds {
+    invariant every i in 0..done { has_lines_for(out, record.later_rounds[i]) }
+    invariant out.size == record.later_rounds[..done].sum(each => line_count(each))
+
+    out.append(describe_round(record.release, done + 2, round))
+  }
+
   out
 }
 
@@ -70,6 +107,9 @@ spec fn line_count(round: LaterRound) -> Int {
 }
 
 fn describe_plan(plan: Plan) -> List<Text> {
+  claim every slot in plan.slots { result.has(describe_slot(plan, slot)) }
+  claim result.size == 1 + plan.slots.size
+
   var out: List<Text> = ["cap {plan.cap}ms"]
   for slot in plan.slots { out.push(describe_slot(plan, slot)) }
   out

@@ -22,6 +22,12 @@ pub fn keeps_secret(
     state.cancel(secret) catch _ {}
   }
 
+  plan = state.play(round)
+
   // allow(lost-edit): it's only there to be compared.
-  state.play(round) == without.play(round)
+  other_plan = without.play(round)
+
+  // A later round may have to give way to the other release. If it doesn't, its plan is the same.
+  if round.later is not none and (plan is none or other_plan is none) { return true }
+  plan == other_plan
 }

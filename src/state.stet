@@ -270,18 +270,18 @@ pub fn State.record(self, name: Name) -> Record {
     @releases.row(name) == result.release
       and @plans.row(name) == result.plan
       and @outcomes.row(name) == result.outcome
-      and (every number: Int {
-        if @later_rounds.row((name, number)) is some(round) { result.later_rounds.has(round) }
-      })
-      and every round in result.later_rounds {
-        any number: Int { @later_rounds.row((name, number)) == round }
-      }
+      and @has_later_rounds(name, result.later_rounds)
   }
 
   @record_of(name, @releases.get(name) else fail Rejection.missing)
 }
 
 fn State.record_of(self, name: Name, release: Release) -> Record {
+  claim result.release == release
+    and @plans.row(name) == result.plan
+    and @outcomes.row(name) == result.outcome
+  claim @has_later_rounds(name, result.later_rounds)
+
   later_rounds = @later_rounds.all().under(name).values()
   Record { release, plan: @plans.get(name), outcome: @outcomes.get(name), later_rounds }
 }
@@ -320,20 +320,31 @@ pub fn State.overdue(self, cap: Cap, now: Moment) -> List<Name> {
   @releases.all_by(it => it.expiring).through(earliest_end(cap, now)).keys()
 }
 
-pub fn State.expire(edit self, name: Name, cap: Cap, now: Moment) {
+pub fn State.expire(edit self, names: [Name], cap: Cap, now: Moment) {
   // A release expires only if it's scheduled and can't be planned.
-  claim if (old @releases).row(name) is some(was) {
-    @releases.row(name)
-      == if was.status is :scheduled and not was.fits(was.start(now), cap) {
-        Release { ..was, status: :expired }
-      } else {
-        was
-      }
+  claim every name: Name {
+    @releases.row(name) == expired_if(names.has(name), (old @releases).row(name), cap, now)
   }
 
-  release = @releases.get(name) else return
-  if release.status is :scheduled and not release.fits(release.start(now), cap) {
-    @set_status(name, :expired)
+  for done, name in names {
+    invariant every each: Name {
+      @releases.row(each)
+        == expired_if(names[..done].has(each), (old @releases).row(each), cap, now)
+    }
+
+    release = @releases.get(name) else continue
+    if release.status is :scheduled and not release.fits(release.start(now), cap) {
+      @set_status(name, :expired)
+    }
+  }
+}
+
+spec fn expired_if(is_named: Bool, row: Release?, cap: Cap, now: Moment) -> Release? {
+  was = try row
+  if is_named and was.status is :scheduled and not was.fits(was.start(now), cap) {
+    Release { ..was, status: :expired }
+  } else {
+    was
   }
 }
 
@@ -405,6 +416,26 @@ pub fn State.begin(
     plan.start + Duration.from_ms(cap) < closes
   }
 
+  // A later round is only for galleries that have no `sent` line.
+  claim if result is not none and later is some(round) {
+    every gallery in round.audience { not (old self).has_sent_line(name, gallery) }
+  }
+
+  // It follows a first round that has ended, and starts after all of that one's planned copies.
+  claim if result is some(plan) and later is not none {
+    (old @releases).row(name)?.status is some(:sent | :interrupted)
+      and (old @plans).row(name) is some(first)
+      and plan.start > first.start + Duration.from_ms(first.cap)
+  }
+
+  // It gives way to the releases that are already scheduled.
+  claim if result is some(plan) and later is some(round) {
+    (old self).leaves_room(round.held, now + Duration.from_ms(cap)) and plan.start == now + 250ms
+  }
+
+  // There's no round of either kind once the release is canceled, has expired or is closed.
+  claim if (old @releases).row(name) is some(release) and release.is_over() { result is none }
+
   // Each attendee has a slot, which is timed by all of its connections, and there are no others.
   claim if result is some(plan) {
     plan.slots.size == attendees.size
@@ -441,13 +472,14 @@ pub fn State.begin(
   // The slots depend on nothing else that's saved, which `keeps_secret` relies on.
   claim if result is some(plan) {
     plan == make_plan(attendees, old @last_turns, plan.start, cap)
+      and (old @releases).row(name)?.start(now) == plan.start
   }
 
   release = try @releases.get(name)
   start = release.start(now)
   is_allowed = match later {
     none => release.status is :scheduled
-    some(asked) => @allows_later_round(@record_of(name, release), attendees, asked, cap, now)
+    some(asked) => @allows_later_round(name, attendees, asked, cap, now)
   }
 
   if not is_allowed or not release.fits(start, cap) { return none }

@@ -130,7 +130,7 @@ test "a release is either planned or overdue, and which changes as the cap reach
     fits = now <= last_chance
     expect state.overdue(cap, now).size == if fits { 0 } else { 1 }
     var expired = copy state
-    for name in ["heron", "wren"] { expired.expire(name, cap, now) }
+    expired.expire(["heron", "wren"], cap, now)
     expect (expired.status("heron") == :scheduled) == fits and expired.status("wren") == :scheduled
     expect (state.begin("heron", [], cap, now) is not none) == fits
   }
