@@ -173,14 +173,7 @@ fn connected(galleries: [Text], audience: Set<Text>?) -> List<Attendee> {
   }
 
   var attendees = List<Attendee>()
-  for done, gallery in galleries {
-    invariant attendees.all_distinct(each => each.gallery)
-    invariant every each in attendees { galleries[..done].has(each.gallery) }
-    invariant every each in attendees { sender.admits(audience, each.gallery) and was_found(each) }
-    invariant every i in 0..done {
-      if sender.admits(audience, galleries[i]) { is_counted(galleries[i], attendees) }
-    }
-
+  for gallery in galleries {
     if not sender.admits(audience, gallery) { continue }
     delays = Links.of(gallery).map(link => link.delay)
     if not delays.is_empty() { attendees.push(Attendee { gallery, delays }) }

@@ -70,12 +70,7 @@ fn describe_later_rounds(record: Record) -> List<Text> {
   claim result.size == record.later_rounds.sum(round => line_count(round))
 
   var out = List<Text>()
-  for done, round in record.later_rounds {
-    invariant every i in 0..done { has_lines_for(out, record.later_rounds[i]) }
-    invariant out.size == record.later_rounds[..done].sum(each => line_count(each))
-
-    out.append(describe_round(record.release, done + 2, round))
-  }
+  for i, round in record.later_rounds { out.append(describe_round(record.release, i + 2, round)) }
 
   out
 }

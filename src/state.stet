@@ -326,12 +326,7 @@ pub fn State.expire(edit self, names: [Name], cap: Cap, now: Moment) {
     @releases.row(name) == expired_if(names.has(name), (old @releases).row(name), cap, now)
   }
 
-  for done, name in names {
-    invariant every each: Name {
-      @releases.row(each)
-        == expired_if(names[..done].has(each), (old @releases).row(each), cap, now)
-    }
-
+  for name in names {
     release = @releases.get(name) else continue
     if release.status is :scheduled and not release.fits(release.start(now), cap) {
       @set_status(name, :expired)
@@ -521,12 +516,7 @@ fn State.use_turns(edit self, winners: [Text]) {
   }
 
   @plan_count += 1
-  for done, winner in winners {
-    invariant every gallery: Text {
-      @last_turn(gallery)
-        == if winners[..done].has(gallery) { @plan_count } else { (old self).last_turn(gallery) }
-    }
-
+  for winner in winners {
     @last_turns.put(winner, LastTurn { plan_number: @plan_count })
   }
 }
