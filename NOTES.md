@@ -1,7 +1,7 @@
 # Notes
 
 ## Open questions about the spec
-None.
+- Is it acceptable that giving way hints at a release? A gallery that reconnects for a copy that it's owed, and has to wait for it, can guess that another release opens within a few seconds. It isn't told which, and gets it no sooner. The broker gives way as the ticket asks, and takes rule 7 to be about what a gallery is told.
 
 ## Rules that must always hold
 1. No copy leaves before the release window opens.
