@@ -1,7 +1,7 @@
 # Notes
 
 ## Open questions about the spec
-- Is it acceptable that giving way hints at a release? A gallery that reconnects for a copy that it's owed, and has to wait for it, can guess that another release opens within a few seconds. It isn't told which, and gets it no sooner. The broker gives way as the ticket asks, and takes rule 7 to be about what a gallery is told.
+- Should `OPEN` list a window to a gallery that hasn't been sent its announcement? The broker doesn't. Listing a release that's still to be sent would break rule 7, and listing it during a round, or to a gallery that's waiting for a later one, would let whoever is nearest hear of it first. The cost is that a gallery that was missed doesn't see the window until it has had its copy.
 
 ## Rules that must always hold
 1. No copy leaves before the release window opens.
@@ -16,6 +16,8 @@
 10. No copy leaves at or after its closing time, and no round is planned after `CLOSE` is answered `OK`.
 11. A gallery with a `sent` line gets no copy of that release in a later round, on any connection.
 12. Going offline or reconnecting never gets a gallery its copy ahead of the first round's planned copies.
+13. An `OPEN` that's sent after a release's closing time, or after its `CLOSE` was answered `OK`, never lists it.
+14. A gallery that never sends `OPEN` is sent the same lines as if there were no such request.
 
 ## Other rules that a user would notice
 - Delays are whole milliseconds, rounded down. Galleries tie if their head starts are equal, so those beyond the cap count as equal, and take turns.
@@ -42,7 +44,12 @@
 - Later rounds and `unreached` lines go by the galleries that the broker has now, so one that's added while a window is open gets its copy. For that reason, `CLOSE` closes a window early even if every gallery has been reached.
 - `closed` has the time of the first `CLOSE`, even if it was saved later. A `CLOSE` that arrives while a later round's plan is being saved waits for that.
 - Setting the clock back reopens a window that ran out, unless the release has expired or was sent a `CLOSE`. A `CLOSE` that comes when no round would fit adds no `closed` line, and gets `OK` even while the disk fails. In that case, a restart before the disk recovers forgets it.
-- A gallery's connection is closed if it has left so much unread that a whole line doesn't fit.
+- `OPEN` lists a release on a connection once its copy has left on that one, and on the gallery's other connections once that round's last copy has left. So a quick extra connection can't ask its way ahead.
+- A copy whose `sent` line a failure lost doesn't count for `OPEN`, since it may never have left. The gallery sees that window again after its later round.
+- A `CLOSE` takes its release off the listing as soon as it holds rounds back, even before it's answered.
+- `OPEN` gets `ERR down` if a record that it needs can't be read, and the connection stays open.
+- A gallery's connection is closed if it has left so much unread that a whole `PING` or `ANNOUNCE` doesn't fit. A listing waits for room, for ten seconds or until an unanswered `PING` runs out, and nothing fits while it waits.
+- Between probes, a line that begins as `OPEN` does has its ten seconds to arrive, and the next `PING` waits for it. Anything else is refused at its first wrong byte.
 - After SIGTERM, no more rounds are planned, and the broker stays up for two seconds plus the cap to finish one that is.
 - All publishers see the same releases. A publisher's connection is closed after ten silent minutes, and one that hasn't signed in after ten silent seconds. Any line, once begun, has ten more seconds to arrive.
 - A change to the galleries, the tokens or the cap takes a restart.
