@@ -17,13 +17,15 @@ pub fn sign_in_publisher(connection: Str = "press") {
 }
 
 // One connection of a gallery. It answers its nth probe after the nth of `round_trips`, which
-// repeat.
+// repeat. It sends `OPEN` at each of `asks_at`.
 pub data Visit {
   gallery: Text,
   round_trips: List<Duration>,
   arrives: Duration = 0s,
   stays: Duration = forever,
   notes_probes: Bool = false,
+  asks_at: List<Moment> = [],
+  asks_when_probed: Bool = false,
 }
 
 // A line, and when the broker sent it. The greeting isn't noted, and nor are probes by default.
@@ -53,7 +55,22 @@ fn make_visit(visit: Visit) -> List<Heard> {
 fn listen(visit: Visit, edit heard: List<Heard>) {
   socket = net.connect("127.0.0.1", scenarios.port)
   socket.add("HELLO {token(visit.gallery)}\n")
+  tasks.cancel_when(
+    () => answer_probes(socket, visit, edit heard),
+    () => ask(socket, visit.asks_at),
+  )
+}
 
+fn ask(socket: net.Conn, times: [Moment]) {
+  for at in times {
+    if tasks.sleep(at - Clock.now()) is not :woke { return }
+    _ = Net.write(socket, "OPEN\n")
+  }
+
+  _ = tasks.sleep(forever)
+}
+
+fn answer_probes(socket: net.Conn, visit: Visit, edit heard: List<Heard>) {
   // Each answer has a task of its own, so that a slow one doesn't hold up the reading.
   queue.Queue<Int>.new(1).feed_workers(
     start => {
@@ -62,6 +79,7 @@ fn listen(visit: Visit, edit heard: List<Heard>) {
         line = lines.line().utf8_lossy()
         if line.strip_prefix("PING ")?.to_int() is some(number) {
           if visit.notes_probes { heard.push(Heard { line, at: Clock.now() }) }
+          if visit.asks_when_probed { socket.add("OPEN\n") }
           if not start(number) { return }
         } else if line != "OK gallery {visit.gallery}" {
           heard.push(Heard { line, at: Clock.now() })

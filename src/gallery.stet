@@ -1,9 +1,10 @@
-// Keeps a gallery's connection in the registry, and measures it with probes.
+// Keeps a gallery's connection in the registry, measures it with probes, and answers its `OPEN`s.
 import tasks
 import server/listener
 import ./delay { Milliseconds, RoundTrips }
 import ./links { Links }
 import ./protocol
+import ./windows
 
 const first_probes_interval = 100ms  // A new connection has no head start until it's measured.
 const probe_interval = 5s
@@ -20,29 +21,67 @@ pub fn serve(edit connection: listener.Connection, name: Str) {
   var round_trips = RoundTrips.new(), probe_number = 0
   loop {
     probe_number += 1
-    round_trips.add(probe(edit connection, probe_number) else break)
+    round_trips.add(probe(edit connection, name, probe_number) else break)
     is_measured = probe_number >= delay.min_round_trips
     if is_measured { Links.set_delay(name, membership.id, round_trips.delay()) }
 
     pause = if is_measured { probe_interval } else { first_probes_interval }
-    if not stays_silent(edit connection, pause) { break }
+    if not rest(edit connection, name, pause) { break }
   }
 
   write_line(connection, "ERR unknown")
 }
 
-// Returns the round trip, or none if the gallery sent anything but the answer.
-fn probe(edit connection: listener.Connection, number: Int) -> Milliseconds? {
+// Returns the round trip, or none if the gallery sent anything but the answer or `OPEN`.
+fn probe(edit connection: listener.Connection, name: Str, number: Int) -> Milliseconds? {
   sent_at = Clock.monotonic()
+  deadline = sent_at + answer_timeout
   write_line(connection, "PING {number}")
   connection.mark_idle()
-  if connection.read_line(protocol.max_line_size) != "PONG {number}" { return none }
-  (Clock.monotonic() - sent_at).ms()
+  loop {
+    line = connection.read_line(protocol.max_line_size)
+    if line == "PONG {number}" { return (Clock.monotonic() - sent_at).ms() }
+    if line != "OPEN" { return none }
+    list_windows(connection, name)
+    if not has_input_before(edit connection, deadline) { fail listener.EndReason.idle }
+  }
 }
 
-fn stays_silent(edit connection: listener.Connection, pause: Duration) -> Bool {
+// Waits until the next probe is due. Returns false if the gallery sent anything but `OPEN`.
+fn rest(edit connection: listener.Connection, name: Str, pause: Duration) -> Bool {
+  deadline = Clock.monotonic() + pause
+  while has_input_before(edit connection, deadline) {
+    if not read_open(edit connection) { return false }
+    list_windows(connection, name)
+  }
+
+  true
+}
+
+fn has_input_before(edit connection: listener.Connection, deadline: MonotonicTime) -> Bool {
   connection.mark_idle()
-  connection.wait_for_input_or(never_woken, pause, () => false) is not :input
+  time_left = deadline - Clock.monotonic()
+  time_left > 0s and connection.wait_for_input_or(never_woken, time_left, () => false) is :input
+}
+
+// Returns false as soon as the line can't be `OPEN`, even if it's too long or never ends.
+fn read_open(edit connection: listener.Connection) -> Bool {
+  while "OPEN\r".bytes.starts_with(connection.buffered()) {
+    connection.fill_buffer() catch _ { return false }
+  }
+
+  is_open = ["OPEN\n", "OPEN\r\n"].any(line => connection.buffered().starts_with(line))
+  if is_open { _ = connection.read_line(protocol.max_line_size) }
+  is_open
+}
+
+fn list_windows(connection: listener.Connection, name: Str) {
+  reply = protocol.listing(windows.lines(name)) catch e {
+    Log.line("can't list the open windows: {e}")
+    "ERR down"
+  }
+
+  write_line(connection, reply)
 }
 
 fn write_line(connection: listener.Connection, line: Str) {

@@ -35,6 +35,12 @@ pub fn Release.has_no_more_rounds(self) -> Bool {
   @status is not :scheduled and not @needs_closing()
 }
 
+// The closing time, unless that has come or the window was closed early.
+pub fn Release.open_until(self, now: Moment) -> Moment? {
+  closes = try @closes
+  if @closure is none and now < closes { closes } else { none }
+}
+
 pub fn Release.closure_at(self, cap: Cap, now: Moment) -> Closure {
   if @fits(@start(now), cap) { :early(now) } else { :too_late }
 }
@@ -124,6 +130,16 @@ fn Record.slots(self) -> List<Slot> {
 pub fn State.standing(self, cap: Cap, now: Moment) -> List<Name> {
   rows = @releases.all_by(it => it.standing).after(earliest_end(cap, now)).to_list()
   rows.map(((name, release)) => (release.opens, name)).sorted().map(((_, name)) => name)
+}
+
+// The releases that have had their first round, and whose windows are open after this moment.
+pub fn State.standing_after(self, moment: Moment) -> List<Name> {
+  @releases.all_by(it => it.standing).after(moment).keys()
+}
+
+// The galleries that have a `sent` line.
+pub fn State.reached(self, name: Name) -> Set<Text> {
+  @record_of(name, @releases.get(name) else panic("a release is never removed")).reached()
 }
 
 pub fn State.debt(self, name: Name, galleries: [Text]) -> Debt {

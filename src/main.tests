@@ -786,7 +786,9 @@ test "a window has to be well formed and five seconds long, and its record has b
   })
 }
 
-const kyoto_and_oslo: List<Visit> = [visit("kyoto", 240ms), visit("oslo", 30ms)]
+const kyoto_visit = visit("kyoto", 240ms)
+const oslo_visit = visit("oslo", 30ms)
+const kyoto_and_oslo: List<Visit> = [kyoto_visit, oslo_visit]
 
 fn schedule_window(name: Str, opens: Moment, length: Duration = 60s) {
   window = "{time.format(opens)}/{time.format(opens + length)}"
@@ -804,7 +806,10 @@ fn names_heard(heard: [List<Heard>]) -> List<Text> {
 // opening it passes. That's 15 s from now, and a visit that doesn't arrive at once counts from
 // then.
 fn with_heron(visits: [Visit], scene: fn(Moment)) -> List<List<Heard>> {
-  opens = Clock.now() + 15s
+  with_heron_at(Clock.now() + 15s, visits, scene)
+}
+
+fn with_heron_at(opens: Moment, visits: [Visit], scene: fn(Moment)) -> List<List<Heard>> {
   timed = visits.map(each => {
     Visit { ..each, arrives: if each.arrives == 0s { 0s } else { 15s + each.arrives } }
   })
@@ -1439,6 +1444,197 @@ test "whatever fails as two closings race with a later round, no round is planne
       expect entries("heron", "round").size == rounds and entries("heron", "closed").size == 1
       expect recipients_by_round("heron")[rounds].has("kyoto") == (heard != [[]])
     }
+  })
+}
+
+// ## Asking which windows are open
+
+// Sets the clock to 15 s before T, to the millisecond, and returns T.
+fn approach_noon() -> Moment {
+  noon = time.parse("2030-03-01T12:00:00Z") else panic("that's a time")
+  scenarios.move_clock(noon - 15s - Clock.now())
+  noon
+}
+
+const heron_line = "heron 2030-03-01T12:01:00.000Z"
+
+fn asking(visit: Visit, asks_at: List<Moment>) -> Visit { Visit { ..visit, asks_at } }
+
+// What a visit was sent, with each announcement cut down to a star and its name.
+fn transcript(heard: [Heard]) -> List<Text> {
+  heard.map(each => if each.line.starts_with("ANNOUNCE ") {
+    "*{release_name(each)}"
+  } else {
+    each.line
+  })
+}
+
+test "nothing is listed if there are no releases, or none with a closing time" {
+  with_server(() => {
+    noon = approach_noon()
+    heard = with_galleries([kyoto_visit, asking(oslo_visit, [noon, noon, noon + 6s])], () => {
+      sign_in_publisher()
+      wait_until(noon + 500ms)
+      _ = send("press", "RELEASE wren now x")
+      wait_until(noon + 7s)
+    })
+
+    expect transcript(heard[1]) == ["OK 0", "OK 0", "*wren", "OK 0"]
+  })
+}
+
+test "windows are listed by opening and then by name, until they close, and no record changes" {
+  with_server(() => {
+    noon = approach_noon()
+    oslo = asking(oslo_visit, [noon + 10s, noon + 29900ms, noon + 30s])
+    heard = with_galleries([kyoto_visit, oslo], () => {
+      sign_in_publisher()
+      schedule_window("ibis", noon, 600s)
+      schedule_window("heron", noon)
+      schedule_window("egret", noon + 2s, 28s)
+      wait_until(noon + 9s)
+      names = ["ibis", "heron", "egret"]
+      records = names.map(name => record_lines(name))
+      wait_until(noon + 31s)
+      expect names.map(name => record_lines(name)) == records
+    })
+
+    two: List<Text> = [heron_line, "ibis 2030-03-01T12:10:00.000Z"]
+    three = ["OK 3"] + two + ["egret 2030-03-01T12:00:30.000Z"]
+    expect transcript(heard[1])[3..] == three + three + ["OK 2"] + two
+  })
+}
+
+test "a window that's closed early isn't listed, even after a restart" {
+  with_server(() => {
+    noon = approach_noon()
+    before = with_heron_at(noon, [asking(kyoto_visit, [noon + 10s, noon + 12s]), oslo_visit], _ => {
+      wait_until(noon + 11s)
+      _ = expect_close("heron", "OK")
+      wait_until(noon + 20s)
+      kill()
+    })
+
+    restart()
+    after = with_galleries([asking(kyoto_visit, [noon + 21s])], () => wait(2s))
+    expect transcript(before[0]) == ["*heron", "OK 1", heron_line, "OK 0"]
+    expect transcript(after[0]) == ["OK 0"]
+  })
+}
+
+test "asking works while the disk fails, and a closing that got ERR down counts" {
+  fault = each(scenarios.DiskFault.full, :error)
+  with_server(() => {
+    noon = approach_noon()
+    oslo = asking(oslo_visit, [noon + 10s, noon + 16s, noon + 25s])
+    heard = with_heron_at(noon, [kyoto_visit, oslo], _ => {
+      wait_until(noon + 5s)
+      set_disk_fault(fault)
+      wait_until(noon + 15s)
+      _ = expect_close("heron", "ERR down")
+      wait_until(noon + 17s)
+      set_disk_fault(:ok)
+      wait_until(noon + 26s)
+    })
+
+    expect transcript(heard[1]) == ["*heron", "OK 1", heron_line, "OK 0", "OK 0"]
+  })
+}
+
+test "asking works straight after a restart, and brings no second copy" {
+  fault = each(scenarios.DiskFault.ok, :full)
+  with_server(() => {
+    noon = approach_noon()
+    _ = with_heron_at(noon, kyoto_and_oslo, _ => wait_until(noon + 10s))
+    kill()
+    restart()
+    set_disk_fault(fault, optional: true)
+    wait_until(noon + 11s)
+    [heard] = with_galleries([asking(oslo_visit, [noon + 11s])], () => wait(20s))
+      else panic("there's one visit")
+
+    expect transcript(heard) == ["OK 1", heron_line] and heard[1].at < noon + 11010ms
+  })
+}
+
+test "asking while a probe is unanswered doesn't change the delay" {
+  with_server(() => {
+    noon = approach_noon()
+    oslo = Visit { ..oslo_visit, asks_when_probed: true, notes_probes: true }
+    heard = with_heron_at(noon, [kyoto_visit, oslo], _ => {
+      wait_until(noon + 50s)
+      expect send("press", "GALLERIES") == "OK 3\nkyoto 120ms\noslo 15ms\nparis offline"
+    })
+
+    lines = transcript(heard[1].filter(each => each.at >= noon + 5s))
+    expect lines.size == 9 * 3
+    for each in lines.chunks(3) {
+      expect each[0].starts_with("PING ") and each[1] == "OK 1" and each[2] == heron_line
+    }
+  })
+}
+
+test "asking is no answer to a probe, and puts off neither the probe nor its time limit" {
+  with_server(() => {
+    noon = approach_noon()
+
+    // Kyoto answers its first six probes, which takes it past T + 5 s.
+    round_trips = List.filled(6, 240ms) + [1h]
+    asks_at = List.filled_by(30, i => noon + 1s * i + 5s)
+    kyoto = Visit { gallery: "kyoto", round_trips, asks_at, notes_probes: true }
+    heard = with_heron_at(noon, [kyoto, oslo_visit], _ => wait_until(noon + 40s))[0]
+    probes = heard.filter(each => each.line.starts_with("PING "))
+    goodbye = heard[heard.size - 1]
+    expect probes.size == 7 and 5240ms <= probes[6].at - probes[5].at < 5245ms
+    expect goodbye.line == "ERR timeout" and is_on_time(goodbye.at, probes[6].at + 10s)
+    expect heard.count(each => each.line == heron_line) == asks_at.count(at => at < goodbye.at)
+  })
+}
+
+// Signs Oslo in on a connection of that name, and answers its probes until it's measured. The next
+// is then five seconds off.
+fn sign_in_and_rest() {
+  expect send("oslo", "HELLO {token("oslo")}") == "OK gallery oslo\nPING 1"
+  for number in 1..=2 { expect send("oslo", "PONG {number}") == "PING {number + 1}" }
+  expect write_bytes("oslo", "PONG 3\n", 200ms).bytes() == ""
+}
+
+test "OPEN is unknown with an argument, in lower case, from a publisher or before HELLO" {
+  with_server(() => {
+    sign_in_publisher()
+    sign_in_and_rest()
+    _ = send("kyoto", "HELLO {token("kyoto")}")
+    near_miss = each("OPEN heron", "open", "OPEN ", " OPEN", "OPE", "OPEN\r\r", "")
+    requests = [("oslo", near_miss), ("kyoto", near_miss), ("press", "OPEN"), ("new", "OPEN")]
+    for (connection, line) in requests {
+      reply = write_bytes(connection, "{line}\n", 1s)
+      expect reply.bytes() == "ERR unknown\n" and reply.is_closed()
+    }
+  })
+}
+
+test "between probes, OPEN may come in pieces, with a CR, or several at once" {
+  with_server(() => {
+    sign_in_and_rest()
+    for (piece, reply) in [
+      ("OP", ""),
+      ("EN\r", ""),
+      ("\nOPEN\nOPEN\r\nO", "OK 0\nOK 0\nOK 0\n"),
+      ("PEN\n", "OK 0\n"),
+    ] {
+      expect write_bytes("oslo", piece, 200ms).bytes() == reply
+    }
+
+    expect write_bytes("oslo", "", 5s).bytes() == "PING 4\n"
+  })
+}
+
+test "between probes, anything else is still unknown, even if it's too long or never ends" {
+  input = each("x", "x".repeat(3_000), "PONG 4\n", "OP", "OPEN")
+  patience = if "OPEN".starts_with(input) { 11s } else { 10ms }
+  with_server(() => {
+    sign_in_and_rest()
+    expect write_bytes("oslo", input, patience).bytes() == "ERR unknown\n"
   })
 }
 

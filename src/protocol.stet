@@ -1,4 +1,4 @@
-// The lines that clients send, and the reasons for refusing one.
+// The lines that clients send, the reasons for refusing one, and the form of a listing.
 import time
 
 pub const max_text_size = 1_000
@@ -88,3 +88,5 @@ fn parse_announcement(bytes: [u8]) -> Announcement {
 
   Announcement.of(text) else fail Rejection.text
 }
+
+pub fn listing(lines: List<Text>) -> Text { (["OK {lines.size}"] + lines).join("\n") }

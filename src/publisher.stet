@@ -9,7 +9,7 @@ import ./access { Roster }
 import ./cancellation
 import ./links { Links }
 import ./plan { Cap }
-import ./protocol { Rejection, Request }
+import ./protocol { listing, Rejection, Request }
 import ./record
 import ./state { database }
 
@@ -67,8 +67,6 @@ fn respond(request: Request, roster: Roster, cap: Cap) -> Text {
     :galleries => listing(roster.gallery_names().map(name => describe_gallery(name)))
   }
 }
-
-fn listing(lines: List<Text>) -> Text { (["OK {lines.size}"] + lines).join("\n") }
 
 fn describe_gallery(name: Str) -> Text {
   delays = Links.of(name).map(link => "{link.delay}ms")

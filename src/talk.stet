@@ -8,6 +8,7 @@ import ./holds { Holds }
 import ./plan { Cap }
 import ./protocol
 import ./publisher
+import ./windows
 
 pub fn options(shutdown_delay: Duration) -> listener.Options {
   listener.Options {
@@ -21,9 +22,9 @@ pub fn options(shutdown_delay: Duration) -> listener.Options {
 
 pub fn handle_connection(edit connection: listener.Connection, roster: Roster, cap: Cap) {
   // Only a publisher's connection can read or change the saved data, which has every release, or
-  // the holds.
-  claim never uses saved_state.Store except [publisher.serve]
-  claim never uses Holds except [publisher.serve]
+  // the holds. A gallery's only gets its listing of the open windows from them.
+  claim never uses saved_state.Store except [publisher.serve, windows.lines]
+  claim never uses Holds except [publisher.serve, windows.lines]
   claim before publisher.serve { Roster.identify(roster) returned :publisher(_) }
   claim before gallery.serve(_, name) { Roster.identify(roster) returned :gallery(name) }
 
