@@ -45,7 +45,7 @@
 - `closed` has the time of the first `CLOSE`, even if it was saved later. A `CLOSE` that arrives while a later round's plan is being saved waits for that.
 - Setting the clock back reopens a window that ran out, unless the release has expired or was sent a `CLOSE`. A `CLOSE` that comes when no round would fit adds no `closed` line, and gets `OK` even while the disk fails. In that case, a restart before the disk recovers forgets it.
 - `OPEN` lists a release on a connection once its copy has left on that one, and on the gallery's other connections once that round's last copy has left. So a quick extra connection can't ask its way ahead.
-- A copy whose `sent` line a failure lost doesn't count for `OPEN`, since it may never have left. The gallery sees that window again after its later round.
+- A copy whose `sent` line a crash lost doesn't count for `OPEN`, since it may never have left. The gallery sees that window again after its later round.
 - A `CLOSE` takes its release off the listing as soon as it holds rounds back, even before it's answered.
 - `OPEN` gets `ERR down` if a record that it needs can't be read, and the connection stays open.
 - A gallery's connection is closed if it has left so much unread that a whole `PING` or `ANNOUNCE` doesn't fit. A listing waits for room, for ten seconds or until an unanswered `PING` runs out, and nothing fits while it waits.

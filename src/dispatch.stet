@@ -8,6 +8,7 @@ import server/listener
 import server/rules
 import server/saved_state
 import ./backlog { Backlog }
+import ./copies { Copies }
 import ./expiry
 import ./holds { Holds }
 import ./links { Link, Links }
@@ -15,6 +16,7 @@ import ./plan { Cap, Plan }
 import ./protocol { Name }
 import ./sender { Job }
 import ./state { Attendee, database, Later, Outcome, State }
+import ./windows
 
 // How long before its window a release is planned.
 const planning_lead = 1s
@@ -206,7 +208,9 @@ fn carry_out(job: Job, galleries: [Text]) {
     return save_outcome(job.name, none)
   }
 
+  Copies.end_round(job.name, outcome.sends.map(send => send.gallery))
   save_outcome(job.name, outcome)
+  windows.forget_closed()
 }
 
 // Records something that has already happened, and so tries until it's saved or the broker stops.

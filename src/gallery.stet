@@ -2,7 +2,7 @@
 import tasks
 import server/listener
 import ./delay { Milliseconds, RoundTrips }
-import ./links { Links }
+import ./links { Links, Membership }
 import ./protocol
 import ./windows
 
@@ -21,19 +21,19 @@ pub fn serve(edit connection: listener.Connection, name: Str) {
   var round_trips = RoundTrips.new(), probe_number = 0
   loop {
     probe_number += 1
-    round_trips.add(probe(edit connection, name, probe_number) else break)
+    round_trips.add(probe(edit connection, membership, probe_number) else break)
     is_measured = probe_number >= delay.min_round_trips
     if is_measured { Links.set_delay(name, membership.id, round_trips.delay()) }
 
     pause = if is_measured { probe_interval } else { first_probes_interval }
-    if not rest(edit connection, name, pause) { break }
+    if not rest(edit connection, membership, pause) { break }
   }
 
   write_line(connection, "ERR unknown")
 }
 
 // Returns the round trip, or none if the gallery sent anything but the answer or `OPEN`.
-fn probe(edit connection: listener.Connection, name: Str, number: Int) -> Milliseconds? {
+fn probe(edit connection: listener.Connection, member: Membership, number: Int) -> Milliseconds? {
   sent_at = Clock.monotonic()
   deadline = sent_at + answer_timeout
   write_line(connection, "PING {number}")
@@ -42,17 +42,17 @@ fn probe(edit connection: listener.Connection, name: Str, number: Int) -> Millis
     line = connection.read_line(protocol.max_line_size)
     if line == "PONG {number}" { return (Clock.monotonic() - sent_at).ms() }
     if line != "OPEN" { return none }
-    list_windows(connection, name)
+    list_windows(connection, member)
     if not has_input_before(edit connection, deadline) { fail listener.EndReason.idle }
   }
 }
 
 // Waits until the next probe is due. Returns false if the gallery sent anything but `OPEN`.
-fn rest(edit connection: listener.Connection, name: Str, pause: Duration) -> Bool {
+fn rest(edit connection: listener.Connection, member: Membership, pause: Duration) -> Bool {
   deadline = Clock.monotonic() + pause
   while has_input_before(edit connection, deadline) {
     if not read_open(edit connection) { return false }
-    list_windows(connection, name)
+    list_windows(connection, member)
   }
 
   true
@@ -75,8 +75,8 @@ fn read_open(edit connection: listener.Connection) -> Bool {
   is_open
 }
 
-fn list_windows(connection: listener.Connection, name: Str) {
-  reply = protocol.listing(windows.lines(name)) catch e {
+fn list_windows(connection: listener.Connection, member: Membership) {
+  reply = protocol.listing(windows.lines(member.gallery, member.id)) catch e {
     Log.line("can't list the open windows: {e}")
     "ERR down"
   }

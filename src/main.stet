@@ -2,6 +2,7 @@
 // the same time. README.md describes its settings and its protocol.
 import cli
 import net
+import semaphore
 import system
 import tasks
 import server/listener
@@ -9,6 +10,7 @@ import server/saved_state
 import server/saved_state_disk
 import ./access { Roster }
 import ./cancellation
+import ./copies { Copies, CopyList }
 import ./dispatch
 import ./expiry
 import ./gallery
@@ -19,6 +21,7 @@ import ./publisher
 import ./sender
 import ./state { database, State }
 import ./talk
+import ./windows { RecordReading }
 
 // Only a publisher who has signed in can schedule, cancel, close or look up a release.
 claim never uses publisher.serve except [talk.handle_connection]
@@ -85,7 +88,9 @@ fn main() {
   data: Path = options.data?.path() else "data"
   with saved_state.Store = saved_state_disk.open_in(database, data),
       Links = SharedRegistry.new(),
-      Holds = HoldList.new() {
+      Holds = HoldList.new(),
+      Copies = CopyList.new(),
+      RecordReading = semaphore.Semaphore.new(1) {
     database.upkeep().run(() => serve(options.listen, roster, options.cap_ms))
   }
 }

@@ -1591,6 +1591,120 @@ test "asking is no answer to a probe, and puts off neither the probe nor its tim
   })
 }
 
+// A gallery next door, which asks every 20 ms from `from` until `until`.
+fn polling(gallery: Str, from: Moment, until: Moment) -> Visit {
+  asking(visit(gallery, 0ms), List.filled_by((until - from).ms() / 20, i => from + 20ms * i))
+}
+
+// A transcript with each run of the same listing cut down to one.
+fn changes(heard: [Heard]) -> List<Text> {
+  var lines = transcript(heard).filter(line => not line.starts_with("OK ") or line == "OK 0")
+  lines.dedup()
+  lines
+}
+
+const listed_once_sent: List<Text> = ["OK 0", "*heron", heron_line]
+
+test "a window is listed to each gallery from the moment of its own copy, and no sooner" {
+  with_server(flags: ["--cap-ms", "2000"], () => {
+    noon = approach_noon()
+    oslo = polling("oslo", noon - 2s, noon + 3s)
+    kyoto = Visit { ..oslo, gallery: "kyoto", round_trips: [2s] }
+    heard = with_heron_at(noon, [kyoto, oslo], _ => wait_until(noon + 4s))
+    expect heard.all(lines => changes(lines) == listed_once_sent)
+    expect send_times("heron")[1] - send_times("heron")[0] == 1s
+  })
+}
+
+test "a quick extra connection can't ask its way to a slow one's head start" {
+  with_server(flags: ["--cap-ms", "2000"], () => {
+    noon = approach_noon()
+    quick = Visit { ..polling("kyoto", noon - 400ms, noon + 3s), arrives: -500ms }
+    heard = with_heron_at(noon, [visit("kyoto", 4s), quick], _ => wait_until(noon + 4s))
+    expect is_on_time(heard[0][0].at, noon) and changes(heard[1]) == listed_once_sent
+  })
+}
+
+test "a gallery that missed a release can't ask its way ahead of its later round" {
+  with_server(() => {
+    noon = approach_noon()
+    visits = [
+      oslo_visit,
+      Visit { ..kyoto_visit, arrives: 5s },
+      Visit { ..polling("paris", noon + 5s, noon + 9s), arrives: 5s },
+    ]
+    heard = with_heron_at(noon, visits, _ => wait_until(noon + 10s))
+    expect recipients("heron") == ["oslo", "kyoto", "paris"]
+    expect changes(heard[2]) == listed_once_sent
+  })
+}
+
+test "a release that's waiting for the disk, is held, was canceled or has expired isn't listed" {
+  with_server(() => {
+    noon = approach_noon()
+    oslo = asking(oslo_visit, List.filled_by(30, i => noon + 500ms * i))
+    heard = with_heron_at(noon, [oslo], _ => {
+      for name in ["held", "canceled"] { schedule_window(name, noon) }
+      schedule_window("expired", noon, 5s)
+      expect send("press", "CANCEL canceled") == "OK"
+      set_disk_fault(:full)
+      wait_until(noon + 3s)
+      expect send("press", "CANCEL held") == "ERR down"
+      wait_until(noon + 8s)
+      set_disk_fault(:ok)
+      wait_until(noon + 15s)
+    })
+
+    expect changes(heard[0]) == listed_once_sent
+  })
+}
+
+test "a release that a crash cut off isn't listed until a later round has sent it" {
+  with_server(() => {
+    noon = approach_noon()
+    _ = with_heron_at(noon, kyoto_and_oslo, _ => {
+      wait_until(noon - 500ms)
+      kill()
+    })
+
+    restart()
+    oslo = asking(oslo_visit, List.filled_by(30, i => noon + 500ms * i))
+    heard = with_galleries([oslo], () => wait_until(noon + 15s))
+    expect entries("heron", "status") == ["interrupted"] and changes(heard[0]) == listed_once_sent
+  })
+}
+
+test "a window is listed on all of a gallery's connections while its sends can't be saved" {
+  with_server(() => {
+    noon = approach_noon()
+    visits = [oslo_visit, returns("oslo", 5s), returns("paris", 5s)]
+    heard = with_heron_at(noon, visits.map(each => asking(each, [noon + 10s])), _ => {
+      wait_until(noon - 500ms)
+      set_disk_fault(:full)
+      wait_until(noon + 11s)
+      expect entries("heron", "status") == ["sending"]
+    })
+
+    expect heard.map(lines => changes(lines)) == [["*heron", heron_line], [heron_line], ["OK 0"]]
+  })
+}
+
+test "setting the clock back lists a window that ran out again, unless it was sent a CLOSE" {
+  with_server(() => {
+    noon = approach_noon()
+    _ = with_heron_at(noon, [oslo_visit], _ => {
+      schedule_window("ibis", noon)
+      wait_until(noon + 61s)
+      _ = expect_close("ibis", "OK")
+      wait_until(schedule("wren", 2s) + 1s)  // The broker forgets closed windows after a round.
+    })
+
+    scenarios.move_clock(-30s)
+    heard = with_galleries([asking(oslo_visit, [Clock.now()])], () => wait(1s))
+    expect transcript(heard[0]) == ["OK 1", heron_line]
+  })
+}
+
 // Signs Oslo in on a connection of that name, and answers its probes until it's measured. The next
 // is then five seconds off.
 fn sign_in_and_rest() {

@@ -3,6 +3,7 @@
 // One task writes to all of the sockets. If each connection's own task did, the order within a tie
 // would be up to the scheduler.
 import clock
+import ./copies { Copies }
 import ./delay { Milliseconds }
 import ./links { Link, LinkId, Links }
 import ./plan { Plan, Slot }
@@ -144,6 +145,7 @@ pub fn send_all(job: Job, galleries: [Text]) -> Outcome fails Stopped {
       prove if link.id <= job.newest_link { job.place(link) == done }
       if link.id <= job.newest_link and send_copy(link, line, origin, job.closes) is some(send) {
         sends.push(send)
+        Copies.add_link(job.name, link.id)
       }
     }
 
@@ -158,7 +160,10 @@ pub fn send_all(job: Job, galleries: [Text]) -> Outcome fails Stopped {
     invariant every i in 0..at { send_copy(newcomers[i]) called }
     invariant sends == accepted_copies()
 
-    if send_copy(link, line, origin, job.closes) is some(send) { sends.push(send) }
+    if send_copy(link, line, origin, job.closes) is some(send) {
+      sends.push(send)
+      Copies.add_link(job.name, link.id)
+    }
   }
 
   reached = Set.of(sends.map(send => send.gallery))

@@ -1,0 +1,63 @@
+// Who has been sent each release whose window is open. The records say so too, but they're slow to
+// read, and lack a round's copies until it has ended and the disk has taken them.
+//
+// A panic in a method that edits these would end the process.
+must only panic explicitly
+
+import ./links { LinkId }
+import ./protocol { Name }
+
+pub shared port Copies = CopyList {
+  add_link,
+  end_round,
+  add_record,
+  forget,
+  has_record,
+  names,
+  sent_to,
+}
+
+// Until a round has ended, a copy only counts for the connection that it left on. Otherwise a
+// gallery could be measured on a slow connection, and ask on a quick one.
+data Recipients {
+  galleries: Set<Text> = Set(),
+  links: Set<LinkId> = Set(),
+  has_record: Bool = false,
+}
+
+pub type CopyList { by_release: Map<Name, Recipients> = Map() }
+
+pub fn CopyList.new() -> CopyList { CopyList {} }
+
+pub fn CopyList.add_link(edit self, name: Name, link: LinkId) {
+  @by_release.get_or_insert(name, Recipients {}).links.add(link)
+}
+
+pub fn CopyList.end_round(edit self, name: Name, reached: [Text]) {
+  edit recipients = @by_release.get_or_insert(name, Recipients {})
+  recipients.galleries.extend(reached)
+  recipients.links = Set()
+}
+
+// Adds the galleries that have a `sent` line. Rounds that end later add their own.
+pub fn CopyList.add_record(edit self, name: Name, reached: Set<Text>) {
+  edit recipients = @by_release.get_or_insert(name, Recipients {})
+  recipients.galleries.add_all(reached)
+  recipients.has_record = true
+}
+
+pub fn CopyList.forget(edit self, name: Name) { @by_release.swap_remove(name) }
+
+pub fn CopyList.has_record(self, name: Name) -> Bool { @by_release.get(name)?.has_record == true }
+
+pub fn CopyList.names(self) -> List<Name> { @by_release.keys() }
+
+// The releases that this connection of this gallery may be told of.
+pub fn CopyList.sent_to(self, gallery: Str, link: LinkId) -> List<Name> {
+  var names = List<Name>()
+  for name, recipients in @by_release {
+    if recipients.galleries.has(gallery) or recipients.links.has(link) { names.push(name) }
+  }
+
+  names
+}
