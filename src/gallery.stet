@@ -42,7 +42,7 @@ fn probe(edit connection: listener.Connection, member: Membership, number: Int) 
     line = connection.read_line(protocol.max_line_size)
     if line == "PONG {number}" { return (Clock.monotonic() - sent_at).ms() }
     if line != "OPEN" { return none }
-    list_windows(connection, member)
+    tasks.limit_waits(deadline - Clock.monotonic(), () => list_windows(connection, member))
     if not has_input_before(edit connection, deadline) { fail listener.EndReason.idle }
   }
 }
@@ -52,7 +52,7 @@ fn rest(edit connection: listener.Connection, member: Membership, pause: Duratio
   deadline = Clock.monotonic() + pause
   while has_input_before(edit connection, deadline) {
     if not read_open(edit connection) { return false }
-    list_windows(connection, member)
+    tasks.limit_waits(answer_timeout, () => list_windows(connection, member))
   }
 
   true
@@ -81,7 +81,13 @@ fn list_windows(connection: listener.Connection, member: Membership) {
     "ERR down"
   }
 
-  write_line(connection, reply)
+  // A listing may be longer than the system will take at once, so this waits for room. It's a
+  // single write, and a copy that comes due in the middle of it finds no room.
+  match Net.write(connection.socket, "{reply}\n") {
+    :sent => {}
+    :timed_out | :canceled => fail listener.EndReason.idle
+    :closed | :malformed => fail listener.EndReason.aborted
+  }
 }
 
 fn write_line(connection: listener.Connection, line: Str) {

@@ -1,6 +1,7 @@
 // These tests run the real main on a simulated network, disk and clock.
 import net
 import sim
+import streams
 import tasks
 import time
 import server/scenarios {
@@ -1702,6 +1703,72 @@ test "setting the clock back lists a window that ran out again, unless it was se
     scenarios.move_clock(-30s)
     heard = with_galleries([asking(oslo_visit, [Clock.now()])], () => wait(1s))
     expect transcript(heard[0]) == ["OK 1", heron_line]
+  })
+}
+
+test "a listing may be longer than a connection's buffer" {
+  set_time_limit(120s)
+  with_server(flags: ["--cap-ms", "0"], () => {
+    noon = approach_noon()
+    names = List.filled_by(750, i => i.zero_pad(64))  // The simulator buffers 64 KB.
+    oslo = asking(oslo_visit, [noon + 200s, noon + 210s])
+    [heard] = with_galleries([oslo], () => {
+      sign_in_publisher()
+      window = "2030-03-01T12:00:00Z/2030-03-01T13:00:00Z"
+      _ = send("press", names.map(name => "RELEASE {name} {window} x").join("\n"))
+      wait_until(noon + 211s)
+    }) else panic("there's one visit")
+
+    listing = ["OK 750"] + names.map(name => "{name} 2030-03-01T13:00:00.000Z")
+    expect transcript(heard)[750..] == listing + listing
+  })
+}
+
+// Signs Oslo in, and has it ask for more than its buffer holds while its first probe is unanswered.
+fn ask_without_reading() -> net.Conn {
+  socket = net.connect("127.0.0.1", scenarios.port)
+  socket.add("HELLO {token("oslo")}\n{"OPEN\n".repeat(2_000)}")
+  socket
+}
+
+test "nothing comes in the middle of a listing that's waiting for room" {
+  reads_after = each(1s, 4s)  // before a copy comes due, and after
+  with_server(() => {
+    noon = approach_noon()
+    var lines = List<Text>()
+    heard = with_heron_at(noon, [kyoto_visit, Visit { ..oslo_visit, stays: 16s }], _ => {
+      wait_until(noon + 2s)
+      _ = schedule("wren", 3s)
+      socket = ask_without_reading()
+      wait(reads_after)
+      var reader = streams.LineReader.new(2_048)
+      tasks.limit_waits(3s, () => {
+        while socket.next_line(edit reader) { lines.push(reader.line().utf8_lossy()) }
+      }) catch _ {}
+    })
+
+    expect names_heard(heard) == ["heron wren", "heron"]
+    greeting: List<Text> = ["OK gallery oslo", "PING 1"]
+    whole = greeting + List.filled(2_000, 0).flat_map(_ => ["OK 1", heron_line])
+    if reads_after == 1s {
+      expect lines == whole + ["ANNOUNCE wren Edition of 40"]
+    } else {
+      expect lines.size < whole.size and whole.starts_with(lines)
+      expect entries("wren", "missed") == ["oslo", "paris"]
+    }
+  })
+}
+
+test "leaving a listing unread gives a probe no more time" {
+  with_server(() => {
+    _ = with_heron([Visit { ..oslo_visit, stays: 16s }], opens => {
+      wait_until(opens + 2s)
+      _socket = ask_without_reading()
+      wait_until(opens + 11800ms)
+      expect send("press", "GALLERIES").contains("oslo 0ms")
+      wait_until(opens + 12100ms)
+      expect send("press", "GALLERIES").contains("oslo offline")
+    })
   })
 }
 
