@@ -83,11 +83,9 @@ fn list_windows(connection: listener.Connection, member: Membership) {
 
   // A listing may be longer than the system will take at once, so this waits for room. It's a
   // single write, and a copy that comes due in the middle of it finds no room.
-  match Net.write(connection.socket, "{reply}\n") {
-    :sent => {}
-    :timed_out | :canceled => fail listener.EndReason.idle
-    :closed | :malformed => fail listener.EndReason.aborted
-  }
+  if Net.write(connection.socket, "{reply}\n") is :sent { return }
+  if tasks.deadline_left() <= 0s { fail listener.EndReason.idle }
+  fail listener.EndReason.aborted
 }
 
 fn write_line(connection: listener.Connection, line: Str) {

@@ -1819,6 +1819,102 @@ test "between probes, anything else is still unknown, even if it's too long or n
   })
 }
 
+test "whoever asks, and whatever the disk does, a window is listed from its copy until it closes" (
+  stays: [Stay; 3],
+  phases: [Phase; 3],
+) {
+  with_server(() => {
+    roster = ["kyoto", "oslo", "paris"]
+    began = Clock.now()
+    opens = began + 11s
+    visits = stays.map(stay => {
+      arrives = 9500ms + 500ms * stay.arrives
+      Visit {
+        ..visit(roster[stay.gallery], if stay.is_far { 240ms } else { 0ms }),
+        arrives,
+        stays: 300ms + 1s * stay.stays,
+        asks_at: List.filled_by(40, i => began + arrives + 210ms * i),
+      }
+    })
+
+    // The window is open until the first of these, and closed from the second.
+    var closing = (opens + 6s, opens + 6s)
+    heard = with_galleries(visits, () => {
+      sign_in_publisher()
+      schedule_window("heron", opens, 6s)
+      wait_until(opens - 500ms)
+      for phase in phases {
+        set_disk_fault(fault_of(phase.disk), optional: true)
+        wait(200ms * phase.pause)
+        if phase.closes == 0 {
+          closing.0 = min(closing.0, Clock.now())
+          expect send("press", "CLOSE heron") is "OK" | "ERR down"
+          closing.1 = min(closing.1, Clock.now())
+        }
+      }
+
+      wait_until(max(Clock.now(), opens + 8s))
+    })
+
+    for i, lines in heard {
+      own_copy = lines.first_where(each => each.line.starts_with("ANNOUNCE"))?.at
+      copies = [0, 1, 2]
+        .filter(j => visits[j].gallery == visits[i].gallery)
+        .flat_map(j => heard[j].filter(each => each.line.starts_with("ANNOUNCE")))
+      for each in lines {
+        expect each.line is "OK 0" | "OK 1" | "ANNOUNCE heron Edition of 40"
+          or each.line == "heron {time.format(opens + 6s)}"
+        if each.line == "OK 1" {
+          expect copies.any(sent => sent.at <= each.at) and each.at < closing.1 + 2ms
+        }
+
+        if each.line == "OK 0" and own_copy is some(at) {
+          expect each.at <= at + 2ms or each.at >= closing.0
+        }
+      }
+    }
+  })
+}
+
+test "whatever fails during a round, no gallery is told of a window before it has its copy" {
+  with_server(() => {
+    noon = approach_noon()
+    asks_at = List.filled_by(6, i => noon + 60ms * (i - 1))
+    before = with_galleries(kyoto_and_oslo.map(each => asking(each, asks_at)), () => {
+      sign_in_publisher()
+      schedule_window("heron", noon, 1h)  // After some faults, the simulator waits for a minute.
+      wait_until(noon - 1100ms)
+      simulate(() => wait(1500ms))
+      wait(1s)
+    })
+
+    again = kyoto_and_oslo.map(each => asking(each, [Clock.now(), Clock.now() + 14s]))
+    after = with_galleries(again, () => wait(15s))
+    for i in 0..2 {
+      lines = transcript(before[i] + after[i])
+      expect lines.last() == "heron 2030-03-01T13:00:00.000Z"
+      expect lines.find("*heron") is some(at) and not lines[..at].has("OK 1")
+    }
+  })
+}
+
+test "whatever fails as galleries ask at once after a start, none gets a wrong listing" {
+  with_server(() => {
+    noon = approach_noon()
+    _ = with_heron_at(noon, kyoto_and_oslo, _ => wait_until(noon + 1s))
+    kill()
+    start([])
+    galleries = ["kyoto", "oslo", "paris"]
+    right = ["OK 1\n{heron_line}", "OK 1\n{heron_line}", "OK 0"]
+    replies = simulate(() => tasks.map(galleries, name => send(name, "HELLO {token(name)}\nOPEN")))
+    for i, name in galleries {
+      greeting = "OK gallery {name}\nPING 1\n"
+      expect "{greeting}{right[i]}".starts_with(replies[i]) or replies[i] == "{greeting}ERR down"
+      expect send("{name}-again", "HELLO {token(name)}\nOPEN") == "{greeting}{right[i]}"
+    }
+  })
+}
+
 // ## Secrecy
 
 type Secret = nothing | far_off | about_to_be_planned | canceled | held
@@ -1828,7 +1924,7 @@ data View { replies: List<Text> = [], order: List<Text> = [], timed: List<(Text,
 
 // All that the galleries and a stranger are told while "heron" is released and the publisher has
 // this secret. Oslo and Paris tie, so their order shows whether a turn was used up.
-fn outsiders_view(secret: Secret) -> View {
+fn outsiders_view(secret: Secret, has_window: Bool = false) -> View {
   var view = View {}
   with_server(() => {
     began = Clock.now()
@@ -1838,14 +1934,14 @@ fn outsiders_view(secret: Secret) -> View {
       _ = schedule("heron", began + 14s - Clock.now())
       match secret {
         :nothing => {}
-        :far_off => _ = schedule("egret", 24h)
-        :about_to_be_planned => _ = schedule("egret", began + 20200ms - Clock.now())
+        :far_off => schedule_egret(has_window, 24h)
+        :about_to_be_planned => schedule_egret(has_window, began + 20200ms - Clock.now())
         :canceled => {
-          _ = schedule("egret", began + 12s - Clock.now())
+          schedule_egret(has_window, began + 12s - Clock.now())
           expect send("press", "CANCEL egret") == "OK"
         }
         :held => {
-          _ = schedule("egret", began + 17s - Clock.now())
+          schedule_egret(has_window, began + 17s - Clock.now())
           wait(began + 15s - Clock.now())
           set_disk_fault(:full)
           expect send("press", "CANCEL egret") == "ERR down"
@@ -1869,7 +1965,15 @@ fn outsiders_view(secret: Secret) -> View {
   view
 }
 
-// Tries each of a publisher's requests, as a stranger and as a gallery.
+fn schedule_egret(has_window: Bool, after: Duration) {
+  if has_window {
+    schedule_window("egret", Clock.now() + after)
+  } else {
+    _ = schedule("egret", after)
+  }
+}
+
+// Tries each request, as a stranger and as a gallery.
 fn replies_to_guesses() -> List<Text> {
   var replies = List<Text>()
   for greeting in ["", "HELLO egret\n", "HELLO {token("oslo")}\n"] {
@@ -1879,6 +1983,7 @@ fn replies_to_guesses() -> List<Text> {
       "CLOSE egret",
       "RELEASE egret now x",
       "GALLERIES",
+      "OPEN",
     ] {
       replies.push(send("guess", "{greeting}{request}"))
       close("guess")
@@ -1891,9 +1996,10 @@ fn replies_to_guesses() -> List<Text> {
 test "no gallery or stranger can tell that a release is scheduled, is held or was canceled" {
   without = outsiders_view(:nothing)
   expect without.order == ["oslo", "paris", "kyoto"]
-  expect without.replies.count(reply => reply.ends_with("ERR unknown")) == 10
+  expect without.replies.count(reply => reply.ends_with("ERR unknown")) == 11
+  expect without.replies.last()?.ends_with("OK 0") == true
 
-  view = outsiders_view(each(:far_off, :about_to_be_planned, :canceled, :held))
+  view = outsiders_view(each(:far_off, :about_to_be_planned, :canceled, :held), each(false, true))
   expect view.replies == without.replies and view.order == without.order
   expect view.timed.map(each => each.0) == without.timed.map(each => each.0)
 
