@@ -81,11 +81,18 @@ fn list_windows(connection: listener.Connection, member: Membership) {
     "ERR down"
   }
 
-  // A listing may be longer than the system will take at once, so this waits for room. It's a
-  // single write, and a copy that comes due in the middle of it finds no room.
-  if Net.write(connection.socket, "{reply}\n") is :sent { return }
-  if tasks.deadline_left() <= 0s { fail listener.EndReason.idle }
-  fail listener.EndReason.aborted
+  // `Net.write` may let other tasks run first, and a copy could then overtake a listing that lacks
+  // it. So it's only for what the system won't take at once.
+  text = "{reply}\n"
+  :sent(count) = Net.write_some(connection.socket, text) else fail listener.EndReason.aborted
+  if count == text.size { return }
+
+  Links.set_backed_up(member.gallery, member.id, true)
+  if Net.write(connection.socket, text.bytes[count..]) is not :sent {
+    fail listener.EndReason.aborted
+  }
+
+  Links.set_backed_up(member.gallery, member.id, false)
 }
 
 fn write_line(connection: listener.Connection, line: Str) {

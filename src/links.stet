@@ -17,6 +17,7 @@ pub data Link {
   socket: net.ConnId,
   delay: Milliseconds = 0,
   is_measured: Bool = false,
+  is_backed_up: Bool = false,  // The rest of a listing is waiting for room.
 }
 
 // Each operation is the Registry's method of the same name. A port that's made from a list of
@@ -25,6 +26,7 @@ pub port Links {
   join(gallery: Str, socket: net.ConnId) -> Membership?
   leave(gallery: Str, id: LinkId)
   set_delay(gallery: Str, id: LinkId, delay: Milliseconds)
+  set_backed_up(gallery: Str, id: LinkId, is_backed_up: Bool)
   newest_id() -> LinkId
 
   of(gallery: Str) -> List<Link>
@@ -47,6 +49,10 @@ pub SharedRegistry is Links {
 
   fn set_delay(edit self, gallery: Str, id: LinkId, delay: Milliseconds) {
     @registry.set_delay(gallery, id, delay)
+  }
+
+  fn set_backed_up(edit self, gallery: Str, id: LinkId, is_backed_up: Bool) {
+    @registry.set_backed_up(gallery, id, is_backed_up)
   }
 
   fn newest_id(self) -> LinkId { @registry.newest_id() }
@@ -121,6 +127,24 @@ pub fn Registry.set_delay(edit self, gallery: Str, id: LinkId, delay: Millisecon
   edit link = links.first_where(each => each.id == id) else return
   link.delay = delay
   link.is_measured = true
+}
+
+pub fn Registry.set_backed_up(edit self, gallery: Str, id: LinkId, is_backed_up: Bool) {
+  // Nothing else changes, so asking can't alter a delay.
+  claim @of(gallery).size == (old self).of(gallery).size
+  claim every i, was in (old self).of(gallery) {
+    @of(gallery)[i] == was or (was.id == id and @of(gallery)[i] == Link { ..was, is_backed_up })
+  }
+
+  claim every other: Text {
+    if other != gallery { @of(other) == (old self).of(other) }
+  }
+
+  claim @newest_id() == (old self).newest_id()
+
+  edit links = @by_gallery.get(gallery) else return
+  edit link = links.first_where(each => each.id == id) else return
+  link.is_backed_up = is_backed_up
 }
 
 // A gallery's connections, oldest first.

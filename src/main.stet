@@ -55,6 +55,7 @@ claim never uses dispatch.carry_out except [dispatch.run]
 // Only a gallery's own connection changes the registry, so no release can leave a trace there.
 claim never uses Links.join except [gallery.serve]
 claim never uses Links.set_delay except [gallery.serve]
+claim never uses Links.set_backed_up except [gallery.serve]
 claim never uses Links.leave except [gallery.serve]
 
 // Sends each announcement to the farthest galleries first.

@@ -195,9 +195,12 @@ spec fn accepted_copies() -> [Send] { send_copy.calls.filter_map(call => call.re
 
 // Returns none if the window or the connection has closed, or the connection has no room.
 fn send_copy(link: Link, line: Str, origin: Origin, closes: Moment?) -> Send? {
-  // It's written once, unless one of the clocks has reached the closing time.
+  // It's written once, unless a listing is in the way or one of the clocks has reached the closing
+  // time.
   claim Net.write_some.calls.size <= 1
+  claim if link.is_backed_up { Net.write_some never called }
   claim Net.write_some called
+    or link.is_backed_up
     or (closes is some(end)
       and ((any Clock.now() returned now { now >= end })
         or any Clock.monotonic() returned now { origin.wall + (now - origin.steady) >= end }))
@@ -223,6 +226,11 @@ fn send_copy(link: Link, line: Str, origin: Origin, closes: Moment?) -> Send? {
 
   // The wall clock may have been set either way since the origin, so both times have to be early.
   if closes is some(end) and max(at, Clock.now()) >= end { return none }
+  if link.is_backed_up {
+    Net.close(link.socket)
+    return none
+  }
+
   if links.write_line(link.socket, line) { Send { gallery: link.gallery, at } } else { none }
 }
 

@@ -3,7 +3,7 @@ import asyncio
 import os
 import resource
 import time
-from datetime import datetime
+from datetime import datetime, timezone
 
 PORT = int(os.environ["PORT"])
 CAP_MS = 150
@@ -12,6 +12,10 @@ TEXT = "x" * 1000
 
 def token(name):
     return f"{name}-0123456789abcdef"
+
+
+def window(opens, closes):
+    return "/".join(datetime.fromtimestamp(at, timezone.utc).isoformat() for at in (opens, closes))
 
 
 class Client:

@@ -5,15 +5,10 @@ A busy machine can make any copy late, so this only prints how long things took.
 """
 import asyncio
 import time
-from datetime import datetime, timezone
 
-from harness import TEXT, Client, finished_record, listen, with_broker
+from harness import TEXT, Client, finished_record, listen, window, with_broker
 
 GALLERIES = [f"gallery-{i:04}" for i in range(2000)]
-
-
-def window(opens, closes):
-    return "/".join(datetime.fromtimestamp(at, timezone.utc).isoformat() for at in (opens, closes))
 
 
 async def hear_heron(name, delay):
