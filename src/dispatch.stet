@@ -203,6 +203,13 @@ fn carry_out(job: Job, galleries: [Text]) {
       and if outcome is some(reported) { sender.send_all(job, galleries) returned reported }
   }
 
+  // It's only listed to a whole gallery once the sending is over, and if that gallery had a copy.
+  claim before Copies.end_round(name, reached) {
+    name == job.name and any sender.send_all(_, _) returned reported {
+      reached == reported.sends.map(send => send.gallery)
+    }
+  }
+
   outcome = tasks.isolated(() => sender.send_all(job, galleries)) catch _ {
     Log.line("the sending of {job.name} was interrupted")
     return save_outcome(job.name, none)

@@ -13,6 +13,17 @@ const answer_timeout = 10s
 const never_woken = tasks.Notify.new()
 
 pub fn serve(edit connection: listener.Connection, name: Str) {
+  // It only gets its own listing, and only if it has asked for one.
+  claim before windows.lines(gallery, id) {
+    any Links.join(joined, _) returned found {
+      joined == name and found is some(member) and member.gallery == gallery and member.id == id
+    }
+  }
+
+  claim before windows.lines {
+    last listener.Connection.read_line(_, _) returned line and line == "OPEN"
+  }
+
   membership = Links.join(name, connection.socket) else return connection.send("ERR many\n")
 
   // Nothing has waited since the join, so no announcement can come before this line.
@@ -70,9 +81,8 @@ fn read_open(edit connection: listener.Connection) -> Bool {
     connection.fill_buffer() catch _ { return false }
   }
 
-  is_open = ["OPEN\n", "OPEN\r\n"].any(line => connection.buffered().starts_with(line))
-  if is_open { _ = connection.read_line(protocol.max_line_size) }
-  is_open
+  has_arrived = ["OPEN\n", "OPEN\r\n"].any(line => connection.buffered().starts_with(line))
+  has_arrived and connection.read_line(protocol.max_line_size) == "OPEN"
 }
 
 fn list_windows(connection: listener.Connection, member: Membership) {

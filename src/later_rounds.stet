@@ -139,6 +139,8 @@ pub fn State.standing_after(self, moment: Moment) -> List<Name> {
 
 // The galleries that have a `sent` line.
 pub fn State.reached(self, name: Name) -> Set<Text> {
+  claim every gallery: Text { result.has(gallery) == @has_sent_line(name, gallery) }
+
   @record_of(name, @releases.get(name) else panic("a release is never removed")).reached()
 }
 

@@ -95,6 +95,11 @@ pub fn send_all(job: Job, galleries: [Text]) -> Outcome fails Stopped {
     if job.audience is some(audience) { audience.has(link.gallery) }
   }
 
+  // A release is only listed on a connection once the system has accepted its copy.
+  claim before Copies.add_link(name, id) {
+    name == job.name and last send_copy(link, _, _, _) returned some(_) and link.id == id
+  }
+
   // No other connection is left out.
   claim if succeeds {
     every slot in job.plan.slots { job.has_served(slot) }

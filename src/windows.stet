@@ -2,6 +2,7 @@
 // asking would be a way to hear of one early.
 import semaphore
 import time
+import server/saved_state
 import server/store
 import ./copies { Copies }
 import ./holds { Holds }
@@ -16,6 +17,25 @@ data Window { name: Name, opens: Moment, closes: Moment }
 
 // Fails if a record can't be read.
 pub fn lines(gallery: Str, link: LinkId) -> List<Text> {
+  // Each line is of a release that was sent, and that's open by the holds, the saved data and the
+  // clock, as they are after the request arrived.
+  claim if succeeds {
+    last still_open(_, _, _) returned found and result == found.map(window => describe(window))
+  }
+
+  claim before still_open(_, names, now) {
+    last Clock.now() returned now and every name in names {
+      Holds.closure(name) returned none
+        and any Copies.sent_to(asker, id) returned sent {
+          asker == gallery and id == link and sent.has(name)
+        }
+    }
+  }
+
+  claim before still_open(saved, _, _) {
+    last saved_state.Database<State>.state(_) returned latest and identical(latest.value, saved)
+  }
+
   if not unread_records().is_empty() { semaphore.with_permit(RecordReading, read_records) }
 
   // Nothing waits from here on, so no closure can slip between the holds and the saved data.
@@ -28,6 +48,8 @@ fn unread_records() -> List<Name> {
 }
 
 fn read_records() {
+  claim before Copies.add_record(name, reached) { State.reached(_, name) returned reached }
+
   for name in unread_records() {
     Copies.add_record(name, store.read_state(database.state(), state => state.reached(name)))
   }
@@ -42,6 +64,22 @@ pub fn forget_closed() {
 
 // Earliest opening first, and then by name.
 fn still_open(state: State, names: [Name], now: Moment) -> List<Window> {
+  // It has just those of the releases that have a closing time still to come, and no closure.
+  claim every window: Window {
+    result.has(window)
+      == (names.has(window.name)
+        and state.release(window.name) is some(release)
+        and release.opens == window.opens
+        and release.closes == window.closes
+        and now < window.closes
+        and release.closure is none)
+  }
+
+  claim every i in 1..result.size {
+    result[i - 1].opens < result[i].opens
+      or (result[i - 1].opens == result[i].opens and result[i - 1].name <= result[i].name)
+  }
+
   windows = names.filter_map(name => {
     release = try state.release(name)
     Window { name, opens: release.opens, closes: try release.open_until(now) }
