@@ -55,7 +55,7 @@ claim never uses dispatch.carry_out except [dispatch.run]
 // A gallery only counts as having been sent a release if the sender or the record says so.
 claim never uses Copies.add_link except [sender.send_all]
 claim never uses Copies.end_round except [dispatch.carry_out]
-claim never uses Copies.add_record except [windows.read_records]
+claim never uses Copies.add_record except [windows.read_records, windows.hide_nearly_closed]
 
 // Only a gallery's own connection changes the registry, so no release can leave a trace there.
 claim never uses Links.join except [gallery.serve]
@@ -71,6 +71,7 @@ data Options is cli.Cli {
 }
 
 fn serve(address: net.Address, roster: Roster, cap: Cap) {
+  windows.hide_nearly_closed(cap)
   has_listened = listener.serve(
     address.host,
     address.port,

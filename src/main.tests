@@ -1558,6 +1558,26 @@ test "asking works straight after a restart, and brings no second copy" {
   })
 }
 
+test "a window stays unlisted after a last-moment CLOSE that got OK, though a restart forgot it" {
+  with_server(flags: ["--cap-ms", "2000"], () => {
+    noon = approach_noon()
+    _ = with_heron_at(noon, [oslo_visit], _ => {
+      schedule_window("ibis", noon, 62s)
+      wait_until(noon + 58s)
+      set_disk_fault(:full)
+      _ = expect_close("heron", "OK")
+      kill()
+    })
+
+    set_disk_fault(:ok)
+    start([])
+    asks_at: List<Moment> = [noon + 59500ms, noon + 61900ms]
+    heard = with_galleries([asking(oslo_visit, asks_at)], () => wait_until(noon + 63s))
+    ibis: List<Text> = ["OK 1", "ibis 2030-03-01T12:01:02.000Z"]
+    expect transcript(heard[0]) == ibis + ibis
+  })
+}
+
 test "asking while a probe is unanswered doesn't change the delay" {
   with_server(() => {
     noon = approach_noon()
