@@ -47,7 +47,7 @@
 - `OPEN` lists a release on a connection once its copy has left on that one, and on the gallery's other connections once that round's last copy has left. So a quick extra connection can't ask its way ahead.
 - A copy whose `sent` line a crash lost doesn't count for `OPEN`, since it may never have left. The gallery sees that window again after its later round.
 - A `CLOSE` takes its release off the listing as soon as it holds rounds back, even before it's answered.
-- A window that has at most 250 ms plus the cap left when the broker starts isn't listed, since it may have had a `CLOSE` that got `OK` and wasn't saved.
+- A window that has at most 250 ms plus the cap left when the broker starts isn't listed, since it may have had a `CLOSE` that got `OK` and wasn't saved. That doesn't allow for a cap that was lowered, or a clock that was set back, before the start.
 - `OPEN` gets `ERR down` if a record that it needs can't be read, and the connection stays open.
 - A gallery's connection is closed if it has left so much unread that a whole `PING` or `ANNOUNCE` doesn't fit. A listing waits for room, for ten seconds or until an unanswered `PING` runs out, and nothing fits while it waits.
 - Between probes, a line that begins as `OPEN` does has its ten seconds to arrive, and the next `PING` waits for it. Anything else is refused at its first wrong byte.
