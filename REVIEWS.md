@@ -4,7 +4,7 @@
 
 All of this was on the built broker and real sockets, with the cap at 150 ms unless it says otherwise. "The large folder" has 1,000 open windows, `edition-0000` to `edition-0999`, each sent to 2,000 galleries. I didn't try setting the clock.
 
-These behaved as described: the order of a listing, the moment of closing, odd names and times, CR LF and half-closed connections, `OPEN` from a stranger or a publisher, `OPEN` in place of `PONG`, 200 `CLOSE`s racing with `OPEN`s, a full disk, a restart on one, a second broker on the same folder, and a journal cut short. One gallery that flooded four connections with `OPEN` delayed the others' copies by 5 ms at most. So that their delays might be mismeasured, I also had 2,000 galleries ask as they signed in, or at each `PING`, but it made little difference.
+These behaved as described: the order of a listing, the moment of closing, odd names and times, CR LF and half-closed connections, `OPEN` from a stranger or a publisher, `OPEN` in place of `PONG`, 200 `CLOSE`s racing with `OPEN`s, a full disk, a restart on one, a second broker on the same folder, and a journal cut short. One gallery that flooded four connections with `OPEN` delayed the others' copies by 5 ms at most. The measured delays hardly changed when 2,000 galleries asked as they signed in, or at each `PING`.
 
 ### Bugs, worst first
 
