@@ -11,9 +11,10 @@ import ./clients { Heard, Visit, send, sign_in_publisher, token, with_galleries 
 
 with scenarios
 
-fn with_server(flags: [Str] = [], scenario: fn()) {
+fn with_server(flags: [Str] = [], more_galleries: [Text] = [], scenario: fn()) {
   sim.set_max_delay(0ms)  // The only delays are those that a test asks for.
-  galleries = ["kyoto", "oslo", "paris"].map(name => "{name}:{token(name)}").join(",")
+  usual: List<Text> = ["kyoto", "oslo", "paris"]
+  galleries = (usual + more_galleries).map(name => "{name}:{token(name)}").join(",")
   scenarios.run(
     main,
     settings: [
@@ -1171,6 +1172,58 @@ test "a later round waits for the window if the clock is set back, and doesn't h
     })
 
     expect names_heard(heard) == ["wren heron"]
+  })
+}
+
+// ## Later rounds of several windows
+
+// Runs `scene` while "ibis" has a window from T − 10 s to T + 600 s, and "heron" one from T to
+// T + 30 s. Each visit counts its arrival from T.
+fn with_ibis_and_heron(noon: Moment, visits: [Visit], scene: fn()) -> List<List<Heard>> {
+  timed = visits.map(each => Visit { ..each, arrives: noon + each.arrives - Clock.now() })
+  with_galleries(timed, () => {
+    sign_in_publisher()
+    schedule_window("ibis", noon - 10s, 610s)
+    schedule_window("heron", noon, 30s)
+    scene()
+  })
+}
+
+test "galleries that trickle back hear of the newer window as well as the older" {
+  names = List.filled_by(60, i => "gallery-{i}")
+  with_server(more_galleries: names, () => {
+    noon = Clock.now() + 25s
+    visits = List.filled_by(60, i => Visit { ..visit(names[i], 240ms), arrives: 1s + 500ms * i })
+    heard = with_ibis_and_heron(noon, visits, () => wait_until(noon + 35s))
+    for i in 0..47 {
+      expect heard[i].map(each => release_name(each)).sorted() == ["heron", "ibis"]
+      expect heard[i].all(each => each.at <= noon + visits[i].arrives + 5s)
+    }
+  })
+}
+
+test "the window whose latest round is oldest goes next, even after a restart, but isn't listed so" {
+  restarts = each(false, true)
+  with_server(() => {
+    noon = Clock.now() + 25s
+    visits = [
+      Visit { ..visit("paris", 10ms), arrives: -1s },
+      Visit { ..asking(kyoto_visit, [noon + 20s]), arrives: 10s },
+    ]
+
+    heard = with_ibis_and_heron(noon, visits, () => {
+      wait_until(noon + 5s)
+      if restarts {
+        kill()
+        restart()
+      }
+
+      wait_until(noon + 21s)
+    })
+
+    listing = ["OK 2", "ibis {time.format(noon + 600s)}", "heron {time.format(noon + 30s)}"]
+    expect transcript(heard[0]) == ["*heron", "*ibis"]
+    expect transcript(heard[1])[..2] == ["*heron", "*ibis"] and transcript(heard[1])[2..] == listing
   })
 }
 
