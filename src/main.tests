@@ -1227,6 +1227,88 @@ test "the window whose latest round is oldest goes next, even after a restart, b
   })
 }
 
+// When each of a release's later rounds was planned, under a cap of 150 ms.
+fn later_round_times(name: Str) -> List<Moment> {
+  lines = record_lines(name)
+  var times = List<Moment>()
+  for i, line in lines {
+    if not line.starts_with("round ") { continue }
+    [_, _, at, _, head_start] = lines[i + 2].words().list() else panic("a round has a slot")
+    ms = head_start.trim_prefix("head_start=").trim_suffix("ms").to_int() else panic("it's in ms")
+    times.push((time.parse(at) else panic("it's a time")) + Duration.from_ms(ms) - 400ms)
+  }
+
+  times
+}
+
+// A gallery that signs in after this pause, and stays.
+data Return { pause: Tenths, is_far: Bool }
+
+const three_windows: List<Text> = ["wren", "crane", "heron"]
+const returning: List<Text> = ["a", "b", "c", "d", "e", "f"]
+
+// Opens the three windows a second apart from `opens`, while these galleries return. Returns when
+// each signed in and what it heard. `extras` count their arrivals from `opens`.
+fn with_returns(
+  opens: Moment,
+  returns: [Return],
+  extras: [Visit] = [],
+) -> List<(Moment, List<Heard>)> {
+  began = Clock.now()
+  var visits = List<Visit>(), arrives = opens - began + 550ms
+  for i, each in returns {
+    arrives += 100ms * each.pause
+    visits.push(Visit { ..visit(returning[i], if each.is_far { 240ms } else { 0ms }), arrives })
+  }
+
+  timed = extras.map(each => Visit { ..each, arrives: opens - began + each.arrives })
+  heard = with_galleries(visits + timed, () => {
+    sign_in_publisher()
+    for i, name in three_windows { schedule_window(name, opens + 1s * i) }
+    wait_until(began + arrives + 8s)
+  })
+
+  List.filled_by(visits.size, i => (began + visits[i].arrives, heard[i]))
+}
+
+test "whoever returns, no window has two later rounds while a gallery waits for another's" (
+  returns: [Return; 6],
+) {
+  with_server(more_galleries: returning, () => {
+    opens = Clock.now() + 11s
+    waits = with_returns(opens, returns)
+    rounds = three_windows.map(name => later_round_times(name))
+    for (signed_in, copies) in waits {
+      expect copies.map(each => release_name(each)).sorted() == three_windows.sorted()
+      for each in copies {
+        for i, other in three_windows {
+          if other == release_name(each) { continue }
+          expect rounds[i].count(at => signed_in + 2ms < at < each.at) <= 1
+        }
+      }
+    }
+  })
+}
+
+test "setting the clock back doesn't change which window's round is oldest" {
+  with_server(() => {
+    noon = Clock.now() + 25s
+    visits = [returns("paris", -1s), returns("kyoto", 20s)]
+    heard = with_ibis_and_heron(noon, visits, () => {
+      // Paris's round of ibis waits for room on the disk, and by then the clock is before heron's.
+      wait_until(noon - 500ms)
+      set_disk_fault(:full)
+      wait_until(noon + 2s)
+      scenarios.move_clock(-8s)
+      set_disk_fault(:ok)
+      wait(20s)
+      expect later_round_times("ibis")[0] < noon
+    })
+
+    expect names_heard(heard) == ["heron ibis", "heron ibis"]
+  })
+}
+
 // ## Closing early
 
 // Sends a `CLOSE`, and returns when it did and when it had the reply.
