@@ -18,6 +18,7 @@
 12. Going offline or reconnecting never gets a gallery its copy ahead of the first round's planned copies.
 13. An `OPEN` that's sent after a release's closing time, or after its `CLOSE` was answered `OK`, never lists it.
 14. A gallery that never sends `OPEN` is sent the same lines as if there were no such request.
+15. While a connected gallery waits for a window's later round, no other window gets two.
 
 ## Other rules that a user would notice
 - Delays are whole milliseconds, rounded down. Galleries tie if their head starts are equal, so those beyond the cap count as equal, and take turns.
@@ -31,13 +32,14 @@
 - A `CANCEL` that arrives while its release's plan is being saved waits for that. It gets `ERR late` if the plan was saved, and otherwise holds the release back. If the save is cut off and turns out to have worked, the release ends up `interrupted`, with its turn used and no copy sent. If it has a closing time and the `CANCEL` got `ERR down`, it's then closed early, so that no later round sends it.
 - While the disk fails, `ERR missing`, `ERR late` and `OK` for a canceled release go by what's known to be saved, as `RECORD` does, and hold nothing back.
 - For up to a second after the disk works again, a `RELEASE`, or a first `CANCEL` or `CLOSE`, may still get `ERR down`. A repeated `CANCEL` or `CLOSE` waits that second out, so its `ERR down` takes that long.
-- Rounds are sent one at a time, earliest window first, so releases that share a window go out one after another. A round that's already planned keeps its place, so it can delay a release for `now` by about a second plus the cap.
+- Rounds are sent one at a time, and first rounds go earliest window first, so releases that share a window go out one after another. A round that's already planned keeps its place, so it can delay a release for `now` by about a second plus the cap.
 - A release with no closing time that came due while the broker was down still goes out, however late. A gallery that's offline when it goes out is `missed`, and gets no copy later.
 - A round that's cut off is `interrupted`, even if no copy had left, and the broker only makes up for it if the release has a closing time. A crash cuts one off, and so does a shutdown if the disk takes over two seconds to save its plan.
 - A round's actual sends are saved once, after the last copy. A crash before then loses them, and so does a restart while the disk is full.
 - If the clock is set back while a round is planned, that round waits for its start, and all others wait behind it. Once the first copy has left, the rest follow whatever the clock says, unless it says that the window has closed.
 - A first round that drops copies at the closing time is still `sent`, and their galleries are `missed`.
 - A release expires between rounds, even in the first ten seconds after a start. Until that's saved it's `scheduled`, so `CANCEL` can still cancel or hold it, and `CLOSE` gets `ERR early`.
+- Which window's latest round was planned longest ago goes by the order of planning, whatever the clock has said since. A round counts even if it was interrupted or reached nobody.
 - A later round waits up to two seconds for its galleries' new connections to be measured. So a gallery that returns just before the closing time may get no copy.
 - No later round is planned within three seconds plus the cap of a scheduled release's opening, unless that release is held. Nor is one planned until the clock has passed the first round's start plus its cap, even if that round was interrupted.
 - The first round's plan counts as one of a gallery's five, and so does that of an interrupted round.

@@ -37,30 +37,45 @@ pub fn Backlog.next(edit self, galleries: [Text], cap: Cap) -> (Name, Later)? {
   none
 }
 
-// The release that opened first, of those that owe a connected gallery a copy, and all that it
-// owes.
+// Of the releases that owe a connected gallery a copy, the one whose latest round was planned
+// longest ago, and all that it owes.
 fn Backlog.first_owed(edit self, galleries: [Text], cap: Cap) -> (Name, List<Text>)? {
-  standing = Set.of(database.state().standing(cap, Clock.now()))
-  @entries.retain((name, _) => standing.has(name))
-  for name in standing {
-    if Holds.has(name) or Holds.closure(name) is not none { continue }
-    if not @entries.has(name) {
-      // After a start there may be many to read, and that mustn't make a release late either.
-      if not has_room(cap) { return none }
-      @entries[name] = Entry { debt: try read_debt(name, galleries) }
-    }
-
-    edit entry = @entries.get(name) else panic("it has just been added")
-    newest_link = Links.newest_id()
-    if entry.checked_up_to == newest_link or Clock.now() < entry.debt.due { continue }
-    if entry.debt.galleries.any(gallery => not Links.of(gallery).is_empty()) {
-      return (name, entry.debt.galleries)
-    }
-
-    entry.checked_up_to = newest_link
+  if not @read_debts(galleries, cap) { return none }
+  var waiting = List<(Name, (Size, Moment))>()
+  for name, edit entry in @entries {
+    if entry.has_gallery_waiting() { waiting.push((name, entry.debt.rank)) }
   }
 
-  none
+  (name, _) = try waiting.min_by(((_, rank)) => rank)
+  (name, (@entries.get(name) else panic("it has just been found")).debt.galleries)
+}
+
+// Leaves an entry for each release that may have a later round. Returns false if it had to stop.
+fn Backlog.read_debts(edit self, galleries: [Text], cap: Cap) -> Bool {
+  standing = database.state().standing(cap, Clock.now())
+  unheld = Set.of(standing.filter(name => not Holds.has(name) and Holds.closure(name) is none))
+  @entries.retain((name, _) => unheld.has(name))
+  for name in unheld {
+    if @entries.has(name) { continue }
+
+    // After a start there may be many to read, and that mustn't make a release late either.
+    if not has_room(cap) { return false }
+    @entries[name] = Entry { debt: read_debt(name, galleries) else return false }
+  }
+
+  true
+}
+
+fn Entry.has_gallery_waiting(edit self) -> Bool {
+  newest_link = Links.newest_id()
+  if @checked_up_to == newest_link or Clock.now() < @debt.due { return false }
+  at = @debt.galleries.find_where(gallery => not Links.of(gallery).is_empty()) else {
+    @checked_up_to = newest_link
+    return false
+  }
+
+  @debt.galleries.swap(0, at)  // The next search then ends at once, however many are offline.
+  true
 }
 
 // Call this whenever a release's record may be about to change.

@@ -16,8 +16,10 @@ pub data LaterRound { plan: Plan, sends: List<Send>? = none }
 // releases that are `held`.
 pub data Later { audience: List<Text>, held: Set<Name> }
 
-// The galleries that a release's later rounds are for, and how soon one may be planned.
-pub data Debt { galleries: List<Text>, due: Moment }
+// The galleries that a release's later rounds are for, and how soon one may be planned. The debt
+// with the lowest `rank` had its latest round longest ago. That goes by the plan's number, since
+// the clock can be set back, and by its start only among those that have none.
+pub data Debt { galleries: List<Text>, due: Moment, rank: (Size, Moment) }
 
 pub fn Release.has_ended_first_round(self) -> Bool { @status is :sent | :interrupted }
 
@@ -126,10 +128,9 @@ fn Record.slots(self) -> List<Slot> {
   (@plan?.slots else []) + @later_rounds.flat_map(round => round.plan.slots)
 }
 
-// The releases that could still fit a later round in, earliest opening first.
+// The releases that could still fit a later round in.
 pub fn State.standing(self, cap: Cap, now: Moment) -> List<Name> {
-  rows = @releases.all_by(it => it.standing).after(earliest_end(cap, now)).to_list()
-  rows.map(((name, release)) => (release.opens, name)).sorted().map(((_, name)) => name)
+  @standing_after(earliest_end(cap, now))
 }
 
 // The releases that have had their first round, and whose windows are open after this moment.
@@ -147,7 +148,12 @@ pub fn State.reached(self, name: Name) -> Set<Text> {
 pub fn State.debt(self, name: Name, galleries: [Text]) -> Debt {
   record = @record_of(name, @releases.get(name) else panic("a release is never removed"))
   first = record.plan else panic("a standing release has had its first round")
-  Debt { galleries: record.owed(galleries), due: first.end() }
+  latest_start = record.later_rounds.last()?.plan.start else first.start
+  Debt {
+    galleries: record.owed(galleries),
+    due: first.end(),
+    rank: (record.release.last_plan, latest_start),
+  }
 }
 
 // Whether a later round that's planned now would be over before any scheduled release needs the

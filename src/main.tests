@@ -1063,7 +1063,7 @@ test "a gallery that keeps opening connections doesn't keep another from its lat
   })
 }
 
-test "later rounds go earliest opening first, whatever their names and closing times" {
+test "later rounds go in the order of the first, whatever their names and closing times" {
   with_server(() => {
     heard = with_heron([returns("paris", 20s)], opens => {
       schedule_window("wren", opens - 2s, 1h)

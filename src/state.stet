@@ -31,6 +31,8 @@ pub data Release {
   closes: Moment? = none,
   closure: Closure? = none,
   round_being_sent: Int? = none,  // The number of a later round. `status` is about the first.
+  // The `plan_count` of its latest round, or 0 if an older broker planned that.
+  last_plan: Size = 0,
 }
 
 // When a round that's planned now would start.
@@ -464,6 +466,16 @@ pub fn State.begin(
       }
   }
 
+  // Its release goes to the back of the line for later rounds, and no other moves.
+  claim every each: Name {
+    @releases.row(each)?.last_plan
+      == if result is not none and each == name {
+        some(@plan_count)
+      } else {
+        (old @releases).row(each)?.last_plan
+      }
+  }
+
   // The slots depend on nothing else that's saved, which `keeps_secret` relies on.
   claim if result is some(plan) {
     plan == make_plan(attendees, old @last_turns, plan.start, cap)
@@ -481,6 +493,8 @@ pub fn State.begin(
 
   plan = make_plan(attendees, @last_turns, start, cap)
   @use_turns(plan.tie_winners())
+  number = @plan_count
+  @update_release(name, row => { row.last_plan = number })
   if later is none {
     @plans.insert(name, plan)
     @set_status(name, :sending)

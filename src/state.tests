@@ -215,6 +215,23 @@ test "a gallery is planned five times at most, counting the first round and inte
   }
 }
 
+test "windows whose rounds an older broker planned go first, in the order of their latest ones" {
+  var state = after_first_round()
+  for (name, opens) in [("ibis", noon + 5s), ("wren", noon + 10s)] {
+    _ = state.schedule(name, :at(opens), "x", opens, noon + 1m)
+    _ = state.begin(name, [], 100, opens)
+    state.finish(name, none)
+  }
+
+  expect state.offer(["paris"], noon + 20s)
+  for name in ["heron", "wren"] {
+    state.update_release(name, row => { row.last_plan = 0 })
+  }
+
+  names: List<Name> = ["heron", "ibis", "wren"]
+  expect names.sorted_by(name => state.debt(name, []).rank) == ["wren", "heron", "ibis"]
+}
+
 test "a later round's record can't be changed once it has ended, nor its plan before" {
   var sending = after_first_round()
   expect sending.offer(["paris"], noon + 1s)
