@@ -1309,6 +1309,61 @@ test "setting the clock back doesn't change which window's round is oldest" {
   })
 }
 
+// ## Waiting for measurements
+
+// A connection that answers no probes.
+fn silent(gallery: Str, arrives: Duration, stays: Duration) -> Visit {
+  Visit { ..visit(gallery, 1h), arrives, stays }
+}
+
+// Runs `scene` with fifteen windows open, and "heron" scheduled from T to T + 30 s. Oslo was sent
+// the fifteen and went offline. Each visit counts its arrival from T.
+fn with_fifteen_windows(visits: [Visit], scene: fn(Moment)) -> List<List<Heard>> {
+  noon = Clock.now() + 30s
+  timed = visits.map(each => Visit { ..each, arrives: 30s + each.arrives })
+  heard = with_galleries([Visit { ..oslo_visit, stays: 20s }] + timed, () => {
+    sign_in_publisher()
+    for i in 0..15 { schedule_window("print-{i}", noon - 19s, 10m) }
+    schedule_window("heron", noon, 30s)
+    scene(noon)
+  })
+
+  expect heard[0].size == 15
+  copy heard[1..]
+}
+
+test "one gallery's silent connections don't keep a rival from hearing" {
+  lasts = each(9s, 1s)
+  with_server(() => {
+    visits = [Visit { ..oslo_visit, arrives: 1s }, Visit { ..visit("paris", 10ms), arrives: -2s }]
+    extras = List.filled_by(13, i => silent("paris", lasts * i - 2s, lasts))
+    heard = with_fifteen_windows(visits + extras, noon => wait_until(noon + 10s))
+    expect names_heard(heard)[0] == "heron"
+  })
+}
+
+// The `planned` lines of a release's latest round, with each time as milliseconds after the first.
+fn latest_plan(name: Str) -> List<Text> {
+  lines = record_lines(name)
+  cap_at = lines.find_last_where(line => line.starts_with("cap ")) else panic("it has a plan")
+  slots = lines[cap_at..].filter(line => line.starts_with("planned "))
+  times = planned_times(name).last_items(slots.size)
+  List.filled_by(slots.size, i => {
+    [_, gallery, _, _, head_start] = slots[i].words().list() else panic("it has five words")
+    "{gallery} +{(times[i] - times[0]).ms()} {head_start}"
+  })
+}
+
+const kyoto_then_oslo: List<Text> = ["kyoto +0 head_start=120ms", "oslo +105 head_start=15ms"]
+
+test "two galleries that sign in together are planned with their delays" {
+  with_server(() => {
+    visits = kyoto_and_oslo.map(each => Visit { ..each, arrives: 2s })
+    _ = with_heron(visits, opens => wait_until(opens + 6s))
+    expect entries("heron", "round") == ["2 sent"] and latest_plan("heron") == kyoto_then_oslo
+  })
+}
+
 // ## Closing early
 
 // Sends a `CLOSE`, and returns when it did and when it had the reply.
