@@ -1364,6 +1364,49 @@ test "two galleries that sign in together are planned with their delays" {
   })
 }
 
+// A connection of Kyoto, Oslo or Paris. `arrives` counts half seconds from the first opening.
+data Extra { gallery: OneOfThree, answers_in: OneOfThree, arrives: Tenths, stays: Seconds }
+
+test "whatever connections are opened, a gallery waits for the rounds ahead, and two seconds more" (
+  returns: [Return; 3],
+  extras: [Extra; 4],
+) {
+  with_server(more_galleries: returning, () => {
+    opens = Clock.now() + 11s
+    waits = with_returns(opens, returns, extras.map(each => Visit {
+      ..visit(["kyoto", "oslo", "paris"][each.gallery], [1h, 700ms, 240ms][each.answers_in]),
+      arrives: 2200ms + 500ms * each.arrives,
+      stays: 300ms + 1s * each.stays,
+    }))
+
+    rounds = three_windows.flat_map(name => later_round_times(name))
+    for (signed_in, copies) in waits {
+      expect copies.size == 3
+      since = max(signed_in, opens + 2150ms)  // Later rounds give way until the last has opened.
+      for each in copies {
+        // A round takes 400 ms, the broker looks every 100 ms, and each of those waits is rounded.
+        ahead = rounds.count(at => since - 400ms < at < each.at)
+        expect each.at <= since + 2s + 403ms * ahead + 105ms
+      }
+    }
+  })
+}
+
+test "galleries that return together are measured, however long another's rounds have gone on" {
+  together = 2500ms + 100ms * each(0..4)
+  with_server(more_galleries: ["rome"], () => {
+    pair = [kyoto_visit, visit("rome", 30ms)].map(each => Visit { ..each, arrives: 1s + together })
+    _ = with_fifteen_windows([returns("paris", 1s)] + pair, noon => wait_until(noon + 16s))
+    for i in 0..15 {
+      slots = entries("print-{i}", "planned").filter(entry => entry.contains("kyoto"))
+      expect slots.all(entry => entry.ends_with("=120ms") or entry.ends_with("=121ms"))
+    }
+
+    // This one is last in the order of names, and so of rounds.
+    expect recipients("print-9") == ["oslo", "kyoto", "rome", "paris"]
+  })
+}
+
 // ## Closing early
 
 // Sends a `CLOSE`, and returns when it did and when it had the reply.
