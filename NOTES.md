@@ -19,6 +19,7 @@
 13. An `OPEN` that's sent after a release's closing time, or after its `CLOSE` was answered `OK`, never lists it.
 14. A gallery that never sends `OPEN` is sent the same lines as if there were no such request.
 15. While a connected gallery waits for a window's later round, no other window gets two.
+16. Waiting for measurements adds two seconds at most to a connected gallery's wait for a copy, however many rounds go before its own, and whatever connections anyone opens.
 
 ## Other rules that a user would notice
 - Delays are whole milliseconds, rounded down. Galleries tie if their head starts are equal, so those beyond the cap count as equal, and take turns.
@@ -40,7 +41,7 @@
 - A first round that drops copies at the closing time is still `sent`, and their galleries are `missed`.
 - A release expires between rounds, even in the first ten seconds after a start. Until that's saved it's `scheduled`, so `CANCEL` can still cancel or hold it, and `CLOSE` gets `ERR early`.
 - Which window's latest round was planned longest ago goes by the order of planning, whatever the clock has said since. A round counts even if it was interrupted or reached nobody.
-- A later round waits up to two seconds for its galleries' new connections to be measured. So a gallery that returns just before the closing time may get no copy.
+- A later round waits for its galleries' new connections to be measured, but not once any connected gallery has spent its two seconds on such waits. Galleries that return then may be planned with no head start. Giving way to a release, or the closing time, may come during the wait, so a gallery that returns just before either gets its copy after that release, or not at all.
 - No later round is planned within three seconds plus the cap of a scheduled release's opening, unless that release is held. Nor is one planned until the clock has passed the first round's start plus its cap, even if that round was interrupted.
 - The first round's plan counts as one of a gallery's five, and so does that of an interrupted round.
 - Later rounds and `unreached` lines go by the galleries that the broker has now, so one that's added while a window is open gets its copy. For that reason, `CLOSE` closes a window early even if every gallery has been reached.

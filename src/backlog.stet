@@ -6,10 +6,11 @@ import ./holds { Holds }
 import ./links { LinkId, Links }
 import ./plan { Cap }
 import ./protocol { Name }
-import ./state { database, Debt, Later }
+import ./state { database, Debt, Later, Rank }
 
-// How long a later round waits for new connections to be measured. Without their delays, galleries
-// that return together would all tie. The rest of the three seconds is for saving the plan.
+// How long a gallery may be kept waiting, over all the rounds up to its own, for new connections to
+// be measured. Without their delays, galleries that return together would all tie. The rest of the
+// three seconds is for saving the plan.
 const time_to_measure = 2s
 
 const retry_interval = 1s
@@ -17,37 +18,55 @@ const retry_interval = 1s
 // `checked_up_to` is a connection such that none up to it belongs to a gallery that's owed.
 data Entry { debt: Debt, checked_up_to: LinkId = 0 }
 
-// What each open window still owes. The records are on disk, so they're only read again after a
-// round. `waiting_since` is when a round was first put off.
-pub type Backlog { entries: Map<Name, Entry> = Map(), waiting_since: MonotonicTime? = none }
+// A release that owes a connected gallery a copy, and has spent `measuring` on measurements since
+// then, for its own round or for those ahead of it.
+data Wait { name: Name, measuring: Duration }
+
+// `entries` has what each open window still owes. The records are on disk, so they're only read
+// again after a round. A round also changes its release's rank, and so ends its wait.
+pub type Backlog {
+  entries: Map<Name, Entry> = Map(),
+  waits: Map<Rank, Wait> = Map(),
+  measuring_since: MonotonicTime? = none,
+}
 
 pub fn Backlog.new() -> Backlog { Backlog {} }
 
-// Returns none while a scheduled release is near, or the round's galleries are being measured.
+// Of the releases that owe a connected gallery a copy, returns the one whose latest round was
+// planned longest ago. Returns none while a scheduled release is near, or that round's galleries
+// are being measured.
 pub fn Backlog.next(edit self, galleries: [Text], cap: Cap) -> (Name, Later)? {
-  now = Clock.monotonic()
-  since = @waiting_since.take() else now
-  (name, audience) = try @first_owed(galleries, cap)
+  if not @read_debts(galleries, cap) { return none }
+  @update_waits()
+  name = @waits[try @waits.keys().min()].name
+  audience = @entries[name].debt.galleries
   is_measured = audience.all(gallery => Links.of(gallery).all(link => link.is_measured))
-  if has_room(cap) and (is_measured or now - since >= time_to_measure) {
-    return (name, Later { audience, held: Holds.names() })
+  if not is_measured and @time_left() > 0s {
+    @measuring_since = Clock.monotonic()
+    return none
   }
 
-  @waiting_since = since
-  none
+  if has_room(cap) { (name, Later { audience, held: Holds.names() }) } else { none }
 }
 
-// Of the releases that owe a connected gallery a copy, the one whose latest round was planned
-// longest ago, and all that it owes.
-fn Backlog.first_owed(edit self, galleries: [Text], cap: Cap) -> (Name, List<Text>)? {
-  if not @read_debts(galleries, cap) { return none }
-  var waiting = List<(Name, (Size, Moment))>()
-  for name, edit entry in @entries {
-    if entry.has_gallery_waiting() { waiting.push((name, entry.debt.rank)) }
-  }
+// How long the caller may sleep before it calls `next` again.
+pub fn Backlog.patience(self) -> Duration {
+  if @measuring_since is none { forever } else { @time_left() }
+}
 
-  (name, _) = try waiting.min_by(((_, rank)) => rank)
-  (name, (@entries.get(name) else panic("it has just been found")).debt.galleries)
+// How much longer the release that has waited longest can wait for measurements.
+fn Backlog.time_left(self) -> Duration {
+  time_to_measure - (@waits.map((_, wait) => wait.measuring).max() else 0s)
+}
+
+fn Backlog.update_waits(edit self) {
+  spent = @measuring_since.take().map(since => Clock.monotonic() - since) else 0s
+  earlier = replace(edit @waits, Map())
+  for name, edit entry in @entries {
+    if not entry.has_gallery_waiting() { continue }
+    measuring = earlier.get(entry.debt.rank).map(wait => wait.measuring + spent) else 0s
+    @waits[entry.debt.rank] = Wait { name, measuring }
+  }
 }
 
 // Leaves an entry for each release that may have a later round. Returns false if it had to stop.

@@ -72,7 +72,7 @@ fn next_job(edit backlog: Backlog, galleries: [Text], cap: Cap) -> Job? {
       if prepare(name, galleries, cap, later) is some(job) { return job }
     }
 
-    if tasks.sleep(poll_interval) is not :woke { break }
+    if tasks.sleep(min(poll_interval, backlog.patience())) is not :woke { break }
   }
 
   none

@@ -16,10 +16,12 @@ pub data LaterRound { plan: Plan, sends: List<Send>? = none }
 // releases that are `held`.
 pub data Later { audience: List<Text>, held: Set<Name> }
 
-// The galleries that a release's later rounds are for, and how soon one may be planned. The debt
-// with the lowest `rank` had its latest round longest ago. That goes by the plan's number, since
-// the clock can be set back, and by its start only among those that have none.
-pub data Debt { galleries: List<Text>, due: Moment, rank: (Size, Moment) }
+// The lower a release's rank, the longer ago its latest round was planned. That goes by the plan's
+// number, since the clock can be set back, and by its start only among plans that have none.
+pub type Rank = (Size, Moment)
+
+// The galleries that a release's later rounds are for, and how soon one may be planned.
+pub data Debt { galleries: List<Text>, due: Moment, rank: Rank }
 
 pub fn Release.has_ended_first_round(self) -> Bool { @status is :sent | :interrupted }
 
