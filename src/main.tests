@@ -2168,6 +2168,92 @@ test "whatever fails as galleries ask at once after a start, none gets a wrong l
   })
 }
 
+// ## Damaged records
+
+// These never connect. Their `missed` lines fill a block of the store's file with each outcome, so
+// that one can be damaged alone.
+const absent: List<Text> = List.filled_by(80, i => i.zero_pad(64))
+
+const editions: List<Text> = ["edition-0", "edition-1", "edition-2", "edition-3"]
+
+// Opens the editions for a day. Oslo is sent them all in their first rounds, and Kyoto all but the
+// last.
+fn open_editions() {
+  sim.allow_panics(1_000)  // That's how the store stops a task that reads a damaged row.
+  opens = Clock.now() + 11s
+  _ = with_galleries([oslo_visit, Visit { ..kyoto_visit, stays: 13s }], () => {
+    sign_in_publisher()
+    for i, name in editions { schedule_window(name, opens + 800ms * i, 24h) }
+    wait(15s)
+  })
+}
+
+// Gives the store a minute to move the records to a file, and stops the broker.
+fn stop_once_filed() {
+  wait(65s)
+  kill()
+}
+
+type Part = outcome | later_round
+
+// Damages a part of an edition's record, or mends it if it's damaged. The file has each part after
+// the edition's name, apart from the first plans, which share a block.
+fn flip_bits(name: Str, part: Part) {
+  files = scenarios.main_host().edit_disk(disk => disk.files.keys().sorted())
+  path = files.first_where(each => each.ends_with(".table")) else panic("the records are filed")
+  var bytes = scenarios.read_file_bytes(path) else panic("it's there")
+  var at = 0
+  for _ in 0..(if part is :outcome { 1 } else { 2 }) {
+    at += (bytes[at..].find_bytes(name) else panic("the file has that part")) + name.size
+  }
+
+  bytes[at + 4] = ~bytes[at + 4]
+  scenarios.write_file(path, bytes)
+}
+
+// The names in the listings that a visit was sent.
+fn names_listed(heard: [Heard]) -> List<Text> {
+  heard.map(each => copy each.line.cut(' ').0).filter(word => word is not "OK" | "ANNOUNCE")
+}
+
+test "one damaged record doesn't keep a new release from being sent and listed" {
+  with_server(more_galleries: absent, () => {
+    open_editions()
+    stop_once_filed()
+    flip_bits("edition-1", :outcome)
+    since = checkpoint()
+    restart()
+    expect send("press", "RECORD edition-1") == "ERR down"
+    wait(11s)
+    _ = send("press", "RELEASE heron now/{time.format(Clock.now() + 25s)} x")
+    scenarios.wait_for(3s, () => entries("heron", "status") == ["sent"])
+    signed_in = Clock.now()
+    [heard] = with_galleries([asking(oslo_visit, [signed_in + 4s])], () => wait(5s))
+      else panic("there's one visit")
+
+    expect transcript(heard).first_items(2) == ["*heron", "OK 4"]
+    expect heard[0].at <= signed_in + 3150ms
+    expect names_listed(heard) == ["edition-0", "edition-2", "edition-3", "heron"]
+    expect since.was_logged(".table is damaged") and since.was_logged("edition-1")
+  })
+}
+
+test "closing a damaged release keeps the connection, and doesn't keep another from closing" {
+  with_server(more_galleries: absent, () => {
+    open_editions()
+    stop_once_filed()
+    flip_bits("edition-1", :outcome)
+    restart()
+    expect send("press", "CLOSE edition-1") == "OK"
+    expect entries("edition-0", "status") == ["sent"]
+    set_disk_fault(:full)
+    closed_at = expect_close("edition-3", "ERR down")
+    set_disk_fault(:ok)
+    wait(5s)
+    expect was_closed_at("edition-3", closed_at)
+  })
+}
+
 // ## Secrecy
 
 type Secret = nothing | far_off | about_to_be_planned | canceled | held
