@@ -20,6 +20,7 @@
 14. A gallery that never sends `OPEN` is sent the same lines as if there were no such request.
 15. While a connected gallery waits for a window's later round, no other window gets two.
 16. Waiting for measurements adds two seconds at most to a connected gallery's wait for a copy, however many rounds go before its own, and whatever connections anyone opens.
+17. One release's unreadable record never keeps another from being sent, listed, canceled or closed.
 
 ## Other rules that a user would notice
 - Delays are whole milliseconds, rounded down. Galleries tie if their head starts are equal, so those beyond the cap count as equal, and take turns.
@@ -51,7 +52,9 @@
 - A copy whose `sent` line a crash lost doesn't count for `OPEN`, since it may never have left. The gallery sees that window again after its later round.
 - A `CLOSE` takes its release off the listing as soon as it holds rounds back, even before it's answered.
 - A window that has at most 250 ms plus the cap left when the broker starts isn't listed, since it may have had a `CLOSE` that got `OK` and wasn't saved. That doesn't allow for a cap that was lowered, or a clock that was set back, before the start.
-- `OPEN` gets `ERR down` if a record that it needs can't be read, and the connection stays open.
+- The broker only knows that a record can't be read once a read of it has failed, and lists its window until then. It tries the record again every second. A round that was being sent finishes, and its outcome is saved once the record can be read.
+- Rarely, a name's record can't be read because the store keeps it beside a damaged one. `RELEASE` of that name gets `ERR down`. If it's already `scheduled`, it waits until it can be read or expires, and no other round gives way to it.
+- `OPEN` gets `ERR down` if its time runs out while the broker reads the records, and the connection stays open.
 - A gallery's connection is closed if it has left so much unread that a whole `PING` or `ANNOUNCE` doesn't fit. A listing waits for room, for ten seconds or until an unanswered `PING` runs out, and nothing fits while it waits.
 - Between probes, a line that begins as `OPEN` does has its ten seconds to arrive, and the next `PING` waits for it. Anything else is refused at its first wrong byte.
 - After SIGTERM, no more rounds are planned, and the broker stays up for two seconds plus the cap to finish one that is.

@@ -2,6 +2,7 @@
 // checks it against the saved record.
 import tasks
 import server/store
+import ./damage { Damage }
 import ./holds { Holds }
 import ./links { LinkId, Links }
 import ./plan { Cap }
@@ -12,8 +13,6 @@ import ./state { database, Debt, Later, Rank }
 // be measured. Without their delays, galleries that return together would all tie. The rest of the
 // three seconds is for saving the plan.
 const time_to_measure = 2s
-
-const retry_interval = 1s
 
 // `checked_up_to` is a connection such that none up to it belongs to a gallery that's owed.
 data Entry { debt: Debt, checked_up_to: LinkId = 0 }
@@ -46,7 +45,7 @@ pub fn Backlog.next(edit self, galleries: [Text], cap: Cap) -> (Name, Later)? {
     return none
   }
 
-  if has_room(cap) { (name, Later { audience, held: Holds.names() }) } else { none }
+  if has_room(cap) { (name, Later { audience, held: passed_over() }) } else { none }
 }
 
 // How long the caller may sleep before it calls `next` again.
@@ -72,14 +71,15 @@ fn Backlog.update_waits(edit self) {
 // Leaves an entry for each release that may have a later round. Returns false if it had to stop.
 fn Backlog.read_debts(edit self, galleries: [Text], cap: Cap) -> Bool {
   standing = database.state().standing(cap, Clock.now())
-  unheld = Set.of(standing.filter(name => not Holds.has(name) and Holds.closure(name) is none))
-  @entries.retain((name, _) => unheld.has(name))
-  for name in unheld {
+  skipped = passed_over()
+  eligible = Set.of(standing.filter(name => not skipped.has(name) and Holds.closure(name) is none))
+  @entries.retain((name, _) => eligible.has(name))
+  for name in eligible {
     if @entries.has(name) { continue }
 
     // After a start there may be many to read, and that mustn't make a release late either.
     if not has_room(cap) { return false }
-    @entries[name] = Entry { debt: read_debt(name, galleries) else return false }
+    @entries[name] = Entry { debt: read_debt(name, galleries) else continue }
   }
 
   true
@@ -100,14 +100,16 @@ fn Entry.has_gallery_waiting(edit self) -> Bool {
 // Call this whenever a release's record may be about to change.
 pub fn Backlog.forget(edit self, name: Name) { @entries.swap_remove(name) }
 
-fn has_room(cap: Cap) -> Bool { database.state().has_room(Holds.names(), cap, Clock.now()) }
+// The releases that can't be planned for now, and that no other has to wait for.
+pub fn passed_over() -> Set<Name> { Holds.names().union(Damage.names()) }
+
+fn has_room(cap: Cap) -> Bool { database.state().has_room(passed_over(), cap, Clock.now()) }
 
 fn read_debt(name: Name, galleries: [Text]) -> Debt? {
   tasks.isolated(
     () => store.read_state(database.state(), state => state.debt(name, galleries))
   ) catch e {
-    Log.line("can't read the record of {name}: {e}")
-    _ = tasks.sleep(retry_interval)
+    damage.note(name, "{e}")
     none
   }
 }

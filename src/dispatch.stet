@@ -9,6 +9,7 @@ import server/rules
 import server/saved_state
 import ./backlog { Backlog }
 import ./copies { Copies }
+import ./damage { Damage, Ending }
 import ./expiry
 import ./holds { Holds }
 import ./links { Link, Links }
@@ -54,25 +55,25 @@ pub fn run(galleries: [Text], cap: Cap) {
     if tasks.sleep(poll_interval) is not :woke { return }
   }
 
-  var backlog = Backlog.new()
-  while next_job(edit backlog, galleries, cap) is some(job) { carry_out(job, galleries) }
+  var debts = Backlog.new()
+  while next_job(edit debts, galleries, cap) is some(job) { carry_out(job, galleries) }
 }
 
 // Waits for a round to be due, and plans it. Returns none once the broker is stopping.
-fn next_job(edit backlog: Backlog, galleries: [Text], cap: Cap) -> Job? {
+fn next_job(edit debts: Backlog, galleries: [Text], cap: Cap) -> Job? {
   proved require galleries.all_distinct(gallery => gallery)
 
   while not listener.is_stopping() {
     expiry.expire_overdue(cap)
-    if database.state().next_release(Holds.names()) is some((name, release))
+    if database.state().next_release(backlog.passed_over()) is some((name, release))
         and release.opens <= Clock.now() + planning_lead {
       if prepare(name, galleries, cap, none) is some(job) { return job }
-    } else if backlog.next(galleries, cap) is some((name, later)) {
-      backlog.forget(name)
+    } else if debts.next(galleries, cap) is some((name, later)) {
+      debts.forget(name)
       if prepare(name, galleries, cap, later) is some(job) { return job }
     }
 
-    if tasks.sleep(min(poll_interval, backlog.patience())) is not :woke { break }
+    if tasks.sleep(min(poll_interval, debts.patience())) is not :woke { break }
   }
 
   none
@@ -144,7 +145,7 @@ fn prepare(name: Name, galleries: [Text], cap: Cap, later: Later?) -> Job? {
     // If the plan was saved after all, nothing else would end the round.
     had_no_effect = e is error.Error(failure) and failure.had_no_effect()
     if not had_no_effect { save_outcome(name, none) }
-    _ = tasks.sleep(retry_interval)
+    if damage.is_readable(name) { _ = tasks.sleep(retry_interval) }
     return none
   }
 
@@ -221,10 +222,12 @@ fn carry_out(job: Job, galleries: [Text]) {
 }
 
 // Records something that has already happened, and so tries until it's saved or the broker stops.
+// If the record can't be read, that's left to `damage.recheck`, so that other rounds needn't wait.
 fn save_outcome(name: Name, outcome: Outcome?) {
   loop {
-    tasks.uncanceled(2s, () => tasks.isolated(() => try_to_save(name, outcome))) catch e {
+    try_to_save(name, outcome) catch e {
       Log.line("can't save the outcome of {name}: {e}")
+      if not damage.is_readable(name) { return Damage.put_off(name, Ending { outcome }) }
       if tasks.sleep(retry_interval) is :woke { continue }
     }
 
@@ -232,9 +235,12 @@ fn save_outcome(name: Name, outcome: Outcome?) {
   }
 }
 
-fn try_to_save(name: Name, outcome: Outcome?) {
-  database.change(rules.no_caller(), (state, tx) => {
-    tx.allow_when_full()
-    state.finish(name, outcome)
-  })
+pub fn try_to_save(name: Name, outcome: Outcome?) {
+  tasks.uncanceled(
+    2s,
+    () => tasks.isolated(() => database.change(rules.no_caller(), (state, tx) => {
+      tx.allow_when_full()
+      state.finish(name, outcome)
+    })),
+  )
 }

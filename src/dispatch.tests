@@ -3,11 +3,16 @@ import system { FakeDisk }
 import server/saved_state_disk
 import ./cancellation
 import ./copies { CopyList }
+import ./damage { DamageList }
 import ./holds { HoldList }
 import ./links { SharedRegistry }
 
 with Fs, Disk, FileInfo, FileControl = FakeDisk.new()
-with Links = SharedRegistry.new(), Holds = HoldList.new(), Copies = CopyList.new()
+
+with Links = SharedRegistry.new(),
+  Holds = HoldList.new(),
+  Copies = CopyList.new(),
+  Damage = DamageList.new()
 
 // Looking up a row that isn't there can meet the damage to another.
 test "scheduled releases whose records can't be read don't keep others from going out or expiring" {

@@ -13,7 +13,7 @@ const clearance = 3s
 pub data LaterRound { plan: Plan, sends: List<Send>? = none }
 
 // Asks for a later round, whose copies may only go to `audience`. It needn't give way to the
-// releases that are `held`.
+// releases that are `held`, by the publisher or for their damaged records.
 pub data Later { audience: List<Text>, held: Set<Name> }
 
 // The lower a release's rank, the longer ago its latest round was planned. That goes by the plan's
@@ -81,6 +81,27 @@ pub spec fn Record.has_sent_line(self, gallery: Str) -> Bool {
     }
 }
 
+// Each release's later rounds are numbered from 2, and no number is left out.
+spec fn State.has_no_gaps(self) -> Bool {
+  every name: Name, number: Int, lower: Int {
+    if @later_rounds.row((name, number)) is not none {
+      number >= 2 and if 2 <= lower <= number { @later_rounds.row((name, lower)) is not none }
+    }
+  }
+}
+
+// This asks for each round by its number. A walk would also read other releases' rows, and fail if
+// those were damaged.
+fn State.later_rounds_of(self, name: Name) -> List<LaterRound> {
+  claim every i, round in result { @later_rounds.row((name, i + 2)) == round }
+  claim @later_rounds.row((name, result.size + 2)) is none
+  claim if @has_no_gaps() { @has_later_rounds(name, result) }
+
+  var rounds = List<LaterRound>()
+  while @later_rounds.get((name, rounds.size + 2)) is some(round) { rounds.push(round) }
+  rounds
+}
+
 // These are all of the release's later rounds, and no other's.
 spec fn State.has_later_rounds(self, name: Name, rounds: [LaterRound]) -> Bool {
   (every key: (Name, Int) {
@@ -142,7 +163,9 @@ pub fn State.standing_after(self, moment: Moment) -> List<Name> {
 
 // The galleries that have a `sent` line.
 pub fn State.reached(self, name: Name) -> Set<Text> {
-  claim every gallery: Text { result.has(gallery) == @has_sent_line(name, gallery) }
+  claim if @has_no_gaps() {
+    every gallery: Text { result.has(gallery) == @has_sent_line(name, gallery) }
+  }
 
   @record_of(name, @releases.get(name) else panic("a release is never removed")).reached()
 }
@@ -192,7 +215,7 @@ fn State.allows_later_round(
   }
 
   claim if result { @leaves_room(later.held, now + Duration.from_ms(cap)) }
-  claim if result {
+  claim if result and @has_no_gaps() {
     every gallery in later.audience { not @has_sent_line(name, gallery) }
   }
 
@@ -211,7 +234,7 @@ fn State.allows_later_round(
 }
 
 fn State.add_later_round(edit self, name: Name, plan: Plan) {
-  number = @later_rounds.count_under(name) + 2
+  number = @later_rounds_of(name).size + 2
   @later_rounds.insert((name, number), LaterRound { plan })
   @update_release(name, release => { release.round_being_sent = number })
 }

@@ -11,6 +11,7 @@ import server/saved_state_disk
 import ./access { Roster }
 import ./cancellation
 import ./copies { Copies, CopyList }
+import ./damage { Damage, DamageList }
 import ./dispatch
 import ./expiry
 import ./gallery
@@ -80,7 +81,11 @@ fn serve(address: net.Address, roster: Roster, cap: Cap) {
     connection => talk.handle_connection(edit connection, roster, cap),
     talk.send_goodbye,
     background: () => {
-      _ = tasks.all(() => dispatch.run(roster.gallery_names(), cap), cancellation.save_held)
+      _ = tasks.all(
+        () => dispatch.run(roster.gallery_names(), cap),
+        cancellation.save_held,
+        damage.recheck,
+      )
     },
   )
   if not has_listened { tasks.quit(1) }
@@ -97,6 +102,7 @@ fn main() {
       Links = SharedRegistry.new(),
       Holds = HoldList.new(),
       Copies = CopyList.new(),
+      Damage = DamageList.new(),
       RecordReading = semaphore.Semaphore.new(1) {
     database.upkeep().run(() => serve(options.listen, roster, options.cap_ms))
   }

@@ -1,5 +1,6 @@
 // Answers a publisher's requests. A write gets its reply only once it's on disk.
 import error
+import tasks
 import time
 import server/listener
 import server/rules
@@ -7,6 +8,7 @@ import server/saved_state
 import server/store
 import ./access { Roster }
 import ./cancellation
+import ./damage
 import ./links { Links }
 import ./plan { Cap }
 import ./protocol { listing, Rejection, Request }
@@ -30,8 +32,8 @@ pub fn serve(edit connection: listener.Connection, roster: Roster, cap: Cap) {
         // The client may be speaking another protocol, so its later lines mustn't run as commands.
         Rejection(:unknown) => return connection.send("ERR unknown\n")
         Rejection(reason) => "ERR {reason.name}"
-        error.Error(failure) => {
-          Log.line("can't use the store: {failure}")
+        error.Error(_) | tasks.StopReport(_) => {
+          Log.line("can't use the store: {e}")
           "ERR down"
         }
         cancellation.Stopped(_) => return  // No reply is known to be true.
@@ -46,9 +48,12 @@ fn respond(request: Request, roster: Roster, cap: Cap) -> Text {
   match request {
     :release(name, opening, closes, text) => {
       // The store's `tx.now` won't do, since it stands still for a while if the clock is set back.
-      opens = database.change(
-        rules.no_caller(),
-        (state, _) => state.schedule(name, opening, text, Clock.now(), closes),
+      // Checking that the name has no record may meet a damaged row, which stops the task.
+      opens = tasks.isolated(
+        () => database.change(
+          rules.no_caller(),
+          (state, _) => state.schedule(name, opening, text, Clock.now(), closes),
+        )
       )
       "OK {time.format(opens)}"
     }
@@ -61,7 +66,14 @@ fn respond(request: Request, roster: Roster, cap: Cap) -> Text {
       "OK"
     }
     :record(name) => {
-      saved = store.read_state(database.state(), state => state.record(name))
+      saved = store.read_state(
+        database.state(),
+        state => state.record(name),
+      ) catch error.Error(failure) {
+        damage.note(name, "{failure}")
+        fail failure
+      }
+
       listing(record.lines(saved, roster.gallery_names()))
     }
     :galleries => listing(roster.gallery_names().map(name => describe_gallery(name)))

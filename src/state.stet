@@ -131,10 +131,11 @@ pub State is saved_state.Stored {
     kept_closed = tx.keeps_rule("a closed release stays so, and has no new round", stays_closed)
     proved require kept_closed
 
-    is_complete = after.releases.all_changes(
-      before.releases,
-      (name, _, _) => after.is_complete(name),
-    )
+    // A change that calls for no new plan or outcome doesn't look for them, so a release can be
+    // canceled, expire or be closed though its record can't be read.
+    is_complete = after.releases.all_changes(before.releases, (name, was, is_now) => {
+      was?.parts() == is_now?.parts() or after.is_complete(name)
+    })
       and after.plans.all_changes(before.plans, (name, _, _) => after.is_complete(name))
       and after.outcomes.all_changes(before.outcomes, (name, _, _) => after.is_complete(name))
     tx.guard_rule("a release has the plan and the outcome that its status calls for", is_complete)
@@ -153,6 +154,7 @@ pub State is saved_state.Stored {
       }
 
       proved require if before.has_valid_turns() { after.has_valid_turns() }
+      proved require if before.has_no_gaps() { after.has_no_gaps() }
     }
   }
 }
@@ -163,9 +165,12 @@ fn State.is_in_window(self, name: Name, plan: Plan) -> Bool {
 }
 
 fn State.is_complete(self, name: Name) -> Bool {
-  status = @releases.get(name)?.status
-  @plans.has(name) == (status is some(:sending | :sent | :interrupted))
-    and @outcomes.has(name) == (status is some(:sent))
+  (@plans.has(name), @outcomes.has(name)) == (@releases.get(name)?.parts() else (false, false))
+}
+
+// Whether it should have a first plan, and a first outcome.
+fn Release.parts(self) -> (Bool, Bool) {
+  (@status is :sending | :sent | :interrupted, @status is :sent)
 }
 
 // Each release that has begun has a plan that starts inside its window, and each that's sent has an
@@ -203,7 +208,7 @@ pub spec fn State.has_valid_turns(self) -> Bool {
 }
 
 pub proof fn new_state_is_valid() {
-  claim State {}.has_valid_records() and State {}.has_valid_turns()
+  claim State {}.has_valid_records() and State {}.has_valid_turns() and State {}.has_no_gaps()
 }
 
 table may_follow(before: Status, after: Status) -> Bool {
@@ -272,19 +277,24 @@ pub fn State.record(self, name: Name) -> Record {
     @releases.row(name) == result.release
       and @plans.row(name) == result.plan
       and @outcomes.row(name) == result.outcome
-      and @has_later_rounds(name, result.later_rounds)
+      and if @has_no_gaps() { @has_later_rounds(name, result.later_rounds) }
   }
 
   @record_of(name, @releases.get(name) else fail Rejection.missing)
+}
+
+// Reads all of a release's record, just to find out whether it can be.
+pub fn State.try_reading(self, name: Name) {
+  _ = @record_of(name, @releases.get(name) else panic("a release is never removed"))
 }
 
 fn State.record_of(self, name: Name, release: Release) -> Record {
   claim result.release == release
     and @plans.row(name) == result.plan
     and @outcomes.row(name) == result.outcome
-  claim @has_later_rounds(name, result.later_rounds)
+  claim if @has_no_gaps() { @has_later_rounds(name, result.later_rounds) }
 
-  later_rounds = @later_rounds.all().under(name).values()
+  later_rounds = @later_rounds_of(name)
   Record { release, plan: @plans.get(name), outcome: @outcomes.get(name), later_rounds }
 }
 
@@ -414,7 +424,7 @@ pub fn State.begin(
   }
 
   // A later round is only for galleries that have no `sent` line.
-  claim if result is not none and later is some(round) {
+  claim if result is not none and later is some(round) and (old self).has_no_gaps() {
     every gallery in round.audience { not (old self).has_sent_line(name, gallery) }
   }
 

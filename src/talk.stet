@@ -3,6 +3,7 @@ import net
 import server/listener
 import server/saved_state
 import ./access { Roster }
+import ./damage { Damage }
 import ./gallery
 import ./holds { Holds }
 import ./plan { Cap }
@@ -25,6 +26,7 @@ pub fn handle_connection(edit connection: listener.Connection, roster: Roster, c
   // the holds. A gallery's only gets its listing of the open windows from them.
   claim never uses saved_state.Store except [publisher.serve, windows.lines]
   claim never uses Holds except [publisher.serve, windows.lines]
+  claim never uses Damage except [publisher.serve, windows.lines]
   claim before publisher.serve { Roster.identify(roster) returned :publisher(_) }
   claim before gallery.serve(_, name) { Roster.identify(roster) returned :gallery(name) }
 

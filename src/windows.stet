@@ -1,10 +1,12 @@
 // Tells a gallery which windows are open. It's only told of releases that it has been sent, or
 // asking would be a way to hear of one early.
 import semaphore
+import tasks
 import time
 import server/saved_state
 import server/store
 import ./copies { Copies }
+import ./damage { Damage }
 import ./holds { Holds }
 import ./links { LinkId }
 import ./plan { Cap }
@@ -16,7 +18,7 @@ pub shared port RecordReading = semaphore.Semaphore
 
 data Window { name: Name, opens: Moment, closes: Moment }
 
-// Fails if a record can't be read.
+// Leaves out the releases whose records can't be read. Fails if it runs out of time to read them.
 pub fn lines(gallery: Str, link: LinkId) -> List<Text> {
   // Each line is of a release that was sent, and that's open by the holds, the saved data and the
   // clock, as they are after the request arrived.
@@ -27,6 +29,7 @@ pub fn lines(gallery: Str, link: LinkId) -> List<Text> {
   claim before still_open(_, names, now) {
     last Clock.now() returned now and every name in names {
       Holds.closure(name) returned none
+        and Damage.has(name) returned false
         and any Copies.sent_to(asker, id) returned sent {
           asker == gallery and id == link and sent.has(name)
         }
@@ -37,22 +40,31 @@ pub fn lines(gallery: Str, link: LinkId) -> List<Text> {
     last saved_state.Database<State>.state(_) returned latest and identical(latest.value, saved)
   }
 
-  if not unread_records().is_empty() { semaphore.with_permit(RecordReading, read_records) }
+  while not unread_records().is_empty() { semaphore.with_permit(RecordReading, read_records) }
 
   // Nothing waits from here on, so no closure can slip between the holds and the saved data.
-  unheld = Copies.sent_to(gallery, link).filter(name => Holds.closure(name) is none)
+  unheld = Copies.sent_to(gallery, link)
+    .filter(name => { Holds.closure(name) is none and not Damage.has(name) })
   still_open(database.state(), unheld, Clock.now()).map(window => describe(window))
 }
 
 fn unread_records() -> List<Name> {
-  database.state().standing_after(Clock.now()).filter(name => not Copies.has_record(name))
+  database.state()
+    .standing_after(Clock.now())
+    .filter(name => { not Copies.has_record(name) and not Damage.has(name) })
 }
 
 fn read_records() {
   claim before Copies.add_record(name, reached) { State.reached(_, name) returned reached }
 
   for name in unread_records() {
-    Copies.add_record(name, store.read_state(database.state(), state => state.reached(name)))
+    reached = store.read_state(database.state(), state => state.reached(name)) catch e {
+      if tasks.is_canceled() { fail e }
+      damage.note(name, "{e}")
+      continue
+    }
+
+    Copies.add_record(name, reached)
   }
 }
 
