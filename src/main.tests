@@ -2168,6 +2168,27 @@ test "whatever fails as galleries ask at once after a start, none gets a wrong l
   })
 }
 
+// ## Asking during a round
+
+// Work takes no time in a scene, so this looks for listings among the copies, where they'd delay
+// one. slow/large.py times the same with 1,000 windows and 200 galleries.
+test "galleries that ask together during a round get their listings after its last copy" {
+  names = List.filled_by(20, i => "gallery-{i}")
+  with_server(more_galleries: names, () => {
+    noon = approach_noon()
+    askers = names.map(name => asking(visit(name, 0ms), [noon + 5140ms]))
+    heard = with_heron_at(noon, [visit("kyoto", 400ms), visit("oslo", 0ms)] + askers, _ => {
+      wait_until(schedule("wren", noon + 5s - Clock.now()) + 1s)
+      expect send("press", "GALLERIES").count("offline") == 1
+    })
+
+    expect names_heard(heard[..2]) == ["heron wren", "heron wren"]
+    for lines in heard[2..] {
+      expect transcript(lines) == ["*heron", "*wren", "OK 1", heron_line]
+    }
+  })
+}
+
 // ## Damaged records
 
 // A row that names all of these fills a block of the store's file, so it can be damaged alone.

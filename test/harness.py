@@ -69,9 +69,9 @@ def times_in(record, kind):
     }
 
 
-async def with_broker(galleries, check):
+async def with_broker(galleries, check, cap_ms=CAP_MS, time_limit=50):
     broker = await asyncio.create_subprocess_exec(
-        os.environ["PROGRAM"], "--listen", f"127.0.0.1:{PORT}", "--cap-ms", str(CAP_MS),
+        os.environ["PROGRAM"], "--listen", f"127.0.0.1:{PORT}", "--cap-ms", str(cap_ms),
         env={
             **os.environ,
             "PUBLISHERS": f"press:{token('press')}",
@@ -82,7 +82,7 @@ async def with_broker(galleries, check):
     )
     try:
         assert (await broker.stdout.readline()).startswith(b"listening on")
-        await asyncio.wait_for(check(broker), 50)
+        await asyncio.wait_for(check(broker), time_limit)
     finally:
         broker.terminate()
         await broker.wait()
