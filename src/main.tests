@@ -2189,6 +2189,76 @@ test "galleries that ask together during a round get their listings after its la
   })
 }
 
+// A connection that asks `count` times. `from` counts tenths of a second, and `gap` 70 ms.
+data Asking { gallery: OneOfThree, is_far: Bool, from: Tenths, gap: OneOfThree, count: Seconds }
+
+test "whoever asks and when, no listing is made amid a round's copies, or waits for any longer" (
+  askings: [Asking; 4],
+) {
+  with_server(more_galleries: ["rome"], () => {
+    noon = approach_noon()
+    visits = askings.map(
+      each => asking(
+        visit(["kyoto", "oslo", "paris"][each.gallery], if each.is_far { 240ms } else { 0ms }),
+        List.filled_by(each.count, i => noon - 20ms + 100ms * each.from + 70ms * each.gap * i),
+      )
+    )
+
+    // Rome is beyond the cap, so its copy starts each round.
+    heard = with_galleries(visits + [visit("rome", 400ms)], () => {
+      sign_in_publisher()
+      for name in three_windows { schedule_window(name, noon) }
+      wait_until(noon + 4s)
+    })
+
+    starts = three_windows.map(name => send_times(name)[0])
+    for i, each in visits {
+      listings = heard[i].filter(line => line.line.starts_with("OK "))
+      expect listings.size == each.asks_at.size
+      for j, listing in listings {
+        expect not starts.any(start => start + 2ms < listing.at < start + 150ms)
+        asked = each.asks_at[j]
+        round = starts.first_where(start => start - 2ms < asked < start + 152ms)
+        expect listing.at < max(asked, round.map(start => start + 150ms) else asked) + 4ms
+      }
+    }
+  })
+}
+
+test "asking at every probe doesn't change a delay or put off a probe, though rounds never let up" {
+  with_server(flags: ["--cap-ms", "2000"], () => {
+    noon = approach_noon()
+    oslo = Visit { ..oslo_visit, arrives: 16s, asks_when_probed: true, notes_probes: true }
+    [heard] = with_galleries([oslo], () => {
+      sign_in_publisher()
+      for i in 0..15 { _ = schedule("print-{i}", noon - Clock.now()) }
+      for at in [noon + 1500ms, noon + 30s] {
+        wait_until(at)
+        expect send("press", "GALLERIES").lines()[2] is "oslo 15ms" | "oslo 16ms"
+      }
+    }) else panic("there's one visit")
+
+    expect heard.count(each => each.line.starts_with("PING ")) == 8
+    expect heard.count(each => each.line == "OK 0") == 8
+  })
+}
+
+test "a gallery that asks during a round and is then disconnected gets its listing, and a later round" {
+  (last_words, goodbye) = each(("x\n", "ERR unknown\n"), ("{"x".repeat(3_000)}\n", "ERR long\n"))
+  with_server(flags: ["--cap-ms", "2000"], () => {
+    heard = with_heron([returns("oslo", 5s)], opens => {
+      wait_until(opens - 2s)
+      _ = send("oslo", "HELLO {token("oslo")}")
+      wait_until(opens + 500ms)
+      reply = write_bytes("oslo", "OPEN\n{last_words}", 3s)
+      expect reply.bytes() == "OK 0\n{goodbye}" and reply.is_closed()
+      wait_until(opens + 10s)
+    })
+
+    expect names_heard(heard) == ["heron"]
+  })
+}
+
 // ## Damaged records
 
 // A row that names all of these fills a block of the store's file, so it can be damaged alone.
