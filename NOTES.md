@@ -21,6 +21,7 @@
 15. While a connected gallery waits for a window's later round, no other window gets two.
 16. Waiting for measurements adds two seconds at most to a connected gallery's wait for a copy, however many rounds go before its own, and whatever connections anyone opens.
 17. One release's unreadable record never keeps another from being sent, listed, canceled or closed.
+18. However many galleries send `OPEN`, that adds 10 ms at most to a head start.
 
 ## Other rules that a user would notice
 - Delays are whole milliseconds, rounded down. Galleries tie if their head starts are equal, so those beyond the cap count as equal, and take turns.
@@ -48,7 +49,7 @@
 - Later rounds and `unreached` lines go by the galleries that the broker has now, so one that's added while a window is open gets its copy. For that reason, `CLOSE` closes a window early even if every gallery has been reached.
 - `closed` has the time of the first `CLOSE`, even if it was saved later. A `CLOSE` that arrives while a later round's plan is being saved waits for that.
 - Setting the clock back reopens a window that ran out, unless the release has expired or was sent a `CLOSE`. A `CLOSE` that comes when no round would fit adds no `closed` line, and gets `OK` even while the disk fails. In that case, a restart before the disk recovers forgets it.
-- `OPEN` lists a release on a connection once its copy has left on that one, and on the gallery's other connections once that round's last copy has left. So a quick extra connection can't ask its way ahead.
+- A listing waits from a round's start until its last copy has left, and says what's open then. Probes go on meanwhile, so a `PING` or an `ANNOUNCE` may come before it. A `PONG` behind 50 waiting `OPEN`s is only read, and timed, once they're answered.
 - A copy whose `sent` line a crash lost doesn't count for `OPEN`, since it may never have left. The gallery sees that window again after its later round.
 - A `CLOSE` takes its release off the listing as soon as it holds rounds back, even before it's answered.
 - A window that has at most 250 ms plus the cap left when the broker starts isn't listed, since it may have had a `CLOSE` that got `OK` and wasn't saved. That doesn't allow for a cap that was lowered, or a clock that was set back, before the start.

@@ -4,10 +4,14 @@
 // A panic in a method that edits these would end the process.
 must only panic explicitly
 
+import tasks
 import ./links { LinkId }
 import ./protocol { Name }
 
 pub shared port Copies = CopyList {
+  start_sending,
+  end_sending,
+  is_sending,
   add_link,
   end_round,
   add_record,
@@ -25,7 +29,10 @@ data Recipients {
   has_record: Bool = false,
 }
 
-pub type CopyList { by_release: Map<Name, Recipients> = Map() }
+pub const sending_ended = tasks.Notify.new()
+
+// `is_mid_round` from a round's start until its last copy has left.
+pub type CopyList { by_release: Map<Name, Recipients> = Map(), is_mid_round: Bool = false }
 
 // Whether this connection of this gallery may be told of the release.
 pub spec fn CopyList.shows(self, name: Name, gallery: Str, link: LinkId) -> Bool {
@@ -38,6 +45,15 @@ pub fn CopyList.new() -> CopyList {
 
   CopyList {}
 }
+
+pub fn CopyList.start_sending(edit self) { @is_mid_round = true }
+
+pub fn CopyList.end_sending(edit self) {
+  @is_mid_round = false
+  sending_ended.wake_all()
+}
+
+pub fn CopyList.is_sending(self) -> Bool { @is_mid_round }
 
 pub fn CopyList.add_link(edit self, name: Name, link: LinkId) {
   claim every each: Name, gallery: Text, id: LinkId {

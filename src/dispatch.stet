@@ -211,12 +211,17 @@ fn carry_out(job: Job, galleries: [Text]) {
     }
   }
 
+  // Listings wait for the copies, and not for the disk as well.
+  claim before save_outcome { Copies.end_sending called }
+
   outcome = tasks.isolated(() => sender.send_all(job, galleries)) catch _ {
+    Copies.end_sending()
     Log.line("the sending of {job.name} was interrupted")
     return save_outcome(job.name, none)
   }
 
   Copies.end_round(job.name, outcome.sends.map(send => send.gallery))
+  Copies.end_sending()
   save_outcome(job.name, outcome)
   windows.forget_closed()
 }

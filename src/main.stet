@@ -58,6 +58,10 @@ claim never uses Copies.add_link except [sender.send_all]
 claim never uses Copies.end_round except [dispatch.carry_out]
 claim never uses Copies.add_record except [windows.read_records, windows.hide_nearly_closed]
 
+// Listings wait for a round's copies, and for nothing else.
+claim never uses Copies.start_sending except [sender.send_all]
+claim never uses Copies.end_sending except [dispatch.carry_out]
+
 // Only a gallery's own connection changes the registry, so no release can leave a trace there.
 claim never uses Links.join except [gallery.serve]
 claim never uses Links.set_delay except [gallery.serve]

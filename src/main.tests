@@ -2216,7 +2216,8 @@ test "whoever asks and when, no listing is made amid a round's copies, or waits 
       listings = heard[i].filter(line => line.line.starts_with("OK "))
       expect listings.size == each.asks_at.size
       for j, listing in listings {
-        expect not starts.any(start => start + 2ms < listing.at < start + 150ms)
+        // The simulated wall clock only agrees with the record's steady one to the millisecond.
+        expect not starts.any(start => start + 2ms < listing.at < start + 149ms)
         asked = each.asks_at[j]
         round = starts.first_where(start => start - 2ms < asked < start + 152ms)
         expect listing.at < max(asked, round.map(start => start + 150ms) else asked) + 4ms

@@ -66,6 +66,9 @@ pub fn send_all(job: Job, galleries: [Text]) -> Outcome fails Stopped {
   claim wait_for_start.calls.size <= 1
   claim before send_copy(_, _, origin, _) { wait_for_start(job.plan.start) returned origin }
 
+  // Listings wait from before the first copy.
+  claim before send_copy { Copies.start_sending called }
+
   // No copy leaves before it's due, so none gets more than its head start.
   claim before send_copy(link, _, origin, _) {
     any Clock.monotonic() returned now { now >= job.due(link, origin) }
@@ -126,6 +129,7 @@ pub fn send_all(job: Job, galleries: [Text]) -> Outcome fails Stopped {
 
   // If the start is late, every copy moves by as much, and their arrivals still line up.
   origin = wait_for_start(job.plan.start)
+  Copies.start_sending()
   line = "ANNOUNCE {job.name} {job.text}"
   var sends = List<Send>()
   for done, slot in job.plan.slots {

@@ -19,11 +19,14 @@ pub shared port RecordReading = semaphore.Semaphore
 data Window { name: Name, opens: Moment, closes: Moment }
 
 // Leaves out the releases whose records can't be read. Fails if it runs out of time to read them.
-pub fn lines(gallery: Str, link: LinkId) -> List<Text> {
+// Returns none while a round's copies are leaving, since the work would make the later ones late.
+pub fn lines(gallery: Str, link: LinkId) -> List<Text>? {
+  claim before still_open { last Copies.is_sending() returned false }
+
   // Each line is of a release that was sent, and that's open by the holds, the saved data and the
   // clock, as they are after the request arrived.
-  claim if succeeds {
-    last still_open(_, _, _) returned found and result == found.map(window => describe(window))
+  claim if succeeds and result is some(listed) {
+    last still_open(_, _, _) returned found and listed == found.map(window => describe(window))
   }
 
   claim before still_open(_, names, now) {
@@ -40,7 +43,11 @@ pub fn lines(gallery: Str, link: LinkId) -> List<Text> {
     last saved_state.Database<State>.state(_) returned latest and identical(latest.value, saved)
   }
 
-  while not unread_records().is_empty() { semaphore.with_permit(RecordReading, read_records) }
+  loop {
+    if Copies.is_sending() { return none }
+    if unread_records().is_empty() { break }
+    semaphore.with_permit(RecordReading, read_records)
+  }
 
   // Nothing waits from here on, so no closure can slip between the holds and the saved data.
   unheld = Copies.sent_to(gallery, link)
@@ -57,6 +64,7 @@ fn unread_records() -> List<Name> {
 fn read_records() {
   claim before Copies.add_record(name, reached) { State.reached(_, name) returned reached }
 
+  if Copies.is_sending() { return }
   for name in unread_records() {
     reached = store.read_state(database.state(), state => state.reached(name)) catch e {
       if tasks.is_canceled() { fail e }
@@ -65,6 +73,7 @@ fn read_records() {
     }
 
     Copies.add_record(name, reached)
+    if Copies.is_sending() { return }
   }
 }
 
