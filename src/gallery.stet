@@ -22,12 +22,7 @@ data Asker { gallery: Text, link: LinkId, unanswered: Size = 0 }
 
 pub fn serve(edit connection: listener.Connection, name: Str) {
   // It only gets its own listing, and only if it has asked for one.
-  claim before windows.lines(gallery, id) {
-    any Links.join(joined, _) returned found {
-      joined == name and found is some(member) and member.gallery == gallery and member.id == id
-    }
-  }
-
+  claim before windows.lines(gallery) { gallery == name }
   claim before windows.lines { write_reply.calls.size < opens_read() }
 
   membership = Links.join(name, connection.socket) else return connection.send("ERR many\n")
@@ -148,7 +143,7 @@ fn read_open(edit connection: listener.Connection) -> Bool {
 // Answers the `OPEN`s that have been read, unless a round's copies are leaving.
 fn answer(connection: listener.Connection, edit asker: Asker) {
   while asker.unanswered > 0 {
-    reply = protocol.listing(windows.lines(asker.gallery, asker.link) else return) catch e {
+    reply = protocol.listing(windows.lines(asker.gallery) else return) catch e {
       Log.line("can't list the open windows: {e}")
       "ERR down"
     }

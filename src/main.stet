@@ -54,7 +54,6 @@ claim never uses dispatch.prepare except [dispatch.run]
 claim never uses dispatch.carry_out except [dispatch.run]
 
 // A gallery only counts as having been sent a release if the sender or the record says so.
-claim never uses Copies.add_link except [sender.send_all]
 claim never uses Copies.end_round except [dispatch.carry_out]
 claim never uses Copies.add_record except [windows.read_records, windows.hide_nearly_closed]
 

@@ -1859,7 +1859,7 @@ fn changes(heard: [Heard]) -> List<Text> {
 
 const listed_once_sent: List<Text> = ["OK 0", "*heron", heron_line]
 
-test "a window is listed to each gallery from the moment of its own copy, and no sooner" {
+test "a window is listed to each gallery after its own copy, and no sooner" {
   with_server(flags: ["--cap-ms", "2000"], () => {
     noon = approach_noon()
     oslo = polling("oslo", noon - 2s, noon + 3s)

@@ -98,11 +98,6 @@ pub fn send_all(job: Job, galleries: [Text]) -> Outcome fails Stopped {
     if job.audience is some(audience) { audience.has(link.gallery) }
   }
 
-  // A release is only listed on a connection once the system has accepted its copy.
-  claim before Copies.add_link(name, id) {
-    name == job.name and last send_copy(link, _, _, _) returned some(_) and link.id == id
-  }
-
   // No other connection is left out.
   claim if succeeds {
     every slot in job.plan.slots { job.has_served(slot) }
@@ -154,7 +149,6 @@ pub fn send_all(job: Job, galleries: [Text]) -> Outcome fails Stopped {
       prove if link.id <= job.newest_link { job.place(link) == done }
       if link.id <= job.newest_link and send_copy(link, line, origin, job.closes) is some(send) {
         sends.push(send)
-        Copies.add_link(job.name, link.id)
       }
     }
 
@@ -169,10 +163,7 @@ pub fn send_all(job: Job, galleries: [Text]) -> Outcome fails Stopped {
     invariant every i in 0..at { send_copy(newcomers[i]) called }
     invariant sends == accepted_copies()
 
-    if send_copy(link, line, origin, job.closes) is some(send) {
-      sends.push(send)
-      Copies.add_link(job.name, link.id)
-    }
+    if send_copy(link, line, origin, job.closes) is some(send) { sends.push(send) }
   }
 
   reached = Set.of(sends.map(send => send.gallery))

@@ -8,7 +8,6 @@ import server/store
 import ./copies { Copies }
 import ./damage { Damage }
 import ./holds { Holds }
-import ./links { LinkId }
 import ./plan { Cap }
 import ./protocol { Name }
 import ./state { database, State }
@@ -20,7 +19,7 @@ data Window { name: Name, opens: Moment, closes: Moment }
 
 // Leaves out the releases whose records can't be read. Fails if it runs out of time to read them.
 // Returns none while a round's copies are leaving, since the work would make the later ones late.
-pub fn lines(gallery: Str, link: LinkId) -> List<Text>? {
+pub fn lines(gallery: Str) -> List<Text>? {
   claim before still_open { last Copies.is_sending() returned false }
 
   // Each line is of a release that was sent, and that's open by the holds, the saved data and the
@@ -33,9 +32,7 @@ pub fn lines(gallery: Str, link: LinkId) -> List<Text>? {
     last Clock.now() returned now and every name in names {
       Holds.closure(name) returned none
         and Damage.has(name) returned false
-        and any Copies.sent_to(asker, id) returned sent {
-          asker == gallery and id == link and sent.has(name)
-        }
+        and any Copies.sent_to(asker) returned sent { asker == gallery and sent.has(name) }
     }
   }
 
@@ -50,8 +47,8 @@ pub fn lines(gallery: Str, link: LinkId) -> List<Text>? {
   }
 
   // Nothing waits from here on, so no closure can slip between the holds and the saved data.
-  unheld = Copies.sent_to(gallery, link)
-    .filter(name => { Holds.closure(name) is none and not Damage.has(name) })
+  unheld =
+    Copies.sent_to(gallery).filter(name => { Holds.closure(name) is none and not Damage.has(name) })
   still_open(database.state(), unheld, Clock.now()).map(window => describe(window))
 }
 
