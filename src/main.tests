@@ -1811,6 +1811,34 @@ test "a window stays unlisted after a last-moment CLOSE that got OK, though a re
   })
 }
 
+test "a last-moment CLOSE gets OK once it's saved, and then a lower cap doesn't bring it back" {
+  with_server(flags: ["--cap-ms", "2000"], () => {
+    noon = approach_noon()
+    before = with_galleries([asking(oslo_visit, [noon + 5950ms])], () => {
+      sign_in_publisher()
+      schedule_window("heron", noon, 8s)
+      wait_until(noon + 5s)
+      set_disk_fault(:full)
+      wait_until(noon + 5800ms)
+      _ = expect_close("heron", "ERR down")
+      wait_until(noon + 6s)
+      set_disk_fault(:ok)
+      _ = expect_close("heron", "OK")
+      kill()
+    })
+
+    start(["--listen", "127.0.0.1:8090", "--cap-ms", "150"])
+    [after] = with_galleries([asking(oslo_visit, [Clock.now()])], () => wait(100ms))
+      else panic("there's one visit")
+
+    expect transcript(before[0]) == ["*heron", "OK 0"]
+    expect transcript(after) == ["OK 0"] and after[0].at < noon + 8s
+    close("press")
+    sign_in_publisher()
+    expect entries("heron", "closed") == []
+  })
+}
+
 test "asking while a probe is unanswered doesn't change the delay" {
   with_server(() => {
     noon = approach_noon()
