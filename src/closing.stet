@@ -6,13 +6,17 @@ part of cancellation
 pub fn close(name: Name, cap: Cap) {
   claim if fails error.Error { Holds.add_closure(name) returned some(:early(_)) }
 
-  // It succeeds only if the release is saved as one that can have no more rounds, or if the time
-  // has ruled them out and it's held until that's saved.
+  // It succeeds only if the release is saved as one that can have no more rounds, or if its closing
+  // time has come and it's held until that's saved.
   claim if succeeds {
     save_closure(name) returned _
-      or Holds.add_closure(name) returned some(:too_late)
       or any State.release(_, asked) returned found {
-        asked == name and found is some(release) and release.is_over()
+        asked == name
+          and found is some(release)
+          and (release.is_over()
+            or (Holds.add_closure(name) returned some(:too_late)
+              and release.closes is some(closes)
+              and any Clock.now() returned now { now >= closes }))
       }
   }
 

@@ -1839,6 +1839,37 @@ test "a last-moment CLOSE gets OK once it's saved, and then a lower cap doesn't 
   })
 }
 
+test "whatever the disk and the caps, a window is listed after a restart unless its CLOSE was saved" (
+  cap: OneOfThree,
+  next_cap: OneOfThree,
+  disk: Disk,
+  notice: Tenths,
+) {
+  caps = ["0", "150", "2000"]
+  with_server(flags: ["--cap-ms", caps[cap]], () => {
+    noon = approach_noon()
+    var reply = ""
+    _ = with_galleries([oslo_visit], () => {
+      sign_in_publisher()
+      schedule_window("heron", noon, 8s)
+      wait_until(noon + 4s)
+      set_disk_fault(fault_of(disk), optional: true)
+      wait_until(noon + 7800ms - 200ms * notice)
+      reply = send("press", "CLOSE heron")
+      power_loss()
+    })
+
+    expect reply == if disk is :full | :failing { "ERR down" } else { "OK" }
+    set_disk_fault(:ok)
+    start(["--listen", "127.0.0.1:8090", "--cap-ms", caps[next_cap]])
+    [heard] = with_galleries([asking(oslo_visit, [Clock.now()])], () => wait(100ms))
+      else panic("there's one visit")
+
+    if reply == "OK" { expect transcript(heard) == ["OK 0"] }
+    if disk is :full and heard[0].at < noon + 7999ms { expect names_listed(heard) == ["heron"] }
+  })
+}
+
 test "asking while a probe is unanswered doesn't change the delay" {
   with_server(() => {
     noon = approach_noon()
