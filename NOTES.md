@@ -16,7 +16,7 @@
 10. No copy leaves at or after its closing time, and no round is planned after `CLOSE` is answered `OK`.
 11. A gallery with a `sent` line gets no copy of that release in a later round, on any connection.
 12. Going offline or reconnecting never gets a gallery its copy ahead of the first round's planned copies.
-13. An `OPEN` that's sent after a release's closing time, or after its `CLOSE` was answered `OK`, never lists it.
+13. An `OPEN` that's sent after a release's closing time never lists it. Once `CLOSE` has been answered `OK` before the closing time, no `OPEN` does, whatever cap the broker restarts with.
 14. A gallery that never sends `OPEN` is sent the same lines as if there were no such request.
 15. While a connected gallery waits for a window's later round, no other window gets two.
 16. Waiting for measurements adds two seconds at most to a connected gallery's wait for a copy, however many rounds go before its own, and whatever connections anyone opens.
@@ -48,11 +48,10 @@
 - The first round's plan counts as one of a gallery's five, and so does that of an interrupted round.
 - Later rounds and `unreached` lines go by the galleries that the broker has now, so one that's added while a window is open gets its copy. For that reason, `CLOSE` closes a window early even if every gallery has been reached.
 - `closed` has the time of the first `CLOSE`, even if it was saved later. A `CLOSE` that arrives while a later round's plan is being saved waits for that.
-- Setting the clock back reopens a window that ran out, unless the release has expired or was sent a `CLOSE`. A `CLOSE` that comes when no round would fit adds no `closed` line, and gets `OK` even while the disk fails. In that case, a restart before the disk recovers forgets it.
+- Setting the clock back reopens a window that ran out, unless the release has expired or was sent a `CLOSE`. A `CLOSE` that comes when no round would fit adds no `closed` line. After the closing time, such a `CLOSE` gets `OK` even while the disk fails, and a restart before the disk recovers then forgets it.
 - A listing waits from a round's start until its last copy has left, and says what's open then. Probes go on meanwhile, so a `PING` or an `ANNOUNCE` may come before it. A `PONG` behind 50 waiting `OPEN`s is only read, and timed, once they're answered.
 - A copy whose `sent` line a crash lost doesn't count for `OPEN`, since it may never have left. The gallery sees that window again after its later round.
 - A `CLOSE` takes its release off the listing as soon as it holds rounds back, even before it's answered.
-- A window that has at most 250 ms plus the cap left when the broker starts isn't listed, since it may have had a `CLOSE` that got `OK` and wasn't saved. That doesn't allow for a cap that was lowered, or a clock that was set back, before the start.
 - The broker only knows that a record can't be read once a read of it has failed, and lists its window until then. It tries the record again every second. A round that was being sent finishes, and its outcome is saved once the record can be read.
 - Rarely, a name's record can't be read because the store keeps it beside a damaged one. `RELEASE` of that name gets `ERR down`. If it's already `scheduled`, it waits until it can be read or expires, and no other round gives way to it.
 - `OPEN` gets `ERR down` if its time runs out while the broker reads the records, and the connection stays open.

@@ -2,9 +2,9 @@
 // publisher asks, and until the closure is on disk.
 part of cancellation
 
-// Fails with the store's error only if the release could have had another round, and is now held.
+// Fails with the store's error only if the release is now held.
 pub fn close(name: Name, cap: Cap) {
-  claim if fails error.Error { Holds.add_closure(name) returned some(:early(_)) }
+  claim if fails error.Error { Holds.add_closure(name) returned some(_) }
 
   // It succeeds only if the release is saved as one that can have no more rounds, or if its closing
   // time has come and it's held until that's saved.
@@ -34,9 +34,12 @@ pub fn close(name: Name, cap: Cap) {
 fn try_to_close(name: Name, cap: Cap) {
   closure = hold_if_open(name, cap) else return
   save_closure(name, closure) catch error.Error(failure) {
-    // Another task may have saved it just now.
-    is_saved = database.state().release(name)?.has_no_more_rounds() == true
-    if closure is :early(_) and not is_saved { fail failure }
+    release = database.state().release(name) else panic("a release is never removed")
+    if release.has_no_more_rounds() { return }  // Another task has saved it just now.
+
+    // A restart would forget it, which is harmless only if it stopped no round and the window is
+    // over.
+    if closure is :early(_) or release.open_until(Clock.now()) is not none { fail failure }
   }
 }
 

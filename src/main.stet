@@ -55,7 +55,7 @@ claim never uses dispatch.carry_out except [dispatch.run]
 
 // A gallery only counts as having been sent a release if the sender or the record says so.
 claim never uses Copies.end_round except [dispatch.carry_out]
-claim never uses Copies.add_record except [windows.read_records, windows.hide_nearly_closed]
+claim never uses Copies.add_record except [windows.read_records]
 
 // Listings wait for a round's copies, and for nothing else.
 claim never uses Copies.start_sending except [sender.send_all]
@@ -75,7 +75,6 @@ data Options is cli.Cli {
 }
 
 fn serve(address: net.Address, roster: Roster, cap: Cap) {
-  windows.hide_nearly_closed(cap)
   has_listened = listener.serve(
     address.host,
     address.port,

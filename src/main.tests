@@ -1503,7 +1503,7 @@ test "a round that's planned when its window is closed finishes, and no other fo
   })
 }
 
-test "closing a release that can have no more rounds gets OK and changes nothing, on any disk" {
+test "closing a release that can have no more rounds changes no record, and needs no disk once it's over" {
   fault = each(scenarios.DiskFault.ok, :full, :error)
   with_server(() => {
     _ = with_heron([], opens => {
@@ -1516,7 +1516,8 @@ test "closing a release that can have no more rounds gets OK and changes nothing
       records = names.map(name => record_lines(name))
       set_disk_fault(fault, optional: true)
       wait_until(opens + 60700ms)
-      for name in names { _ = expect_close(name, "OK") }
+      _ = expect_close("nearly-over", if fault is :ok { "OK" } else { "ERR down" })
+      for name in names[1..] { _ = expect_close(name, "OK") }
       _ = expect_close("scheduled", "ERR early")
       _ = expect_close("unknown", "ERR missing")
       set_disk_fault(:ok)
@@ -1788,26 +1789,6 @@ test "asking works straight after a restart, and brings no second copy" {
       else panic("there's one visit")
 
     expect transcript(heard) == ["OK 1", heron_line] and heard[1].at < noon + 11010ms
-  })
-}
-
-test "a window stays unlisted after a last-moment CLOSE that got OK, though a restart forgot it" {
-  with_server(flags: ["--cap-ms", "2000"], () => {
-    noon = approach_noon()
-    _ = with_heron_at(noon, [oslo_visit], _ => {
-      schedule_window("ibis", noon, 62s)
-      wait_until(noon + 58s)
-      set_disk_fault(:full)
-      _ = expect_close("heron", "OK")
-      kill()
-    })
-
-    set_disk_fault(:ok)
-    start([])
-    asks_at: List<Moment> = [noon + 59500ms, noon + 61900ms]
-    heard = with_galleries([asking(oslo_visit, asks_at)], () => wait_until(noon + 63s))
-    ibis: List<Text> = ["OK 1", "ibis 2030-03-01T12:01:02.000Z"]
-    expect transcript(heard[0]) == ibis + ibis
   })
 }
 

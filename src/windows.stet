@@ -8,7 +8,6 @@ import server/store
 import ./copies { Copies }
 import ./damage { Damage }
 import ./holds { Holds }
-import ./plan { Cap }
 import ./protocol { Name }
 import ./state { database, State }
 
@@ -71,18 +70,6 @@ fn read_records() {
 
     Copies.add_record(name, reached)
     if Copies.is_sending() { return }
-  }
-}
-
-// Call this at a start. A `CLOSE` that comes when no round would fit gets `OK` even if it can't be
-// saved, so any window that's so near its end may have had one.
-pub fn hide_nearly_closed(cap: Cap) {
-  claim before Copies.add_record(_, reached) { reached.is_empty() }
-
-  now = Clock.now()
-  has_time = Set.of(database.state().standing(cap, now))
-  for name in database.state().standing_after(now) {
-    if not has_time.has(name) { Copies.add_record(name, Set()) }
   }
 }
 
