@@ -39,7 +39,8 @@ fn try_to_close(name: Name, cap: Cap) {
 
     // A restart would forget it, which is harmless only if it stopped no round and the window is
     // over.
-    if closure is :early(_) or release.open_until(Clock.now()) is not none { fail failure }
+    has_run_out = release.closes is some(closes) and Clock.now() >= closes
+    if closure is :early(_) or not has_run_out { fail failure }
   }
 }
 

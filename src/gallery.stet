@@ -53,6 +53,8 @@ fn keep_measuring(
 ) {
   var round_trips = RoundTrips.new(), probe_number = 0
   loop {
+    invariant asker.unanswered + write_reply.calls.size <= old asker.unanswered + opens_read()
+
     probe_number += 1
     round_trips.add(probe(edit connection, edit asker, probe_number) else return)
     is_measured = probe_number >= delay.min_round_trips
@@ -71,6 +73,8 @@ fn probe(edit connection: listener.Connection, edit asker: Asker, number: Int) -
   deadline = sent_at + answer_timeout
   write_line(connection, "PING {number}")
   loop {
+    invariant asker.unanswered + write_reply.calls.size <= old asker.unanswered + opens_read()
+
     match wait_for_work(edit connection, asker, deadline) {
       :timed_out => fail listener.EndReason.idle
       :condition_met => {}
@@ -90,6 +94,8 @@ fn probe(edit connection: listener.Connection, edit asker: Asker, number: Int) -
 fn rest(edit connection: listener.Connection, edit asker: Asker, pause: Duration) -> Bool {
   deadline = Clock.monotonic() + pause
   loop {
+    invariant asker.unanswered + write_reply.calls.size <= old asker.unanswered + opens_read()
+
     match wait_for_work(edit connection, asker, deadline) {
       :timed_out => return true
       :condition_met => {}
@@ -143,6 +149,8 @@ fn read_open(edit connection: listener.Connection) -> Bool {
 // Answers the `OPEN`s that have been read, unless a round's copies are leaving.
 fn answer(connection: listener.Connection, edit asker: Asker) {
   while asker.unanswered > 0 {
+    invariant asker.unanswered + write_reply.calls.size == old asker.unanswered
+
     reply = protocol.listing(windows.lines(asker.gallery) else return) catch e {
       Log.line("can't list the open windows: {e}")
       "ERR down"

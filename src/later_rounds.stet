@@ -98,7 +98,20 @@ fn State.later_rounds_of(self, name: Name) -> List<LaterRound> {
   claim if @has_no_gaps() { @has_later_rounds(name, result) }
 
   var rounds = List<LaterRound>()
-  while @later_rounds.get((name, rounds.size + 2)) is some(round) { rounds.push(round) }
+  while @later_rounds.get((name, rounds.size + 2)) is some(round) {
+    invariant every i, each in rounds { @later_rounds.row((name, i + 2)) == each }
+
+    rounds.push(round)
+  }
+
+  prove if @has_no_gaps() {
+    every key: (Name, Int) {
+      if key.0 == name and @later_rounds.row(key) is some(round) {
+        2 <= key.1 < rounds.size + 2 and rounds[key.1 - 2] == round
+      }
+    }
+  }
+
   rounds
 }
 
