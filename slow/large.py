@@ -5,7 +5,9 @@ Opening them takes four minutes, so the gate doesn't run this. Run it on a quiet
 empty folder, with the program's path in PROGRAM and a free port in PORT.
 """
 import asyncio
+import glob
 import os
+import resource
 import sys
 import time
 
@@ -57,5 +59,45 @@ async def check_asking_together(_broker):
         assert span <= usual + 10
 
 
+def damage(name):
+    """Overwrites 64 bytes of the first row that the store's files have under this name."""
+    for path in glob.glob("data/store/*.table"):
+        with open(path, "r+b") as file:
+            if (at := file.read().find(name.encode())) >= 0:
+                file.seek(at + 32)
+                file.write(b"x" * 64)
+                return
+    raise AssertionError(f"{name} isn't in a file")
+
+
+async def check_damaged_record(broker):
+    press = await Client.sign_in("publisher", "press")
+    assert await press.ask("RECORD edition-0012") == "ERR down"
+    await asyncio.sleep(11)
+    closes = window(0, time.time() + 25).split("/")[1]
+    assert (await press.ask(f"RELEASE heron now/{closes} x")).startswith("OK ")
+    await finished_record(press, "heron")
+
+    gallery, signed_in = await Client.sign_in("gallery", QUIET), time.time()
+    [(line, at)] = await listen(gallery, 0.03, count=1)
+    print(f"beside a damaged record, a returning gallery had its copy in {at - signed_in:.2f} s")
+    assert line == "ANNOUNCE heron x" and at - signed_in < 3.15
+    gallery.send("OPEN")
+    head, *lines = [line for line, _ in await listen(gallery, 0.03, count=1001)]
+    sound = [name for name in EDITIONS if name != "edition-0012"]
+    assert head == "OK 1000" and [line.split(" ")[0] for line in lines] == sound + ["heron"]
+
+    assert await press.ask("CLOSE edition-0012") == "OK"
+    await finished_record(press, "heron")
+    limits = resource.prlimit(broker.pid, resource.RLIMIT_FSIZE)
+    resource.prlimit(broker.pid, resource.RLIMIT_FSIZE, (0, limits[1]))
+    assert await press.ask("CLOSE edition-0999") == "ERR down"
+    resource.prlimit(broker.pid, resource.RLIMIT_FSIZE, limits)
+    await asyncio.sleep(5)
+    assert "closed" in [words[0] for words in await press.ask_for_listing("RECORD edition-0999")]
+
+
 asyncio.run(with_broker(GALLERIES, open_editions, cap_ms=0, time_limit=600))
 asyncio.run(with_broker(GALLERIES, check_asking_together))
+damage("edition-0012")
+asyncio.run(with_broker(GALLERIES, check_damaged_record))

@@ -1,5 +1,6 @@
 // Who has been sent each release whose window is open. The records say so too, but they're slow to
-// read, and lack a round's copies until the disk has taken them.
+// read, and lack a round's copies until the disk has taken them. This also says whether a round's
+// copies are leaving, since listings wait for those.
 //
 // A panic in a method that edits these would end the process.
 must only panic explicitly
@@ -23,7 +24,7 @@ data Recipients { galleries: Set<Text> = Set(), has_record: Bool = false }
 
 pub const sending_ended = tasks.Notify.new()
 
-// `is_mid_round` from a round's start until its last copy has left.
+// `is_mid_round` is true from a round's start until its last copy has left.
 pub type CopyList { by_release: Map<Name, Recipients> = Map(), is_mid_round: Bool = false }
 
 // Whether this gallery may be told of the release.

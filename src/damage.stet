@@ -1,5 +1,9 @@
 // The releases whose records can't be read. They have no rounds and aren't listed, so that the
 // others can go on. This isn't saved, and whoever fails to read a record notes it here.
+//
+// A panic in a method that edits these would end the process.
+must only panic explicitly
+
 import tasks
 import server/saved_state
 import server/store
@@ -14,7 +18,6 @@ pub shared port Damage = DamageList { add, put_off, unsaved, mark_saved, remove,
 // How a round ended, which couldn't be saved without reading its record.
 pub data Ending { outcome: Outcome? }
 
-// A panic in a method that edits this would end the process.
 pub type DamageList { unreadable: Set<Name> = Set(), endings: Map<Name, Ending> = Map() }
   // No round can begin before the last one's ending is saved, or that would end the wrong one.
   claim every name, _ in @endings { @unreadable.has(name) }

@@ -47,16 +47,17 @@ pub fn lines(gallery: Str) -> List<Text>? {
 
   // Nothing waits from here on, so no closure can slip between the holds and the saved data.
   unheld =
-    Copies.sent_to(gallery).filter(name => { Holds.closure(name) is none and not Damage.has(name) })
+    Copies.sent_to(gallery).filter(name => Holds.closure(name) is none and not Damage.has(name))
   still_open(database.state(), unheld, Clock.now()).map(window => describe(window))
 }
 
 fn unread_records() -> List<Name> {
   database.state()
     .standing_after(Clock.now())
-    .filter(name => { not Copies.has_record(name) and not Damage.has(name) })
+    .filter(name => not Copies.has_record(name) and not Damage.has(name))
 }
 
+// Stops early if a round starts.
 fn read_records() {
   claim before Copies.add_record(name, reached) { State.reached(_, name) returned reached }
 
