@@ -1,7 +1,8 @@
 # Notes
 
 ## Open questions about the spec
-- Should `OPEN` list a window to a gallery that hasn't been sent its announcement? The broker doesn't. Listing a release that's still to be sent would break rule 7, and listing it during a round, or to a gallery that's waiting for a later one, would let whoever is nearest hear of it first. The cost is that a gallery that was missed doesn't see the window until it has had its copy.
+- Is it enough that rule 17 holds while the store works? The store can't merge a damaged file, and its log warns that it will stop saving plans and outcomes in the end. It also doesn't open if the damage is in a part that it reads at a start. The broker can't get round either without keeping its records some other way, so README.md gives both as limits.
+- Should rule 16 also count giving way that a wait for measurements runs into? It doesn't, so a gallery that returns up to two seconds before later rounds must give way can get its copy after the scheduled release. Ending the wait sooner would let a release that's still secret change another's plan, and cost a distant gallery its head start.
 
 ## Rules that must always hold
 1. No copy leaves before the release window opens.
@@ -43,8 +44,8 @@
 - A first round that drops copies at the closing time is still `sent`, and their galleries are `missed`.
 - A release expires between rounds, even in the first ten seconds after a start. Until that's saved it's `scheduled`, so `CANCEL` can still cancel or hold it, and `CLOSE` gets `ERR early`.
 - Which window's latest round was planned longest ago goes by the order of planning, whatever the clock has said since. A round counts even if it was interrupted or reached nobody.
-- A later round waits for its galleries' new connections to be measured, but not once any connected gallery has spent its two seconds on such waits. Galleries that return then may be planned with no head start. Giving way to a release, or the closing time, may come during the wait, so a gallery that returns just before either gets its copy after that release, or not at all.
-- No later round is planned within three seconds plus the cap of a scheduled release's opening, unless that release is held. Nor is one planned until the clock has passed the first round's start plus its cap, even if that round was interrupted.
+- A later round waits for its galleries' new connections to be measured, but not once any connected gallery has spent its two seconds on such waits. Galleries that return then may be planned with no head start. A gallery that returns just before the closing time may get no copy.
+- No later round is planned within three seconds plus the cap of a scheduled release's opening, unless that release is held or its record can't be read. Nor is one planned until the clock has passed the first round's start plus its cap, even if that round was interrupted.
 - The first round's plan counts as one of a gallery's five, and so does that of an interrupted round.
 - Later rounds and `unreached` lines go by the galleries that the broker has now, so one that's added while a window is open gets its copy. For that reason, `CLOSE` closes a window early even if every gallery has been reached.
 - `closed` has the time of the first `CLOSE`, even if it was saved later. A `CLOSE` that arrives while a later round's plan is being saved waits for that.
@@ -53,7 +54,7 @@
 - A copy whose `sent` line a crash lost doesn't count for `OPEN`, since it may never have left. The gallery sees that window again after its later round.
 - A `CLOSE` takes its release off the listing as soon as it holds rounds back, even before it's answered.
 - The broker only knows that a record can't be read once a read of it has failed, and lists its window until then. It tries the record again every second. A round that was being sent finishes, and its outcome is saved once the record can be read.
-- Rarely, a name's record can't be read because the store keeps it beside a damaged one. `RELEASE` of that name gets `ERR down`. If it's already `scheduled`, it waits until it can be read or expires, and no other round gives way to it.
+- Rarely, a name's record can't be read because the store keeps it beside a damaged one. `RELEASE` of that name gets `ERR down`. If it's already `scheduled`, it waits until it can be read or expires.
 - `OPEN` gets `ERR down` if its time runs out while the broker reads the records, and the connection stays open.
 - A gallery's connection is closed if it has left so much unread that a whole `PING` or `ANNOUNCE` doesn't fit. A listing waits for room, for ten seconds or until an unanswered `PING` runs out, and nothing fits while it waits.
 - Between probes, a line that begins as `OPEN` does has its ten seconds to arrive, and the next `PING` waits for it. Anything else is refused at its first wrong byte.

@@ -1,5 +1,7 @@
 # Reviews
 
+Bugs 1 to 4 below have since been mended, and later rounds no longer go earliest opening first. The owner kept the behavior in the other questions, and README.md gives each as a limit.
+
 ## 2027-01-07, at 9ad45d1
 
 All of this was on the built broker and real sockets, with the cap at 150 ms unless it says otherwise. "The large folder" has 1,000 open windows, `edition-0000` to `edition-0999`, each sent to 2,000 galleries. I didn't try setting the clock.
