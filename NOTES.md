@@ -1,9 +1,5 @@
 # Notes
 
-## Open questions about the spec
-- Is it enough that rule 17 holds while the store works? The store can't merge a damaged file, and its log warns that it will stop saving plans and outcomes in the end. It also doesn't open if the damage is in a part that it reads at a start. The broker can't get round either without keeping its records some other way, so README.md gives both as limits.
-- Should rule 16 also count giving way that a wait for measurements runs into? It doesn't, so a gallery that returns up to two seconds before later rounds must give way can get its copy after the scheduled release. Ending the wait sooner would let a release that's still secret change another's plan, and cost a distant gallery its head start.
-
 ## Rules that must always hold
 1. No copy leaves before the release window opens.
 2. No head start exceeds the cap, however slowly a gallery answers. The time that the writes take may add to one, and the broker doesn't shorten head starts to allow for it.
@@ -18,11 +14,10 @@
 11. A gallery with a `sent` line gets no copy of that release in a later round, on any connection.
 12. Going offline or reconnecting never gets a gallery its copy ahead of the first round's planned copies.
 13. An `OPEN` that's sent after a release's closing time never lists it. Once `CLOSE` has been answered `OK` before the closing time, no `OPEN` does, whatever cap the broker restarts with.
-14. A gallery that never sends `OPEN` is sent the same lines as if there were no such request.
-15. While a connected gallery waits for a window's later round, no other window gets two.
-16. Waiting for measurements adds two seconds at most to a connected gallery's wait for a copy, however many rounds go before its own, and whatever connections anyone opens.
-17. One release's unreadable record never keeps another from being sent, listed, canceled or closed.
-18. However many galleries send `OPEN`, that adds 10 ms at most to a head start.
+14. While a connected gallery waits for a window's later round, no other window gets two.
+15. Waiting for measurements adds two seconds at most to a connected gallery's wait for a copy, however many rounds go before its own, and whatever connections anyone opens. Time spent giving way to a scheduled release doesn't count, even if measuring ran into it.
+16. While the store works, one release's unreadable record never keeps another from being sent, listed, canceled or closed.
+17. However many galleries send `OPEN`, that adds 10 ms at most to a head start.
 
 ## Other rules that a user would notice
 - Delays are whole milliseconds, rounded down. Galleries tie if their head starts are equal, so those beyond the cap count as equal, and take turns.
