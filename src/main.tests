@@ -5,31 +5,27 @@ import streams
 import tasks
 import time
 import server/scenarios {
-  checkpoint, kill, send_sigterm, close, power_loss, set_disk_fault, start, wait, write_bytes,
+  checkpoint, close, kill, power_loss, send_sigterm, set_disk_fault, start, wait, write_bytes,
 }
-import ./clients { Heard, Visit, send, sign_in_publisher, token, with_galleries }
+import ./scenes/helpers/broker { approach_noon, restart, wait_until, with_server }
+import ./scenes/helpers/drawn { Disk, fault_of, OneOfThree, Phase, Seconds, Stay, Tenths }
+import ./scenes/helpers/galleries {
+  asking, Heard, kyoto_and_oslo, kyoto_visit, oslo_visit, returns, Visit, visit, with_galleries,
+}
+import ./scenes/helpers/heard { is_on_time, names_heard, names_listed, release_name, transcript }
+import ./scenes/helpers/records {
+  entries, first_round, later_round_times, latest_plan, outline, planned_times, recipients,
+  recipients_by_round, record_lines, send_times, was_closed_at,
+}
+import ./scenes/helpers/requests {
+  expect_close, schedule, schedule_window, send, sign_in_publisher, token,
+}
+import ./scenes/helpers/setups {
+  heron_line, releases_heard, Return, returning, three_windows, with_heron, with_heron_at,
+  with_returns,
+}
 
 with scenarios
-
-fn with_server(flags: [Str] = [], more_galleries: [Text] = [], scenario: fn()) {
-  sim.set_max_delay(0ms)  // The only delays are those that a test asks for.
-  usual: List<Text> = ["kyoto", "oslo", "paris"]
-  galleries = (usual + more_galleries).map(name => "{name}:{token(name)}").join(",")
-  scenarios.run(
-    main,
-    settings: [
-      "--listen",
-      "127.0.0.1:8090",
-      "PUBLISHERS=press:{token("press")}",
-      "GALLERIES={galleries}",
-    ] + flags,
-    scenario,
-  )
-}
-
-fn visit(gallery: Str, round_trip: Duration) -> Visit {
-  Visit { gallery, round_trips: [round_trip] }
-}
 
 // ## Signing in
 
@@ -149,14 +145,6 @@ test "when two publishers use one name at once, only one succeeds" {
 
 // ## Sending
 
-// Schedules a release, and returns when its window opens.
-fn schedule(name: Str, after: Duration) -> Moment {
-  opens = Clock.now() + after
-  expect send("press", "RELEASE {name} {time.format(opens)} Edition of 40")
-    == "OK {time.format(opens)}"
-  opens
-}
-
 // Makes one release, whose window opens 20 s from now. Each visit has to be sent one copy, as many
 // milliseconds after that as `offsets` says, or no copy if it says none.
 fn expect_departures(visits: [Visit], offsets: [Int?]) {
@@ -175,9 +163,6 @@ fn expect_departures(visits: [Visit], offsets: [Int?]) {
     }
   }
 }
-
-// The simulator rounds a wait up to a whole millisecond, and may take another to deliver a line.
-fn is_on_time(actual: Moment, planned: Moment) -> Bool { planned <= actual < planned + 2ms }
 
 test "the farthest gallery's copy leaves first, and all are due at the same time" {
   with_server(() => {
@@ -257,22 +242,6 @@ test "however the clock has been set, releases are accepted and sent by what it 
 }
 
 // ## The record
-
-// The lines of a release's record that begin with this word, without it.
-fn entries(name: Str, kind: Str) -> List<Text> {
-  send("press", "RECORD {name}").lines().filter_map(line => copy line.strip_prefix("{kind} "))
-}
-
-// The galleries that were sent a copy, in order.
-fn recipients(name: Str) -> List<Text> { entries(name, "sent").map(entry => copy entry.cut(' ').0) }
-
-fn send_times(name: Str) -> List<Moment> {
-  entries(name, "sent").filter_map(entry => time.parse(try entry.cut(' ').1))
-}
-
-fn release_name(announcement: Heard) -> Text {
-  copy announcement.line.words().get(1) else panic("an announcement has a name")
-}
 
 test "the record has every planned and actual send, and survives a power failure" {
   with_server(() => {
@@ -372,8 +341,6 @@ test "galleries take turns even if a release for now comes just before another's
     expect heard.map(each => recipients(release_name(each))[0]) == ["oslo", "paris", "oslo"]
   })
 }
-
-type Tenths = Int where 0 <= it <= 15
 
 // The publisher pauses, and then asks for a window that's this far ahead, or else for `now`.
 data Order { pause: Tenths, notice: Tenths? }
@@ -514,19 +481,6 @@ test "no failure of the disk changes the reply to a cancellation that has nothin
       expect entries(name, "status") == ["sent"]
     }
   })
-}
-
-// Runs `scene` with a publisher signed in, and two galleries that tie. They have to hear the same
-// releases, whose names it returns.
-fn releases_heard(scene: fn()) -> List<Text> {
-  [kyoto, oslo] = with_galleries([visit("kyoto", 400ms), visit("oslo", 400ms)], () => {
-    sign_in_publisher()
-    wait(11s)
-    scene()
-  }) else panic("there are two visits")
-
-  expect kyoto.map(each => each.line) == oslo.map(each => each.line)
-  kyoto.map(each => release_name(each))
 }
 
 test "a release whose cancellation can't be saved is held back, and canceled once there's room" {
@@ -681,18 +635,6 @@ test "many cancellations are saved within five seconds, on a slow disk and just 
   })
 }
 
-type Disk = working | full | failing | slow
-type OneOfThree = Int where 0 <= it < 3
-
-fn fault_of(disk: Disk) -> scenarios.DiskFault {
-  match disk {
-    :working => :ok
-    :full => :full
-    :failing => :error
-    :slow => :slow(400ms)
-  }
-}
-
 // The disk gets into this condition, and after a pause the publisher may cancel a release.
 data Step { disk: Disk, pause: Tenths, cancels: OneOfThree? }
 
@@ -788,41 +730,6 @@ test "a window has to be well formed and five seconds long, and its record has b
   })
 }
 
-const kyoto_visit = visit("kyoto", 240ms)
-const oslo_visit = visit("oslo", 30ms)
-const kyoto_and_oslo: List<Visit> = [kyoto_visit, oslo_visit]
-
-fn schedule_window(name: Str, opens: Moment, length: Duration = 60s) {
-  window = "{time.format(opens)}/{time.format(opens + length)}"
-  expect send("press", "RELEASE {name} {window} Edition of 40") == "OK {time.format(opens)}"
-}
-
-fn wait_until(moment: Moment) { wait(moment - Clock.now()) }
-
-// The releases that each visit heard of, in order.
-fn names_heard(heard: [List<Heard>]) -> List<Text> {
-  heard.map(copies => copies.map(each => release_name(each)).join(" "))
-}
-
-// Runs `scene` with a publisher signed in, and "heron" scheduled for a minute's window, whose
-// opening it passes. That's 15 s from now, and a visit that doesn't arrive at once counts from
-// then.
-fn with_heron(visits: [Visit], scene: fn(Moment)) -> List<List<Heard>> {
-  with_heron_at(Clock.now() + 15s, visits, scene)
-}
-
-fn with_heron_at(opens: Moment, visits: [Visit], scene: fn(Moment)) -> List<List<Heard>> {
-  timed = visits.map(each => {
-    Visit { ..each, arrives: if each.arrives == 0s { 0s } else { 15s + each.arrives } }
-  })
-
-  with_galleries(timed, () => {
-    sign_in_publisher()
-    schedule_window("heron", opens)
-    scene(opens)
-  })
-}
-
 test "a round that runs late drops just the copies that would leave at or after the closing time" {
   with_server(flags: ["--cap-ms", "2000"], () => {
     opens = Clock.now() + 15s
@@ -849,12 +756,6 @@ test "if the clock is set past the closing time during a round, the other copies
 
     expect names_heard(heard) == ["heron", ""] and recipients("heron") == ["kyoto"]
   })
-}
-
-fn restart() {
-  start([])
-  close("press")
-  sign_in_publisher()
 }
 
 test "a release whose window ran out during an outage expires, and uses nobody's turn" {
@@ -924,28 +825,6 @@ test "of many releases that share a short window, those that don't fit expire" {
 }
 
 // ## Later rounds
-
-// A gallery next door, which signs in this long after the window has opened.
-fn returns(gallery: Str, after: Duration) -> Visit {
-  Visit { ..visit(gallery, 0ms), arrives: after }
-}
-
-fn record_lines(name: Str) -> List<Text> {
-  send("press", "RECORD {name}").lines()[1..].map(line => copy line)
-}
-
-// The first two words of each line after the text.
-fn outline(name: Str) -> Text {
-  lines = record_lines(name)
-  text_at = lines.find_where(line => line.starts_with("text ")) else panic("a record has a text")
-  lines[text_at + 1..].map(line => line.words().list().first_items(2).join(" ")).join(", ")
-}
-
-const first_round = "cap 150ms, planned kyoto, planned oslo, sent kyoto, sent oslo, missed paris"
-
-fn planned_times(name: Str) -> List<Moment> {
-  entries(name, "planned").filter_map(entry => time.parse(try entry.words().get(1)))
-}
 
 test "a gallery that missed a release gets it once when it returns, and nobody gets it again" {
   with_server(() => {
@@ -1227,50 +1106,6 @@ test "the window whose latest round is oldest goes next, even after a restart, b
   })
 }
 
-// When each of a release's later rounds was planned, under a cap of 150 ms.
-fn later_round_times(name: Str) -> List<Moment> {
-  lines = record_lines(name)
-  var times = List<Moment>()
-  for i, line in lines {
-    if not line.starts_with("round ") { continue }
-    [_, _, at, _, head_start] = lines[i + 2].words().list() else panic("a round has a slot")
-    ms = head_start.trim_prefix("head_start=").trim_suffix("ms").to_int() else panic("it's in ms")
-    times.push((time.parse(at) else panic("it's a time")) + Duration.from_ms(ms) - 400ms)
-  }
-
-  times
-}
-
-// A gallery that signs in after this pause, and stays.
-data Return { pause: Tenths, is_far: Bool }
-
-const three_windows: List<Text> = ["wren", "crane", "heron"]
-const returning: List<Text> = ["a", "b", "c", "d", "e", "f"]
-
-// Opens the three windows a second apart from `opens`, while these galleries return. Returns when
-// each signed in and what it heard. `extras` count their arrivals from `opens`.
-fn with_returns(
-  opens: Moment,
-  returns: [Return],
-  extras: [Visit] = [],
-) -> List<(Moment, List<Heard>)> {
-  began = Clock.now()
-  var visits = List<Visit>(), arrives = opens - began + 550ms
-  for i, each in returns {
-    arrives += 100ms * each.pause
-    visits.push(Visit { ..visit(returning[i], if each.is_far { 240ms } else { 0ms }), arrives })
-  }
-
-  timed = extras.map(each => Visit { ..each, arrives: opens - began + each.arrives })
-  heard = with_galleries(visits + timed, () => {
-    sign_in_publisher()
-    for i, name in three_windows { schedule_window(name, opens + 1s * i) }
-    wait_until(began + arrives + 8s)
-  })
-
-  List.filled_by(visits.size, i => (began + visits[i].arrives, heard[i]))
-}
-
 test "whoever returns, no window has two later rounds while a gallery waits for another's" (
   returns: [Return; 6],
 ) {
@@ -1342,18 +1177,6 @@ test "one gallery's silent connections don't keep a rival from hearing" {
   })
 }
 
-// The `planned` lines of a release's latest round, with each time as milliseconds after the first.
-fn latest_plan(name: Str) -> List<Text> {
-  lines = record_lines(name)
-  cap_at = lines.find_last_where(line => line.starts_with("cap ")) else panic("it has a plan")
-  slots = lines[cap_at..].filter(line => line.starts_with("planned "))
-  times = planned_times(name).last_items(slots.size)
-  List.filled_by(slots.size, i => {
-    [_, gallery, _, _, head_start] = slots[i].words().list() else panic("it has five words")
-    "{gallery} +{(times[i] - times[0]).ms()} {head_start}"
-  })
-}
-
 const kyoto_then_oslo: List<Text> = ["kyoto +0 head_start=120ms", "oslo +105 head_start=15ms"]
 
 test "two galleries that sign in together are planned with their delays" {
@@ -1408,21 +1231,6 @@ test "galleries that return together are measured, however long another's rounds
 }
 
 // ## Closing early
-
-// Sends a `CLOSE`, and returns when it did and when it had the reply.
-fn expect_close(name: Str, reply: Str) -> (Moment, Moment) {
-  sent_at = Clock.now()
-  expect send("press", "CLOSE {name}") == reply
-  (sent_at, Clock.now())
-}
-
-fn was_closed_at(name: Str, span: (Moment, Moment)) -> Bool {
-  [_, _, _, line, ..] = record_lines(name) else return false
-  line.strip_prefix("closed ") is some(word)
-    and time.parse(word) is some(at)
-    and span.0 <= at < span.1
-    and entries(name, "closed").size == 1
-}
 
 test "a window can be closed once its first round is planned, and stays so after a restart" {
   with_server(() => {
@@ -1571,28 +1379,6 @@ test "if a plan's save is cut off as its release is canceled, no later round bre
   })
 }
 
-type Seconds = Int where 0 <= it <= 8
-
-// One connection. `arrives` counts half seconds, from just before the first round is planned.
-data Stay { gallery: OneOfThree, is_far: Bool, arrives: Tenths, stays: Seconds }
-
-// The disk gets into this condition, and after a pause the publisher may close the window.
-data Phase { disk: Disk, pause: Tenths, closes: OneOfThree }
-
-// The galleries with a `sent` line in each round.
-fn recipients_by_round(name: Str) -> List<Set<Text>> {
-  var rounds: List<Set<Text>> = [Set()]
-  for line in record_lines(name) {
-    match line.words().list() {
-      ["round", ..] => rounds.push(Set())
-      ["sent", gallery, ..] => _ = rounds[rounds.size - 1].add(gallery)
-      else => {}
-    }
-  }
-
-  rounds
-}
-
 test "whoever comes and goes, and whatever the disk does, a window keeps its promises" (
   stays: [Stay; 4],
   phases: [Phase; 4],
@@ -1683,26 +1469,6 @@ test "whatever fails as two closings race with a later round, no round is planne
 }
 
 // ## Asking which windows are open
-
-// Sets the clock to 15 s before T, to the millisecond, and returns T.
-fn approach_noon() -> Moment {
-  noon = time.parse("2030-03-01T12:00:00Z") else panic("that's a time")
-  scenarios.move_clock(noon - 15s - Clock.now())
-  noon
-}
-
-const heron_line = "heron 2030-03-01T12:01:00.000Z"
-
-fn asking(visit: Visit, asks_at: List<Moment>) -> Visit { Visit { ..visit, asks_at } }
-
-// What a visit was sent, with each announcement cut down to a star and its name.
-fn transcript(heard: [Heard]) -> List<Text> {
-  heard.map(each => if each.line.starts_with("ANNOUNCE ") {
-    "*{release_name(each)}"
-  } else {
-    each.line
-  })
-}
 
 test "nothing is listed if there are no releases, or none with a closing time" {
   with_server(() => {
@@ -2340,11 +2106,6 @@ fn flip_bits(name: Str, round: Int) {
 
   bytes[at + 4] = ~bytes[at + 4]
   scenarios.write_file(path, bytes)
-}
-
-// The names in the listings that a visit was sent.
-fn names_listed(heard: [Heard]) -> List<Text> {
-  heard.map(each => copy each.line.cut(' ').0).filter(word => word is not "OK" | "ANNOUNCE")
 }
 
 test "one damaged record doesn't keep a new release from being sent and listed" {

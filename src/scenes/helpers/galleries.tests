@@ -1,20 +1,10 @@
-// Publishers and galleries for the scenes in main.tests.
+// Galleries that sign in, answer their probes and note what they hear while a scene runs.
 import net
 import queue
 import streams
 import tasks
-import server/scenarios { write_bytes }
-
-pub fn token(name: Str) -> Text { "{name}-0123456789abcdef" }
-
-// Sends a line on the named connection, which stays open, and returns the reply.
-pub fn send(connection: Str, line: Str) -> Text {
-  write_bytes(connection, "{line}\n", 10s).bytes().utf8_lossy().trim_end()
-}
-
-pub fn sign_in_publisher(connection: Str = "press") {
-  expect send(connection, "HELLO {token("press")}") == "OK publisher press"
-}
+import server/scenarios { start }
+import ./requests { token }
 
 // One connection of a gallery. It answers its nth probe after the nth of `round_trips`, which
 // repeat. It sends `OPEN` at each of `asks_at`.
@@ -27,6 +17,21 @@ pub data Visit {
   asks_at: List<Moment> = [],
   asks_when_probed: Bool = false,
 }
+
+pub fn visit(gallery: Str, round_trip: Duration) -> Visit {
+  Visit { gallery, round_trips: [round_trip] }
+}
+
+// A gallery next door, which signs in this long after the window has opened.
+pub fn returns(gallery: Str, after: Duration) -> Visit {
+  Visit { ..visit(gallery, 0ms), arrives: after }
+}
+
+pub fn asking(visit: Visit, asks_at: List<Moment>) -> Visit { Visit { ..visit, asks_at } }
+
+pub const kyoto_visit = visit("kyoto", 240ms)
+pub const oslo_visit = visit("oslo", 30ms)
+pub const kyoto_and_oslo: List<Visit> = [kyoto_visit, oslo_visit]
 
 // A line, and when the broker sent it. The greeting isn't noted, and nor are probes by default.
 pub data Heard { line: Text, at: Moment }

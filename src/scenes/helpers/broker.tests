@@ -1,0 +1,37 @@
+// Runs the real main on a simulated network, disk and clock.
+import sim
+import time
+import server/scenarios { close, start, wait }
+import /src/main
+import ./requests { sign_in_publisher, token }
+
+pub fn with_server(flags: [Str] = [], more_galleries: [Text] = [], scenario: fn()) {
+  sim.set_max_delay(0ms)  // The only delays are those that a test asks for.
+  usual: List<Text> = ["kyoto", "oslo", "paris"]
+  galleries = (usual + more_galleries).map(name => "{name}:{token(name)}").join(",")
+  scenarios.run(
+    main.main,
+    settings: [
+      "--listen",
+      "127.0.0.1:8090",
+      "PUBLISHERS=press:{token("press")}",
+      "GALLERIES={galleries}",
+    ] + flags,
+    scenario,
+  )
+}
+
+pub fn restart() {
+  start([])
+  close("press")
+  sign_in_publisher()
+}
+
+pub fn wait_until(moment: Moment) { wait(moment - Clock.now()) }
+
+// Sets the clock to 15 s before T, to the millisecond, and returns T.
+pub fn approach_noon() -> Moment {
+  noon = time.parse("2030-03-01T12:00:00Z") else panic("that's a time")
+  scenarios.move_clock(noon - 15s - Clock.now())
+  noon
+}

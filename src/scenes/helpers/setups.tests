@@ -1,0 +1,72 @@
+// The beginnings that many scenes share.
+import server/scenarios { wait }
+import ./broker { wait_until }
+import ./drawn { Tenths }
+import ./galleries { Heard, Visit, visit, with_galleries }
+import ./heard { release_name }
+import ./requests { schedule_window, sign_in_publisher }
+
+// Runs `scene` with a publisher signed in, and two galleries that tie. They have to hear the same
+// releases, whose names it returns.
+pub fn releases_heard(scene: fn()) -> List<Text> {
+  [kyoto, oslo] = with_galleries([visit("kyoto", 400ms), visit("oslo", 400ms)], () => {
+    sign_in_publisher()
+    wait(11s)
+    scene()
+  }) else panic("there are two visits")
+
+  expect kyoto.map(each => each.line) == oslo.map(each => each.line)
+  kyoto.map(each => release_name(each))
+}
+
+// Runs `scene` with a publisher signed in, and "heron" scheduled for a minute's window, whose
+// opening it passes. That's 15 s from now, and a visit that doesn't arrive at once counts from
+// then.
+pub fn with_heron(visits: [Visit], scene: fn(Moment)) -> List<List<Heard>> {
+  with_heron_at(Clock.now() + 15s, visits, scene)
+}
+
+pub fn with_heron_at(opens: Moment, visits: [Visit], scene: fn(Moment)) -> List<List<Heard>> {
+  timed = visits.map(each => {
+    Visit { ..each, arrives: if each.arrives == 0s { 0s } else { 15s + each.arrives } }
+  })
+
+  with_galleries(timed, () => {
+    sign_in_publisher()
+    schedule_window("heron", opens)
+    scene(opens)
+  })
+}
+
+pub const heron_line = "heron 2030-03-01T12:01:00.000Z"
+
+// A gallery that signs in after this pause, and stays.
+pub data Return { pause: Tenths, is_far: Bool }
+
+pub const three_windows: List<Text> = ["wren", "crane", "heron"]
+
+pub const returning: List<Text> = ["a", "b", "c", "d", "e", "f"]
+
+// Opens the three windows a second apart from `opens`, while these galleries return. Returns when
+// each signed in and what it heard. `extras` count their arrivals from `opens`.
+pub fn with_returns(
+  opens: Moment,
+  returns: [Return],
+  extras: [Visit] = [],
+) -> List<(Moment, List<Heard>)> {
+  began = Clock.now()
+  var visits = List<Visit>(), arrives = opens - began + 550ms
+  for i, each in returns {
+    arrives += 100ms * each.pause
+    visits.push(Visit { ..visit(returning[i], if each.is_far { 240ms } else { 0ms }), arrives })
+  }
+
+  timed = extras.map(each => Visit { ..each, arrives: opens - began + each.arrives })
+  heard = with_galleries(visits + timed, () => {
+    sign_in_publisher()
+    for i, name in three_windows { schedule_window(name, opens + 1s * i) }
+    wait_until(began + arrives + 8s)
+  })
+
+  List.filled_by(visits.size, i => (began + visits[i].arrives, heard[i]))
+}
