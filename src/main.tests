@@ -11,6 +11,7 @@ import ./scenes/helpers/broker { approach_noon, restart, wait_until, with_server
 import ./scenes/helpers/drawn { Disk, fault_of, OneOfThree, Phase, Seconds, Stay, Tenths }
 import ./scenes/helpers/galleries {
   asking, Heard, kyoto_and_oslo, kyoto_visit, oslo_visit, returns, Visit, visit, with_galleries,
+  with_gallery,
 }
 import ./scenes/helpers/heard { is_on_time, names_heard, names_listed, release_name, transcript }
 import ./scenes/helpers/records {
@@ -18,7 +19,8 @@ import ./scenes/helpers/records {
   recipients_by_round, record_lines, send_times, was_closed_at,
 }
 import ./scenes/helpers/requests {
-  expect_close, schedule, schedule_window, send, sign_in_publisher, token,
+  expect_close, reconnect_publisher, schedule, schedule_at, schedule_window, send,
+  sign_in_publisher, token,
 }
 import ./scenes/helpers/setups {
   heron_line, releases_heard, Return, returning, three_windows, with_heron, with_heron_at,
@@ -111,9 +113,8 @@ test "a confirmed release survives a power failure, and its name can't be used a
     expect send("press", "RELEASE heron 9000-01-01T13:00:00+01:00 x")
       == "OK 9000-01-01T12:00:00.000Z"
     power_loss()
-    start([])
-    sign_in_publisher("later")
-    expect send("later", "RELEASE heron now y") == "ERR exists"
+    restart()
+    expect send("press", "RELEASE heron now y") == "ERR exists"
   })
 }
 
@@ -151,7 +152,7 @@ fn expect_departures(visits: [Visit], offsets: [Int?]) {
   opens = Clock.now() + 20s
   heard = with_galleries(visits, () => {
     sign_in_publisher()
-    _ = schedule("heron", opens - Clock.now())
+    schedule_at("heron", opens)
     wait(25s)
   })
 
@@ -191,7 +192,7 @@ test "a connection that opens after the plan is made gets no head start" {
 
 test "setting the clock back makes a planned release wait" {
   with_server(() => {
-    heard = with_galleries([visit("oslo", 300ms)], () => {
+    heard = with_gallery(visit("oslo", 300ms), () => {
       sign_in_publisher()
       _ = schedule("heron", 20s)
       wait(19500ms)
@@ -199,13 +200,13 @@ test "setting the clock back makes a planned release wait" {
       wait(30s)
     })
 
-    expect heard == [[]]
+    expect heard == []
   })
 }
 
 test "just after the clock is set back, a time to come is accepted, and now means now" {
   with_server(() => {
-    [heard] = with_galleries([visit("oslo", 0ms)], () => {
+    heard = with_gallery(visit("oslo", 0ms), () => {
       sign_in_publisher()
       wait(12s)
       _ = schedule("crane", 24h)
@@ -213,7 +214,7 @@ test "just after the clock is set back, a time to come is accepted, and now mean
       _ = schedule("heron", 3s)
       _ = send("press", "RELEASE egret now x")
       wait(4s)
-    }) else panic("there's one visit")
+    })
 
     expect heard.map(each => release_name(each)) == ["egret", "heron"]
   })
@@ -223,7 +224,7 @@ test "however the clock has been set, releases are accepted and sent by what it 
   step = each(-1h, -61s, -59s, -5s, -500ms, 500ms, 59s, 1h)
   with_server(() => {
     var due = List<Moment>()
-    [heard] = with_galleries([visit("oslo", 400ms)], () => {
+    heard = with_gallery(visit("oslo", 400ms), () => {
       sign_in_publisher()
       wait(12s)
       _ = schedule("crane", 24h)
@@ -233,7 +234,7 @@ test "however the clock has been set, releases are accepted and sent by what it 
       due.push(schedule("heron", 2s))
       expect send("press", "RELEASE ibis {time.format(Clock.now() - 2ms)} x") == "ERR past"
       wait(3s)
-    }) else panic("there's one visit")
+    })
 
     // The broker looks for a release that's due every 100 ms.
     expect heard.size == due.size
@@ -248,17 +249,16 @@ test "the record has every planned and actual send, and survives a power failure
     opens = Clock.now() + 20s
     leaves = Visit { ..visit("paris", 60ms), stays: 19500ms }
     heard = with_galleries([visit("oslo", 20ms), visit("kyoto", 900ms), leaves], () => {
-      sign_in_publisher("before")
-      _ = send("before", "RELEASE heron {time.format(opens)} Edition of 40")
-      expect send("before", "RECORD heron")
+      sign_in_publisher()
+      _ = send("press", "RELEASE heron {time.format(opens)} Edition of 40")
+      expect send("press", "RECORD heron")
         == "OK 3\nstatus scheduled\nopens {time.format(opens)}\ntext Edition of 40"
-      expect send("before", "RECORD egret") == "ERR missing"
+      expect send("press", "RECORD egret") == "ERR missing"
       wait(25s)
     })
 
     power_loss()
-    start([])
-    sign_in_publisher()
+    restart()
     expect entries("heron", "status") == ["sent"] and entries("heron", "cap") == ["150ms"]
     expect entries("heron", "planned") == [
       "kyoto {time.format(opens)} delay=450ms head_start=150ms",
@@ -279,7 +279,7 @@ test "the cap is the one that the broker was started with" {
     opens = Clock.now() + 20s
     heard = with_galleries([visit("paris", 0ms), visit("oslo", 4500ms)], () => {
       sign_in_publisher()
-      _ = schedule("heron", opens - Clock.now())
+      schedule_at("heron", opens)
       wait(25s)
     })
 
@@ -299,7 +299,7 @@ test "a gallery with two tokens has one place in the plan, and one copy for each
     }
 
     sign_in_publisher()
-    wait(schedule("heron", 2s) + 1s - Clock.now())
+    wait_until(schedule("heron", 2s) + 1s)
     expect entries("heron", "planned").size == 1 and recipients("heron") == ["oslo", "oslo"]
     for name in ["oslo", "spare"] {
       expect write_bytes(name, "", 1s).bytes() == "ANNOUNCE heron Edition of 40\n"
@@ -310,19 +310,17 @@ test "a gallery with two tokens has one place in the plan, and one copy for each
 test "equally distant galleries take turns going first, even across a restart" {
   with_server(() => {
     visits = [visit("paris", 40ms), visit("oslo", 40ms), visit("kyoto", 40ms)]
+    sign_in_publisher()
     for names in [["a", "b"], ["c", "d"]] {
       _ = with_galleries(visits, () => {
-        sign_in_publisher()
         for name in names { _ = schedule(name, 15s) }
         wait(20s)
       })
 
       power_loss()
-      start([])
-      close("press")
+      restart()
     }
 
-    sign_in_publisher()
     expect ["a", "b", "c", "d"].map(name => recipients(name).join(" "))
       == ["kyoto oslo paris", "oslo paris kyoto", "paris kyoto oslo", "kyoto oslo paris"]
   })
@@ -330,15 +328,15 @@ test "equally distant galleries take turns going first, even across a restart" {
 
 test "galleries take turns even if a release for now comes just before another's window" {
   with_server(() => {
-    [heard, _] = with_galleries([visit("oslo", 400ms), visit("paris", 400ms)], () => {
+    heard = with_galleries([visit("oslo", 400ms), visit("paris", 400ms)], () => {
       sign_in_publisher()
       _ = schedule("crane", 12s)
-      wait(schedule("heron", 15s) - 700ms - Clock.now())
+      wait_until(schedule("heron", 15s) - 700ms)
       _ = send("press", "RELEASE egret now x")
       wait(2s)
-    }) else panic("there are two visits")
+    })
 
-    expect heard.map(each => recipients(release_name(each))[0]) == ["oslo", "paris", "oslo"]
+    expect heard[0].map(each => recipients(release_name(each))[0]) == ["oslo", "paris", "oslo"]
   })
 }
 
@@ -351,7 +349,7 @@ test "however releases crowd together, each has the broker to itself, and the tu
 ) {
   with_server(() => {
     visits = [visit("kyoto", 400ms), visit("oslo", 400ms), visit("paris", 0ms)]
-    [kyoto, oslo, paris] = with_galleries(visits, () => {
+    heard = with_galleries(visits, () => {
       sign_in_publisher()
       wait(10s)
       for i, order in orders {
@@ -363,11 +361,12 @@ test "however releases crowd together, each has the broker to itself, and the tu
       }
 
       wait(4s)
-    }) else panic("there are three visits")
+    })
 
+    paris = heard[2]
     names = paris.map(each => release_name(each))
     expect names.sorted() == ["print-0", "print-1", "print-2", "print-3"]
-    for far in [kyoto, oslo] {
+    for far in heard[..2] {
       expect far.map(each => release_name(each)) == names
       for i in 1..4 { expect paris[i - 1].at < far[i].at }
     }
@@ -379,11 +378,11 @@ test "however releases crowd together, each has the broker to itself, and the tu
 test "ten releases at one time go out one after another" {
   with_server(() => {
     opens = Clock.now() + 20s
-    [heard] = with_galleries([visit("oslo", 300ms)], () => {
+    heard = with_gallery(visit("oslo", 300ms), () => {
       sign_in_publisher()
-      for i in 0..10 { _ = schedule("print-{i}", opens - Clock.now()) }
+      for i in 0..10 { schedule_at("print-{i}", opens) }
       wait(25s)
-    }) else panic("there's one visit")
+    })
 
     expect heard.map(each => each.line)
       == List.filled_by(10, i => "ANNOUNCE print-{i} Edition of 40")
@@ -398,16 +397,16 @@ test "ten releases at one time go out one after another" {
 
 test "a release can be canceled until it's planned" {
   with_server(() => {
-    [heard] = with_galleries([visit("oslo", 0ms)], () => {
+    heard = with_gallery(visit("oslo", 0ms), () => {
       sign_in_publisher()
       _ = schedule("egret", 15s)
       opens = schedule("heron", 20s)
       for _ in 0..2 { expect send("press", "CANCEL egret") == "OK" }
       expect send("press", "CANCEL crane") == "ERR missing"
-      wait(opens - 500ms - Clock.now())
+      wait_until(opens - 500ms)
       expect send("press", "CANCEL heron") == "ERR late"
       wait(5s)
-    }) else panic("there's one visit")
+    })
 
     expect heard.map(each => each.line) == ["ANNOUNCE heron Edition of 40"]
     expect entries("egret", "status") == ["canceled"]
@@ -416,15 +415,15 @@ test "a release can be canceled until it's planned" {
 
 test "a cancellation that races with the plan is confirmed only if no copy leaves" {
   with_server(() => {
-    [heard] = with_galleries([visit("oslo", 0ms)], () => {
+    heard = with_gallery(visit("oslo", 0ms), () => {
       sign_in_publisher()
       opens = schedule("heron", 12s)
       set_disk_fault(:slow(200ms))  // The one change is still being saved when the other is made.
-      wait(opens - each(1150ms, 1050ms, 950ms, 850ms) - Clock.now())
+      wait_until(opens - each(1150ms, 1050ms, 950ms, 850ms))
       reply = send("press", "CANCEL heron")
       wait(5s)
       expect (reply, entries("heron", "status")[0]) is ("OK", "canceled") | ("ERR late", "sent")
-    }) else panic("there's one visit")
+    })
 
     expect heard.size == if entries("heron", "status") == ["sent"] { 1 } else { 0 }
   })
@@ -432,14 +431,14 @@ test "a cancellation that races with the plan is confirmed only if no copy leave
 
 test "while syncs fail, a cancellation of a planned release is told that it's late" {
   with_server(() => {
-    [heard] = with_galleries([visit("oslo", 0ms)], () => {
+    heard = with_gallery(visit("oslo", 0ms), () => {
       sign_in_publisher()
-      wait(schedule("wren", 15s) - 500ms - Clock.now())
+      wait_until(schedule("wren", 15s) - 500ms)
       set_disk_fault(:error)
       expect send("press", "RELEASE egret now x") == "ERR down"
       expect send("press", "CANCEL wren") == "ERR late"
       wait(1s)
-    }) else panic("there's one visit")
+    })
 
     expect heard.map(each => release_name(each)) == ["wren"]
   })
@@ -449,14 +448,12 @@ test "no failure of the disk changes the reply to a cancellation that has nothin
   fault = each(scenarios.DiskFault.full, :error)
   with_server(() => {
     sign_in_publisher()
-    wait(schedule("interrupted", 15s) - 500ms - Clock.now())
+    wait_until(schedule("interrupted", 15s) - 500ms)
     kill()
-    start([])
-    close("press")
-    sign_in_publisher()
+    restart()
     for name in ["sent", "canceled"] { _ = schedule(name, 12s) }
     expect send("press", "CANCEL canceled") == "OK"
-    wait(schedule("sending", 15s) - 900ms - Clock.now())
+    wait_until(schedule("sending", 15s) - 900ms)
 
     set_disk_fault(fault)
     expect send("press", "RELEASE unsaved now x") == "ERR down"
@@ -488,7 +485,7 @@ test "a release whose cancellation can't be saved is held back, and canceled onc
     heard = releases_heard(() => {
       opens = schedule("heron", 3s)
       set_disk_fault(:full)
-      wait(opens + 3s - Clock.now())
+      wait_until(opens + 3s)
       expect send("press", "CANCEL heron") == "ERR down"
       expect entries("heron", "status") == ["scheduled"]
       close("press")
@@ -501,9 +498,8 @@ test "a release whose cancellation can't be saved is held back, and canceled onc
     expect entries("heron", "status") == ["canceled"]
 
     power_loss()
-    start([])
-    sign_in_publisher("later")
-    expect send("later", "RECORD heron").lines()[1] == "status canceled"
+    restart()
+    expect send("press", "RECORD heron").lines()[1] == "status canceled"
   })
 }
 
@@ -511,9 +507,9 @@ test "a held release doesn't keep the next one from going out, and uses nobody's
   with_server(() => {
     heard = releases_heard(() => {
       opens = schedule("heron", 3s)
-      _ = schedule("egret", opens + 500ms - Clock.now())
+      schedule_at("egret", opens + 500ms)
       set_disk_fault(:full)
-      wait(opens + 3s - Clock.now())
+      wait_until(opens + 3s)
       expect send("press", "CANCEL heron") == "ERR down"
       set_disk_fault(:ok)
       wait(5s)
@@ -564,7 +560,8 @@ test "a planned release goes out on time, though it's canceled while the disk is
     opens = Clock.now() + 15s
     heard = with_galleries([visit("kyoto", 400ms), visit("oslo", 400ms)], () => {
       sign_in_publisher()
-      wait(schedule("wren", opens - Clock.now()) - 500ms - Clock.now())
+      schedule_at("wren", opens)
+      wait_until(opens - 500ms)
       set_disk_fault(:full)
       expect send("press", "CANCEL wren") == "ERR late"
       wait(3s)
@@ -588,17 +585,15 @@ test "a restart loses a hold, and leaves ten seconds to cancel again" {
     })
 
     set_disk_fault(:ok)
-    start([])
-    close("press")
-    heard = with_galleries([visit("oslo", 0ms)], () => {
-      sign_in_publisher()
+    restart()
+    heard = with_gallery(visit("oslo", 0ms), () => {
       wait(9s)
       expect entries("gull", "status") == ["scheduled"]
       expect send("press", "CANCEL gull") == "OK"
       wait(5s)
     })
 
-    expect heard == [[]]
+    expect heard == []
   })
 }
 
@@ -628,9 +623,7 @@ test "many cancellations are saved within five seconds, on a slow disk and just 
     wait(5s)
     power_loss()
     set_disk_fault(:ok)
-    start([])
-    close("press")
-    sign_in_publisher()
+    restart()
     for name in names { expect entries(name, "status") == ["canceled"] }
   })
 }
@@ -680,15 +673,14 @@ test "whatever fails as two cancellations race with the plan, their replies are 
   with_server(() => {
     var replies = List<Text>()
     since = checkpoint()
-    [heard] = with_galleries([visit("oslo", 0ms)], () => {
+    heard = with_gallery(visit("oslo", 0ms), () => {
       for connection in ["press", "spare"] { sign_in_publisher(connection) }
-      wait(schedule("heron", 12s) - each(1300ms, 1000ms, 950ms) - Clock.now())
+      wait_until(schedule("heron", 12s) - each(1300ms, 1000ms, 950ms))
       replies = simulate(() => tasks.map(["press", "spare"], each => send(each, "CANCEL heron")))
       wait(15s)
-    }) else panic("there's one visit")
+    })
 
-    close("press")
-    sign_in_publisher()
+    reconnect_publisher()
     status = entries("heron", "status")
     has_left = heard.any(each => each.line.starts_with("ANNOUNCE"))
     if replies.has("OK") { expect not has_left and status == ["canceled"] }
@@ -891,7 +883,7 @@ test "a later round makes up for one that a crash cut off, ten seconds after the
 test "a later round gives way to a release that's about to open" {
   with_server(flags: ["--cap-ms", "2000"], () => {
     heard = with_heron(kyoto_and_oslo + [returns("paris", 18500ms)], opens => {
-      _ = schedule("ibis", opens + 20s - Clock.now())
+      schedule_at("ibis", opens + 20s)
       wait_until(opens + 30s)
       expect planned_times("ibis")[0] == opens + 20s + 2000ms - 120ms
     })
@@ -957,7 +949,11 @@ test "later rounds go in the order of the first, whatever their names and closin
 test "a tie in a later round uses up a turn" {
   with_server(() => {
     tied = ["kyoto", "oslo"].map(name => Visit { ..visit(name, 400ms), arrives: 5s })
-    _ = with_heron(tied, opens => wait_until(schedule("egret", opens + 15s - Clock.now()) + 1s))
+    _ = with_heron(tied, opens => {
+      schedule_at("egret", opens + 15s)
+      wait_until(opens + 16s)
+    })
+
     expect recipients("heron") == ["kyoto", "oslo"] and recipients("egret") == ["oslo", "kyoto"]
   })
 }
@@ -1012,11 +1008,11 @@ test "whenever a gallery returns, its later round doesn't make a release late, e
   returns_after = 500ms * each(30..40)
   with_server(() => {
     heard = with_heron([visit("kyoto", 400ms), returns("paris", returns_after)], opens => {
-      ibis_opens = schedule("ibis", opens + 20s - Clock.now())
+      schedule_at("ibis", opens + 20s)
       wait_until(opens + 5s)
       set_disk_fault(:slow(800ms))
       wait_until(opens + 26s)
-      expect is_on_time(send_times("ibis")[0], ibis_opens)
+      expect is_on_time(send_times("ibis")[0], opens + 20s)
     })
 
     expect heard.all(copies => copies.size == 2)
@@ -1026,7 +1022,7 @@ test "whenever a gallery returns, its later round doesn't make a release late, e
 test "a held release doesn't keep a later round waiting" {
   with_server(() => {
     heard = with_heron([returns("paris", 8s)], opens => {
-      _ = schedule("ibis", opens + 10s - Clock.now())
+      schedule_at("ibis", opens + 10s)
       wait_until(opens + 5s)
       set_disk_fault(:full)
       expect send("press", "CANCEL ibis") == "ERR down"
@@ -1249,7 +1245,7 @@ test "a window can be closed once its first round is planned, and stays so after
 
     restart()
     expect names_heard(heard) == ["heron", "heron", ""]
-    expect with_galleries([visit("paris", 0ms)], () => wait(20s)) == [[]]
+    expect with_gallery(visit("paris", 0ms), () => wait(20s)) == []
     expect was_closed_at("heron", closed_at)
       and outline("heron") == "{first_round}, unreached paris"
   })
@@ -1345,7 +1341,7 @@ test "setting the clock back doesn't reopen a window that ran out before it was 
 
     scenarios.move_clock(-50s)
     restart()
-    expect with_galleries([visit("paris", 0ms)], () => wait(20s)) == [[]]
+    expect with_gallery(visit("paris", 0ms), () => wait(20s)) == []
   })
 }
 
@@ -1355,7 +1351,7 @@ test "if a plan's save is cut off as its release is canceled, no later round bre
   cancels_after = each(0ms, 1s)
   with_server(() => {
     var reply = ""
-    [heard] = with_heron([visit("oslo", 0ms)], opens => {
+    heard = with_heron([visit("oslo", 0ms)], opens => {
       wait_until(opens - 2s)
       set_disk_fault(:slow(2s))
       simulate(replay: "task_panic(Disk.sync_yielding, 1)", () => {
@@ -1373,9 +1369,9 @@ test "if a plan's save is cut off as its release is canceled, no later round bre
 
       set_disk_fault(:ok)
       wait(20s)
-    }) else panic("there's one visit")
+    })
 
-    expect (reply, heard.size) is ("OK" | "ERR down", 0) | ("ERR late", 1)
+    expect (reply, heard[0].size) is ("OK" | "ERR down", 0) | ("ERR late", 1)
   })
 }
 
@@ -1435,8 +1431,7 @@ test "whatever fails around a later round, every gallery hears, and none again o
       wait_until(opens + 1900ms)
       simulate(() => wait(1500ms))
       wait(2s)
-      close("press")
-      sign_in_publisher()
+      reconnect_publisher()
       record = recipients("heron")
     })
 
@@ -1457,13 +1452,12 @@ test "whatever fails as two closings race with a later round, no round is planne
       replies = simulate(() => tasks.map(["press", "spare"], each => send(each, "CLOSE heron")))
     })
 
-    close("press")
-    sign_in_publisher()
+    reconnect_publisher()
     rounds = entries("heron", "round").size
-    heard = with_galleries([visit("kyoto", 0ms)], () => wait(15s))
+    heard = with_gallery(visit("kyoto", 0ms), () => wait(15s))
     if replies.has("OK") {
       expect entries("heron", "round").size == rounds and entries("heron", "closed").size == 1
-      expect recipients_by_round("heron")[rounds].has("kyoto") == (heard != [[]])
+      expect recipients_by_round("heron")[rounds].has("kyoto") == (heard != [])
     }
   })
 }
@@ -1517,9 +1511,9 @@ test "a window that's closed early isn't listed, even after a restart" {
     })
 
     restart()
-    after = with_galleries([asking(kyoto_visit, [noon + 21s])], () => wait(2s))
+    after = with_gallery(asking(kyoto_visit, [noon + 21s]), () => wait(2s))
     expect transcript(before[0]) == ["*heron", "OK 1", heron_line, "OK 0"]
-    expect transcript(after[0]) == ["OK 0"]
+    expect transcript(after) == ["OK 0"]
   })
 }
 
@@ -1551,8 +1545,7 @@ test "asking works straight after a restart, and brings no second copy" {
     restart()
     set_disk_fault(fault, optional: true)
     wait_until(noon + 11s)
-    [heard] = with_galleries([asking(oslo_visit, [noon + 11s])], () => wait(20s))
-      else panic("there's one visit")
+    heard = with_gallery(asking(oslo_visit, [noon + 11s]), () => wait(20s))
 
     expect transcript(heard) == ["OK 1", heron_line] and heard[1].at < noon + 11010ms
   })
@@ -1561,7 +1554,7 @@ test "asking works straight after a restart, and brings no second copy" {
 test "a last-moment CLOSE gets OK once it's saved, and then a lower cap doesn't bring it back" {
   with_server(flags: ["--cap-ms", "2000"], () => {
     noon = approach_noon()
-    before = with_galleries([asking(oslo_visit, [noon + 5950ms])], () => {
+    before = with_gallery(asking(oslo_visit, [noon + 5950ms]), () => {
       sign_in_publisher()
       schedule_window("heron", noon, 8s)
       wait_until(noon + 5s)
@@ -1574,14 +1567,11 @@ test "a last-moment CLOSE gets OK once it's saved, and then a lower cap doesn't 
       kill()
     })
 
-    start(["--listen", "127.0.0.1:8090", "--cap-ms", "150"])
-    [after] = with_galleries([asking(oslo_visit, [Clock.now()])], () => wait(100ms))
-      else panic("there's one visit")
+    restart(["--listen", "127.0.0.1:8090", "--cap-ms", "150"])
+    after = with_gallery(asking(oslo_visit, [Clock.now()]), () => wait(100ms))
 
-    expect transcript(before[0]) == ["*heron", "OK 0"]
+    expect transcript(before) == ["*heron", "OK 0"]
     expect transcript(after) == ["OK 0"] and after[0].at < noon + 8s
-    close("press")
-    sign_in_publisher()
     expect entries("heron", "closed") == []
   })
 }
@@ -1596,7 +1586,7 @@ test "whatever the disk and the caps, a window is listed after a restart unless 
   with_server(flags: ["--cap-ms", caps[cap]], () => {
     noon = approach_noon()
     var reply = ""
-    _ = with_galleries([oslo_visit], () => {
+    _ = with_gallery(oslo_visit, () => {
       sign_in_publisher()
       schedule_window("heron", noon, 8s)
       wait_until(noon + 4s)
@@ -1608,9 +1598,10 @@ test "whatever the disk and the caps, a window is listed after a restart unless 
 
     expect reply == if disk is :full | :failing { "ERR down" } else { "OK" }
     set_disk_fault(:ok)
+
+    // `restart` takes 100 ms to sign the publisher in, and the window may not have that long.
     start(["--listen", "127.0.0.1:8090", "--cap-ms", caps[next_cap]])
-    [heard] = with_galleries([asking(oslo_visit, [Clock.now()])], () => wait(100ms))
-      else panic("there's one visit")
+    heard = with_gallery(asking(oslo_visit, [Clock.now()]), () => wait(100ms))
 
     if reply == "OK" { expect transcript(heard) == ["OK 0"] }
     if disk is :full and heard[0].at < noon + 7999ms { expect names_listed(heard) == ["heron"] }
@@ -1729,8 +1720,8 @@ test "a release that a crash cut off isn't listed until a later round has sent i
 
     restart()
     oslo = asking(oslo_visit, List.filled_by(30, i => noon + 500ms * i))
-    heard = with_galleries([oslo], () => wait_until(noon + 15s))
-    expect entries("heron", "status") == ["interrupted"] and changes(heard[0]) == listed_once_sent
+    heard = with_gallery(oslo, () => wait_until(noon + 15s))
+    expect entries("heron", "status") == ["interrupted"] and changes(heard) == listed_once_sent
   })
 }
 
@@ -1760,8 +1751,8 @@ test "setting the clock back lists a window that ran out again, unless it was se
     })
 
     scenarios.move_clock(-30s)
-    heard = with_galleries([asking(oslo_visit, [Clock.now()])], () => wait(1s))
-    expect transcript(heard[0]) == ["OK 1", heron_line]
+    heard = with_gallery(asking(oslo_visit, [Clock.now()]), () => wait(1s))
+    expect transcript(heard) == ["OK 1", heron_line]
   })
 }
 
@@ -1771,12 +1762,12 @@ test "a listing may be longer than a connection's buffer" {
     noon = approach_noon()
     names = List.filled_by(750, i => i.zero_pad(64))  // The simulator buffers 64 KB.
     oslo = asking(oslo_visit, [noon + 200s, noon + 210s])
-    [heard] = with_galleries([oslo], () => {
+    heard = with_gallery(oslo, () => {
       sign_in_publisher()
       window = "2030-03-01T12:00:00Z/2030-03-01T13:00:00Z"
       _ = send("press", names.map(name => "RELEASE {name} {window} x").join("\n"))
       wait_until(noon + 211s)
-    }) else panic("there's one visit")
+    })
 
     listing = ["OK 750"] + names.map(name => "{name} 2030-03-01T13:00:00.000Z")
     expect transcript(heard)[750..] == listing + listing
@@ -1984,7 +1975,8 @@ test "galleries that ask together during a round get their listings after its la
     noon = approach_noon()
     askers = names.map(name => asking(visit(name, 0ms), [noon + 5140ms]))
     heard = with_heron_at(noon, [visit("kyoto", 400ms), visit("oslo", 0ms)] + askers, _ => {
-      wait_until(schedule("wren", noon + 5s - Clock.now()) + 1s)
+      schedule_at("wren", noon + 5s)
+      wait_until(noon + 6s)
       expect send("press", "GALLERIES").count("offline") == 1
     })
 
@@ -2036,14 +2028,14 @@ test "asking at every probe doesn't change a delay or put off a probe, though ro
   with_server(flags: ["--cap-ms", "2000"], () => {
     noon = approach_noon()
     oslo = Visit { ..oslo_visit, arrives: 16s, asks_when_probed: true, notes_probes: true }
-    [heard] = with_galleries([oslo], () => {
+    heard = with_gallery(oslo, () => {
       sign_in_publisher()
-      for i in 0..15 { _ = schedule("print-{i}", noon - Clock.now()) }
+      for i in 0..15 { schedule_at("print-{i}", noon) }
       for at in [noon + 1500ms, noon + 30s] {
         wait_until(at)
         expect send("press", "GALLERIES").lines()[2] is "oslo 15ms" | "oslo 16ms"
       }
-    }) else panic("there's one visit")
+    })
 
     expect heard.count(each => each.line.starts_with("PING ")) == 8
     expect heard.count(each => each.line == "OK 0") == 8
@@ -2076,7 +2068,7 @@ const editions: List<Text> = ["edition-0", "edition-1", "edition-2", "edition-3"
 // Opens the editions for a day, and sends them all to Oslo.
 fn open_editions() {
   sim.allow_panics(1_000)  // That's how the store stops a task that reads a damaged row.
-  _ = with_galleries([oslo_visit], () => {
+  _ = with_gallery(oslo_visit, () => {
     sign_in_publisher()
     for name in editions { schedule_window(name, Clock.now() + 11s, 24h) }
     wait(15s)
@@ -2120,8 +2112,7 @@ test "one damaged record doesn't keep a new release from being sent and listed" 
     _ = send("press", "RELEASE heron now/{time.format(Clock.now() + 25s)} x")
     scenarios.wait_for(3s, () => entries("heron", "status") == ["sent"])
     signed_in = Clock.now()
-    [heard] = with_galleries([asking(oslo_visit, [signed_in + 4s])], () => wait(5s))
-      else panic("there's one visit")
+    heard = with_gallery(asking(oslo_visit, [signed_in + 4s]), () => wait(5s))
 
     expect transcript(heard).first_items(2) == ["*heron", "OK 4"]
     expect heard[0].at <= signed_in + 3150ms
@@ -2229,8 +2220,7 @@ test "a damaged later round leaves the records on either side of it readable" {
 // Signs a gallery in for eight seconds. Returns the releases that it hears of, in the order of
 // their names, and those that are then listed to it.
 fn hears_and_lists(gallery: Str) -> (List<Text>, List<Text>) {
-  [heard] = with_galleries([asking(visit(gallery, 0ms), [Clock.now() + 7900ms])], () => wait(8s))
-    else panic("there's one visit")
+  heard = with_gallery(asking(visit(gallery, 0ms), [Clock.now() + 7900ms]), () => wait(8s))
 
   copies = heard.filter(each => each.line.starts_with("ANNOUNCE "))
   (copies.map(each => release_name(each)).sorted(), names_listed(heard))
@@ -2239,7 +2229,7 @@ fn hears_and_lists(gallery: Str) -> (List<Text>, List<Text>) {
 test "a round that a crash cut off, and whose record is damaged, doesn't hold up other releases" {
   with_server(more_galleries: crowd, () => {
     open_editions()
-    _ = with_galleries([kyoto_visit], () => wait(3s))
+    _ = with_gallery(kyoto_visit, () => wait(3s))
     with_crowd(() => {
       // Each reply takes 100 ms, so this ends before the round has started.
       while entries("edition-0", "round").size < 2 {}
@@ -2276,28 +2266,28 @@ fn outsiders_view(secret: Secret, has_window: Bool = false) -> View {
     visits = [visit("oslo", 400ms), visit("paris", 400ms), visit("kyoto", 0ms)]
     heard = with_galleries(visits.map(each => Visit { ..each, notes_probes: true }), () => {
       sign_in_publisher()
-      _ = schedule("heron", began + 14s - Clock.now())
+      schedule_at("heron", began + 14s)
       match secret {
         :nothing => {}
-        :far_off => schedule_egret(has_window, 24h)
-        :about_to_be_planned => schedule_egret(has_window, began + 20200ms - Clock.now())
+        :far_off => schedule_egret(has_window, Clock.now() + 24h)
+        :about_to_be_planned => schedule_egret(has_window, began + 20200ms)
         :canceled => {
-          schedule_egret(has_window, began + 12s - Clock.now())
+          schedule_egret(has_window, began + 12s)
           expect send("press", "CANCEL egret") == "OK"
         }
         :held => {
-          schedule_egret(has_window, began + 17s - Clock.now())
-          wait(began + 15s - Clock.now())
+          schedule_egret(has_window, began + 17s)
+          wait_until(began + 15s)
           set_disk_fault(:full)
           expect send("press", "CANCEL egret") == "ERR down"
         }
       }
 
-      wait(began + 16s - Clock.now())
+      wait_until(began + 16s)
       view.replies = replies_to_guesses()
       view.order = recipients("heron")
       if secret is :held { set_disk_fault(:ok) }
-      wait(began + 19s - Clock.now())
+      wait_until(began + 19s)
     })
 
     for i, lines in heard {
@@ -2310,12 +2300,8 @@ fn outsiders_view(secret: Secret, has_window: Bool = false) -> View {
   view
 }
 
-fn schedule_egret(has_window: Bool, after: Duration) {
-  if has_window {
-    schedule_window("egret", Clock.now() + after)
-  } else {
-    _ = schedule("egret", after)
-  }
+fn schedule_egret(has_window: Bool, opens: Moment) {
+  if has_window { schedule_window("egret", opens) } else { schedule_at("egret", opens) }
 }
 
 // Tries each request, as a stranger and as a gallery.
@@ -2360,23 +2346,22 @@ test "a shutdown finishes a planned release, and keeps the next one until galler
     visits = [visit("oslo", 0ms), visit("kyoto", 300ms)]
     opens = Clock.now() + 20s
     before = with_galleries(visits, () => {
-      sign_in_publisher("before")
-      _ = send("before", "RELEASE heron {time.format(opens)} first")
-      _ = send("before", "RELEASE egret {time.format(opens + 500ms)} second")
-      wait(opens - 800ms - Clock.now())
+      sign_in_publisher()
+      _ = send("press", "RELEASE heron {time.format(opens)} first")
+      _ = send("press", "RELEASE egret {time.format(opens + 500ms)} second")
+      wait_until(opens - 800ms)
       since = checkpoint()
       send_sigterm()
       expect since.exit_codes() == [0]
     })
 
-    start([])
+    restart()
     after = with_galleries(visits.map(each => Visit { ..each, arrives: 8s }), () => wait(15s))
     for i in 0..2 {
       expect before[i].map(each => each.line) == ["ANNOUNCE heron first"]
       expect after[i].map(each => each.line) == ["ANNOUNCE egret second"]
     }
 
-    sign_in_publisher()
     expect recipients("heron") == ["kyoto", "oslo"] and recipients("egret") == ["kyoto", "oslo"]
   })
 }
@@ -2386,23 +2371,21 @@ test "a release that a crash cuts off keeps its plan, and isn't sent again" {
     visits = [visit("oslo", 0ms), visit("kyoto", 300ms)]
     before = with_galleries(visits, () => {
       sign_in_publisher()
-      wait(schedule("heron", 20s) + 75ms - Clock.now())
+      wait_until(schedule("heron", 20s) + 75ms)
       power_loss()
     })
 
     expect before.map(heard => heard.size) == [0, 1]
 
-    start([])
-    close("press")
+    restart()
     expect with_galleries(visits, () => wait(15s)) == [[], []]
-    sign_in_publisher()
     expect entries("heron", "status") == ["interrupted"] and entries("heron", "planned").size == 2
   })
 }
 
 test "no copy leaves until its plan can be saved" {
   with_server(() => {
-    [heard] = with_galleries([visit("oslo", 0ms)], () => {
+    heard = with_gallery(visit("oslo", 0ms), () => {
       sign_in_publisher()
       _ = schedule("heron", 15s)
       set_disk_fault(:full)
@@ -2410,7 +2393,7 @@ test "no copy leaves until its plan can be saved" {
       expect entries("heron", "status") == ["scheduled"]
       set_disk_fault(:ok)
       wait(5s)
-    }) else panic("there's one visit")
+    })
 
     expect heard.size == 1 and heard[0].at > Clock.now() - 5s
   })
@@ -2418,15 +2401,15 @@ test "no copy leaves until its plan can be saved" {
 
 test "if the disk fills up after a release is planned, its sends are saved once there's room" {
   with_server(() => {
-    [heard] = with_galleries([visit("oslo", 0ms)], () => {
+    heard = with_gallery(visit("oslo", 0ms), () => {
       sign_in_publisher()
-      wait(schedule("heron", 15s) - 500ms - Clock.now())
+      wait_until(schedule("heron", 15s) - 500ms)
       set_disk_fault(:full)
       wait(10s)
       expect entries("heron", "status") == ["sending"]
       set_disk_fault(:ok)
       wait(5s)
-    }) else panic("there's one visit")
+    })
 
     expect entries("heron", "status") == ["sent"] and heard.size == 1
     expect send_times("heron").map(at => at.ms()) == [heard[0].at.ms()]
@@ -2438,7 +2421,7 @@ test "when a slow disk makes a release late, its copies are still staggered" {
     opens = Clock.now() + 20s
     heard = with_galleries([visit("oslo", 0ms), visit("kyoto", 200ms)], () => {
       sign_in_publisher()
-      _ = schedule("heron", opens - Clock.now())
+      schedule_at("heron", opens)
       set_disk_fault(:slow(3s))
       wait(30s)
     })
@@ -2451,12 +2434,12 @@ test "when a slow disk makes a release late, its copies are still staggered" {
 
 test "a disk that stays slow delays each release, but strands none" {
   with_server(() => {
-    [heard] = with_galleries([visit("oslo", 0ms)], () => {
+    heard = with_gallery(visit("oslo", 0ms), () => {
       sign_in_publisher()
       for name in ["crane", "egret", "heron"] { _ = schedule(name, 15s) }
       set_disk_fault(:slow(3s))
       wait(40s)
-    }) else panic("there's one visit")
+    })
 
     expect heard.map(each => release_name(each)) == ["crane", "egret", "heron"]
     for each in heard { expect recipients(release_name(each)) == ["oslo"] }
@@ -2466,14 +2449,14 @@ test "a disk that stays slow delays each release, but strands none" {
 test "a gallery that stops reading is disconnected, and doesn't hold up the others" {
   with_server(() => {
     opens = Clock.now() + 20s
-    [heard] = with_galleries([visit("oslo", 0ms)], () => {
+    heard = with_gallery(visit("oslo", 0ms), () => {
       sign_in_publisher()
       requests = List.filled_by(
         80,
         i => "RELEASE print-{i.zero_pad(2)} {time.format(opens)} {"x".repeat(1_000)}",
       )
       _ = send("press", requests.join("\n"))
-      wait(opens - 2s - Clock.now())
+      wait_until(opens - 2s)
 
       // Paris answers its probes unread, so only its full buffer can get it disconnected. The
       // simulator buffers 64 KB for it.
@@ -2487,7 +2470,7 @@ test "a gallery that stops reading is disconnected, and doesn't hold up the othe
       for name in ["print-00", "print-60"] { expect entries(name, "missed") == ["kyoto"] }
       expect entries("print-79", "missed") == ["kyoto", "paris"]
       expect send("press", "GALLERIES").ends_with("paris offline")
-    }) else panic("there's one visit")
+    })
 
     expect heard.size == 80
   })
@@ -2498,14 +2481,13 @@ test "whatever fails, no copy is early, repeated or left out of the record" {
     opens = Clock.now() + 12s
     heard = with_galleries([visit("oslo", 0ms), visit("kyoto", 300ms)], () => {
       sign_in_publisher()
-      _ = schedule("heron", opens - Clock.now())
+      schedule_at("heron", opens)
       wait(10s)
       simulate(() => wait(3s))
       wait(15s)
     })
 
-    close("press")
-    sign_in_publisher()
+    reconnect_publisher()
     status = entries("heron", "status")
     expect status == ["sent"] or status == ["interrupted"]
     for i, gallery in ["oslo", "kyoto"] {

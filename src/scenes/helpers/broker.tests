@@ -1,9 +1,9 @@
 // Runs the real main on a simulated network, disk and clock.
 import sim
 import time
-import server/scenarios { close, start, wait }
+import server/scenarios { start, wait }
 import /src/main
-import ./requests { sign_in_publisher, token }
+import ./requests { reconnect_publisher, token }
 
 pub fn with_server(flags: [Str] = [], more_galleries: [Text] = [], scenario: fn()) {
   sim.set_max_delay(0ms)  // The only delays are those that a test asks for.
@@ -21,10 +21,11 @@ pub fn with_server(flags: [Str] = [], more_galleries: [Text] = [], scenario: fn(
   )
 }
 
-pub fn restart() {
-  start([])
-  close("press")
-  sign_in_publisher()
+// Starts the broker again after a kill or a power failure, and signs the publisher back in.
+// `settings` are as for `start`.
+pub fn restart(settings: [Text] = []) {
+  start(settings)
+  reconnect_publisher()
 }
 
 pub fn wait_until(moment: Moment) { wait(moment - Clock.now()) }

@@ -47,6 +47,8 @@ pub fn with_galleries(visits: [Visit], scene: fn()) -> List<List<Heard>> {
   heard
 }
 
+pub fn with_gallery(visit: Visit, scene: fn()) -> List<Heard> { with_galleries([visit], scene)[0] }
+
 fn make_visit(visit: Visit) -> List<Heard> {
   var heard = List<Heard>()
   if tasks.sleep(visit.arrives) is :woke {

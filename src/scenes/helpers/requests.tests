@@ -1,6 +1,6 @@
 // What a scene sends by hand. The publisher's connection is the one named "press".
 import time
-import server/scenarios { write_bytes }
+import server/scenarios { close, write_bytes }
 
 pub fn token(name: Str) -> Text { "{name}-0123456789abcdef" }
 
@@ -13,12 +13,21 @@ pub fn sign_in_publisher(connection: Str = "press") {
   expect send(connection, "HELLO {token("press")}") == "OK publisher press"
 }
 
-// Schedules a release, and returns when its window opens.
+pub fn reconnect_publisher() {
+  close("press")
+  sign_in_publisher()
+}
+
+// Schedules a release with no closing time, and returns when its window opens.
 pub fn schedule(name: Str, after: Duration) -> Moment {
   opens = Clock.now() + after
+  schedule_at(name, opens)
+  opens
+}
+
+pub fn schedule_at(name: Str, opens: Moment) {
   expect send("press", "RELEASE {name} {time.format(opens)} Edition of 40")
     == "OK {time.format(opens)}"
-  opens
 }
 
 pub fn schedule_window(name: Str, opens: Moment, length: Duration = 60s) {

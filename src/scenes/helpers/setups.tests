@@ -9,14 +9,14 @@ import ./requests { schedule_window, sign_in_publisher }
 // Runs `scene` with a publisher signed in, and two galleries that tie. They have to hear the same
 // releases, whose names it returns.
 pub fn releases_heard(scene: fn()) -> List<Text> {
-  [kyoto, oslo] = with_galleries([visit("kyoto", 400ms), visit("oslo", 400ms)], () => {
+  heard = with_galleries([visit("kyoto", 400ms), visit("oslo", 400ms)], () => {
     sign_in_publisher()
     wait(11s)
     scene()
-  }) else panic("there are two visits")
+  })
 
-  expect kyoto.map(each => each.line) == oslo.map(each => each.line)
-  kyoto.map(each => release_name(each))
+  expect heard[0].map(each => each.line) == heard[1].map(each => each.line)
+  heard[0].map(each => release_name(each))
 }
 
 // Runs `scene` with a publisher signed in, and "heron" scheduled for a minute's window, whose
