@@ -7,7 +7,7 @@ import time
 import server/scenarios {
   checkpoint, close, kill, power_loss, send_sigterm, set_disk_fault, start, wait, write_bytes,
 }
-import ./scenes/helpers/broker { approach_noon, restart, wait_until, with_server }
+import ./scenes/helpers/broker { after_warm_up, approach_noon, restart, wait_until, with_server }
 import ./scenes/helpers/drawn { Disk, fault_of, OneOfThree, Phase, Seconds, Stay, Tenths }
 import ./scenes/helpers/galleries {
   asking, Heard, kyoto_and_oslo, kyoto_visit, oslo_visit, returns, Visit, visit, with_galleries,
@@ -23,8 +23,7 @@ import ./scenes/helpers/requests {
   sign_in_publisher, token,
 }
 import ./scenes/helpers/setups {
-  heron_line, releases_heard, Return, returning, three_windows, with_heron, with_heron_at,
-  with_returns,
+  heron_line, releases_heard, Return, returning, three_windows, with_heron, with_returns,
 }
 
 with scenarios
@@ -146,10 +145,9 @@ test "when two publishers use one name at once, only one succeeds" {
 
 // ## Sending
 
-// Makes one release, whose window opens 20 s from now. Each visit has to be sent one copy, as many
-// milliseconds after that as `offsets` says, or no copy if it says none.
-fn expect_departures(visits: [Visit], offsets: [Int?]) {
-  opens = Clock.now() + 20s
+// Makes one release. Each visit has to be sent one copy, as many milliseconds after `opens` as
+// `offsets` says, or no copy if it says none.
+fn expect_departures(opens: Moment, visits: [Visit], offsets: [Int?]) {
   heard = with_galleries(visits, () => {
     sign_in_publisher()
     schedule_at("heron", opens)
@@ -168,25 +166,32 @@ fn expect_departures(visits: [Visit], offsets: [Int?]) {
 test "the farthest gallery's copy leaves first, and all are due at the same time" {
   with_server(() => {
     visits = [visit("paris", 8ms), visit("kyoto", 240ms), visit("oslo", 60ms)]
-    expect_departures(visits, [150 - 4, 150 - 120, 150 - 30])
+    expect_departures(Clock.now() + 20s, visits, [150 - 4, 150 - 120, 150 - 30])
   })
 }
 
 test "the slowest answers earn only the cap, and their copy waits for the window" {
-  with_server(() => expect_departures([visit("paris", 0ms), visit("oslo", 1500ms)], [150, 0]))
+  with_server(() => {
+    visits = [visit("paris", 0ms), visit("oslo", 1500ms)]
+    expect_departures(Clock.now() + 20s, visits, [150, 0])
+  })
 }
 
 test "a slow extra connection gets its copy with the gallery's quick one" {
-  with_server(() => expect_departures([visit("oslo", 280ms), visit("oslo", 20ms)], [140, 140]))
+  with_server(() => {
+    visits = [visit("oslo", 280ms), visit("oslo", 20ms)]
+    expect_departures(Clock.now() + 20s, visits, [140, 140])
+  })
 }
 
 test "a connection that opens after the plan is made gets no head start" {
   with_server(() => {
+    opens = Clock.now() + 20s
     measured = Visit { ..visit("oslo", 280ms), stays: 19500ms }
-    swapped_in = Visit { ..visit("oslo", 0ms), arrives: 19500ms }
-    newcomer = Visit { ..visit("paris", 0ms), arrives: 19500ms }
-    too_late = Visit { ..visit("kyoto", 0ms), arrives: 20200ms }
-    expect_departures([measured, swapped_in, newcomer, too_late], [none, 150, 150, none])
+    swapped_in = returns("oslo", opens - 500ms)
+    newcomer = returns("paris", opens - 500ms)
+    too_late = returns("kyoto", opens + 200ms)
+    expect_departures(opens, [measured, swapped_in, newcomer, too_late], [none, 150, 150, none])
   })
 }
 
@@ -740,7 +745,8 @@ test "a round that runs late drops just the copies that would leave at or after 
 
 test "if the clock is set past the closing time during a round, the other copies are dropped" {
   with_server(() => {
-    heard = with_heron(kyoto_and_oslo, opens => {
+    opens = after_warm_up()
+    heard = with_heron(opens, kyoto_and_oslo, () => {
       wait_until(opens + 80ms)
       scenarios.move_clock(1m)
       wait(5s)
@@ -820,10 +826,14 @@ test "of many releases that share a short window, those that don't fit expire" {
 
 test "a gallery that missed a release gets it once when it returns, and nobody gets it again" {
   with_server(() => {
-    var record = List<Text>(), due = Clock.now()
-    again = [returns("paris", 20s), returns("kyoto", 25s), returns("paris", 25s)]
-    heard = with_heron(kyoto_and_oslo + again, opens => {
-      due = opens + 23150ms
+    opens = after_warm_up()
+    var record = List<Text>()
+    again = [
+      returns("paris", opens + 20s),
+      returns("kyoto", opens + 25s),
+      returns("paris", opens + 25s),
+    ]
+    heard = with_heron(opens, kyoto_and_oslo + again, () => {
       wait_until(opens + 10s)
       expect planned_times("heron") == [opens + 30ms, opens + 135ms]
       expect outline("heron") == "{first_round}, unreached paris"
@@ -835,7 +845,7 @@ test "a gallery that missed a release gets it once when it returns, and nobody g
     })
 
     expect names_heard(heard) == ["heron", "heron", "heron", "", ""]
-    expect heard[2][0].line == "ANNOUNCE heron Edition of 40" and heard[2][0].at <= due
+    expect heard[2][0].line == "ANNOUNCE heron Edition of 40" and heard[2][0].at <= opens + 23150ms
 
     restart()
     expect with_galleries(kyoto_and_oslo + [visit("paris", 0ms)], () => wait(20s)) == [[], [], []]
@@ -845,7 +855,8 @@ test "a gallery that missed a release gets it once when it returns, and nobody g
 
 test "a gallery gets no release whose window has closed, or that has no closing time" {
   with_server(() => {
-    heard = with_heron(kyoto_and_oslo + [returns("paris", 61s)], opens => {
+    opens = after_warm_up()
+    heard = with_heron(opens, kyoto_and_oslo + [returns("paris", opens + 61s)], () => {
       wait_until(opens + 5s)
       _ = send("press", "RELEASE wren now x")
       wait_until(opens + 70s)
@@ -859,30 +870,30 @@ test "a gallery gets no release whose window has closed, or that has no closing 
 
 test "a later round makes up for one that a crash cut off, ten seconds after the start" {
   with_server(() => {
-    var opened = Clock.now()
-    before = with_heron(kyoto_and_oslo, opens => {
-      opened = opens
+    opens = after_warm_up()
+    before = with_heron(opens, kyoto_and_oslo, () => {
       wait_until(opens - 500ms)
       kill()
     })
 
-    wait_until(opened + 2s)
+    wait_until(opens + 2s)
     restart()
     after = with_galleries(kyoto_and_oslo, () => wait(20s))
     expect before == [[], []] and names_heard(after) == ["heron", "heron"]
-    expect after.all(copies => copies[0].at >= opened + 12s)
+    expect after.all(copies => copies[0].at >= opens + 12s)
 
     plan = "cap 150ms, planned kyoto, planned oslo"
     expect outline("heron") == "{plan}, round 2, {plan}, sent kyoto, sent oslo, unreached paris"
     expect entries("heron", "status") == ["interrupted"] and entries("heron", "round") == ["2 sent"]
     times = planned_times("heron")
-    expect times[..2] == [opened + 30ms, opened + 135ms] and times[3] - times[2] == 105ms
+    expect times[..2] == [opens + 30ms, opens + 135ms] and times[3] - times[2] == 105ms
   })
 }
 
 test "a later round gives way to a release that's about to open" {
   with_server(flags: ["--cap-ms", "2000"], () => {
-    heard = with_heron(kyoto_and_oslo + [returns("paris", 18500ms)], opens => {
+    opens = after_warm_up()
+    heard = with_heron(opens, kyoto_and_oslo + [returns("paris", opens + 18500ms)], () => {
       schedule_at("ibis", opens + 20s)
       wait_until(opens + 30s)
       expect planned_times("ibis")[0] == opens + 20s + 2000ms - 120ms
@@ -894,9 +905,10 @@ test "a later round gives way to a release that's about to open" {
 
 test "galleries that return together are measured, so that the farthest goes first" {
   with_server(() => {
+    opens = after_warm_up()
     decoy = visit("oslo", 280ms)
-    visits = (kyoto_and_oslo + [decoy]).map(each => Visit { ..each, arrives: 20s })
-    heard = with_heron(visits, opens => wait_until(opens + 23150ms))
+    visits = (kyoto_and_oslo + [decoy]).map(each => Visit { ..each, arrives: opens + 20s })
+    heard = with_heron(opens, visits, () => wait_until(opens + 23150ms))
     expect names_heard(heard) == ["heron", "heron", "heron"]
     expect recipients("heron") == ["kyoto", "oslo", "oslo"]
 
@@ -915,9 +927,9 @@ test "however slowly a returning gallery answers, its copy takes at most three s
   cap = each(0, 2_000)
   round_trip = each(0ms, 590ms, 700ms, 9s)
   with_server(flags: ["--cap-ms", "{cap}"], () => {
-    heard = with_heron([Visit { ..visit("paris", round_trip), arrives: 20s }], opens => {
-      wait_until(opens + 23s + Duration.from_ms(cap))
-    })
+    opens = after_warm_up()
+    visits = [Visit { ..visit("paris", round_trip), arrives: opens + 20s }]
+    heard = with_heron(opens, visits, () => wait_until(opens + 23s + Duration.from_ms(cap)))
 
     expect names_heard(heard) == ["heron"]
   })
@@ -925,18 +937,21 @@ test "however slowly a returning gallery answers, its copy takes at most three s
 
 test "a gallery that keeps opening connections doesn't keep another from its later round" {
   with_server(() => {
+    opens = after_warm_up()
     flapping = List.filled_by(6, i => {
-      Visit { ..visit("kyoto", 9s), arrives: 20s + 700ms * i, stays: 1s }
+      Visit { ..visit("kyoto", 9s), arrives: opens + 20s + 700ms * i, stays: 1s }
     })
 
-    heard = with_heron([returns("paris", 20100ms)] + flapping, opens => wait_until(opens + 23250ms))
+    visits = [returns("paris", opens + 20100ms)] + flapping
+    heard = with_heron(opens, visits, () => wait_until(opens + 23250ms))
     expect heard[0].size == 1
   })
 }
 
 test "later rounds go in the order of the first, whatever their names and closing times" {
   with_server(() => {
-    heard = with_heron([returns("paris", 20s)], opens => {
+    opens = after_warm_up()
+    heard = with_heron(opens, [returns("paris", opens + 20s)], () => {
       schedule_window("wren", opens - 2s, 1h)
       schedule_window("crane", opens + 2s, 30s)
       wait_until(opens + 30s)
@@ -948,8 +963,9 @@ test "later rounds go in the order of the first, whatever their names and closin
 
 test "a tie in a later round uses up a turn" {
   with_server(() => {
-    tied = ["kyoto", "oslo"].map(name => Visit { ..visit(name, 400ms), arrives: 5s })
-    _ = with_heron(tied, opens => {
+    opens = after_warm_up()
+    tied = ["kyoto", "oslo"].map(name => Visit { ..visit(name, 400ms), arrives: opens + 5s })
+    _ = with_heron(opens, tied, () => {
       schedule_at("egret", opens + 15s)
       wait_until(opens + 16s)
     })
@@ -960,13 +976,14 @@ test "a tie in a later round uses up a turn" {
 
 test "of connections that open during a later round, only an unreached gallery's gets a copy" {
   with_server(flags: ["--cap-ms", "2000"], () => {
+    opens = after_warm_up()
     visits = [
       visit("oslo", 0ms),
-      returns("paris", 20s),
-      returns("oslo", 21s),
-      returns("kyoto", 21s),
+      returns("paris", opens + 20s),
+      returns("oslo", opens + 21s),
+      returns("kyoto", opens + 21s),
     ]
-    heard = with_heron(visits, opens => wait_until(opens + 30s))
+    heard = with_heron(opens, visits, () => wait_until(opens + 30s))
     expect names_heard(heard) == ["heron", "heron", "", "heron"]
     expect outline("heron").ends_with("round 2, cap 2000ms, planned paris, sent paris, sent kyoto")
   })
@@ -974,11 +991,16 @@ test "of connections that open during a later round, only an unreached gallery's
 
 test "a gallery that keeps dropping out is planned five times, and then gets nothing" {
   with_server(flags: ["--cap-ms", "2000"], () => {
-    drops_out = List.filled_by(7, i => Visit { ..returns("paris", 5s + 4s * i), stays: 1s })
+    opens = after_warm_up()
+    drops_out = List.filled_by(7, i => Visit { ..returns("paris", opens + 5s + 4s * i), stays: 1s })
 
     // Nor can it get a copy by signing in during another gallery's round.
-    stays = [returns("paris", 35s), returns("kyoto", 40s), returns("paris", 41s)]
-    heard = with_heron(stays + drops_out, opens => wait_until(opens + 50s))
+    stays = [
+      returns("paris", opens + 35s),
+      returns("kyoto", opens + 40s),
+      returns("paris", opens + 41s),
+    ]
+    heard = with_heron(opens, stays + drops_out, () => wait_until(opens + 50s))
     expect names_heard(heard).join("") == "heron" and heard[1].size == 1
     expect entries("heron", "planned").count(entry => entry.starts_with("paris")) == 5
     expect entries("heron", "round") == List.filled_by(6, i => "{i + 2} sent")
@@ -988,8 +1010,9 @@ test "a gallery that keeps dropping out is planned five times, and then gets not
 
 test "a later round that a crash cuts off is interrupted, and its galleries may hear twice" {
   with_server(flags: ["--cap-ms", "2000"], () => {
+    opens = after_warm_up()
     visits = [visit("kyoto", 560ms), visit("oslo", 0ms)]
-    before = with_heron(visits.map(each => Visit { ..each, arrives: 5s }), opens => {
+    before = with_heron(opens, visits.map(each => Visit { ..each, arrives: opens + 5s }), () => {
       wait_until(opens + 8s)
       expect entries("heron", "round") == ["2 sending"]
       wait_until(planned_times("heron")[0] + 100ms)
@@ -1007,7 +1030,9 @@ test "a later round that a crash cuts off is interrupted, and its galleries may 
 test "whenever a gallery returns, its later round doesn't make a release late, even on a slow disk" {
   returns_after = 500ms * each(30..40)
   with_server(() => {
-    heard = with_heron([visit("kyoto", 400ms), returns("paris", returns_after)], opens => {
+    opens = after_warm_up()
+    visits = [visit("kyoto", 400ms), returns("paris", opens + returns_after)]
+    heard = with_heron(opens, visits, () => {
       schedule_at("ibis", opens + 20s)
       wait_until(opens + 5s)
       set_disk_fault(:slow(800ms))
@@ -1021,7 +1046,8 @@ test "whenever a gallery returns, its later round doesn't make a release late, e
 
 test "a held release doesn't keep a later round waiting" {
   with_server(() => {
-    heard = with_heron([returns("paris", 8s)], opens => {
+    opens = after_warm_up()
+    heard = with_heron(opens, [returns("paris", opens + 8s)], () => {
       schedule_at("ibis", opens + 10s)
       wait_until(opens + 5s)
       set_disk_fault(:full)
@@ -1037,7 +1063,8 @@ test "a held release doesn't keep a later round waiting" {
 
 test "a later round waits for the window if the clock is set back, and doesn't hold others up" {
   with_server(() => {
-    heard = with_heron([returns("paris", 6s)], opens => {
+    opens = after_warm_up()
+    heard = with_heron(opens, [returns("paris", opens + 6s)], () => {
       wait_until(opens + 5s)
       scenarios.move_clock(-30s)
       wait(5s)
@@ -1052,14 +1079,13 @@ test "a later round waits for the window if the clock is set back, and doesn't h
 
 // ## Later rounds of several windows
 
-// Runs `scene` while "ibis" has a window from T − 10 s to T + 600 s, and "heron" one from T to
-// T + 30 s. Each visit counts its arrival from T.
-fn with_ibis_and_heron(noon: Moment, visits: [Visit], scene: fn()) -> List<List<Heard>> {
-  timed = visits.map(each => Visit { ..each, arrives: noon + each.arrives - Clock.now() })
-  with_galleries(timed, () => {
+// Runs `scene` while "heron" has a window of 30 s from `opens`. "ibis" opens ten seconds earlier,
+// and closes ten minutes after `opens`.
+fn with_ibis_and_heron(opens: Moment, visits: [Visit], scene: fn()) -> List<List<Heard>> {
+  with_galleries(visits, () => {
     sign_in_publisher()
-    schedule_window("ibis", noon - 10s, 610s)
-    schedule_window("heron", noon, 30s)
+    schedule_window("ibis", opens - 10s, 610s)
+    schedule_window("heron", opens, 30s)
     scene()
   })
 }
@@ -1067,12 +1093,13 @@ fn with_ibis_and_heron(noon: Moment, visits: [Visit], scene: fn()) -> List<List<
 test "galleries that trickle back hear of the newer window as well as the older" {
   names = List.filled_by(60, i => "gallery-{i}")
   with_server(more_galleries: names, () => {
-    noon = Clock.now() + 25s
-    visits = List.filled_by(60, i => Visit { ..visit(names[i], 240ms), arrives: 1s + 500ms * i })
-    heard = with_ibis_and_heron(noon, visits, () => wait_until(noon + 35s))
+    opens = Clock.now() + 25s
+    arrivals = List.filled_by(60, i => opens + 1s + 500ms * i)
+    visits = List.filled_by(60, i => Visit { ..visit(names[i], 240ms), arrives: arrivals[i] })
+    heard = with_ibis_and_heron(opens, visits, () => wait_until(opens + 35s))
     for i in 0..47 {
       expect heard[i].map(each => release_name(each)).sorted() == ["heron", "ibis"]
-      expect heard[i].all(each => each.at <= noon + visits[i].arrives + 5s)
+      expect heard[i].all(each => each.at <= arrivals[i] + 5s)
     }
   })
 }
@@ -1080,23 +1107,23 @@ test "galleries that trickle back hear of the newer window as well as the older"
 test "the window whose latest round is oldest goes next, even after a restart, but isn't listed so" {
   restarts = each(false, true)
   with_server(() => {
-    noon = Clock.now() + 25s
+    opens = Clock.now() + 25s
     visits = [
-      Visit { ..visit("paris", 10ms), arrives: -1s },
-      Visit { ..asking(kyoto_visit, [noon + 20s]), arrives: 10s },
+      Visit { ..visit("paris", 10ms), arrives: opens - 1s },
+      Visit { ..asking(kyoto_visit, [opens + 20s]), arrives: opens + 10s },
     ]
 
-    heard = with_ibis_and_heron(noon, visits, () => {
-      wait_until(noon + 5s)
+    heard = with_ibis_and_heron(opens, visits, () => {
+      wait_until(opens + 5s)
       if restarts {
         kill()
         restart()
       }
 
-      wait_until(noon + 21s)
+      wait_until(opens + 21s)
     })
 
-    listing = ["OK 2", "ibis {time.format(noon + 600s)}", "heron {time.format(noon + 30s)}"]
+    listing = ["OK 2", "ibis {time.format(opens + 600s)}", "heron {time.format(opens + 30s)}"]
     expect transcript(heard[0]) == ["*heron", "*ibis"]
     expect transcript(heard[1])[..2] == ["*heron", "*ibis"] and transcript(heard[1])[2..] == listing
   })
@@ -1123,17 +1150,17 @@ test "whoever returns, no window has two later rounds while a gallery waits for 
 
 test "setting the clock back doesn't change which window's round is oldest" {
   with_server(() => {
-    noon = Clock.now() + 25s
-    visits = [returns("paris", -1s), returns("kyoto", 20s)]
-    heard = with_ibis_and_heron(noon, visits, () => {
+    opens = Clock.now() + 25s
+    visits = [returns("paris", opens - 1s), returns("kyoto", opens + 20s)]
+    heard = with_ibis_and_heron(opens, visits, () => {
       // Paris's round of ibis waits for room on the disk, and by then the clock is before heron's.
-      wait_until(noon - 500ms)
+      wait_until(opens - 500ms)
       set_disk_fault(:full)
-      wait_until(noon + 2s)
+      wait_until(opens + 2s)
       scenarios.move_clock(-8s)
       set_disk_fault(:ok)
       wait(20s)
-      expect later_round_times("ibis")[0] < noon
+      expect later_round_times("ibis")[0] < opens
     })
 
     expect names_heard(heard) == ["heron ibis", "heron ibis"]
@@ -1143,20 +1170,18 @@ test "setting the clock back doesn't change which window's round is oldest" {
 // ## Waiting for measurements
 
 // A connection that answers no probes.
-fn silent(gallery: Str, arrives: Duration, stays: Duration) -> Visit {
+fn silent(gallery: Str, arrives: Moment, stays: Duration) -> Visit {
   Visit { ..visit(gallery, 1h), arrives, stays }
 }
 
-// Runs `scene` with fifteen windows open, and "heron" scheduled from T to T + 30 s. Oslo was sent
-// the fifteen and went offline. Each visit counts its arrival from T.
-fn with_fifteen_windows(visits: [Visit], scene: fn(Moment)) -> List<List<Heard>> {
-  noon = Clock.now() + 30s
-  timed = visits.map(each => Visit { ..each, arrives: 30s + each.arrives })
-  heard = with_galleries([Visit { ..oslo_visit, stays: 20s }] + timed, () => {
+// Runs `scene` while "heron" has a window of 30 s from `opens`, which should be 30 s from now.
+// Before that, fifteen other windows open, and Oslo is sent them and goes offline.
+fn with_fifteen_windows(opens: Moment, visits: [Visit], scene: fn()) -> List<List<Heard>> {
+  heard = with_galleries([Visit { ..oslo_visit, stays: 20s }] + visits, () => {
     sign_in_publisher()
-    for i in 0..15 { schedule_window("print-{i}", noon - 19s, 10m) }
-    schedule_window("heron", noon, 30s)
-    scene(noon)
+    for i in 0..15 { schedule_window("print-{i}", opens - 19s, 10m) }
+    schedule_window("heron", opens, 30s)
+    scene()
   })
 
   expect heard[0].size == 15
@@ -1166,9 +1191,13 @@ fn with_fifteen_windows(visits: [Visit], scene: fn(Moment)) -> List<List<Heard>>
 test "one gallery's silent connections don't keep a rival from hearing" {
   lasts = each(9s, 1s)
   with_server(() => {
-    visits = [Visit { ..oslo_visit, arrives: 1s }, Visit { ..visit("paris", 10ms), arrives: -2s }]
-    extras = List.filled_by(13, i => silent("paris", lasts * i - 2s, lasts))
-    heard = with_fifteen_windows(visits + extras, noon => wait_until(noon + 10s))
+    opens = Clock.now() + 30s
+    visits = [
+      Visit { ..oslo_visit, arrives: opens + 1s },
+      Visit { ..visit("paris", 10ms), arrives: opens - 2s },
+    ]
+    extras = List.filled_by(13, i => silent("paris", opens - 2s + lasts * i, lasts))
+    heard = with_fifteen_windows(opens, visits + extras, () => wait_until(opens + 10s))
     expect names_heard(heard)[0] == "heron"
   })
 }
@@ -1177,8 +1206,9 @@ const kyoto_then_oslo: List<Text> = ["kyoto +0 head_start=120ms", "oslo +105 hea
 
 test "two galleries that sign in together are planned with their delays" {
   with_server(() => {
-    visits = kyoto_and_oslo.map(each => Visit { ..each, arrives: 2s })
-    _ = with_heron(visits, opens => wait_until(opens + 6s))
+    opens = after_warm_up()
+    visits = kyoto_and_oslo.map(each => Visit { ..each, arrives: opens + 2s })
+    _ = with_heron(opens, visits, () => wait_until(opens + 6s))
     expect entries("heron", "round") == ["2 sent"] and latest_plan("heron") == kyoto_then_oslo
   })
 }
@@ -1194,7 +1224,7 @@ test "whatever connections are opened, a gallery waits for the rounds ahead, and
     opens = Clock.now() + 11s
     waits = with_returns(opens, returns, extras.map(each => Visit {
       ..visit(["kyoto", "oslo", "paris"][each.gallery], [1h, 700ms, 240ms][each.answers_in]),
-      arrives: 2200ms + 500ms * each.arrives,
+      arrives: opens + 2200ms + 500ms * each.arrives,
       stays: 300ms + 1s * each.stays,
     }))
 
@@ -1214,8 +1244,14 @@ test "whatever connections are opened, a gallery waits for the rounds ahead, and
 test "galleries that return together are measured, however long another's rounds have gone on" {
   together = 2500ms + 100ms * each(0..4)
   with_server(more_galleries: ["rome"], () => {
-    pair = [kyoto_visit, visit("rome", 30ms)].map(each => Visit { ..each, arrives: 1s + together })
-    _ = with_fifteen_windows([returns("paris", 1s)] + pair, noon => wait_until(noon + 16s))
+    opens = Clock.now() + 30s
+    pair = [kyoto_visit, visit("rome", 30ms)].map(each => Visit {
+      ..each,
+      arrives: opens + 1s + together,
+    })
+
+    visits = [returns("paris", opens + 1s)] + pair
+    _ = with_fifteen_windows(opens, visits, () => wait_until(opens + 16s))
     for i in 0..15 {
       slots = entries("print-{i}", "planned").filter(entry => entry.contains("kyoto"))
       expect slots.all(entry => entry.ends_with("=120ms") or entry.ends_with("=121ms"))
@@ -1230,8 +1266,9 @@ test "galleries that return together are measured, however long another's rounds
 
 test "a window can be closed once its first round is planned, and stays so after a restart" {
   with_server(() => {
+    opens = after_warm_up()
     var closed_at = (Clock.now(), Clock.now())
-    heard = with_heron(kyoto_and_oslo + [returns("paris", 20s)], opens => {
+    heard = with_heron(opens, kyoto_and_oslo + [returns("paris", opens + 20s)], () => {
       _ = expect_close("heron", "ERR early")
       wait_until(opens + 10s)
       expect send("press", "CANCEL heron") == "ERR late"
@@ -1254,7 +1291,8 @@ test "a window can be closed once its first round is planned, and stays so after
 test "a closing that can't be saved holds further rounds back, and is saved once there's room" {
   fault = each(scenarios.DiskFault.full, :error)
   with_server(() => {
-    heard = with_heron(kyoto_and_oslo + [returns("paris", 10s)], opens => {
+    opens = after_warm_up()
+    heard = with_heron(opens, kyoto_and_oslo + [returns("paris", opens + 10s)], () => {
       wait_until(opens + 5s)
       set_disk_fault(fault)
       wait_until(opens + 15s)
@@ -1276,7 +1314,8 @@ test "closing again gets ERR down while the disk fails, and OK as soon as it wor
   fault = each(scenarios.DiskFault.full, :error)
   outage = 3s + 250ms * each(0..4)
   with_server(() => {
-    heard = with_heron([returns("paris", 6s)], opens => {
+    opens = after_warm_up()
+    heard = with_heron(opens, [returns("paris", opens + 6s)], () => {
       schedule_window("wren", opens + 1s)
       wait_until(opens + 5s)
       set_disk_fault(fault)
@@ -1296,8 +1335,9 @@ test "closing again gets ERR down while the disk fails, and OK as soon as it wor
 test "a round that's planned when its window is closed finishes, and no other follows" {
   closes_after = each(-500ms, 6s)  // in the first round, and in the second
   with_server(flags: ["--cap-ms", "2000"], () => {
-    visits = [visit("oslo", 0ms), returns("paris", 5s), returns("kyoto", 10s)]
-    heard = with_heron(visits, opens => {
+    opens = after_warm_up()
+    visits = [visit("oslo", 0ms), returns("paris", opens + 5s), returns("kyoto", opens + 10s)]
+    heard = with_heron(opens, visits, () => {
       wait_until(opens + closes_after)
       _ = expect_close("heron", "OK")
       wait_until(opens + 20s)
@@ -1310,7 +1350,8 @@ test "a round that's planned when its window is closed finishes, and no other fo
 test "closing a release that can have no more rounds changes no record, and needs no disk once it's over" {
   fault = each(scenarios.DiskFault.ok, :full, :error)
   with_server(() => {
-    _ = with_heron([], opens => {
+    opens = after_warm_up()
+    _ = with_heron(opens, [], () => {
       for name in ["canceled", "nearly-over"] { schedule_window(name, opens + 1s) }
       _ = schedule("endless", 20s)
       _ = schedule("scheduled", 1h)
@@ -1333,7 +1374,8 @@ test "closing a release that can have no more rounds changes no record, and need
 
 test "setting the clock back doesn't reopen a window that ran out before it was closed" {
   with_server(() => {
-    _ = with_heron([], opens => {
+    opens = after_warm_up()
+    _ = with_heron(opens, [], () => {
       wait_until(opens + 61s)
       _ = expect_close("heron", "OK")
       power_loss()
@@ -1350,8 +1392,9 @@ test "if a plan's save is cut off as its release is canceled, no later round bre
   fails_after = each(1100ms, 2500ms, 3500ms, 5500ms)
   cancels_after = each(0ms, 1s)
   with_server(() => {
+    opens = after_warm_up()
     var reply = ""
-    heard = with_heron([visit("oslo", 0ms)], opens => {
+    heard = with_heron(opens, [visit("oslo", 0ms)], () => {
       wait_until(opens - 2s)
       set_disk_fault(:slow(2s))
       simulate(replay: "task_panic(Disk.sync_yielding, 1)", () => {
@@ -1384,7 +1427,7 @@ test "whoever comes and goes, and whatever the disk does, a window keeps its pro
     opens = Clock.now() + 11s
     visits = stays.map(stay => Visit {
       ..visit(roster[stay.gallery], if stay.is_far { 240ms } else { 0ms }),
-      arrives: 9500ms + 500ms * stay.arrives,
+      arrives: opens - 1500ms + 500ms * stay.arrives,
       stays: 300ms + 1s * stay.stays,
     })
 
@@ -1426,8 +1469,9 @@ test "whoever comes and goes, and whatever the disk does, a window keeps its pro
 
 test "whatever fails around a later round, every gallery hears, and none again once it's recorded" {
   with_server(() => {
+    opens = after_warm_up()
     var record = List<Text>()
-    before = with_heron([visit("oslo", 0ms), returns("paris", 2s)], opens => {
+    before = with_heron(opens, [visit("oslo", 0ms), returns("paris", opens + 2s)], () => {
       wait_until(opens + 1900ms)
       simulate(() => wait(1500ms))
       wait(2s)
@@ -1445,8 +1489,9 @@ test "whatever fails around a later round, every gallery hears, and none again o
 
 test "whatever fails as two closings race with a later round, no round is planned after an OK" {
   with_server(() => {
+    opens = after_warm_up()
     var replies = List<Text>()
-    _ = with_heron([returns("paris", 2s)], opens => {
+    _ = with_heron(opens, [returns("paris", opens + 2s)], () => {
       sign_in_publisher("spare")
       wait_until(opens + each(2200ms, 2300ms))
       replies = simulate(() => tasks.map(["press", "spare"], each => send(each, "CLOSE heron")))
@@ -1503,7 +1548,7 @@ test "windows are listed by opening and then by name, until they close, and no r
 test "a window that's closed early isn't listed, even after a restart" {
   with_server(() => {
     noon = approach_noon()
-    before = with_heron_at(noon, [asking(kyoto_visit, [noon + 10s, noon + 12s]), oslo_visit], _ => {
+    before = with_heron(noon, [asking(kyoto_visit, [noon + 10s, noon + 12s]), oslo_visit], () => {
       wait_until(noon + 11s)
       _ = expect_close("heron", "OK")
       wait_until(noon + 20s)
@@ -1522,7 +1567,7 @@ test "asking works while the disk fails, and a closing that got ERR down counts"
   with_server(() => {
     noon = approach_noon()
     oslo = asking(oslo_visit, [noon + 10s, noon + 16s, noon + 25s])
-    heard = with_heron_at(noon, [kyoto_visit, oslo], _ => {
+    heard = with_heron(noon, [kyoto_visit, oslo], () => {
       wait_until(noon + 5s)
       set_disk_fault(fault)
       wait_until(noon + 15s)
@@ -1540,7 +1585,7 @@ test "asking works straight after a restart, and brings no second copy" {
   fault = each(scenarios.DiskFault.ok, :full)
   with_server(() => {
     noon = approach_noon()
-    _ = with_heron_at(noon, kyoto_and_oslo, _ => wait_until(noon + 10s))
+    _ = with_heron(noon, kyoto_and_oslo, () => wait_until(noon + 10s))
     kill()
     restart()
     set_disk_fault(fault, optional: true)
@@ -1612,7 +1657,7 @@ test "asking while a probe is unanswered doesn't change the delay" {
   with_server(() => {
     noon = approach_noon()
     oslo = Visit { ..oslo_visit, asks_when_probed: true, notes_probes: true }
-    heard = with_heron_at(noon, [kyoto_visit, oslo], _ => {
+    heard = with_heron(noon, [kyoto_visit, oslo], () => {
       wait_until(noon + 50s)
       expect send("press", "GALLERIES") == "OK 3\nkyoto 120ms\noslo 15ms\nparis offline"
     })
@@ -1633,7 +1678,7 @@ test "asking is no answer to a probe, and puts off neither the probe nor its tim
     round_trips = List.filled(6, 240ms) + [1h]
     asks_at = List.filled_by(30, i => noon + 1s * i + 5s)
     kyoto = Visit { gallery: "kyoto", round_trips, asks_at, notes_probes: true }
-    heard = with_heron_at(noon, [kyoto, oslo_visit], _ => wait_until(noon + 40s))[0]
+    heard = with_heron(noon, [kyoto, oslo_visit], () => wait_until(noon + 40s))[0]
     probes = heard.filter(each => each.line.starts_with("PING "))
     goodbye = heard[heard.size - 1]
     expect probes.size == 7 and 5240ms <= probes[6].at - probes[5].at < 5245ms
@@ -1661,7 +1706,7 @@ test "a window is listed to each gallery after its own copy, and no sooner" {
     noon = approach_noon()
     oslo = polling("oslo", noon - 2s, noon + 3s)
     kyoto = Visit { ..oslo, gallery: "kyoto", round_trips: [2s] }
-    heard = with_heron_at(noon, [kyoto, oslo], _ => wait_until(noon + 4s))
+    heard = with_heron(noon, [kyoto, oslo], () => wait_until(noon + 4s))
     expect heard.all(lines => changes(lines) == listed_once_sent)
     expect send_times("heron")[1] - send_times("heron")[0] == 1s
   })
@@ -1670,8 +1715,8 @@ test "a window is listed to each gallery after its own copy, and no sooner" {
 test "a quick extra connection can't ask its way to a slow one's head start" {
   with_server(flags: ["--cap-ms", "2000"], () => {
     noon = approach_noon()
-    quick = Visit { ..polling("kyoto", noon - 400ms, noon + 3s), arrives: -500ms }
-    heard = with_heron_at(noon, [visit("kyoto", 4s), quick], _ => wait_until(noon + 4s))
+    quick = Visit { ..polling("kyoto", noon - 400ms, noon + 3s), arrives: noon - 500ms }
+    heard = with_heron(noon, [visit("kyoto", 4s), quick], () => wait_until(noon + 4s))
     expect is_on_time(heard[0][0].at, noon) and changes(heard[1]) == listed_once_sent
   })
 }
@@ -1681,10 +1726,10 @@ test "a gallery that missed a release can't ask its way ahead of its later round
     noon = approach_noon()
     visits = [
       oslo_visit,
-      Visit { ..kyoto_visit, arrives: 5s },
-      Visit { ..polling("paris", noon + 5s, noon + 9s), arrives: 5s },
+      Visit { ..kyoto_visit, arrives: noon + 5s },
+      Visit { ..polling("paris", noon + 5s, noon + 9s), arrives: noon + 5s },
     ]
-    heard = with_heron_at(noon, visits, _ => wait_until(noon + 10s))
+    heard = with_heron(noon, visits, () => wait_until(noon + 10s))
     expect recipients("heron") == ["oslo", "kyoto", "paris"]
     expect changes(heard[2]) == listed_once_sent
   })
@@ -1694,7 +1739,7 @@ test "a release that's waiting for the disk, is held, was canceled or has expire
   with_server(() => {
     noon = approach_noon()
     oslo = asking(oslo_visit, List.filled_by(30, i => noon + 500ms * i))
-    heard = with_heron_at(noon, [oslo], _ => {
+    heard = with_heron(noon, [oslo], () => {
       for name in ["held", "canceled"] { schedule_window(name, noon) }
       schedule_window("expired", noon, 5s)
       expect send("press", "CANCEL canceled") == "OK"
@@ -1713,7 +1758,7 @@ test "a release that's waiting for the disk, is held, was canceled or has expire
 test "a release that a crash cut off isn't listed until a later round has sent it" {
   with_server(() => {
     noon = approach_noon()
-    _ = with_heron_at(noon, kyoto_and_oslo, _ => {
+    _ = with_heron(noon, kyoto_and_oslo, () => {
       wait_until(noon - 500ms)
       kill()
     })
@@ -1728,8 +1773,8 @@ test "a release that a crash cut off isn't listed until a later round has sent i
 test "a window is listed on all of a gallery's connections while its sends can't be saved" {
   with_server(() => {
     noon = approach_noon()
-    visits = [oslo_visit, returns("oslo", 5s), returns("paris", 5s)]
-    heard = with_heron_at(noon, visits.map(each => asking(each, [noon + 10s])), _ => {
+    visits = [oslo_visit, returns("oslo", noon + 5s), returns("paris", noon + 5s)]
+    heard = with_heron(noon, visits.map(each => asking(each, [noon + 10s])), () => {
       wait_until(noon - 500ms)
       set_disk_fault(:full)
       wait_until(noon + 11s)
@@ -1743,7 +1788,7 @@ test "a window is listed on all of a gallery's connections while its sends can't
 test "setting the clock back lists a window that ran out again, unless it was sent a CLOSE" {
   with_server(() => {
     noon = approach_noon()
-    _ = with_heron_at(noon, [oslo_visit], _ => {
+    _ = with_heron(noon, [oslo_visit], () => {
       schedule_window("ibis", noon)
       wait_until(noon + 61s)
       _ = expect_close("ibis", "OK")
@@ -1786,7 +1831,7 @@ test "nothing comes in the middle of a listing that's waiting for room" {
   with_server(() => {
     noon = approach_noon()
     var lines = List<Text>()
-    heard = with_heron_at(noon, [kyoto_visit, Visit { ..oslo_visit, stays: 16s }], _ => {
+    heard = with_heron(noon, [kyoto_visit, Visit { ..oslo_visit, stays: 16s }], () => {
       wait_until(noon + 2s)
       _ = schedule("wren", 3s)
       socket = ask_without_reading()
@@ -1811,7 +1856,8 @@ test "nothing comes in the middle of a listing that's waiting for room" {
 
 test "leaving a listing unread gives a probe no more time" {
   with_server(() => {
-    _ = with_heron([Visit { ..oslo_visit, stays: 16s }], opens => {
+    opens = after_warm_up()
+    _ = with_heron(opens, [Visit { ..oslo_visit, stays: 16s }], () => {
       wait_until(opens + 2s)
       _socket = ask_without_reading()
       wait_until(opens + 11800ms)
@@ -1875,15 +1921,14 @@ test "whoever asks, and whatever the disk does, a window is listed from its copy
 ) {
   with_server(() => {
     roster = ["kyoto", "oslo", "paris"]
-    began = Clock.now()
-    opens = began + 11s
+    opens = Clock.now() + 11s
     visits = stays.map(stay => {
-      arrives = 9500ms + 500ms * stay.arrives
+      arrives = opens - 1500ms + 500ms * stay.arrives
       Visit {
         ..visit(roster[stay.gallery], if stay.is_far { 240ms } else { 0ms }),
         arrives,
         stays: 300ms + 1s * stay.stays,
-        asks_at: List.filled_by(40, i => began + arrives + 210ms * i),
+        asks_at: List.filled_by(40, i => arrives + 210ms * i),
       }
     })
 
@@ -1951,7 +1996,7 @@ test "whatever fails during a round, no gallery is told of a window before it ha
 test "whatever fails as galleries ask at once after a start, none gets a wrong listing" {
   with_server(() => {
     noon = approach_noon()
-    _ = with_heron_at(noon, kyoto_and_oslo, _ => wait_until(noon + 1s))
+    _ = with_heron(noon, kyoto_and_oslo, () => wait_until(noon + 1s))
     kill()
     start([])
     galleries = ["kyoto", "oslo", "paris"]
@@ -1974,7 +2019,7 @@ test "galleries that ask together during a round get their listings after its la
   with_server(more_galleries: names, () => {
     noon = approach_noon()
     askers = names.map(name => asking(visit(name, 0ms), [noon + 5140ms]))
-    heard = with_heron_at(noon, [visit("kyoto", 400ms), visit("oslo", 0ms)] + askers, _ => {
+    heard = with_heron(noon, [visit("kyoto", 400ms), visit("oslo", 0ms)] + askers, () => {
       schedule_at("wren", noon + 5s)
       wait_until(noon + 6s)
       expect send("press", "GALLERIES").count("offline") == 1
@@ -2027,7 +2072,7 @@ test "whoever asks and when, no listing is made amid a round's copies, or waits 
 test "asking at every probe doesn't change a delay or put off a probe, though rounds never let up" {
   with_server(flags: ["--cap-ms", "2000"], () => {
     noon = approach_noon()
-    oslo = Visit { ..oslo_visit, arrives: 16s, asks_when_probed: true, notes_probes: true }
+    oslo = Visit { ..oslo_visit, arrives: noon + 1s, asks_when_probed: true, notes_probes: true }
     heard = with_gallery(oslo, () => {
       sign_in_publisher()
       for i in 0..15 { schedule_at("print-{i}", noon) }
@@ -2045,7 +2090,8 @@ test "asking at every probe doesn't change a delay or put off a probe, though ro
 test "a gallery that asks during a round and is then disconnected gets its listing, and a later round" {
   (last_words, goodbye) = each(("x\n", "ERR unknown\n"), ("{"x".repeat(3_000)}\n", "ERR long\n"))
   with_server(flags: ["--cap-ms", "2000"], () => {
-    heard = with_heron([returns("oslo", 5s)], opens => {
+    opens = after_warm_up()
+    heard = with_heron(opens, [returns("oslo", opens + 5s)], () => {
       wait_until(opens - 2s)
       _ = send("oslo", "HELLO {token("oslo")}")
       wait_until(opens + 500ms)
@@ -2356,7 +2402,8 @@ test "a shutdown finishes a planned release, and keeps the next one until galler
     })
 
     restart()
-    after = with_galleries(visits.map(each => Visit { ..each, arrives: 8s }), () => wait(15s))
+    arrives = Clock.now() + 8s
+    after = with_galleries(visits.map(each => Visit { ..each, arrives }), () => wait(15s))
     for i in 0..2 {
       expect before[i].map(each => each.line) == ["ANNOUNCE heron first"]
       expect after[i].map(each => each.line) == ["ANNOUNCE egret second"]

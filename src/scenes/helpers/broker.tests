@@ -30,9 +30,13 @@ pub fn restart(settings: [Text] = []) {
 
 pub fn wait_until(moment: Moment) { wait(moment - Clock.now()) }
 
-// Sets the clock to 15 s before T, to the millisecond, and returns T.
+// Sets the clock to 15 s before noon on 2030-03-01, and returns that noon. It's for the tests that
+// spell times out.
 pub fn approach_noon() -> Moment {
   noon = time.parse("2030-03-01T12:00:00Z") else panic("that's a time")
   scenarios.move_clock(noon - 15s - Clock.now())
   noon
 }
+
+// A moment by which a broker that has just started is ready to send.
+pub fn after_warm_up() -> Moment { Clock.now() + 15s }

@@ -6,12 +6,13 @@ import tasks
 import server/scenarios { start }
 import ./requests { token }
 
-// One connection of a gallery. It answers its nth probe after the nth of `round_trips`, which
-// repeat. It sends `OPEN` at each of `asks_at`.
+// One connection of a gallery. It signs in at `arrives`, or else as the scene begins. It answers
+// its nth probe after the nth of `round_trips`, which repeat, and sends `OPEN` at each of
+// `asks_at`.
 pub data Visit {
   gallery: Text,
   round_trips: List<Duration>,
-  arrives: Duration = 0s,
+  arrives: Moment? = none,
   stays: Duration = forever,
   notes_probes: Bool = false,
   asks_at: List<Moment> = [],
@@ -22,10 +23,8 @@ pub fn visit(gallery: Str, round_trip: Duration) -> Visit {
   Visit { gallery, round_trips: [round_trip] }
 }
 
-// A gallery next door, which signs in this long after the window has opened.
-pub fn returns(gallery: Str, after: Duration) -> Visit {
-  Visit { ..visit(gallery, 0ms), arrives: after }
-}
+// A gallery next door, which signs in at this moment.
+pub fn returns(gallery: Str, arrives: Moment) -> Visit { Visit { ..visit(gallery, 0ms), arrives } }
 
 pub fn asking(visit: Visit, asks_at: List<Moment>) -> Visit { Visit { ..visit, asks_at } }
 
@@ -38,8 +37,9 @@ pub data Heard { line: Text, at: Moment }
 
 // Runs `scene` while these galleries are connected, and returns what each visit heard.
 pub fn with_galleries(visits: [Visit], scene: fn()) -> List<List<Heard>> {
+  began = Clock.now()
   (_, heard) = tasks.race(scene, () => {
-    all_heard = tasks.map(visits, visit => make_visit(visit))
+    all_heard = tasks.map(visits, visit => make_visit(visit, began))
     _ = tasks.sleep(forever)
     all_heard
   })
@@ -49,9 +49,10 @@ pub fn with_galleries(visits: [Visit], scene: fn()) -> List<List<Heard>> {
 
 pub fn with_gallery(visit: Visit, scene: fn()) -> List<Heard> { with_galleries([visit], scene)[0] }
 
-fn make_visit(visit: Visit) -> List<Heard> {
+// Its arrival is timed from `began`, so a scene that sets the clock doesn't move it.
+fn make_visit(visit: Visit, began: Moment) -> List<Heard> {
   var heard = List<Heard>()
-  if tasks.sleep(visit.arrives) is :woke {
+  if tasks.sleep((visit.arrives else began) - began) is :woke {
     // A visit ends when the connection or the scene does.
     tasks.limit_waits(visit.stays, () => listen(visit, edit heard)) catch _ {}
   }

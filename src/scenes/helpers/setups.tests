@@ -19,22 +19,12 @@ pub fn releases_heard(scene: fn()) -> List<Text> {
   heard[0].map(each => release_name(each))
 }
 
-// Runs `scene` with a publisher signed in, and "heron" scheduled for a minute's window, whose
-// opening it passes. That's 15 s from now, and a visit that doesn't arrive at once counts from
-// then.
-pub fn with_heron(visits: [Visit], scene: fn(Moment)) -> List<List<Heard>> {
-  with_heron_at(Clock.now() + 15s, visits, scene)
-}
-
-pub fn with_heron_at(opens: Moment, visits: [Visit], scene: fn(Moment)) -> List<List<Heard>> {
-  timed = visits.map(each => {
-    Visit { ..each, arrives: if each.arrives == 0s { 0s } else { 15s + each.arrives } }
-  })
-
-  with_galleries(timed, () => {
+// Runs `scene` with a publisher signed in, and "heron" scheduled for a minute's window.
+pub fn with_heron(opens: Moment, visits: [Visit], scene: fn()) -> List<List<Heard>> {
+  with_galleries(visits, () => {
     sign_in_publisher()
     schedule_window("heron", opens)
-    scene(opens)
+    scene()
   })
 }
 
@@ -47,26 +37,25 @@ pub const three_windows: List<Text> = ["wren", "crane", "heron"]
 
 pub const returning: List<Text> = ["a", "b", "c", "d", "e", "f"]
 
-// Opens the three windows a second apart from `opens`, while these galleries return. Returns when
-// each signed in and what it heard. `extras` count their arrivals from `opens`.
+// Opens the three windows a second apart from `opens`, while these galleries return and the
+// `extras` make their visits. Returns when each of the former signed in, and what it heard.
 pub fn with_returns(
   opens: Moment,
   returns: [Return],
   extras: [Visit] = [],
 ) -> List<(Moment, List<Heard>)> {
-  began = Clock.now()
-  var visits = List<Visit>(), arrives = opens - began + 550ms
+  var visits = List<Visit>(), arrivals = List<Moment>(), arrives = opens + 550ms
   for i, each in returns {
     arrives += 100ms * each.pause
+    arrivals.push(arrives)
     visits.push(Visit { ..visit(returning[i], if each.is_far { 240ms } else { 0ms }), arrives })
   }
 
-  timed = extras.map(each => Visit { ..each, arrives: opens - began + each.arrives })
-  heard = with_galleries(visits + timed, () => {
+  heard = with_galleries(visits + extras, () => {
     sign_in_publisher()
     for i, name in three_windows { schedule_window(name, opens + 1s * i) }
-    wait_until(began + arrives + 8s)
+    wait_until(arrives + 8s)
   })
 
-  List.filled_by(visits.size, i => (began + visits[i].arrives, heard[i]))
+  List.filled_by(visits.size, i => (arrivals[i], heard[i]))
 }
