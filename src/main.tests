@@ -13,9 +13,11 @@ import ./scenes/helpers/galleries {
   asking, Heard, kyoto_and_oslo, kyoto_visit, oslo_visit, returns, Visit, visit, with_galleries,
   with_gallery,
 }
-import ./scenes/helpers/heard { is_on_time, names_heard, names_listed, release_name, transcript }
+import ./scenes/helpers/heard {
+  is_copy, is_on_time, names_heard, names_listed, release_name, release_names, transcript,
+}
 import ./scenes/helpers/records {
-  entries, first_round, later_round_times, latest_plan, outline, planned_times, recipients,
+  entries, first_round, later_round_times, latest_plan, outline, planned, planned_times, recipients,
   recipients_by_round, record_lines, send_times, was_closed_at,
 }
 import ./scenes/helpers/requests {
@@ -221,7 +223,7 @@ test "just after the clock is set back, a time to come is accepted, and now mean
       wait(4s)
     })
 
-    expect heard.map(each => release_name(each)) == ["egret", "heron"]
+    expect release_names(heard) == ["egret", "heron"]
   })
 }
 
@@ -305,7 +307,7 @@ test "a gallery with two tokens has one place in the plan, and one copy for each
 
     sign_in_publisher()
     wait_until(schedule("heron", 2s) + 1s)
-    expect entries("heron", "planned").size == 1 and recipients("heron") == ["oslo", "oslo"]
+    expect planned("heron").size == 1 and recipients("heron") == ["oslo", "oslo"]
     for name in ["oslo", "spare"] {
       expect write_bytes(name, "", 1s).bytes() == "ANNOUNCE heron Edition of 40\n"
     }
@@ -369,10 +371,10 @@ test "however releases crowd together, each has the broker to itself, and the tu
     })
 
     paris = heard[2]
-    names = paris.map(each => release_name(each))
+    names = release_names(paris)
     expect names.sorted() == ["print-0", "print-1", "print-2", "print-3"]
     for far in heard[..2] {
-      expect far.map(each => release_name(each)) == names
+      expect release_names(far) == names
       for i in 1..4 { expect paris[i - 1].at < far[i].at }
     }
 
@@ -445,7 +447,7 @@ test "while syncs fail, a cancellation of a planned release is told that it's la
       wait(1s)
     })
 
-    expect heard.map(each => release_name(each)) == ["wren"]
+    expect release_names(heard) == ["wren"]
   })
 }
 
@@ -687,7 +689,7 @@ test "whatever fails as two cancellations race with the plan, their replies are 
 
     reconnect_publisher()
     status = entries("heron", "status")
-    has_left = heard.any(each => each.line.starts_with("ANNOUNCE"))
+    has_left = heard.any(each => is_copy(each))
     if replies.has("OK") { expect not has_left and status == ["canceled"] }
     if replies.has("ERR down") { expect not has_left }
     if not since.output().contains("listening on") {  // It wasn't restarted.
@@ -913,10 +915,7 @@ test "galleries that return together are measured, so that the farthest goes fir
     expect recipients("heron") == ["kyoto", "oslo", "oslo"]
 
     // The simulator may add a millisecond to each leg of a probe.
-    delays = entries("heron", "planned").filter_map(entry => {
-      entry.words().get(2)?.strip_prefix("delay=")?.strip_suffix("ms")?.to_int()
-    })
-
+    delays = planned("heron").map(each => each.delay.ms())
     expect delays[0] is 120 | 121 and delays[1] is 15 | 16
     times = send_times("heron")
     expect times[1] - times[0] == Duration.from_ms(delays[0] - delays[1]) and times[2] == times[1]
@@ -1002,7 +1001,7 @@ test "a gallery that keeps dropping out is planned five times, and then gets not
     ]
     heard = with_heron(opens, stays + drops_out, () => wait_until(opens + 50s))
     expect names_heard(heard).join("") == "heron" and heard[1].size == 1
-    expect entries("heron", "planned").count(entry => entry.starts_with("paris")) == 5
+    expect planned("heron").count(each => each.gallery == "paris") == 5
     expect entries("heron", "round") == List.filled_by(6, i => "{i + 2} sent")
     expect entries("heron", "unreached") == ["oslo", "paris"]
   })
@@ -1098,7 +1097,7 @@ test "galleries that trickle back hear of the newer window as well as the older"
     visits = List.filled_by(60, i => Visit { ..visit(names[i], 240ms), arrives: arrivals[i] })
     heard = with_ibis_and_heron(opens, visits, () => wait_until(opens + 35s))
     for i in 0..47 {
-      expect heard[i].map(each => release_name(each)).sorted() == ["heron", "ibis"]
+      expect release_names(heard[i]).sorted() == ["heron", "ibis"]
       expect heard[i].all(each => each.at <= arrivals[i] + 5s)
     }
   })
@@ -1137,7 +1136,7 @@ test "whoever returns, no window has two later rounds while a gallery waits for 
     waits = with_returns(opens, returns)
     rounds = three_windows.map(name => later_round_times(name))
     for (signed_in, copies) in waits {
-      expect copies.map(each => release_name(each)).sorted() == three_windows.sorted()
+      expect release_names(copies).sorted() == three_windows.sorted()
       for each in copies {
         for i, other in three_windows {
           if other == release_name(each) { continue }
@@ -1253,8 +1252,8 @@ test "galleries that return together are measured, however long another's rounds
     visits = [returns("paris", opens + 1s)] + pair
     _ = with_fifteen_windows(opens, visits, () => wait_until(opens + 16s))
     for i in 0..15 {
-      slots = entries("print-{i}", "planned").filter(entry => entry.contains("kyoto"))
-      expect slots.all(entry => entry.ends_with("=120ms") or entry.ends_with("=121ms"))
+      slots = planned("print-{i}").filter(each => each.gallery == "kyoto")
+      expect slots.all(each => each.head_start.ms() is 120 | 121)
     }
 
     // This one is last in the order of names, and so of rounds.
@@ -1480,7 +1479,7 @@ test "whatever fails around a later round, every gallery hears, and none again o
     })
 
     after = with_galleries([visit("oslo", 0ms), visit("paris", 0ms)], () => wait(15s))
-    expect before[0].count(each => each.line.starts_with("ANNOUNCE")) == 1 and after[0] == []
+    expect before[0].count(each => is_copy(each)) == 1 and after[0] == []
     expect after[1].size == if record.has("paris") { 0 } else { 1 }
     expect recipients("heron") == ["oslo", "paris"]
     expect entries("heron", "round").all(entry => not entry.ends_with("sending"))
@@ -1952,10 +1951,10 @@ test "whoever asks, and whatever the disk does, a window is listed from its copy
     })
 
     for i, lines in heard {
-      own_copy = lines.first_where(each => each.line.starts_with("ANNOUNCE"))?.at
+      own_copy = lines.first_where(each => is_copy(each))?.at
       copies = [0, 1, 2]
         .filter(j => visits[j].gallery == visits[i].gallery)
-        .flat_map(j => heard[j].filter(each => each.line.starts_with("ANNOUNCE")))
+        .flat_map(j => heard[j].filter(each => is_copy(each)))
       for each in lines {
         expect each.line is "OK 0" | "OK 1" | "ANNOUNCE heron Edition of 40"
           or each.line == "heron {time.format(opens + 6s)}"
@@ -2268,8 +2267,8 @@ test "a damaged later round leaves the records on either side of it readable" {
 fn hears_and_lists(gallery: Str) -> (List<Text>, List<Text>) {
   heard = with_gallery(asking(visit(gallery, 0ms), [Clock.now() + 7900ms]), () => wait(8s))
 
-  copies = heard.filter(each => each.line.starts_with("ANNOUNCE "))
-  (copies.map(each => release_name(each)).sorted(), names_listed(heard))
+  copies = heard.filter(each => is_copy(each))
+  (release_names(copies).sorted(), names_listed(heard))
 }
 
 test "a round that a crash cut off, and whose record is damaged, doesn't hold up other releases" {
@@ -2426,7 +2425,7 @@ test "a release that a crash cuts off keeps its plan, and isn't sent again" {
 
     restart()
     expect with_galleries(visits, () => wait(15s)) == [[], []]
-    expect entries("heron", "status") == ["interrupted"] and entries("heron", "planned").size == 2
+    expect entries("heron", "status") == ["interrupted"] and planned("heron").size == 2
   })
 }
 
@@ -2488,7 +2487,7 @@ test "a disk that stays slow delays each release, but strands none" {
       wait(40s)
     })
 
-    expect heard.map(each => release_name(each)) == ["crane", "egret", "heron"]
+    expect release_names(heard) == ["crane", "egret", "heron"]
     for each in heard { expect recipients(release_name(each)) == ["oslo"] }
   })
 }
@@ -2538,11 +2537,9 @@ test "whatever fails, no copy is early, repeated or left out of the record" {
     status = entries("heron", "status")
     expect status == ["sent"] or status == ["interrupted"]
     for i, gallery in ["oslo", "kyoto"] {
-      copies = heard[i].filter(each => each.line.starts_with("ANNOUNCE"))
+      copies = heard[i].filter(each => is_copy(each))
       expect copies.size <= 1 and copies.all(each => each.at >= opens)
-      if copies.size == 1 {
-        expect entries("heron", "planned").any(it => it.starts_with(gallery))
-      }
+      if copies.size == 1 { expect planned("heron").any(each => each.gallery == gallery) }
 
       if status == ["sent"] {
         expect recipients("heron").has(gallery) == (copies.size == 1)

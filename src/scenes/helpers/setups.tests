@@ -3,7 +3,7 @@ import server/scenarios { wait }
 import ./broker { wait_until }
 import ./drawn { Tenths }
 import ./galleries { Heard, Visit, visit, with_galleries }
-import ./heard { release_name }
+import ./heard { release_names }
 import ./requests { schedule_window, sign_in_publisher }
 
 // Runs `scene` with a publisher signed in, and two galleries that tie. They have to hear the same
@@ -16,7 +16,7 @@ pub fn releases_heard(scene: fn()) -> List<Text> {
   })
 
   expect heard[0].map(each => each.line) == heard[1].map(each => each.line)
-  heard[0].map(each => release_name(each))
+  release_names(heard[0])
 }
 
 // Runs `scene` with a publisher signed in, and "heron" scheduled for a minute's window.
