@@ -7,8 +7,12 @@ import time
 import server/scenarios {
   checkpoint, close, kill, power_loss, send_sigterm, set_disk_fault, start, wait, write_bytes,
 }
-import ./scenes/helpers/broker { after_warm_up, approach_noon, restart, wait_until, with_server }
-import ./scenes/helpers/drawn { Disk, fault_of, OneOfThree, Phase, Seconds, Stay, Tenths }
+import ./scenes/helpers/broker {
+  after_warm_up, approach_noon, restart, usual_galleries, wait_until, with_server,
+}
+import ./scenes/helpers/drawn {
+  Disk, fault_of, near_or_far, OneOfThree, Phase, play_phases, Seconds, Stay, Tenths,
+}
 import ./scenes/helpers/galleries {
   asking, Heard, kyoto_and_oslo, kyoto_visit, oslo_visit, returns, Visit, visit, with_galleries,
   with_gallery,
@@ -1212,8 +1216,9 @@ test "two galleries that sign in together are planned with their delays" {
   })
 }
 
-// A connection of Kyoto, Oslo or Paris. `arrives` counts half seconds from the first opening.
-data Extra { gallery: OneOfThree, answers_in: OneOfThree, arrives: Tenths, stays: Seconds }
+// A connection of Kyoto, Oslo or Paris. `lag` counts half seconds, from just after the last
+// opening.
+data Extra { gallery: OneOfThree, answers_in: OneOfThree, lag: Tenths, stays: Seconds }
 
 test "whatever connections are opened, a gallery waits for the rounds ahead, and two seconds more" (
   returns: [Return; 3],
@@ -1222,8 +1227,8 @@ test "whatever connections are opened, a gallery waits for the rounds ahead, and
   with_server(more_galleries: returning, () => {
     opens = Clock.now() + 11s
     waits = with_returns(opens, returns, extras.map(each => Visit {
-      ..visit(["kyoto", "oslo", "paris"][each.gallery], [1h, 700ms, 240ms][each.answers_in]),
-      arrives: opens + 2200ms + 500ms * each.arrives,
+      ..visit(usual_galleries[each.gallery], [1h, 700ms, 240ms][each.answers_in]),
+      arrives: opens + 2200ms + 500ms * each.lag,
       stays: 300ms + 1s * each.stays,
     }))
 
@@ -1422,27 +1427,16 @@ test "whoever comes and goes, and whatever the disk does, a window keeps its pro
   phases: [Phase; 4],
 ) {
   with_server(() => {
-    roster = ["kyoto", "oslo", "paris"]
     opens = Clock.now() + 11s
-    visits = stays.map(stay => Visit {
-      ..visit(roster[stay.gallery], if stay.is_far { 240ms } else { 0ms }),
-      arrives: opens - 1500ms + 500ms * stay.arrives,
-      stays: 300ms + 1s * stay.stays,
-    })
-
+    visits = stays.map(stay => stay.as_visit(opens))
     var rounds_at_close: List<Text>? = none
     heard = with_galleries(visits, () => {
-      sign_in_publisher()
-      schedule_window("heron", opens, 8s)
-      wait_until(opens - 500ms)
-      for phase in phases {
-        set_disk_fault(fault_of(phase.disk), optional: true)
-        wait(200ms * phase.pause)
-        if phase.closes == 0 and rounds_at_close is none {
+      play_phases(opens, 8s, phases, () => {
+        if rounds_at_close is none {
           expect send("press", "CLOSE heron") is "OK" | "ERR down"
           rounds_at_close = entries("heron", "cap")
         }
-      }
+      })
 
       set_disk_fault(:ok)
       wait(5s)
@@ -1455,7 +1449,7 @@ test "whoever comes and goes, and whatever the disk does, a window keeps its pro
     }
 
     rounds = recipients_by_round("heron")
-    for gallery in roster {
+    for gallery in usual_galleries {
       copies = [0, 1, 2, 3].sum(i => if visits[i].gallery == gallery { heard[i].size } else { 0 })
       expect rounds.count(reached => reached.has(gallery)) <= 1
       expect copies <= recipients("heron").count(each => each == gallery)
@@ -1919,33 +1913,19 @@ test "whoever asks, and whatever the disk does, a window is listed from its copy
   phases: [Phase; 3],
 ) {
   with_server(() => {
-    roster = ["kyoto", "oslo", "paris"]
     opens = Clock.now() + 11s
     visits = stays.map(stay => {
-      arrives = opens - 1500ms + 500ms * stay.arrives
-      Visit {
-        ..visit(roster[stay.gallery], if stay.is_far { 240ms } else { 0ms }),
-        arrives,
-        stays: 300ms + 1s * stay.stays,
-        asks_at: List.filled_by(40, i => arrives + 210ms * i),
-      }
+      asking(stay.as_visit(opens), List.filled_by(40, i => stay.arrives(opens) + 210ms * i))
     })
 
     // The window is open until the first of these, and closed from the second.
     var closing = (opens + 6s, opens + 6s)
     heard = with_galleries(visits, () => {
-      sign_in_publisher()
-      schedule_window("heron", opens, 6s)
-      wait_until(opens - 500ms)
-      for phase in phases {
-        set_disk_fault(fault_of(phase.disk), optional: true)
-        wait(200ms * phase.pause)
-        if phase.closes == 0 {
-          closing.0 = min(closing.0, Clock.now())
-          expect send("press", "CLOSE heron") is "OK" | "ERR down"
-          closing.1 = min(closing.1, Clock.now())
-        }
-      }
+      play_phases(opens, 6s, phases, () => {
+        closing.0 = min(closing.0, Clock.now())
+        expect send("press", "CLOSE heron") is "OK" | "ERR down"
+        closing.1 = min(closing.1, Clock.now())
+      })
 
       wait_until(max(Clock.now(), opens + 8s))
     })
@@ -2041,7 +2021,7 @@ test "whoever asks and when, no listing is made amid a round's copies, or waits 
     noon = approach_noon()
     visits = askings.map(
       each => asking(
-        visit(["kyoto", "oslo", "paris"][each.gallery], if each.is_far { 240ms } else { 0ms }),
+        near_or_far(usual_galleries[each.gallery], each.is_far),
         List.filled_by(each.count, i => noon - 20ms + 100ms * each.from + 70ms * each.gap * i),
       )
     )

@@ -5,10 +5,11 @@ import server/scenarios { start, wait }
 import /src/main
 import ./requests { reconnect_publisher, token }
 
+pub const usual_galleries: List<Text> = ["kyoto", "oslo", "paris"]
+
 pub fn with_server(flags: [Str] = [], more_galleries: [Text] = [], scenario: fn()) {
   sim.set_max_delay(0ms)  // The only delays are those that a test asks for.
-  usual: List<Text> = ["kyoto", "oslo", "paris"]
-  galleries = (usual + more_galleries).map(name => "{name}:{token(name)}").join(",")
+  galleries = (usual_galleries + more_galleries).map(name => "{name}:{token(name)}").join(",")
   scenarios.run(
     main.main,
     settings: [

@@ -1,7 +1,7 @@
 // The beginnings that many scenes share.
 import server/scenarios { wait }
 import ./broker { wait_until }
-import ./drawn { Tenths }
+import ./drawn { near_or_far, Tenths }
 import ./galleries { Heard, Visit, visit, with_galleries }
 import ./heard { release_names }
 import ./requests { schedule_window, sign_in_publisher }
@@ -48,7 +48,7 @@ pub fn with_returns(
   for i, each in returns {
     arrives += 100ms * each.pause
     arrivals.push(arrives)
-    visits.push(Visit { ..visit(returning[i], if each.is_far { 240ms } else { 0ms }), arrives })
+    visits.push(Visit { ..near_or_far(returning[i], each.is_far), arrives })
   }
 
   heard = with_galleries(visits + extras, () => {
