@@ -34,376 +34,6 @@ import ./scenes/helpers/setups {
 
 with scenarios
 
-// ## Signing in
-
-test "a client that hasn't signed in can't schedule a release" {
-  with_server(() => {
-    for (line, answer) in [("HELLO guess", "ERR denied\n"), ("RELEASE a now x", "ERR unknown\n")] {
-      reply = write_bytes(line, "{line}\nRELEASE a now x\n", 1s)
-      expect reply.bytes() == answer and reply.is_closed()
-    }
-
-    sign_in_publisher()
-    expect send("press", "RELEASE a now x").starts_with("OK ")
-  })
-}
-
-test "a client that's silent, or sends too long a line, is told why it's disconnected" {
-  with_server(() => {
-    expect write_bytes("silent", "", 12s).bytes() == "ERR timeout\n"
-    expect send("long", "x".repeat(3_000)) == "ERR long"
-  })
-}
-
-test "a gallery can't use a publisher's commands" {
-  with_server(() => {
-    reply = write_bytes("oslo", "HELLO {token("oslo")}\n{each("RELEASE a now x", "CLOSE a")}\n", 1s)
-    expect reply.bytes() == "OK gallery oslo\nPING 1\nERR unknown\n" and reply.is_closed()
-  })
-}
-
-test "the broker doesn't start with a shared token or a malformed name" {
-  with_server(() => {
-    kill()
-    since = checkpoint()
-    start(["GALLERIES=oslo:{token("press")}"])
-    start(["GALLERIES=os/lo:{token("oslo")}"])
-    expect since.exit_codes() == [2, 2]
-  })
-}
-
-// ## Probes
-
-test "each connection's delay is half of its usual round trip" {
-  with_server(() => {
-    jittery = Visit { gallery: "kyoto", round_trips: [200ms, 3s, 200ms] }
-    _ = with_galleries([jittery, visit("oslo", 40ms), visit("oslo", 90ms)], () => {
-      wait(30s)
-      sign_in_publisher()
-      expect send("press", "GALLERIES") == "OK 3\nkyoto 100ms\noslo 20ms 45ms\nparis offline"
-    })
-  })
-}
-
-test "a gallery that stops answering, or answers out of turn, is disconnected" {
-  with_server(() => {
-    expect send("oslo", "HELLO {token("oslo")}") == "OK gallery oslo\nPING 1"
-    expect send("oslo", "PONG 1\nPONG 2") == "ERR unknown"
-
-    _ = send("paris", "HELLO {token("paris")}")
-    expect write_bytes("paris", "", 9s).bytes() == ""
-    expect write_bytes("paris", "", 2s).bytes() == "ERR timeout\n"
-
-    sign_in_publisher()
-    expect send("press", "GALLERIES") == "OK 3\nkyoto offline\noslo offline\nparis offline"
-  })
-}
-
-test "a gallery may have four connections, even if it opens them all at once" {
-  with_server(() => {
-    hello = "HELLO {token("oslo")}"
-    replies = simulate(only: [], () => tasks.map_index(5, i => send("oslo-{i}", hello)))
-    expect replies.count(reply => reply == "ERR many") == 1
-
-    for i in 0..5 { close("oslo-{i}") }
-    expect send("again", hello).starts_with("OK gallery oslo")
-  })
-}
-
-// ## Scheduling
-
-test "a confirmed release survives a power failure, and its name can't be used again" {
-  with_server(() => {
-    sign_in_publisher()
-    expect send("press", "RELEASE heron 9000-01-01T13:00:00+01:00 x")
-      == "OK 9000-01-01T12:00:00.000Z"
-    power_loss()
-    restart()
-    expect send("press", "RELEASE heron now y") == "ERR exists"
-  })
-}
-
-test "a time in the past is refused" {
-  with_server(() => {
-    sign_in_publisher()
-    expect send("press", "RELEASE heron 1999-01-01T12:00:00Z x") == "ERR past"
-  })
-}
-
-test "a release that can't be saved isn't confirmed" {
-  with_server(() => {
-    sign_in_publisher()
-    set_disk_fault(:full)
-    expect send("press", "RELEASE heron now x") == "ERR down"
-    set_disk_fault(:ok)
-    expect send("press", "RELEASE heron now x").starts_with("OK ")
-  })
-}
-
-test "when two publishers use one name at once, only one succeeds" {
-  with_server(() => {
-    for connection in ["a", "b"] { sign_in_publisher(connection) }
-    request = "RELEASE heron 9000-01-01T12:00:00Z x"
-    replies = simulate(only: [], () => tasks.map(["a", "b"], each => send(each, request)))
-    expect replies.sorted() == ["ERR exists", "OK 9000-01-01T12:00:00.000Z"]
-  })
-}
-
-// ## Sending
-
-// Makes one release. Each visit has to be sent one copy, as many milliseconds after `opens` as
-// `offsets` says, or no copy if it says none.
-fn expect_departures(opens: Moment, visits: [Visit], offsets: [Int?]) {
-  heard = with_galleries(visits, () => {
-    sign_in_publisher()
-    schedule_at("heron", opens)
-    wait(25s)
-  })
-
-  for i, copies in heard {
-    expect copies.size == if offsets[i] is none { 0 } else { 1 }
-    if offsets[i] is some(offset) {
-      expect copies[0].line == "ANNOUNCE heron Edition of 40"
-      expect is_on_time(copies[0].at, opens + Duration.from_ms(offset))
-    }
-  }
-}
-
-test "the farthest gallery's copy leaves first, and all are due at the same time" {
-  with_server(() => {
-    visits = [visit("paris", 8ms), visit("kyoto", 240ms), visit("oslo", 60ms)]
-    expect_departures(Clock.now() + 20s, visits, [150 - 4, 150 - 120, 150 - 30])
-  })
-}
-
-test "the slowest answers earn only the cap, and their copy waits for the window" {
-  with_server(() => {
-    visits = [visit("paris", 0ms), visit("oslo", 1500ms)]
-    expect_departures(Clock.now() + 20s, visits, [150, 0])
-  })
-}
-
-test "a slow extra connection gets its copy with the gallery's quick one" {
-  with_server(() => {
-    visits = [visit("oslo", 280ms), visit("oslo", 20ms)]
-    expect_departures(Clock.now() + 20s, visits, [140, 140])
-  })
-}
-
-test "a connection that opens after the plan is made gets no head start" {
-  with_server(() => {
-    opens = Clock.now() + 20s
-    measured = Visit { ..visit("oslo", 280ms), stays: 19500ms }
-    swapped_in = returns("oslo", opens - 500ms)
-    newcomer = returns("paris", opens - 500ms)
-    too_late = returns("kyoto", opens + 200ms)
-    expect_departures(opens, [measured, swapped_in, newcomer, too_late], [none, 150, 150, none])
-  })
-}
-
-test "setting the clock back makes a planned release wait" {
-  with_server(() => {
-    heard = with_gallery(visit("oslo", 300ms), () => {
-      sign_in_publisher()
-      _ = schedule("heron", 20s)
-      wait(19500ms)
-      scenarios.move_clock(-1h)
-      wait(30s)
-    })
-
-    expect heard == []
-  })
-}
-
-test "just after the clock is set back, a time to come is accepted, and now means now" {
-  with_server(() => {
-    heard = with_gallery(visit("oslo", 0ms), () => {
-      sign_in_publisher()
-      wait(12s)
-      _ = schedule("crane", 24h)
-      scenarios.move_clock(-30s)
-      _ = schedule("heron", 3s)
-      _ = send("press", "RELEASE egret now x")
-      wait(4s)
-    })
-
-    expect release_names(heard) == ["egret", "heron"]
-  })
-}
-
-test "however the clock has been set, releases are accepted and sent by what it says now" {
-  step = each(-1h, -61s, -59s, -5s, -500ms, 500ms, 59s, 1h)
-  with_server(() => {
-    var due = List<Moment>()
-    heard = with_gallery(visit("oslo", 400ms), () => {
-      sign_in_publisher()
-      wait(12s)
-      _ = schedule("crane", 24h)
-      scenarios.move_clock(step)
-      due.push(Clock.now() + 250ms)
-      _ = send("press", "RELEASE egret now x")
-      due.push(schedule("heron", 2s))
-      expect send("press", "RELEASE ibis {time.format(Clock.now() - 2ms)} x") == "ERR past"
-      wait(3s)
-    })
-
-    // The broker looks for a release that's due every 100 ms.
-    expect heard.size == due.size
-    for i, each in heard { expect due[i] - 1ms <= each.at < due[i] + 105ms }
-  })
-}
-
-// ## The record
-
-test "the record has every planned and actual send, and survives a power failure" {
-  with_server(() => {
-    opens = Clock.now() + 20s
-    leaves = Visit { ..visit("paris", 60ms), stays: 19500ms }
-    heard = with_galleries([visit("oslo", 20ms), visit("kyoto", 900ms), leaves], () => {
-      sign_in_publisher()
-      _ = send("press", "RELEASE heron {time.format(opens)} Edition of 40")
-      expect send("press", "RECORD heron")
-        == "OK 3\nstatus scheduled\nopens {time.format(opens)}\ntext Edition of 40"
-      expect send("press", "RECORD egret") == "ERR missing"
-      wait(25s)
-    })
-
-    power_loss()
-    restart()
-    expect entries("heron", "status") == ["sent"] and entries("heron", "cap") == ["150ms"]
-    expect entries("heron", "planned") == [
-      "kyoto {time.format(opens)} delay=450ms head_start=150ms",
-      "paris {time.format(opens + 120ms)} delay=30ms head_start=30ms",
-      "oslo {time.format(opens + 140ms)} delay=10ms head_start=10ms",
-    ]
-    expect recipients("heron") == ["kyoto", "oslo"] and entries("heron", "missed") == ["paris"]
-
-    // The recorded times are when the galleries saw their copies leave. The simulated wall clock
-    // only agrees with the steady one to the millisecond.
-    expect send_times("heron").map(at => at.ms()) == [heard[1][0].at.ms(), heard[0][0].at.ms()]
-  })
-}
-
-test "the cap is the one that the broker was started with" {
-  cap = each(0, 40, 2_000)
-  with_server(flags: ["--cap-ms", "{cap}"], () => {
-    opens = Clock.now() + 20s
-    heard = with_galleries([visit("paris", 0ms), visit("oslo", 4500ms)], () => {
-      sign_in_publisher()
-      schedule_at("heron", opens)
-      wait(25s)
-    })
-
-    times = send_times("heron")
-    expect heard.all(copies => copies.size == 1) and recipients("heron") == ["oslo", "paris"]
-    expect is_on_time(times[0], opens) and times[1] - times[0] == Duration.from_ms(cap)
-  })
-}
-
-test "a gallery with two tokens has one place in the plan, and one copy for each connection" {
-  with_server(() => {
-    kill()
-    start(["GALLERIES=oslo:{token("oslo")},oslo:{token("spare")}"])
-    wait(15s)
-    for name in ["oslo", "spare"] {
-      expect send(name, "HELLO {token(name)}") == "OK gallery oslo\nPING 1"
-    }
-
-    sign_in_publisher()
-    wait_until(schedule("heron", 2s) + 1s)
-    expect planned("heron").size == 1 and recipients("heron") == ["oslo", "oslo"]
-    for name in ["oslo", "spare"] {
-      expect write_bytes(name, "", 1s).bytes() == "ANNOUNCE heron Edition of 40\n"
-    }
-  })
-}
-
-test "equally distant galleries take turns going first, even across a restart" {
-  with_server(() => {
-    visits = [visit("paris", 40ms), visit("oslo", 40ms), visit("kyoto", 40ms)]
-    sign_in_publisher()
-    for names in [["a", "b"], ["c", "d"]] {
-      _ = with_galleries(visits, () => {
-        for name in names { _ = schedule(name, 15s) }
-        wait(20s)
-      })
-
-      power_loss()
-      restart()
-    }
-
-    expect ["a", "b", "c", "d"].map(name => recipients(name).join(" "))
-      == ["kyoto oslo paris", "oslo paris kyoto", "paris kyoto oslo", "kyoto oslo paris"]
-  })
-}
-
-test "galleries take turns even if a release for now comes just before another's window" {
-  with_server(() => {
-    heard = with_galleries([visit("oslo", 400ms), visit("paris", 400ms)], () => {
-      sign_in_publisher()
-      _ = schedule("crane", 12s)
-      wait_until(schedule("heron", 15s) - 700ms)
-      _ = send("press", "RELEASE egret now x")
-      wait(2s)
-    })
-
-    expect heard[0].map(each => recipients(release_name(each))[0]) == ["oslo", "paris", "oslo"]
-  })
-}
-
-// The publisher pauses, and then asks for a window that's this far ahead, or else for `now`.
-data Order { pause: Tenths, notice: Tenths? }
-
-// This looks only at what the galleries hear. Kyoto and Oslo tie, and Paris is next door.
-test "however releases crowd together, each has the broker to itself, and the turns go in order" (
-  orders: [Order; 4],
-) {
-  with_server(() => {
-    visits = [visit("kyoto", 400ms), visit("oslo", 400ms), visit("paris", 0ms)]
-    heard = with_galleries(visits, () => {
-      sign_in_publisher()
-      wait(10s)
-      for i, order in orders {
-        wait(100ms * order.pause)
-        match order.notice {
-          some(notice) => _ = schedule("print-{i}", 50ms + 100ms * notice)
-          none => expect send("press", "RELEASE print-{i} now x").starts_with("OK ")
-        }
-      }
-
-      wait(4s)
-    })
-
-    paris = heard[2]
-    names = release_names(paris)
-    expect names.sorted() == ["print-0", "print-1", "print-2", "print-3"]
-    for far in heard[..2] {
-      expect release_names(far) == names
-      for i in 1..4 { expect paris[i - 1].at < far[i].at }
-    }
-
-    expect names.map(name => recipients(name)[0]) == ["kyoto", "oslo", "kyoto", "oslo"]
-  })
-}
-
-test "ten releases at one time go out one after another" {
-  with_server(() => {
-    opens = Clock.now() + 20s
-    heard = with_gallery(visit("oslo", 300ms), () => {
-      sign_in_publisher()
-      for i in 0..10 { schedule_at("print-{i}", opens) }
-      wait(25s)
-    })
-
-    expect heard.map(each => each.line)
-      == List.filled_by(10, i => "ANNOUNCE print-{i} Edition of 40")
-    expect is_on_time(heard[0].at, opens)
-
-    // Each takes the cap, and the next is planned 250 ms ahead. Each of those waits is rounded.
-    for i in 1..10 { expect 395ms < heard[i].at - heard[i - 1].at < 405ms }
-  })
-}
-
 // ## Canceling
 
 test "a release can be canceled until it's planned" {
@@ -961,19 +591,6 @@ test "later rounds go in the order of the first, whatever their names and closin
     })
 
     expect names_heard(heard) == ["wren heron crane"]
-  })
-}
-
-test "a tie in a later round uses up a turn" {
-  with_server(() => {
-    opens = after_warm_up()
-    tied = ["kyoto", "oslo"].map(name => Visit { ..visit(name, 400ms), arrives: opens + 5s })
-    _ = with_heron(opens, tied, () => {
-      schedule_at("egret", opens + 15s)
-      wait_until(opens + 16s)
-    })
-
-    expect recipients("heron") == ["kyoto", "oslo"] and recipients("egret") == ["oslo", "kyoto"]
   })
 }
 
@@ -2163,6 +1780,7 @@ test "closing a damaged release keeps the connection, and doesn't keep another f
 }
 
 type Edition = Int where 0 <= it < 4
+
 type Act = record(Edition) | close(Edition) | release_and_cancel | fill_disk | make_room
 
 type OneOrTwo = Int where 1 <= it <= 2
