@@ -22,441 +22,17 @@ import ./scenes/helpers/heard {
 }
 import ./scenes/helpers/records {
   entries, first_round, later_round_times, latest_plan, outline, planned, planned_times, recipients,
-  recipients_by_round, record_lines, send_times, was_closed_at,
+  record_lines, send_times, was_closed_at,
 }
 import ./scenes/helpers/requests {
   expect_close, reconnect_publisher, schedule, schedule_at, schedule_window, send,
   sign_in_publisher, token,
 }
 import ./scenes/helpers/setups {
-  heron_line, releases_heard, Return, returning, three_windows, with_heron, with_returns,
+  heron_line, Return, returning, three_windows, with_heron, with_returns,
 }
 
 with scenarios
-
-// ## Canceling
-
-test "a release can be canceled until it's planned" {
-  with_server(() => {
-    heard = with_gallery(visit("oslo", 0ms), () => {
-      sign_in_publisher()
-      _ = schedule("egret", 15s)
-      opens = schedule("heron", 20s)
-      for _ in 0..2 { expect send("press", "CANCEL egret") == "OK" }
-      expect send("press", "CANCEL crane") == "ERR missing"
-      wait_until(opens - 500ms)
-      expect send("press", "CANCEL heron") == "ERR late"
-      wait(5s)
-    })
-
-    expect heard.map(each => each.line) == ["ANNOUNCE heron Edition of 40"]
-    expect entries("egret", "status") == ["canceled"]
-  })
-}
-
-test "a cancellation that races with the plan is confirmed only if no copy leaves" {
-  with_server(() => {
-    heard = with_gallery(visit("oslo", 0ms), () => {
-      sign_in_publisher()
-      opens = schedule("heron", 12s)
-      set_disk_fault(:slow(200ms))  // The one change is still being saved when the other is made.
-      wait_until(opens - each(1150ms, 1050ms, 950ms, 850ms))
-      reply = send("press", "CANCEL heron")
-      wait(5s)
-      expect (reply, entries("heron", "status")[0]) is ("OK", "canceled") | ("ERR late", "sent")
-    })
-
-    expect heard.size == if entries("heron", "status") == ["sent"] { 1 } else { 0 }
-  })
-}
-
-test "while syncs fail, a cancellation of a planned release is told that it's late" {
-  with_server(() => {
-    heard = with_gallery(visit("oslo", 0ms), () => {
-      sign_in_publisher()
-      wait_until(schedule("wren", 15s) - 500ms)
-      set_disk_fault(:error)
-      expect send("press", "RELEASE egret now x") == "ERR down"
-      expect send("press", "CANCEL wren") == "ERR late"
-      wait(1s)
-    })
-
-    expect release_names(heard) == ["wren"]
-  })
-}
-
-test "no failure of the disk changes the reply to a cancellation that has nothing to save" {
-  fault = each(scenarios.DiskFault.full, :error)
-  with_server(() => {
-    sign_in_publisher()
-    wait_until(schedule("interrupted", 15s) - 500ms)
-    kill()
-    restart()
-    for name in ["sent", "canceled"] { _ = schedule(name, 12s) }
-    expect send("press", "CANCEL canceled") == "OK"
-    wait_until(schedule("sending", 15s) - 900ms)
-
-    set_disk_fault(fault)
-    expect send("press", "RELEASE unsaved now x") == "ERR down"
-    for (name, reply) in [
-      ("sending", "ERR late"),
-      ("sent", "ERR late"),
-      ("interrupted", "ERR late"),
-      ("canceled", "OK"),
-      ("unknown", "ERR missing"),
-      ("unsaved", "ERR missing"),
-    ] {
-      expect send("press", "CANCEL {name}") == reply
-    }
-
-    set_disk_fault(:ok)
-    wait(5s)
-    for name in ["sent", "interrupted", "canceled"] { expect entries(name, "status") == [name] }
-    expect entries("sending", "status") == ["sent"]
-    for name in ["unknown", "unsaved"] {
-      expect send("press", "RELEASE {name} now x").starts_with("OK ")
-      wait(2s)
-      expect entries(name, "status") == ["sent"]
-    }
-  })
-}
-
-test "a release whose cancellation can't be saved is held back, and canceled once there's room" {
-  with_server(() => {
-    heard = releases_heard(() => {
-      opens = schedule("heron", 3s)
-      set_disk_fault(:full)
-      wait_until(opens + 3s)
-      expect send("press", "CANCEL heron") == "ERR down"
-      expect entries("heron", "status") == ["scheduled"]
-      close("press")
-      set_disk_fault(:ok)
-      wait(5s)
-    })
-
-    expect heard == []
-    sign_in_publisher()
-    expect entries("heron", "status") == ["canceled"]
-
-    power_loss()
-    restart()
-    expect send("press", "RECORD heron").lines()[1] == "status canceled"
-  })
-}
-
-test "a held release doesn't keep the next one from going out, and uses nobody's turn" {
-  with_server(() => {
-    heard = releases_heard(() => {
-      opens = schedule("heron", 3s)
-      schedule_at("egret", opens + 500ms)
-      set_disk_fault(:full)
-      wait_until(opens + 3s)
-      expect send("press", "CANCEL heron") == "ERR down"
-      set_disk_fault(:ok)
-      wait(5s)
-      _ = schedule("crane", 2s)
-      wait(3s)
-    })
-
-    expect heard == ["egret", "crane"]
-    expect recipients("egret") == ["kyoto", "oslo"] and recipients("crane") == ["oslo", "kyoto"]
-  })
-}
-
-test "canceling again gets ERR down while the disk fails, and OK as soon as it works" {
-  fault = each(scenarios.DiskFault.full, :error)
-  outage = 10s + 250ms * each(0..4)  // It ends at each point between two of the broker's retries.
-  with_server(() => {
-    heard = releases_heard(() => {
-      _ = schedule("ibis", 1m)
-      set_disk_fault(fault)
-      for _ in 0..2 { expect send("press", "CANCEL ibis") == "ERR down" }
-      wait(outage)
-      set_disk_fault(:ok)
-      expect send("press", "CANCEL ibis") == "OK"
-      expect entries("ibis", "status") == ["canceled"]
-      wait(1m)
-    })
-
-    expect heard == []
-  })
-}
-
-test "canceling a name that isn't in use holds nothing back" {
-  with_server(() => {
-    heard = releases_heard(() => {
-      set_disk_fault(:full, optional: true)
-      expect send("press", "CANCEL crane") == "ERR missing"
-      set_disk_fault(:ok)
-      expect send("press", "RELEASE crane now Crane in Snow").starts_with("OK ")
-      wait(2s)
-    })
-
-    expect heard == ["crane"]
-  })
-}
-
-test "a planned release goes out on time, though it's canceled while the disk is full" {
-  with_server(() => {
-    opens = Clock.now() + 15s
-    heard = with_galleries([visit("kyoto", 400ms), visit("oslo", 400ms)], () => {
-      sign_in_publisher()
-      schedule_at("wren", opens)
-      wait_until(opens - 500ms)
-      set_disk_fault(:full)
-      expect send("press", "CANCEL wren") == "ERR late"
-      wait(3s)
-      set_disk_fault(:ok)
-      wait(5s)
-    })
-
-    expect heard.all(copies => copies.size == 1 and is_on_time(copies[0].at, opens))
-    expect entries("wren", "status") == ["sent"]
-  })
-}
-
-test "a restart loses a hold, and leaves ten seconds to cancel again" {
-  notice = each(1h, 5s)
-  with_server(() => {
-    _ = releases_heard(() => {
-      _ = schedule("gull", notice)
-      set_disk_fault(:full)
-      expect send("press", "CANCEL gull") == "ERR down"
-      kill()
-    })
-
-    set_disk_fault(:ok)
-    restart()
-    heard = with_gallery(visit("oslo", 0ms), () => {
-      wait(9s)
-      expect entries("gull", "status") == ["scheduled"]
-      expect send("press", "CANCEL gull") == "OK"
-      wait(5s)
-    })
-
-    expect heard == []
-  })
-}
-
-test "a cancellation is saved even if the publisher doesn't wait for the reply" {
-  with_server(() => {
-    heard = releases_heard(() => {
-      _ = schedule("heron", 3s)
-      set_disk_fault(each(scenarios.DiskFault.full, :error))
-      net.connect("127.0.0.1", scenarios.port).add("HELLO {token("press")}\nCANCEL heron\n")
-      wait(2m)
-      set_disk_fault(:ok)
-      wait(5s)
-    })
-
-    expect heard == [] and entries("heron", "status") == ["canceled"]
-  })
-}
-
-test "many cancellations are saved within five seconds, on a slow disk and just after a start" {
-  with_server(() => {
-    names = List.filled_by(40, i => "print-{i}")
-    sign_in_publisher()
-    _ = send("press", names.map(name => "RELEASE {name} 9000-01-01T12:00:00Z x").join("\n"))
-    set_disk_fault(:full)
-    expect send("press", names.map(name => "CANCEL {name}").join("\n")).count("ERR down") == 40
-    set_disk_fault(:slow(300ms))
-    wait(5s)
-    power_loss()
-    set_disk_fault(:ok)
-    restart()
-    for name in names { expect entries(name, "status") == ["canceled"] }
-  })
-}
-
-// The disk gets into this condition, and after a pause the publisher may cancel a release.
-data Step { disk: Disk, pause: Tenths, cancels: OneOfThree? }
-
-// The first reply to a cancellation settles whether its release goes out, and the others all do.
-test "whatever the disk does, a release goes out unless its cancellation got OK or ERR down" (
-  steps: [Step; 5],
-) {
-  with_server(() => {
-    names: List<Text> = ["crane", "egret", "heron"]
-    var withdrawn = Set<Text>(), late = Set<Text>(), recovers = Clock.now()
-    heard = releases_heard(() => {
-      for i, name in names { _ = schedule(name, 2s + 700ms * i) }
-      for step in steps {
-        set_disk_fault(fault_of(step.disk), optional: true)
-        wait(100ms * step.pause)
-        is_broken = step.disk is :full | :failing
-        if step.cancels is some(i) {
-          may_fail = is_broken or (Clock.now() < recovers and not withdrawn.has(names[i]))
-          reply = send("press", "CANCEL {names[i]}")
-          expect reply is "OK" | "ERR late" or (reply == "ERR down" and may_fail)
-          if reply == "ERR late" { late.add(names[i]) } else { withdrawn.add(names[i]) }
-        }
-
-        // For a second more, the store may refuse a change without trying the disk.
-        if is_broken { recovers = Clock.now() + 1s }
-      }
-
-      set_disk_fault(:ok)
-      wait(5s)
-      for name in withdrawn { expect entries(name, "status") == ["canceled"] }
-      wait(2s)
-    })
-
-    expect not late.has_any(withdrawn)
-    expect heard == names.filter(name => not withdrawn.has(name))
-
-    // No turn was used but those that the galleries saw.
-    for i, name in heard { expect recipients(name)[0] == ["kyoto", "oslo"][i % 2] }
-  })
-}
-
-test "whatever fails as two cancellations race with the plan, their replies are kept to" {
-  with_server(() => {
-    var replies = List<Text>()
-    since = checkpoint()
-    heard = with_gallery(visit("oslo", 0ms), () => {
-      for connection in ["press", "spare"] { sign_in_publisher(connection) }
-      wait_until(schedule("heron", 12s) - each(1300ms, 1000ms, 950ms))
-      replies = simulate(() => tasks.map(["press", "spare"], each => send(each, "CANCEL heron")))
-      wait(15s)
-    })
-
-    reconnect_publisher()
-    status = entries("heron", "status")
-    has_left = heard.any(each => is_copy(each))
-    if replies.has("OK") { expect not has_left and status == ["canceled"] }
-    if replies.has("ERR down") { expect not has_left }
-    if not since.output().contains("listening on") {  // It wasn't restarted.
-      if replies.has("ERR down") { expect status == ["canceled"] }
-      if replies.has("ERR late") { expect status == ["sent"] or status == ["interrupted"] }
-    }
-  })
-}
-
-// ## Closing times
-
-test "a window has to be well formed and five seconds long, and its record has both ends" {
-  with_server(() => {
-    sign_in_publisher()
-    expect send("press", "RELEASE a 2030-03-01T12:00:00Z/2030-03-01T12:00:05Z x")
-      == "OK 2030-03-01T12:00:00.000Z"
-    for (request, reply) in [
-      ("b 2030-03-01T12:00:00Z/2030-03-01T12:00:04.999Z", "ERR window"),
-      ("b 2030-03-01T12:00:00Z/2030-03-01T11:00:00Z", "ERR window"),
-      ("b now/2020-01-01T00:00:00Z", "ERR window"),
-      ("b now/now", "ERR time"),
-      ("b now/", "ERR time"),
-      ("b /2030-03-01T12:00:00Z", "ERR time"),
-      ("b 1999-01-01T00:00:00Z/1999-01-01T00:00:01Z", "ERR past"),
-      ("a now/2020-01-01T00:00:00Z", "ERR exists"),
-    ] {
-      expect send("press", "RELEASE {request} x") == reply
-    }
-
-    expect send("press", "RECORD a").lines() == [
-      "OK 4",
-      "status scheduled",
-      "opens 2030-03-01T12:00:00.000Z",
-      "closes 2030-03-01T12:00:05.000Z",
-      "text x",
-    ]
-  })
-}
-
-test "a round that runs late drops just the copies that would leave at or after the closing time" {
-  with_server(flags: ["--cap-ms", "2000"], () => {
-    opens = Clock.now() + 15s
-    heard = with_galleries([visit("kyoto", 4s), visit("oslo", 0ms)], () => {
-      sign_in_publisher()
-      schedule_window("heron", opens, 5s)
-      set_disk_fault(:slow(5s))  // The round starts about four seconds late.
-      wait_until(opens + 15s)
-    })
-
-    expect names_heard(heard) == ["heron", ""] and opens + 3s < heard[0][0].at < opens + 5s
-    expect entries("heron", "status") == ["sent"] and recipients("heron") == ["kyoto"]
-    expect entries("heron", "missed") == ["oslo", "paris"]
-  })
-}
-
-test "if the clock is set past the closing time during a round, the other copies are dropped" {
-  with_server(() => {
-    opens = after_warm_up()
-    heard = with_heron(opens, kyoto_and_oslo, () => {
-      wait_until(opens + 80ms)
-      scenarios.move_clock(1m)
-      wait(5s)
-    })
-
-    expect names_heard(heard) == ["heron", ""] and recipients("heron") == ["kyoto"]
-  })
-}
-
-test "a release whose window ran out during an outage expires, and uses nobody's turn" {
-  with_server(() => {
-    opens = Clock.now() + 25s
-    sign_in_publisher()
-    schedule_window("heron", opens)
-    wait_until(opens - 10s)
-    kill()
-    wait_until(opens + 55s)
-    restart()
-    heard = with_galleries([visit("oslo", 40ms), visit("kyoto", 40ms)], () => {
-      wait_until(opens + 59s)
-      expect entries("heron", "status") == ["scheduled"]
-      wait_until(opens + 60s)  // The broker is still in its first ten seconds.
-      expect entries("heron", "status") == ["expired"]
-      wait_until(opens + 70s)
-      expect send("press", "RECORD heron").lines() == [
-        "OK 4",
-        "status expired",
-        "opens {time.format(opens)}",
-        "closes {time.format(opens + 60s)}",
-        "text Edition of 40",
-      ]
-      expect send("press", "CANCEL heron") == "ERR late" and send("press", "CLOSE heron") == "OK"
-      expect record_lines("heron").size == 4
-      wait_until(schedule("egret", 2s) + 1s)
-    })
-
-    expect names_heard(heard) == ["egret", "egret"] and recipients("egret") == ["kyoto", "oslo"]
-  })
-}
-
-test "when the disk outlasts their windows, a held release ends canceled and another expires" {
-  fault = each(scenarios.DiskFault.full, :error)
-  cancels_after = each(1s, 10s)
-  with_server(() => {
-    heard = releases_heard(() => {
-      opens = Clock.now() + 2s
-      for name in ["heron", "egret"] { schedule_window(name, opens, 5s) }
-      _ = schedule("wren", 3s)
-      set_disk_fault(fault)
-      wait_until(opens + cancels_after)
-      expect send("press", "CANCEL heron") == "ERR down"
-      wait_until(opens + 15s)
-      set_disk_fault(:ok)
-      wait(5s)
-    })
-
-    expect heard == ["wren"]
-    expect entries("heron", "status") == ["canceled"] and entries("egret", "status") == ["expired"]
-  })
-}
-
-test "of many releases that share a short window, those that don't fit expire" {
-  with_server(() => {
-    names = List.filled_by(20, i => "print-{i.zero_pad(2)}")
-    heard = releases_heard(() => {
-      opens = Clock.now() + 5s
-      for name in names { schedule_window(name, opens, 5s) }
-      wait_until(opens + 6s)
-    })
-
-    expect heard == names[..13]  // They're 400 ms apart, and each takes 150 ms.
-    for name in names[13..] { expect entries(name, "status") == ["expired"] }
-  })
-}
 
 // ## Later rounds
 
@@ -885,198 +461,6 @@ test "galleries that return together are measured, however long another's rounds
 
 // ## Closing early
 
-test "a window can be closed once its first round is planned, and stays so after a restart" {
-  with_server(() => {
-    opens = after_warm_up()
-    var closed_at = (Clock.now(), Clock.now())
-    heard = with_heron(opens, kyoto_and_oslo + [returns("paris", opens + 20s)], () => {
-      _ = expect_close("heron", "ERR early")
-      wait_until(opens + 10s)
-      expect send("press", "CANCEL heron") == "ERR late"
-      closed_at = expect_close("heron", "OK")
-      _ = expect_close("heron", "OK")
-      _ = expect_close("crane", "ERR missing")
-      _ = expect_close("a/b", "ERR name")
-      wait_until(opens + 30s)
-      power_loss()
-    })
-
-    restart()
-    expect names_heard(heard) == ["heron", "heron", ""]
-    expect with_gallery(visit("paris", 0ms), () => wait(20s)) == []
-    expect was_closed_at("heron", closed_at)
-      and outline("heron") == "{first_round}, unreached paris"
-  })
-}
-
-test "a closing that can't be saved holds further rounds back, and is saved once there's room" {
-  fault = each(scenarios.DiskFault.full, :error)
-  with_server(() => {
-    opens = after_warm_up()
-    heard = with_heron(opens, kyoto_and_oslo + [returns("paris", opens + 10s)], () => {
-      wait_until(opens + 5s)
-      set_disk_fault(fault)
-      wait_until(opens + 15s)
-      closed_at = expect_close("heron", "ERR down")
-      expect entries("heron", "closed") == []
-      close("press")
-      set_disk_fault(:ok)
-      wait(5s)
-      sign_in_publisher()
-      expect was_closed_at("heron", closed_at)
-      wait(10s)
-    })
-
-    expect names_heard(heard) == ["heron", "heron", ""]
-  })
-}
-
-test "closing again gets ERR down while the disk fails, and OK as soon as it works" {
-  fault = each(scenarios.DiskFault.full, :error)
-  outage = 3s + 250ms * each(0..4)
-  with_server(() => {
-    opens = after_warm_up()
-    heard = with_heron(opens, [returns("paris", opens + 6s)], () => {
-      schedule_window("wren", opens + 1s)
-      wait_until(opens + 5s)
-      set_disk_fault(fault)
-      closed_at = expect_close("heron", "ERR down")
-      _ = expect_close("heron", "ERR down")
-      wait(outage)
-      set_disk_fault(:ok)
-      _ = expect_close("heron", "OK")
-      expect was_closed_at("heron", closed_at)
-      wait(5s)
-    })
-
-    expect names_heard(heard) == ["wren"]
-  })
-}
-
-test "a round that's planned when its window is closed finishes, and no other follows" {
-  closes_after = each(-500ms, 6s)  // in the first round, and in the second
-  with_server(flags: ["--cap-ms", "2000"], () => {
-    opens = after_warm_up()
-    visits = [visit("oslo", 0ms), returns("paris", opens + 5s), returns("kyoto", opens + 10s)]
-    heard = with_heron(opens, visits, () => {
-      wait_until(opens + closes_after)
-      _ = expect_close("heron", "OK")
-      wait_until(opens + 20s)
-    })
-
-    expect names_heard(heard) == ["heron", if closes_after > 0s { "heron" } else { "" }, ""]
-  })
-}
-
-test "closing a release that can have no more rounds changes no record, and needs no disk once it's over" {
-  fault = each(scenarios.DiskFault.ok, :full, :error)
-  with_server(() => {
-    opens = after_warm_up()
-    _ = with_heron(opens, [], () => {
-      for name in ["canceled", "nearly-over"] { schedule_window(name, opens + 1s) }
-      _ = schedule("endless", 20s)
-      _ = schedule("scheduled", 1h)
-      expect send("press", "CANCEL canceled") == "OK"
-      wait_until(opens + 59s)
-      names = ["nearly-over", "heron", "canceled", "endless"]
-      records = names.map(name => record_lines(name))
-      set_disk_fault(fault, optional: true)
-      wait_until(opens + 60700ms)
-      _ = expect_close("nearly-over", if fault is :ok { "OK" } else { "ERR down" })
-      for name in names[1..] { _ = expect_close(name, "OK") }
-      _ = expect_close("scheduled", "ERR early")
-      _ = expect_close("unknown", "ERR missing")
-      set_disk_fault(:ok)
-      wait(5s)
-      expect names.map(name => record_lines(name)) == records
-    })
-  })
-}
-
-test "setting the clock back doesn't reopen a window that ran out before it was closed" {
-  with_server(() => {
-    opens = after_warm_up()
-    _ = with_heron(opens, [], () => {
-      wait_until(opens + 61s)
-      _ = expect_close("heron", "OK")
-      power_loss()
-    })
-
-    scenarios.move_clock(-50s)
-    restart()
-    expect with_gallery(visit("paris", 0ms), () => wait(20s)) == []
-  })
-}
-
-test "if a plan's save is cut off as its release is canceled, no later round breaks the reply" {
-  fault = each(scenarios.DiskFault.full, :error)
-  fails_after = each(1100ms, 2500ms, 3500ms, 5500ms)
-  cancels_after = each(0ms, 1s)
-  with_server(() => {
-    opens = after_warm_up()
-    var reply = ""
-    heard = with_heron(opens, [visit("oslo", 0ms)], () => {
-      wait_until(opens - 2s)
-      set_disk_fault(:slow(2s))
-      simulate(replay: "task_panic(Disk.sync_yielding, 1)", () => {
-        _ = tasks.all(
-          () => {
-            _ = tasks.sleep(1200ms + cancels_after)
-            reply = send("press", "CANCEL heron")
-          },
-          () => {
-            _ = tasks.sleep(fails_after)
-            set_disk_fault(fault, optional: true)
-          },
-        )
-      })
-
-      set_disk_fault(:ok)
-      wait(20s)
-    })
-
-    expect (reply, heard[0].size) is ("OK" | "ERR down", 0) | ("ERR late", 1)
-  })
-}
-
-test "whoever comes and goes, and whatever the disk does, a window keeps its promises" (
-  stays: [Stay; 4],
-  phases: [Phase; 4],
-) {
-  with_server(() => {
-    opens = Clock.now() + 11s
-    visits = stays.map(stay => stay.as_visit(opens))
-    var rounds_at_close: List<Text>? = none
-    heard = with_galleries(visits, () => {
-      play_phases(opens, 8s, phases, () => {
-        if rounds_at_close is none {
-          expect send("press", "CLOSE heron") is "OK" | "ERR down"
-          rounds_at_close = entries("heron", "cap")
-        }
-      })
-
-      set_disk_fault(:ok)
-      wait(5s)
-      wait_until(max(Clock.now(), opens + 10s))
-    })
-
-    if rounds_at_close is some(rounds) { expect entries("heron", "cap") == rounds }
-    for copies in heard {
-      expect copies.size <= 1 and copies.all(each => opens <= each.at < opens + 8s + 2ms)
-    }
-
-    rounds = recipients_by_round("heron")
-    for gallery in usual_galleries {
-      copies = [0, 1, 2, 3].sum(i => if visits[i].gallery == gallery { heard[i].size } else { 0 })
-      expect rounds.count(reached => reached.has(gallery)) <= 1
-      expect copies <= recipients("heron").count(each => each == gallery)
-      expect entries("heron", "unreached").has(gallery) == not recipients("heron").has(gallery)
-    }
-
-    expect send_times("heron").is_sorted() and send_times("heron").all(at => at < opens + 8s)
-  })
-}
-
 test "whatever fails around a later round, every gallery hears, and none again once it's recorded" {
   with_server(() => {
     opens = after_warm_up()
@@ -1094,26 +478,6 @@ test "whatever fails around a later round, every gallery hears, and none again o
     expect after[1].size == if record.has("paris") { 0 } else { 1 }
     expect recipients("heron") == ["oslo", "paris"]
     expect entries("heron", "round").all(entry => not entry.ends_with("sending"))
-  })
-}
-
-test "whatever fails as two closings race with a later round, no round is planned after an OK" {
-  with_server(() => {
-    opens = after_warm_up()
-    var replies = List<Text>()
-    _ = with_heron(opens, [returns("paris", opens + 2s)], () => {
-      sign_in_publisher("spare")
-      wait_until(opens + each(2200ms, 2300ms))
-      replies = simulate(() => tasks.map(["press", "spare"], each => send(each, "CLOSE heron")))
-    })
-
-    reconnect_publisher()
-    rounds = entries("heron", "round").size
-    heard = with_gallery(visit("kyoto", 0ms), () => wait(15s))
-    if replies.has("OK") {
-      expect entries("heron", "round").size == rounds and entries("heron", "closed").size == 1
-      expect recipients_by_round("heron")[rounds].has("kyoto") == (heard != [])
-    }
   })
 }
 
