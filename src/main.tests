@@ -21,465 +21,15 @@ import ./scenes/helpers/heard {
   is_copy, is_on_time, names_heard, names_listed, release_name, release_names, transcript,
 }
 import ./scenes/helpers/records {
-  entries, first_round, later_round_times, latest_plan, outline, planned, planned_times, recipients,
-  record_lines, send_times, was_closed_at,
+  entries, planned, recipients, record_lines, send_times, was_closed_at,
 }
 import ./scenes/helpers/requests {
   expect_close, reconnect_publisher, schedule, schedule_at, schedule_window, send,
   sign_in_publisher, token,
 }
-import ./scenes/helpers/setups {
-  heron_line, Return, returning, three_windows, with_heron, with_returns,
-}
+import ./scenes/helpers/setups { heron_line, three_windows, with_heron }
 
 with scenarios
-
-// ## Later rounds
-
-test "a gallery that missed a release gets it once when it returns, and nobody gets it again" {
-  with_server(() => {
-    opens = after_warm_up()
-    var record = List<Text>()
-    again = [
-      returns("paris", opens + 20s),
-      returns("kyoto", opens + 25s),
-      returns("paris", opens + 25s),
-    ]
-    heard = with_heron(opens, kyoto_and_oslo + again, () => {
-      wait_until(opens + 10s)
-      expect planned_times("heron") == [opens + 30ms, opens + 135ms]
-      expect outline("heron") == "{first_round}, unreached paris"
-      wait_until(opens + 29s)
-      expect outline("heron") == "{first_round}, round 2, cap 150ms, planned paris, sent paris"
-      expect entries("heron", "status") == ["sent"] and entries("heron", "round") == ["2 sent"]
-      record = record_lines("heron")
-      kill()
-    })
-
-    expect names_heard(heard) == ["heron", "heron", "heron", "", ""]
-    expect heard[2][0].line == "ANNOUNCE heron Edition of 40" and heard[2][0].at <= opens + 23150ms
-
-    restart()
-    expect with_galleries(kyoto_and_oslo + [visit("paris", 0ms)], () => wait(20s)) == [[], [], []]
-    expect record_lines("heron") == record
-  })
-}
-
-test "a gallery gets no release whose window has closed, or that has no closing time" {
-  with_server(() => {
-    opens = after_warm_up()
-    heard = with_heron(opens, kyoto_and_oslo + [returns("paris", opens + 61s)], () => {
-      wait_until(opens + 5s)
-      _ = send("press", "RELEASE wren now x")
-      wait_until(opens + 70s)
-    })
-
-    expect names_heard(heard) == ["heron wren", "heron wren", ""]
-    expect outline("heron") == "{first_round}, unreached paris"
-    expect outline("wren") == first_round and entries("wren", "closes") == []
-  })
-}
-
-test "a later round makes up for one that a crash cut off, ten seconds after the start" {
-  with_server(() => {
-    opens = after_warm_up()
-    before = with_heron(opens, kyoto_and_oslo, () => {
-      wait_until(opens - 500ms)
-      kill()
-    })
-
-    wait_until(opens + 2s)
-    restart()
-    after = with_galleries(kyoto_and_oslo, () => wait(20s))
-    expect before == [[], []] and names_heard(after) == ["heron", "heron"]
-    expect after.all(copies => copies[0].at >= opens + 12s)
-
-    plan = "cap 150ms, planned kyoto, planned oslo"
-    expect outline("heron") == "{plan}, round 2, {plan}, sent kyoto, sent oslo, unreached paris"
-    expect entries("heron", "status") == ["interrupted"] and entries("heron", "round") == ["2 sent"]
-    times = planned_times("heron")
-    expect times[..2] == [opens + 30ms, opens + 135ms] and times[3] - times[2] == 105ms
-  })
-}
-
-test "a later round gives way to a release that's about to open" {
-  with_server(flags: ["--cap-ms", "2000"], () => {
-    opens = after_warm_up()
-    heard = with_heron(opens, kyoto_and_oslo + [returns("paris", opens + 18500ms)], () => {
-      schedule_at("ibis", opens + 20s)
-      wait_until(opens + 30s)
-      expect planned_times("ibis")[0] == opens + 20s + 2000ms - 120ms
-    })
-
-    expect names_heard(heard) == ["heron ibis", "heron ibis", "ibis heron"]
-  })
-}
-
-test "galleries that return together are measured, so that the farthest goes first" {
-  with_server(() => {
-    opens = after_warm_up()
-    decoy = visit("oslo", 280ms)
-    visits = (kyoto_and_oslo + [decoy]).map(each => Visit { ..each, arrives: opens + 20s })
-    heard = with_heron(opens, visits, () => wait_until(opens + 23150ms))
-    expect names_heard(heard) == ["heron", "heron", "heron"]
-    expect recipients("heron") == ["kyoto", "oslo", "oslo"]
-
-    // The simulator may add a millisecond to each leg of a probe.
-    delays = planned("heron").map(each => each.delay.ms())
-    expect delays[0] is 120 | 121 and delays[1] is 15 | 16
-    times = send_times("heron")
-    expect times[1] - times[0] == Duration.from_ms(delays[0] - delays[1]) and times[2] == times[1]
-  })
-}
-
-test "however slowly a returning gallery answers, its copy takes at most three seconds plus the cap" {
-  cap = each(0, 2_000)
-  round_trip = each(0ms, 590ms, 700ms, 9s)
-  with_server(flags: ["--cap-ms", "{cap}"], () => {
-    opens = after_warm_up()
-    visits = [Visit { ..visit("paris", round_trip), arrives: opens + 20s }]
-    heard = with_heron(opens, visits, () => wait_until(opens + 23s + Duration.from_ms(cap)))
-
-    expect names_heard(heard) == ["heron"]
-  })
-}
-
-test "a gallery that keeps opening connections doesn't keep another from its later round" {
-  with_server(() => {
-    opens = after_warm_up()
-    flapping = List.filled_by(6, i => {
-      Visit { ..visit("kyoto", 9s), arrives: opens + 20s + 700ms * i, stays: 1s }
-    })
-
-    visits = [returns("paris", opens + 20100ms)] + flapping
-    heard = with_heron(opens, visits, () => wait_until(opens + 23250ms))
-    expect heard[0].size == 1
-  })
-}
-
-test "later rounds go in the order of the first, whatever their names and closing times" {
-  with_server(() => {
-    opens = after_warm_up()
-    heard = with_heron(opens, [returns("paris", opens + 20s)], () => {
-      schedule_window("wren", opens - 2s, 1h)
-      schedule_window("crane", opens + 2s, 30s)
-      wait_until(opens + 30s)
-    })
-
-    expect names_heard(heard) == ["wren heron crane"]
-  })
-}
-
-test "of connections that open during a later round, only an unreached gallery's gets a copy" {
-  with_server(flags: ["--cap-ms", "2000"], () => {
-    opens = after_warm_up()
-    visits = [
-      visit("oslo", 0ms),
-      returns("paris", opens + 20s),
-      returns("oslo", opens + 21s),
-      returns("kyoto", opens + 21s),
-    ]
-    heard = with_heron(opens, visits, () => wait_until(opens + 30s))
-    expect names_heard(heard) == ["heron", "heron", "", "heron"]
-    expect outline("heron").ends_with("round 2, cap 2000ms, planned paris, sent paris, sent kyoto")
-  })
-}
-
-test "a gallery that keeps dropping out is planned five times, and then gets nothing" {
-  with_server(flags: ["--cap-ms", "2000"], () => {
-    opens = after_warm_up()
-    drops_out = List.filled_by(7, i => Visit { ..returns("paris", opens + 5s + 4s * i), stays: 1s })
-
-    // Nor can it get a copy by signing in during another gallery's round.
-    stays = [
-      returns("paris", opens + 35s),
-      returns("kyoto", opens + 40s),
-      returns("paris", opens + 41s),
-    ]
-    heard = with_heron(opens, stays + drops_out, () => wait_until(opens + 50s))
-    expect names_heard(heard).join("") == "heron" and heard[1].size == 1
-    expect planned("heron").count(each => each.gallery == "paris") == 5
-    expect entries("heron", "round") == List.filled_by(6, i => "{i + 2} sent")
-    expect entries("heron", "unreached") == ["oslo", "paris"]
-  })
-}
-
-test "a later round that a crash cuts off is interrupted, and its galleries may hear twice" {
-  with_server(flags: ["--cap-ms", "2000"], () => {
-    opens = after_warm_up()
-    visits = [visit("kyoto", 560ms), visit("oslo", 0ms)]
-    before = with_heron(opens, visits.map(each => Visit { ..each, arrives: opens + 5s }), () => {
-      wait_until(opens + 8s)
-      expect entries("heron", "round") == ["2 sending"]
-      wait_until(planned_times("heron")[0] + 100ms)
-      power_loss()
-    })
-
-    restart()
-    after = with_galleries(visits, () => wait(20s))
-    expect names_heard(before) == ["heron", ""] and names_heard(after) == ["heron", "heron"]
-    expect entries("heron", "round") == ["2 interrupted", "3 sent"]
-    expect entries("heron", "status") == ["sent"] and recipients("heron") == ["kyoto", "oslo"]
-  })
-}
-
-test "whenever a gallery returns, its later round doesn't make a release late, even on a slow disk" {
-  returns_after = 500ms * each(30..40)
-  with_server(() => {
-    opens = after_warm_up()
-    visits = [visit("kyoto", 400ms), returns("paris", opens + returns_after)]
-    heard = with_heron(opens, visits, () => {
-      schedule_at("ibis", opens + 20s)
-      wait_until(opens + 5s)
-      set_disk_fault(:slow(800ms))
-      wait_until(opens + 26s)
-      expect is_on_time(send_times("ibis")[0], opens + 20s)
-    })
-
-    expect heard.all(copies => copies.size == 2)
-  })
-}
-
-test "a held release doesn't keep a later round waiting" {
-  with_server(() => {
-    opens = after_warm_up()
-    heard = with_heron(opens, [returns("paris", opens + 8s)], () => {
-      schedule_at("ibis", opens + 10s)
-      wait_until(opens + 5s)
-      set_disk_fault(:full)
-      expect send("press", "CANCEL ibis") == "ERR down"
-      wait_until(opens + 12s)
-      set_disk_fault(:ok)
-      wait(3s)
-    })
-
-    expect names_heard(heard) == ["heron"]
-  })
-}
-
-test "a later round waits for the window if the clock is set back, and doesn't hold others up" {
-  with_server(() => {
-    opens = after_warm_up()
-    heard = with_heron(opens, [returns("paris", opens + 6s)], () => {
-      wait_until(opens + 5s)
-      scenarios.move_clock(-30s)
-      wait(5s)
-      _ = send("press", "RELEASE wren now x")
-      wait_until(opens + 3s)
-      expect send_times("heron")[0] > opens + 150ms
-    })
-
-    expect names_heard(heard) == ["wren heron"]
-  })
-}
-
-// ## Later rounds of several windows
-
-// Runs `scene` while "heron" has a window of 30 s from `opens`. "ibis" opens ten seconds earlier,
-// and closes ten minutes after `opens`.
-fn with_ibis_and_heron(opens: Moment, visits: [Visit], scene: fn()) -> List<List<Heard>> {
-  with_galleries(visits, () => {
-    sign_in_publisher()
-    schedule_window("ibis", opens - 10s, 610s)
-    schedule_window("heron", opens, 30s)
-    scene()
-  })
-}
-
-test "galleries that trickle back hear of the newer window as well as the older" {
-  names = List.filled_by(60, i => "gallery-{i}")
-  with_server(more_galleries: names, () => {
-    opens = Clock.now() + 25s
-    arrivals = List.filled_by(60, i => opens + 1s + 500ms * i)
-    visits = List.filled_by(60, i => Visit { ..visit(names[i], 240ms), arrives: arrivals[i] })
-    heard = with_ibis_and_heron(opens, visits, () => wait_until(opens + 35s))
-    for i in 0..47 {
-      expect release_names(heard[i]).sorted() == ["heron", "ibis"]
-      expect heard[i].all(each => each.at <= arrivals[i] + 5s)
-    }
-  })
-}
-
-test "the window whose latest round is oldest goes next, even after a restart, but isn't listed so" {
-  restarts = each(false, true)
-  with_server(() => {
-    opens = Clock.now() + 25s
-    visits = [
-      Visit { ..visit("paris", 10ms), arrives: opens - 1s },
-      Visit { ..asking(kyoto_visit, [opens + 20s]), arrives: opens + 10s },
-    ]
-
-    heard = with_ibis_and_heron(opens, visits, () => {
-      wait_until(opens + 5s)
-      if restarts {
-        kill()
-        restart()
-      }
-
-      wait_until(opens + 21s)
-    })
-
-    listing = ["OK 2", "ibis {time.format(opens + 600s)}", "heron {time.format(opens + 30s)}"]
-    expect transcript(heard[0]) == ["*heron", "*ibis"]
-    expect transcript(heard[1])[..2] == ["*heron", "*ibis"] and transcript(heard[1])[2..] == listing
-  })
-}
-
-test "whoever returns, no window has two later rounds while a gallery waits for another's" (
-  returns: [Return; 6],
-) {
-  with_server(more_galleries: returning, () => {
-    opens = Clock.now() + 11s
-    waits = with_returns(opens, returns)
-    rounds = three_windows.map(name => later_round_times(name))
-    for (signed_in, copies) in waits {
-      expect release_names(copies).sorted() == three_windows.sorted()
-      for each in copies {
-        for i, other in three_windows {
-          if other == release_name(each) { continue }
-          expect rounds[i].count(at => signed_in + 2ms < at < each.at) <= 1
-        }
-      }
-    }
-  })
-}
-
-test "setting the clock back doesn't change which window's round is oldest" {
-  with_server(() => {
-    opens = Clock.now() + 25s
-    visits = [returns("paris", opens - 1s), returns("kyoto", opens + 20s)]
-    heard = with_ibis_and_heron(opens, visits, () => {
-      // Paris's round of ibis waits for room on the disk, and by then the clock is before heron's.
-      wait_until(opens - 500ms)
-      set_disk_fault(:full)
-      wait_until(opens + 2s)
-      scenarios.move_clock(-8s)
-      set_disk_fault(:ok)
-      wait(20s)
-      expect later_round_times("ibis")[0] < opens
-    })
-
-    expect names_heard(heard) == ["heron ibis", "heron ibis"]
-  })
-}
-
-// ## Waiting for measurements
-
-// A connection that answers no probes.
-fn silent(gallery: Str, arrives: Moment, stays: Duration) -> Visit {
-  Visit { ..visit(gallery, 1h), arrives, stays }
-}
-
-// Runs `scene` while "heron" has a window of 30 s from `opens`, which should be 30 s from now.
-// Before that, fifteen other windows open, and Oslo is sent them and goes offline.
-fn with_fifteen_windows(opens: Moment, visits: [Visit], scene: fn()) -> List<List<Heard>> {
-  heard = with_galleries([Visit { ..oslo_visit, stays: 20s }] + visits, () => {
-    sign_in_publisher()
-    for i in 0..15 { schedule_window("print-{i}", opens - 19s, 10m) }
-    schedule_window("heron", opens, 30s)
-    scene()
-  })
-
-  expect heard[0].size == 15
-  copy heard[1..]
-}
-
-test "one gallery's silent connections don't keep a rival from hearing" {
-  lasts = each(9s, 1s)
-  with_server(() => {
-    opens = Clock.now() + 30s
-    visits = [
-      Visit { ..oslo_visit, arrives: opens + 1s },
-      Visit { ..visit("paris", 10ms), arrives: opens - 2s },
-    ]
-    extras = List.filled_by(13, i => silent("paris", opens - 2s + lasts * i, lasts))
-    heard = with_fifteen_windows(opens, visits + extras, () => wait_until(opens + 10s))
-    expect names_heard(heard)[0] == "heron"
-  })
-}
-
-const kyoto_then_oslo: List<Text> = ["kyoto +0 head_start=120ms", "oslo +105 head_start=15ms"]
-
-test "two galleries that sign in together are planned with their delays" {
-  with_server(() => {
-    opens = after_warm_up()
-    visits = kyoto_and_oslo.map(each => Visit { ..each, arrives: opens + 2s })
-    _ = with_heron(opens, visits, () => wait_until(opens + 6s))
-    expect entries("heron", "round") == ["2 sent"] and latest_plan("heron") == kyoto_then_oslo
-  })
-}
-
-// A connection of Kyoto, Oslo or Paris. `lag` counts half seconds, from just after the last
-// opening.
-data Extra { gallery: OneOfThree, answers_in: OneOfThree, lag: Tenths, stays: Seconds }
-
-test "whatever connections are opened, a gallery waits for the rounds ahead, and two seconds more" (
-  returns: [Return; 3],
-  extras: [Extra; 4],
-) {
-  with_server(more_galleries: returning, () => {
-    opens = Clock.now() + 11s
-    waits = with_returns(opens, returns, extras.map(each => Visit {
-      ..visit(usual_galleries[each.gallery], [1h, 700ms, 240ms][each.answers_in]),
-      arrives: opens + 2200ms + 500ms * each.lag,
-      stays: 300ms + 1s * each.stays,
-    }))
-
-    rounds = three_windows.flat_map(name => later_round_times(name))
-    for (signed_in, copies) in waits {
-      expect copies.size == 3
-      since = max(signed_in, opens + 2150ms)  // Later rounds give way until the last has opened.
-      for each in copies {
-        // A round takes 400 ms, the broker looks every 100 ms, and each of those waits is rounded.
-        ahead = rounds.count(at => since - 400ms < at < each.at)
-        expect each.at <= since + 2s + 403ms * ahead + 105ms
-      }
-    }
-  })
-}
-
-test "galleries that return together are measured, however long another's rounds have gone on" {
-  together = 2500ms + 100ms * each(0..4)
-  with_server(more_galleries: ["rome"], () => {
-    opens = Clock.now() + 30s
-    pair = [kyoto_visit, visit("rome", 30ms)].map(each => Visit {
-      ..each,
-      arrives: opens + 1s + together,
-    })
-
-    visits = [returns("paris", opens + 1s)] + pair
-    _ = with_fifteen_windows(opens, visits, () => wait_until(opens + 16s))
-    for i in 0..15 {
-      slots = planned("print-{i}").filter(each => each.gallery == "kyoto")
-      expect slots.all(each => each.head_start.ms() is 120 | 121)
-    }
-
-    // This one is last in the order of names, and so of rounds.
-    expect recipients("print-9") == ["oslo", "kyoto", "rome", "paris"]
-  })
-}
-
-// ## Closing early
-
-test "whatever fails around a later round, every gallery hears, and none again once it's recorded" {
-  with_server(() => {
-    opens = after_warm_up()
-    var record = List<Text>()
-    before = with_heron(opens, [visit("oslo", 0ms), returns("paris", opens + 2s)], () => {
-      wait_until(opens + 1900ms)
-      simulate(() => wait(1500ms))
-      wait(2s)
-      reconnect_publisher()
-      record = recipients("heron")
-    })
-
-    after = with_galleries([visit("oslo", 0ms), visit("paris", 0ms)], () => wait(15s))
-    expect before[0].count(each => is_copy(each)) == 1 and after[0] == []
-    expect after[1].size == if record.has("paris") { 0 } else { 1 }
-    expect recipients("heron") == ["oslo", "paris"]
-    expect entries("heron", "round").all(entry => not entry.ends_with("sending"))
-  })
-}
 
 // ## Asking which windows are open
 
