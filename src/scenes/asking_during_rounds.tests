@@ -3,9 +3,9 @@ import server/scenarios { write_bytes }
 import ./helpers/broker { after_warm_up, approach_noon, usual_galleries, wait_until, with_server }
 import ./helpers/drawn { near_or_far, OneOfThree, Seconds, Tenths }
 import ./helpers/galleries {
-  asking, oslo_visit, returns, Visit, visit, with_galleries, with_gallery,
+  asking, kyoto_visit, oslo_visit, returns, Visit, visit, with_galleries, with_gallery,
 }
-import ./helpers/heard { names_heard, transcript }
+import ./helpers/heard { is_on_time, names_heard, transcript }
 import ./helpers/records { send_times }
 import ./helpers/requests { schedule_at, schedule_window, send, sign_in_publisher, token }
 import ./helpers/setups { heron_line, three_windows, with_heron }
@@ -101,5 +101,22 @@ test "a gallery that asks during a round and is then disconnected gets its listi
     })
 
     expect names_heard(heard) == ["heron"]
+  })
+}
+
+test "a gallery that asks sixty times during a round gets every listing, and keeps its delay" {
+  with_server(flags: ["--cap-ms", "2000"], () => {
+    noon = approach_noon()
+    oslo = Visit { ..asking(oslo_visit, [noon + 10500ms]), asks_at_once: 60 }
+    heard = with_heron(noon, [kyoto_visit, oslo], () => {
+      schedule_at("wren", noon + 10s)
+      wait_until(noon + 24s)
+      expect send("press", "GALLERIES").lines()[2] == "oslo 15ms"
+    })[1]
+
+    listing: List<Text> = ["OK 1", heron_line]
+    listings = List.filled(60, listing).flat_map(lines => lines)
+    expect transcript(heard)[..2] == ["*heron", "*wren"] and transcript(heard)[2..] == listings
+    expect is_on_time(heard[1].at, noon + 11985ms) and is_on_time(heard[2].at, noon + 12s)
   })
 }

@@ -1,12 +1,15 @@
 // The rounds for galleries that return while a window is open.
 import server/scenarios { kill, power_loss, set_disk_fault, wait }
-import ./helpers/broker { after_warm_up, restart, wait_until, with_server }
-import ./helpers/galleries { kyoto_and_oslo, returns, Visit, visit, with_galleries }
+import ./helpers/broker { after_warm_up, restart, roster_of, wait_until, with_server }
+import ./helpers/galleries {
+  kyoto_and_oslo, kyoto_visit, oslo_visit, paris_visit, returns, Visit, visit, with_galleries,
+}
 import ./helpers/heard { is_copy, is_on_time, names_heard }
 import ./helpers/records {
-  entries, first_round, outline, planned, planned_times, recipients, record_lines, send_times,
+  entries, first_round, latest_plan, outline, planned, planned_times, recipients, record_lines,
+  rounds_of, send_times,
 }
-import ./helpers/requests { reconnect_publisher, schedule_at, send }
+import ./helpers/requests { reconnect_publisher, schedule_at, send, token }
 import ./helpers/setups { with_heron }
 
 with scenarios
@@ -210,5 +213,50 @@ test "whatever fails around a later round, every gallery hears, and none again o
     expect after[1].size == if record.has("paris") { 0 } else { 1 }
     expect recipients("heron") == ["oslo", "paris"]
     expect entries("heron", "round").all(entry => not entry.ends_with("sending"))
+  })
+}
+
+test "a gallery that's added at a restart gets a later round, and one that's removed isn't owed one" {
+  with_server(() => {
+    opens = after_warm_up()
+    _ = with_heron(opens, kyoto_and_oslo, () => wait_until(opens + 5s))
+    kill()
+    started = Clock.now()
+    restart(["GALLERIES={roster_of(["kyoto", "oslo", "rome"])}"])
+    expect outline("heron") == "{first_round}, unreached rome"
+    expect send("paris", "HELLO {token("paris")}") == "ERR denied"
+
+    heard = with_galleries(kyoto_and_oslo + [visit("rome", 0ms)], () => wait(20s))
+    expect names_heard(heard) == ["", "", "heron"] and heard[2][0].at >= started + 10s
+    expect outline("heron") == "{first_round}, round 2, cap 150ms, planned rome, sent rome"
+  })
+}
+
+test "a later round has the cap that the broker was restarted with, and the first keeps its own" {
+  with_server(() => {
+    opens = after_warm_up()
+    _ = with_heron(opens, [oslo_visit], () => wait_until(opens + 5s))
+    kill()
+    restart(["--listen", "127.0.0.1:8090", "--cap-ms", "40"])
+    heard = with_galleries([kyoto_visit, oslo_visit, paris_visit], () => wait(20s))
+    expect names_heard(heard) == ["heron", "", "heron"]
+    expect entries("heron", "cap") == ["150ms", "40ms"] and entries("heron", "round") == ["2 sent"]
+    expect latest_plan("heron") == ["kyoto +0 head_start=40ms", "paris +35 head_start=5ms"]
+    expect rounds_of("heron")[1].planned.map(each => each.delay) == [120ms, 5ms]
+  })
+}
+
+test "a run of releases three seconds apart puts a later round off until the last has gone out" {
+  with_server(() => {
+    opens = after_warm_up()
+    paris = Visit { ..paris_visit, arrives: opens + 1s }
+    heard = with_heron(opens, kyoto_and_oslo + [paris], () => {
+      for i, name in ["crane", "egret", "wren"] { schedule_at(name, opens + 3s * (i + 1)) }
+      wait_until(opens + 15s)
+    })
+
+    expect names_heard(heard)
+      == ["heron crane egret wren", "heron crane egret wren", "crane egret wren heron"]
+    expect heard[2][3].at < opens + 11s
   })
 }

@@ -3,7 +3,8 @@ import server/scenarios
 import ./helpers/broker { after_warm_up, usual_galleries, wait_until, with_server }
 import ./helpers/drawn { OneOfThree, Seconds, Tenths }
 import ./helpers/galleries {
-  Heard, kyoto_and_oslo, kyoto_visit, oslo_visit, returns, Visit, visit, with_galleries,
+  Heard, kyoto_and_oslo, kyoto_visit, oslo_visit, paris_visit, returns, Visit, visit,
+  with_galleries,
 }
 import ./helpers/heard { names_heard }
 import ./helpers/records {
@@ -45,7 +46,7 @@ test "one gallery's silent connections don't keep a rival from hearing" {
     opens = Clock.now() + 30s
     visits = [
       Visit { ..oslo_visit, arrives: opens + 1s },
-      Visit { ..visit("paris", 10ms), arrives: opens - 2s },
+      Visit { ..paris_visit, arrives: opens - 2s },
     ]
     extras = List.filled_by(13, i => silent("paris", opens - 2s + lasts * i, lasts))
     heard = with_fifteen_windows(opens, visits + extras, () => wait_until(opens + 10s))

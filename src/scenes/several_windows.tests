@@ -2,7 +2,9 @@
 import time
 import server/scenarios { kill, set_disk_fault, wait }
 import ./helpers/broker { after_warm_up, restart, wait_until, with_server }
-import ./helpers/galleries { asking, Heard, kyoto_visit, returns, Visit, visit, with_galleries }
+import ./helpers/galleries {
+  asking, Heard, kyoto_visit, paris_visit, returns, Visit, visit, with_galleries,
+}
 import ./helpers/heard { names_heard, release_name, release_names, transcript }
 import ./helpers/records { later_round_times }
 import ./helpers/requests { schedule_window, sign_in_publisher }
@@ -40,7 +42,7 @@ test "the window whose latest round is oldest goes next, even after a restart, b
   with_server(() => {
     opens = Clock.now() + 25s
     visits = [
-      Visit { ..visit("paris", 10ms), arrives: opens - 1s },
+      Visit { ..paris_visit, arrives: opens - 1s },
       Visit { ..asking(kyoto_visit, [opens + 20s]), arrives: opens + 10s },
     ]
 

@@ -9,18 +9,20 @@ pub const usual_galleries: List<Text> = ["kyoto", "oslo", "paris"]
 
 pub fn with_server(flags: [Str] = [], more_galleries: [Text] = [], scenario: fn()) {
   sim.set_max_delay(0ms)  // The only delays are those that a test asks for.
-  galleries = (usual_galleries + more_galleries).map(name => "{name}:{token(name)}").join(",")
   scenarios.run(
     main.main,
     settings: [
       "--listen",
       "127.0.0.1:8090",
-      "PUBLISHERS=press:{token("press")}",
-      "GALLERIES={galleries}",
+      "PUBLISHERS={roster_of(["press"])}",
+      "GALLERIES={roster_of(usual_galleries + more_galleries)}",
     ] + flags,
     scenario,
   )
 }
+
+// The value of `PUBLISHERS` or `GALLERIES` that has these names.
+pub fn roster_of(names: [Text]) -> Text { names.map(name => "{name}:{token(name)}").join(",") }
 
 // Starts the broker again after a kill or a power failure, and signs the publisher back in.
 // `settings` are as for `start`.

@@ -7,8 +7,8 @@ import server/scenarios { start }
 import ./requests { token }
 
 // One connection of a gallery. It signs in at `arrives`, or else as the scene begins. It answers
-// its nth probe after the nth of `round_trips`, which repeat, and sends `OPEN` at each of
-// `asks_at`.
+// its nth probe after the nth of `round_trips`, which repeat. At each of `asks_at`, it sends `OPEN`
+// as many times as `asks_at_once` says, in one write.
 pub data Visit {
   gallery: Text,
   round_trips: List<Duration>,
@@ -16,6 +16,7 @@ pub data Visit {
   stays: Duration = forever,
   notes_probes: Bool = false,
   asks_at: List<Moment> = [],
+  asks_at_once: Size = 1,
   asks_when_probed: Bool = false,
 }
 
@@ -30,6 +31,7 @@ pub fn asking(visit: Visit, asks_at: List<Moment>) -> Visit { Visit { ..visit, a
 
 pub const kyoto_visit = visit("kyoto", 240ms)
 pub const oslo_visit = visit("oslo", 30ms)
+pub const paris_visit = visit("paris", 10ms)
 pub const kyoto_and_oslo: List<Visit> = [kyoto_visit, oslo_visit]
 
 // A line, and when the broker sent it. The greeting isn't noted, and nor are probes by default.
@@ -63,16 +65,13 @@ fn make_visit(visit: Visit, began: Moment) -> List<Heard> {
 fn listen(visit: Visit, edit heard: List<Heard>) {
   socket = net.connect("127.0.0.1", scenarios.port)
   socket.add("HELLO {token(visit.gallery)}\n")
-  tasks.cancel_when(
-    () => answer_probes(socket, visit, edit heard),
-    () => ask(socket, visit.asks_at),
-  )
+  tasks.cancel_when(() => answer_probes(socket, visit, edit heard), () => ask(socket, visit))
 }
 
-fn ask(socket: net.Conn, times: [Moment]) {
-  for at in times {
+fn ask(socket: net.Conn, visit: Visit) {
+  for at in visit.asks_at {
     if tasks.sleep(at - Clock.now()) is not :woke { return }
-    _ = Net.write(socket, "OPEN\n")
+    _ = Net.write(socket, "OPEN\n".repeat(visit.asks_at_once))
   }
 
   _ = tasks.sleep(forever)
