@@ -7,12 +7,13 @@ empty folder, with the program's path in PROGRAM and a free port in PORT.
 import asyncio
 import glob
 import os
-import resource
 import sys
 import time
 
 sys.path.insert(0, os.path.join(os.path.dirname(os.path.abspath(__file__)), "..", "test"))
-from harness import Client, finished_record, listen, times_in, window, with_broker
+from harness import (
+    Client, finished_record, full_disk, listen, moment, schedule, times_in, window, with_broker,
+)
 
 FAR, QUIET, *ASKERS = GALLERIES = [f"gallery-{i:03}" for i in range(200)]
 EDITIONS = [f"edition-{i:04}" for i in range(1000)]
@@ -24,7 +25,7 @@ async def open_editions(_broker):
     press = await Client.sign_in("publisher", "press")
     now = time.time()
     for name in EDITIONS:
-        assert (await press.ask(f"RELEASE {name} {window(now + 9, now + 86400)} x")).startswith("OK ")
+        await schedule(press, name, window(now + 9, now + 86400), "x")
     await listeners
     await finished_record(press, EDITIONS[-1])
 
@@ -36,8 +37,7 @@ async def check_asking_together(_broker):
 
     async def span_of(release, notice, askers):
         opens = time.time() + notice
-        moment = window(opens, opens).split("/")[0]
-        assert (await press.ask(f"RELEASE {release} {moment} x")).startswith("OK ")
+        await schedule(press, release, moment(opens), "x")
         for name in askers:
             asyncio.get_running_loop().call_later(opens + 0.14 - time.time(), galleries[name].send, "OPEN")
 
@@ -74,8 +74,7 @@ async def check_damaged_record(broker):
     press = await Client.sign_in("publisher", "press")
     assert await press.ask("RECORD edition-0012") == "ERR down"
     await asyncio.sleep(11)
-    closes = window(0, time.time() + 25).split("/")[1]
-    assert (await press.ask(f"RELEASE heron now/{closes} x")).startswith("OK ")
+    await schedule(press, "heron", f"now/{moment(time.time() + 25)}", "x")
     await finished_record(press, "heron")
 
     gallery, signed_in = await Client.sign_in("gallery", QUIET), time.time()
@@ -89,10 +88,8 @@ async def check_damaged_record(broker):
 
     assert await press.ask("CLOSE edition-0012") == "OK"
     await finished_record(press, "heron")
-    limits = resource.prlimit(broker.pid, resource.RLIMIT_FSIZE)
-    resource.prlimit(broker.pid, resource.RLIMIT_FSIZE, (0, limits[1]))
-    assert await press.ask("CLOSE edition-0999") == "ERR down"
-    resource.prlimit(broker.pid, resource.RLIMIT_FSIZE, limits)
+    with full_disk(broker):
+        assert await press.ask("CLOSE edition-0999") == "ERR down"
     await asyncio.sleep(5)
     assert "closed" in [words[0] for words in await press.ask_for_listing("RECORD edition-0999")]
 

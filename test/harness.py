@@ -1,5 +1,6 @@
 """What the scripts share. The program's path is in PROGRAM, and a free port in PORT."""
 import asyncio
+import contextlib
 import os
 import resource
 import time
@@ -14,8 +15,12 @@ def token(name):
     return f"{name}-0123456789abcdef"
 
 
+def moment(at):
+    return datetime.fromtimestamp(at, timezone.utc).isoformat()
+
+
 def window(opens, closes):
-    return "/".join(datetime.fromtimestamp(at, timezone.utc).isoformat() for at in (opens, closes))
+    return f"{moment(opens)}/{moment(closes)}"
 
 
 class Client:
@@ -43,6 +48,21 @@ class Client:
         return [(await self.receive()).split(" ") for _ in range(int(reply[3:]))]
 
 
+async def schedule(press, name, when, text=TEXT):
+    reply = await press.ask(f"RELEASE {name} {when} {text}")
+    assert reply.startswith("OK "), reply
+
+
+async def share_out(publishers, names, request):
+    """Awaits `request(press, name)` for each name, on all the connections at once."""
+
+    async def do_share(i):
+        return [await request(publishers[i], name) for name in names[i :: len(publishers)]]
+
+    shares = await asyncio.gather(*map(do_share, range(len(publishers))))
+    return [result for share in shares for result in share]
+
+
 async def listen(gallery, round_trip, count):
     """Answers probes until `count` other lines have come, and returns those with their times."""
     heard = []
@@ -67,6 +87,17 @@ def times_in(record, kind):
         for words in record
         if words[0] == kind
     }
+
+
+@contextlib.contextmanager
+def full_disk(broker):
+    """Makes the broker's writes to files fail."""
+    limits = resource.prlimit(broker.pid, resource.RLIMIT_FSIZE)
+    resource.prlimit(broker.pid, resource.RLIMIT_FSIZE, (0, limits[1]))
+    try:
+        yield
+    finally:
+        resource.prlimit(broker.pid, resource.RLIMIT_FSIZE, limits)
 
 
 async def with_broker(galleries, check, cap_ms=CAP_MS, time_limit=50):

@@ -6,7 +6,7 @@ A busy machine can make any copy late, so this only prints how long things took.
 import asyncio
 import time
 
-from harness import TEXT, Client, finished_record, listen, times_in, window, with_broker
+from harness import Client, finished_record, listen, schedule, times_in, window, with_broker
 
 GALLERIES = [f"gallery-{i:04}" for i in range(2000)]
 NAMES = [f"{i:064}" for i in range(20)]
@@ -45,8 +45,7 @@ async def check_asking_during_rounds(_broker):
     press = await Client.sign_in("publisher", "press")
     now = time.time()
     for name in NAMES:
-        reply = await press.ask(f"RELEASE {name} {window(now + 5, now + 600)} {TEXT}")
-        assert reply.startswith("OK "), reply
+        await schedule(press, name, window(now + 5, now + 600))
 
     count, _ = await asyncio.gather(keep_asking(eager), listeners)
     worst = 0

@@ -1,15 +1,16 @@
 #!/usr/bin/env python3
-"""Tries the built broker on real sockets, with 2,000 galleries and the longest announcement.
+"""Tries sending and canceling on the built broker, with 2,000 galleries and the longest text.
 
 A busy machine can make any copy late, so this checks order and earliness, and only prints how late
 the copies were.
 """
 import asyncio
-import resource
 import time
-from datetime import datetime, timezone
 
-from harness import CAP_MS, TEXT, Client, finished_record, listen, times_in, with_broker
+from harness import (
+    CAP_MS, TEXT, Client, finished_record, full_disk, listen, moment, schedule, share_out, times_in,
+    with_broker,
+)
 
 # Each gallery's round trip, in seconds. Those in the crowd are all beyond the cap, so they tie.
 CROWD = [f"crowd-{i:04}" for i in range(1998)]
@@ -40,8 +41,7 @@ async def make_releases(round_trips, windows):
 
     press = await Client.sign_in("publisher", "press")
     for name, opens in windows.items():
-        moment = datetime.fromtimestamp(opens, timezone.utc).isoformat()
-        assert (await press.ask(f"RELEASE {name} {moment} {TEXT}")).startswith("OK ")
+        await schedule(press, name, moment(opens))
 
     opens_by_line = {f"ANNOUNCE {name} {TEXT}": opens for name, opens in windows.items()}
     for heard in await asyncio.gather(*listeners):
@@ -78,23 +78,14 @@ async def check_held_releases(broker):
     names = [f"held-{i}" for i in range(10_000)]
     publishers = [await Client.sign_in("publisher", "press") for _ in range(200)]
 
-    async def ask_about_all(request):
-        async def ask_share(i):
-            return [await publishers[i].ask(request(name)) for name in names[i :: len(publishers)]]
+    opens = int(time.time()) + 13
+    await share_out(publishers, names, lambda each, name: schedule(each, name, moment(opens)))
+    await schedule(press, "kept", moment(opens))
 
-        shares = await asyncio.gather(*map(ask_share, range(len(publishers))))
-        return {reply for share in shares for reply in share}
-
-    opens = datetime.fromtimestamp(int(time.time()) + 13, timezone.utc)
-    replies = await ask_about_all(lambda name: f"RELEASE {name} {opens.isoformat()} {TEXT}")
-    assert all(reply.startswith("OK ") for reply in replies), replies
-    assert (await press.ask(f"RELEASE kept {opens.isoformat()} {TEXT}")).startswith("OK ")
-
-    limits = resource.prlimit(broker.pid, resource.RLIMIT_FSIZE)
-    resource.prlimit(broker.pid, resource.RLIMIT_FSIZE, (0, limits[1]))
-    assert await ask_about_all(lambda name: f"CANCEL {name}") == {"ERR down"}
-    await asyncio.sleep(opens.timestamp() + 1 - time.time())
-    resource.prlimit(broker.pid, resource.RLIMIT_FSIZE, limits)
+    with full_disk(broker):
+        replies = await share_out(publishers, names, lambda each, name: each.ask(f"CANCEL {name}"))
+        assert set(replies) == {"ERR down"}
+        await asyncio.sleep(opens + 1 - time.time())
 
     mended = time.time()
     assert [line for line, _ in await listener] == [f"ANNOUNCE kept {TEXT}"]

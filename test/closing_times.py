@@ -6,7 +6,7 @@ A busy machine can make any copy late, so this only prints how long things took.
 import asyncio
 import time
 
-from harness import TEXT, Client, finished_record, listen, window, with_broker
+from harness import TEXT, Client, finished_record, listen, schedule, share_out, window, with_broker
 
 GALLERIES = [f"gallery-{i:04}" for i in range(2000)]
 
@@ -25,7 +25,7 @@ async def check_returning_galleries(_broker):
     """All but one of the galleries return in five seconds, and the window is closed for the last."""
     press = await Client.sign_in("publisher", "press")
     now = time.time()
-    assert (await press.ask(f"RELEASE heron {window(now + 2, now + 600)} {TEXT}")).startswith("OK ")
+    await schedule(press, "heron", window(now + 2, now + 600))
     await finished_record(press, "heron")
 
     *returning, last = GALLERIES
@@ -55,15 +55,10 @@ async def check_expiry(_broker):
     publishers = [await Client.sign_in("publisher", "press") for _ in range(200)]
     names = [f"print-{i}" for i in range(10_000)]
     opens = time.time() + 12
-
-    async def schedule_share(i):
-        for name in names[i :: len(publishers)]:
-            reply = await publishers[i].ask(f"RELEASE {name} {window(opens, opens + 5)} {TEXT}")
-            assert reply.startswith("OK "), reply
-
-    await asyncio.gather(*map(schedule_share, range(len(publishers))))
+    short = window(opens, opens + 5)
+    await share_out(publishers, names, lambda each, name: schedule(each, name, short))
     press = publishers[0]
-    assert (await press.ask(f"RELEASE kept {window(opens + 5, opens + 60)} x")).startswith("OK ")
+    await schedule(press, "kept", window(opens + 5, opens + 60), "x")
     await finished_record(press, "kept")
     print(f"the release after 10,000 that expired was out in {time.time() - opens - 5:.1f} s")
 
