@@ -2,12 +2,12 @@
 // checks it against the saved record.
 import tasks
 import server/store
-import ./damage { Damage }
-import ./holds { Holds }
+import ./damage
 import ./links { LinkId, Links }
 import ./plan { Cap }
 import ./protocol { Name }
 import ./state { database, Debt, Later, Rank }
+import ./upcoming
 
 // How long a gallery may be kept waiting, over all the rounds up to its own, for new connections to
 // be measured. Without their delays, galleries that return together would all tie. The rest of the
@@ -45,7 +45,8 @@ pub fn Backlog.next(edit self, galleries: [Text], cap: Cap) -> (Name, Later)? {
     return none
   }
 
-  if has_room(cap) { (name, Later { audience, held: passed_over() }) } else { none }
+  if not upcoming.has_room(cap) { return none }
+  (name, Later { audience, passed_over: upcoming.passed_over() })
 }
 
 // How long the caller may sleep before it calls `next` again.
@@ -71,14 +72,14 @@ fn Backlog.update_waits(edit self) {
 // Leaves an entry for each release that may have a later round. Returns false if it had to stop.
 fn Backlog.read_debts(edit self, galleries: [Text], cap: Cap) -> Bool {
   standing = database.state().standing(cap, Clock.now())
-  skipped = passed_over()
-  eligible = Set.of(standing.filter(name => not skipped.has(name) and Holds.closure(name) is none))
+  passed_over = upcoming.passed_over()
+  eligible = Set.of(standing.filter(name => not passed_over.has(name)))
   @entries.retain((name, _) => eligible.has(name))
   for name in eligible {
     if @entries.has(name) { continue }
 
     // After a start there may be many to read, and that mustn't make a release late either.
-    if not has_room(cap) { return false }
+    if not upcoming.has_room(cap) { return false }
     @entries[name] = Entry { debt: read_debt(name, galleries) else continue }
   }
 
@@ -99,11 +100,6 @@ fn Entry.has_gallery_waiting(edit self) -> Bool {
 
 // Call this whenever a release's record may be about to change.
 pub fn Backlog.forget(edit self, name: Name) { @entries.swap_remove(name) }
-
-// The releases that can't be planned for now, and that no other has to wait for.
-pub fn passed_over() -> Set<Name> { Holds.names().union(Damage.names()) }
-
-fn has_room(cap: Cap) -> Bool { database.state().has_room(passed_over(), cap, Clock.now()) }
 
 fn read_debt(name: Name, galleries: [Text]) -> Debt? {
   tasks.isolated(

@@ -6,7 +6,7 @@ import error
 import tasks
 import server/rules
 import server/saved_state
-import ./holds { Holds, planning_ended }
+import ./holds { Holds, unlocked }
 import ./plan { Cap }
 import ./protocol { Name, Rejection }
 import ./state { Closure, database, needs_canceling, State, Status }
@@ -25,17 +25,17 @@ pub data Stopped {}
 
 // Fails with the store's error only if the release is still scheduled, and is now held.
 pub fn cancel(name: Name) {
-  claim if fails error.Error { Holds.add(name) returned true }
+  claim if fails error.Error { Holds.add_cancellation(name) returned true }
   claim if succeeds {
     save(name) returned _ or hold_if_scheduled(name) returned some(:canceled)
   }
 
   // No other release is touched.
-  claim before Holds.add(held) { held == name }
+  claim before Holds.add_cancellation(held) { held == name }
   claim before Holds.add_closure(held, _) { held == name }
   claim before State.cancel(_, canceled) { canceled == name }
 
-  is_repeat = Holds.has(name)
+  is_repeat = Holds.has_cancellation(name)
   try_to_cancel(name) catch error.Error(failure) {
     // A repeat has to succeed if the disk works again, even just after one of our own retries has
     // failed. A first request is answered at once, so as not to delay holding the next release.
@@ -61,15 +61,15 @@ fn try_to_cancel(name: Name) {
   }
 }
 
-// Returns the saved status. If the release's plan is being saved, this waits to see how that ends.
+// Returns the saved status. If the release is locked, this waits to see how that ends.
 fn hold_if_scheduled(name: Name) -> Status? fails Stopped {
   claim if succeeds { last State.status(_, name) returned result }
-  claim before Holds.add { last State.status(_, name) returned some(:scheduled) }
+  claim before Holds.add_cancellation { last State.status(_, name) returned some(:scheduled) }
 
   loop {
     status = database.state().status(name)
-    if status != :scheduled or Holds.add(name) { return status }
-    if planning_ended.wait() is not :woke { fail Stopped {} }
+    if status != :scheduled or Holds.add_cancellation(name) { return status }
+    if unlocked.wait() is not :woke { fail Stopped {} }
   }
 }
 
@@ -87,9 +87,9 @@ pub fn save_held() {
   claim never uses network except [saved_state.Store]
 
   while tasks.sleep(retry_interval) is :woke {
-    drop_finished_holds()
+    drop_finished_cancellations()
     drop_finished_closures()
-    unsaved = Holds.names().keys() + Holds.closing()
+    unsaved = Holds.cancellations() + Holds.closures()
     if unsaved.is_empty() { continue }
     _ = tasks.isolated(() => tasks.map(unsaved, max_tasks: saves_at_once, name => {
       save_if_held(name)
@@ -101,18 +101,18 @@ pub fn save_held() {
 }
 
 fn save_if_held(name: Name) {
-  claim before State.cancel(_, canceled) { Holds.has(canceled) returned true }
+  claim before State.cancel(_, canceled) { Holds.has_cancellation(canceled) returned true }
 
-  if Holds.has(name) { save(name) }
+  if Holds.has_cancellation(name) { save(name) }
 }
 
-fn drop_finished_holds() {
+fn drop_finished_cancellations() {
   // A hold lasts for as long as the saved release could be planned.
-  claim before Holds.remove(name) {
+  claim before Holds.remove_cancellation(name) {
     last State.status(_, name) returned status and status != :scheduled
   }
 
-  for name in Holds.names() {
-    if database.state().status(name) != :scheduled { Holds.remove(name) }
+  for name in Holds.cancellations() {
+    if database.state().status(name) != :scheduled { Holds.remove_cancellation(name) }
   }
 }

@@ -22,6 +22,6 @@ test "after ERR down, a release whose plan turns out to have been saved gets no 
 
     tasks.limit_waits(5s, save_held)
     expect database.state().standing(100, Clock.now()) == []
-    expect Holds.names().is_empty() and Holds.closing() == []
+    expect Holds.names().is_empty()
   }
 }

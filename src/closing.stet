@@ -45,14 +45,14 @@ fn try_to_close(name: Name, cap: Cap) {
 }
 
 // Returns the closure to save, which is the first that was asked for, or none if there's nothing to
-// close. If a later round's plan is being saved, this waits for that.
+// close. If the release is locked, this waits for its round's plan to be saved.
 fn hold_if_open(name: Name, cap: Cap) -> Closure? {
   loop {
     release = database.state().release(name) else fail Rejection.missing
     if release.status is :scheduled { fail Rejection.early }
     if release.has_no_more_rounds() { return none }
     if Holds.add_closure(name, release.closure_at(cap, Clock.now())) is some(held) { return held }
-    if planning_ended.wait() is not :woke { fail Stopped {} }
+    if unlocked.wait() is not :woke { fail Stopped {} }
   }
 }
 
@@ -77,7 +77,7 @@ fn drop_finished_closures() {
     last State.release(_, name) returned some(release) and release.is_over()
   }
 
-  for name in Holds.closing() {
+  for name in Holds.closures() {
     if database.state().release(name)?.has_no_more_rounds() == true { Holds.remove_closure(name) }
   }
 }

@@ -17,6 +17,7 @@ import ./plan { Cap, Plan }
 import ./protocol { Name }
 import ./sender { Job }
 import ./state { Attendee, database, Later, Outcome, State }
+import ./upcoming
 import ./windows
 
 // How long before its window a release is planned.
@@ -65,7 +66,7 @@ fn next_job(edit debts: Backlog, galleries: [Text], cap: Cap) -> Job? {
 
   while not listener.is_stopping() {
     expiry.expire_overdue(cap)
-    if database.state().next_release(backlog.passed_over()) is some((name, release))
+    if upcoming.next_release() is some((name, release))
         and release.opens <= Clock.now() + planning_lead {
       if prepare(name, galleries, cap, none) is some(job) { return job }
     } else if debts.next(galleries, cap) is some((name, later)) {
@@ -126,12 +127,12 @@ fn prepare(name: Name, galleries: [Text], cap: Cap, later: Later?) -> Job? {
   }
 
   // No held release is planned, and none can be held while its plan is being saved.
-  claim before State.begin(_, begun, _, _, _, _) { Holds.start_planning(begun) returned true }
-  claim before save_plan { Holds.end_planning never called }
-  claim after Holds.start_planning(_) returned true { Holds.end_planning called }
+  claim before State.begin(_, begun, _, _, _, _) { Holds.lock(begun) returned true }
+  claim before save_plan { Holds.unlock_all never called }
+  claim after Holds.lock(_) returned true { Holds.unlock_all called }
 
   release = database.state().release(name) else panic("a release is never removed")
-  if not Holds.start_planning(name) { return none }
+  if not Holds.lock(name) { return none }
 
   audience = later.map(round => Set.of(round.audience))
 
@@ -139,7 +140,7 @@ fn prepare(name: Name, galleries: [Text], cap: Cap, later: Later?) -> Job? {
   newest_link = Links.newest_id()
   attendees = connected(galleries, audience)
   saved = save_plan(name, attendees, cap, later) catch e {
-    Holds.end_planning()
+    Holds.unlock_all()
     Log.line("can't save the plan for {name}: {e}")
 
     // If the plan was saved after all, nothing else would end the round.
@@ -149,7 +150,7 @@ fn prepare(name: Name, galleries: [Text], cap: Cap, later: Later?) -> Job? {
     return none
   }
 
-  Holds.end_planning()
+  Holds.unlock_all()
   Job(name, release, try saved, audience, newest_link)
 }
 

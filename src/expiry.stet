@@ -14,18 +14,18 @@ const retry_interval = 1s
 pub fn expire_overdue(cap: Cap) {
   // A held release is left to be canceled, and none can be held while its expiry is being saved.
   claim before State.expire(_, names, _, _) {
-    every name in names { Holds.start_planning(name) returned true }
+    every name in names { Holds.lock(name) returned true }
   }
 
   for batch in database.state().overdue(cap, Clock.now()).chunks(releases_per_save) {
     var names = List<Name>()
     for name in batch {
-      if Holds.start_planning(name) { names.push(name) }
+      if Holds.lock(name) { names.push(name) }
     }
 
     if names.is_empty() { continue }
     save(names, cap) catch e {
-      Holds.end_planning()
+      Holds.unlock_all()
       Log.line(
         "can't save that {names.size.with_noun("release has", "releases have")} expired: {e}"
       )
@@ -33,7 +33,7 @@ pub fn expire_overdue(cap: Cap) {
       return
     }
 
-    Holds.end_planning()
+    Holds.unlock_all()
   }
 }
 

@@ -1,5 +1,5 @@
-// The releases that mustn't be planned, because their cancellations or closures may not be on disk
-// yet. These aren't saved.
+// The releases that are held: a `CANCEL` or a `CLOSE` has named them, and that may not be on disk
+// yet, so they mustn't be planned or expire. The holds themselves aren't saved.
 //
 // A panic in a method that edits them would end the process.
 must only panic explicitly
@@ -9,105 +9,114 @@ import ./protocol { Name }
 import ./state { Closure }
 
 pub shared port Holds = HoldList {
-  add,
-  remove,
-  has,
   names,
+  add_cancellation,
+  remove_cancellation,
+  has_cancellation,
+  cancellations,
   add_closure,
   remove_closure,
   closure,
-  closing,
-  start_planning,
-  end_planning,
+  closures,
+  lock,
+  unlock_all,
 }
 
-pub const planning_ended = tasks.Notify.new()
+pub const unlocked = tasks.Notify.new()
 
-// `held` has the releases to cancel, and `closures` those to close. `planning` has the release
-// whose plan is being saved, or those whose expiry is.
+// A release is `locked` while its plan or its expiry is being saved.
 pub type HoldList {
-  held: Set<Name> = Set(),
-  closures: Map<Name, Closure> = Map(),
-  planning: Set<Name> = Set(),
+  to_cancel: Set<Name> = Set(),
+  to_close: Map<Name, Closure> = Map(),
+  locked: Set<Name> = Set(),
 }
-  // Whichever comes first, a hold or a plan, shuts the other out.
-  claim every name in @planning { not @held.has(name) and not @closures.has(name) }
+  // Whichever comes first, a hold or a lock, shuts the other out.
+  claim every name in @locked { not @to_cancel.has(name) and not @to_close.has(name) }
 
 pub fn HoldList.new() -> HoldList {
-  claim result.held.is_empty() and result.closures.is_empty() and result.planning.is_empty()
+  claim result.to_cancel.is_empty() and result.to_close.is_empty() and result.locked.is_empty()
 
   HoldList {}
 }
 
-// Returns false, and holds nothing, while this release's plan is being saved.
-pub fn HoldList.add(edit self, name: Name) -> Bool {
-  claim result == not @planning.has(name)
-    and @planning == old @planning
-    and @closures == old @closures
-  claim every each: Name {
-    @held.has(each) == ((old @held).has(each) or (result and each == name))
+// Every release that's held, for either reason.
+pub fn HoldList.names(self) -> Set<Name> {
+  claim every name: Name {
+    result.has(name) == (@to_cancel.has(name) or @to_close.has(name))
   }
 
-  if @planning.has(name) { return false }
-  @held.add(name)
+  @to_cancel.union(Set.of(@to_close.keys()))
+}
+
+// Returns false, and holds nothing, while this release is locked.
+pub fn HoldList.add_cancellation(edit self, name: Name) -> Bool {
+  claim result == not @locked.has(name) and @locked == old @locked and @to_close == old @to_close
+  claim every each: Name {
+    @to_cancel.has(each) == ((old @to_cancel).has(each) or (result and each == name))
+  }
+
+  if @locked.has(name) { return false }
+  @to_cancel.add(name)
   true
 }
 
-pub fn HoldList.remove(edit self, name: Name) {
-  claim @planning == old @planning and @closures == old @closures
-  claim every each: Name { @held.has(each) == ((old @held).has(each) and each != name) }
+pub fn HoldList.remove_cancellation(edit self, name: Name) {
+  claim @locked == old @locked and @to_close == old @to_close
+  claim every each: Name {
+    @to_cancel.has(each) == ((old @to_cancel).has(each) and each != name)
+  }
 
-  @held.swap_remove(name)
+  @to_cancel.swap_remove(name)
 }
 
-pub fn HoldList.has(self, name: Name) -> Bool { @held.has(name) }
+pub fn HoldList.has_cancellation(self, name: Name) -> Bool { @to_cancel.has(name) }
 
-pub fn HoldList.names(self) -> Set<Name> { @held }
+pub fn HoldList.cancellations(self) -> List<Name> { @to_cancel.keys() }
 
 // Returns the closure that's now held, which is an earlier one if there was one. Returns none, and
-// holds nothing, while this release's plan is being saved.
+// holds nothing, while this release is locked.
 pub fn HoldList.add_closure(edit self, name: Name, closure: Closure) -> Closure? {
-  claim (result is none) == @planning.has(name) and result == @closures.get(name)
-  claim @planning == old @planning and @held == old @held
+  claim (result is none) == @locked.has(name) and result == @to_close.get(name)
+  claim @locked == old @locked and @to_cancel == old @to_cancel
   claim every each: Name {
-    if each != name or (old @closures).has(each) {
-      @closures.get(each) == (old @closures).get(each)
+    if each != name or (old @to_close).has(each) {
+      @to_close.get(each) == (old @to_close).get(each)
     }
   }
 
-  if @planning.has(name) { return none }
-  @closures.get_or_insert(name, closure)
+  if @locked.has(name) { return none }
+  @to_close.get_or_insert(name, closure)
 }
 
 pub fn HoldList.remove_closure(edit self, name: Name) {
-  claim @planning == old @planning and @held == old @held
+  claim @locked == old @locked and @to_cancel == old @to_cancel
   claim every each: Name {
-    @closures.get(each) == if each == name { none } else { (old @closures).get(each) }
+    @to_close.get(each) == if each == name { none } else { (old @to_close).get(each) }
   }
 
-  @closures.swap_remove(name)
+  @to_close.swap_remove(name)
 }
 
-pub fn HoldList.closure(self, name: Name) -> Closure? { @closures.get(name) }
+pub fn HoldList.closure(self, name: Name) -> Closure? { @to_close.get(name) }
 
-pub fn HoldList.closing(self) -> List<Name> { @closures.keys() }
+pub fn HoldList.closures(self) -> List<Name> { @to_close.keys() }
 
-// Returns false if the release is held, for either reason.
-pub fn HoldList.start_planning(edit self, name: Name) -> Bool {
-  claim result == not (@held.has(name) or @closures.has(name))
-  claim @held == old @held and @closures == old @closures
+// Keeps a release from being held until `unlock_all`. Returns false if it's held already.
+pub fn HoldList.lock(edit self, name: Name) -> Bool {
+  claim result == not (@to_cancel.has(name) or @to_close.has(name))
+  claim @to_cancel == old @to_cancel and @to_close == old @to_close
   claim every each: Name {
-    @planning.has(each) == ((old @planning).has(each) or (result and each == name))
+    @locked.has(each) == ((old @locked).has(each) or (result and each == name))
   }
 
-  if @held.has(name) or @closures.has(name) { return false }
-  @planning.add(name)
+  if @to_cancel.has(name) or @to_close.has(name) { return false }
+  @locked.add(name)
   true
 }
 
-pub fn HoldList.end_planning(edit self) {
-  claim @planning.is_empty() and @held == old @held and @closures == old @closures
+pub fn HoldList.unlock_all(edit self) {
+  claim @locked.is_empty() and @to_cancel == old @to_cancel and @to_close == old @to_close
 
-  @planning = Set()
-  planning_ended.wake_all()
+  @locked = Set()
+  unlocked.wake_all()
 }

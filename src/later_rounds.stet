@@ -13,8 +13,8 @@ const clearance = 3s
 pub data LaterRound { plan: Plan, sends: List<Send>? = none }
 
 // Asks for a later round, whose copies may only go to `audience`. It needn't give way to the
-// releases that are `held`, by the publisher or for their damaged records.
-pub data Later { audience: List<Text>, held: Set<Name> }
+// releases that are `passed_over`.
+pub data Later { audience: List<Text>, passed_over: Set<Name> }
 
 // The lower a release's rank, the longer ago its latest round was planned. That goes by the plan's
 // number, since the clock can be set back, and by its start only among plans that have none.
@@ -196,17 +196,19 @@ pub fn State.debt(self, name: Name, galleries: [Text]) -> Debt {
 
 // Whether a later round that's planned now would be over before any scheduled release needs the
 // broker.
-pub fn State.has_room(self, held: Set<Name>, cap: Cap, now: Moment) -> Bool {
-  claim if result { @leaves_room(held, now + Duration.from_ms(cap)) }
+pub fn State.has_room(self, passed_over: Set<Name>, cap: Cap, now: Moment) -> Bool {
+  claim if result { @leaves_room(passed_over, now + Duration.from_ms(cap)) }
 
-  (_, next) = @next_release(held) else return true
+  (_, next) = @next_release(passed_over) else return true
   now + Duration.from_ms(cap) + clearance <= next.opens
 }
 
-// No scheduled release opens until three seconds after this, unless it's held.
-spec fn State.leaves_room(self, held: Set<Name>, moment: Moment) -> Bool {
+// No scheduled release opens until three seconds after this, unless it's passed over.
+spec fn State.leaves_room(self, passed_over: Set<Name>, moment: Moment) -> Bool {
   every name: Name {
-    if @releases.row(name) is some(other) and other.status is :scheduled and not held.has(name) {
+    if @releases.row(name) is some(other)
+        and other.status is :scheduled
+        and not passed_over.has(name) {
       moment + 3s <= other.opens
     }
   }
@@ -227,7 +229,7 @@ fn State.allows_later_round(
       and now >= max(release.opens, first.end())
   }
 
-  claim if result { @leaves_room(later.held, now + Duration.from_ms(cap)) }
+  claim if result { @leaves_room(later.passed_over, now + Duration.from_ms(cap)) }
   claim if result and @has_no_gaps() {
     every gallery in later.audience { not @has_sent_line(name, gallery) }
   }
@@ -238,7 +240,9 @@ fn State.allows_later_round(
 
   // A first round that was cut off may have ended before its copies were due.
   first = record.plan else return false
-  if now < max(release.opens, first.end()) or not @has_room(later.held, cap, now) { return false }
+  if now < max(release.opens, first.end()) or not @has_room(later.passed_over, cap, now) {
+    return false
+  }
 
   owed = Set.of(record.owed(later.audience))
   later.audience.all(gallery => owed.has(gallery))

@@ -33,15 +33,15 @@ claim never uses State.record except [publisher.serve]
 
 // A release is only held if a publisher tried to cancel or close it, and stays so until that's
 // saved.
-claim never uses Holds.add except [cancellation.cancel]
-claim never uses Holds.remove except [cancellation.drop_finished_holds]
+claim never uses Holds.add_cancellation except [cancellation.cancel]
+claim never uses Holds.remove_cancellation except [cancellation.drop_finished_cancellations]
 claim never uses State.cancel except [cancellation.cancel, cancellation.save_if_held]
 claim never uses Holds.add_closure except [cancellation.cancel, cancellation.close]
 claim never uses Holds.remove_closure except [cancellation.drop_finished_closures]
 claim never uses State.close except [cancellation.close, cancellation.save_closure_if_held]
 claim never uses State.expire except [expiry.expire_overdue]
-claim never uses Holds.start_planning except [dispatch.prepare, expiry.expire_overdue]
-claim never uses Holds.end_planning except [dispatch.prepare, expiry.expire_overdue]
+claim never uses Holds.lock except [dispatch.prepare, expiry.expire_overdue]
+claim never uses Holds.unlock_all except [dispatch.prepare, expiry.expire_overdue]
 
 // Copies are only sent for a job, and a job only comes from a saved plan.
 claim never uses sender.send_all except [dispatch.carry_out]

@@ -298,24 +298,26 @@ fn State.record_of(self, name: Name, release: Release) -> Record {
   Record { release, plan: @plans.get(name), outcome: @outcomes.get(name), later_rounds }
 }
 
-// The scheduled release that opens first, of those that aren't held.
-pub fn State.next_release(self, held: Set<Name>) -> (Name, Release)? {
-  // A release that's later, is held or was canceled can't hold up one that's due.
+// The scheduled release that opens first, of those that aren't passed over.
+pub fn State.next_release(self, passed_over: Set<Name>) -> (Name, Release)? {
+  // A release that's later, is passed over or was canceled can't hold up one that's due.
   claim if result is some((name, release)) {
-    @releases.row(name) == release and release.status is :scheduled and not held.has(name)
+    @releases.row(name) == release and release.status is :scheduled and not passed_over.has(name)
   }
 
   claim every name: Name {
-    if @releases.row(name) is some(other) and other.status is :scheduled and not held.has(name) {
+    if @releases.row(name) is some(other)
+        and other.status is :scheduled
+        and not passed_over.has(name) {
       result is some((_, release)) and release.opens <= other.opens
     }
   }
 
-  // This looks further only while all that it has found are held.
+  // This looks further only while all that it has found are passed over.
   var count: Size = 1
   loop {
     earliest = @releases.all_by(it => it.scheduled).limit(count).keys()
-    if earliest.first_where(name => not held.has(name)) is some(next) {
+    if earliest.first_where(name => not passed_over.has(name)) is some(next) {
       return (next, @releases.get(next) else panic("the index only has saved releases"))
     }
 
@@ -437,7 +439,8 @@ pub fn State.begin(
 
   // It gives way to the releases that are already scheduled.
   claim if result is some(plan) and later is some(round) {
-    (old self).leaves_room(round.held, now + Duration.from_ms(cap)) and plan.start == now + 250ms
+    (old self).leaves_room(round.passed_over, now + Duration.from_ms(cap))
+      and plan.start == now + 250ms
   }
 
   // There's no round of either kind once the release is canceled, has expired or is closed.

@@ -20,18 +20,18 @@ test "releases come up in the order of their times, and each is planned once" {
   expect state.begin("a-later", [], 100, noon + 3h)?.start == noon + 3h + 250ms
 }
 
-test "the next release is the earliest that isn't held, however many are" {
-  var state = State {}, held = Set<Name>()
+test "the next release is the earliest that isn't passed over, however many are" {
+  var state = State {}, passed_over = Set<Name>()
   for i in 0..9 {
     _ = state.schedule("print-{i}", :at(noon + 1h * (i / 2)), "x", noon)
   }
 
   for i in 0..9 {
-    expect state.next_release(held) is some((name, _)) and name == "print-{i}"
-    held.add("print-{i}")
+    expect state.next_release(passed_over) is some((name, _)) and name == "print-{i}"
+    passed_over.add("print-{i}")
   }
 
-  expect state.next_release(held) is none
+  expect state.next_release(passed_over) is none
 }
 
 test "each tie rotates by itself" {
@@ -166,8 +166,8 @@ fn outcome_for(gallery: Str) -> Outcome {
   Outcome { sends: [Send { gallery, at: noon }], missed: [] }
 }
 
-fn State.offer(edit self, galleries: [Text], now: Moment, held: [Name] = []) -> Bool {
-  later = Later { audience: copy galleries, held: Set.of(held) }
+fn State.offer(edit self, galleries: [Text], now: Moment, passed_over: [Name] = []) -> Bool {
+  later = Later { audience: copy galleries, passed_over: Set.of(passed_over) }
   @begin("heron", attendees(galleries), 100, now, later) is not none
 }
 
@@ -194,13 +194,13 @@ test "a later round comes after the first one's planned copies, and fits before 
   }
 }
 
-test "a later round gives way to a scheduled release, unless that's held" {
+test "a later round gives way to a scheduled release, unless that's passed over" {
   var state = after_first_round()
   _ = state.schedule("ibis", :at(noon + 20s), "x", noon)
   expect not state.offer(["paris"], noon + 16901ms) and not state.offer(["paris"], noon + 30s)
   expect state.offer(["paris"], noon + 16900ms)
   state.finish("heron", none)
-  expect state.offer(["paris"], noon + 19s, held: ["ibis"])
+  expect state.offer(["paris"], noon + 19s, passed_over: ["ibis"])
 }
 
 test "a gallery is planned five times at most, counting the first round and interrupted ones" {
