@@ -1,6 +1,5 @@
-// Closes windows early. As with a cancellation, the release is held back from the moment that the
-// publisher asks, and until the closure is on disk.
-part of cancellation
+// Closes windows early.
+part of withdrawal
 
 // Fails with the store's error only if the release is now held.
 pub fn close(name: Name, cap: Cap) {
@@ -24,11 +23,7 @@ pub fn close(name: Name, cap: Cap) {
   claim before Holds.add_closure(held, _) { held == name }
   claim before State.close(_, closed, _) { closed == name }
 
-  is_repeat = Holds.closure(name) is not none
-  try_to_close(name, cap) catch error.Error(failure) {
-    if not is_repeat or tasks.sleep(store_recovery_time) is not :woke { fail failure }
-    try_to_close(name, cap)
-  }
+  retry_if(is_repeat: Holds.closure(name) is not none, () => try_to_close(name, cap))
 }
 
 fn try_to_close(name: Name, cap: Cap) {

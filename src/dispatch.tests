@@ -1,7 +1,7 @@
 import sim
 import system { FakeDisk }
 import server/saved_state_disk
-import ./cancellation
+import ./withdrawal
 import ./copies { CopyList }
 import ./damage { DamageList }
 import ./holds { HoldList }
@@ -30,7 +30,7 @@ test "scheduled releases whose records can't be read don't keep others from goin
 
   store.fail_reads("damaged")
   with saved_state.Store = edit store {
-    cancellation.cancel("damaged-canceled")
+    withdrawal.cancel("damaged-canceled")
     tasks.limit_waits(13s, () => run([], 100))
     names: List<Name> = ["damaged-short", "short", "damaged", "damaged-canceled", "sound"]
     expect names.filter_map(name => database.state().status(name))

@@ -9,7 +9,7 @@ import server/listener
 import server/saved_state
 import server/saved_state_disk
 import ./access { Roster }
-import ./cancellation
+import ./withdrawal
 import ./copies { Copies, CopyList }
 import ./damage { Damage, DamageList }
 import ./dispatch
@@ -27,18 +27,18 @@ import ./windows { RecordReading }
 // Only a publisher who has signed in can schedule, cancel, close or look up a release.
 claim never uses publisher.serve except [talk.handle_connection]
 claim never uses State.schedule except [publisher.serve]
-claim never uses cancellation.cancel except [publisher.serve]
-claim never uses cancellation.close except [publisher.serve]
+claim never uses withdrawal.cancel except [publisher.serve]
+claim never uses withdrawal.close except [publisher.serve]
 claim never uses State.record except [publisher.serve]
 
 // A release is only held if a publisher tried to cancel or close it, and stays so until that's
 // saved.
-claim never uses Holds.add_cancellation except [cancellation.cancel]
-claim never uses Holds.remove_cancellation except [cancellation.drop_finished_cancellations]
-claim never uses State.cancel except [cancellation.cancel, cancellation.save_if_held]
-claim never uses Holds.add_closure except [cancellation.cancel, cancellation.close]
-claim never uses Holds.remove_closure except [cancellation.drop_finished_closures]
-claim never uses State.close except [cancellation.close, cancellation.save_closure_if_held]
+claim never uses Holds.add_cancellation except [withdrawal.cancel]
+claim never uses Holds.remove_cancellation except [withdrawal.drop_finished_cancellations]
+claim never uses State.cancel except [withdrawal.cancel, withdrawal.save_cancellation_if_held]
+claim never uses Holds.add_closure except [withdrawal.cancel, withdrawal.close]
+claim never uses Holds.remove_closure except [withdrawal.drop_finished_closures]
+claim never uses State.close except [withdrawal.close, withdrawal.save_closure_if_held]
 claim never uses State.expire except [expiry.expire_overdue]
 claim never uses Holds.lock except [dispatch.prepare, expiry.expire_overdue]
 claim never uses Holds.unlock_all except [dispatch.prepare, expiry.expire_overdue]
@@ -85,7 +85,7 @@ fn serve(address: net.Address, roster: Roster, cap: Cap) {
     background: () => {
       _ = tasks.all(
         () => dispatch.run(roster.gallery_names(), cap),
-        cancellation.save_held,
+        withdrawal.save_held,
         damage.recheck,
       )
     },

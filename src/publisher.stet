@@ -7,7 +7,7 @@ import server/rules
 import server/saved_state
 import server/store
 import ./access { Roster }
-import ./cancellation
+import ./withdrawal
 import ./damage
 import ./links { Links }
 import ./plan { Cap }
@@ -36,7 +36,7 @@ pub fn serve(edit connection: listener.Connection, roster: Roster, cap: Cap) {
           Log.line("can't use the store: {e}")
           "ERR down"
         }
-        cancellation.Stopped(_) => return  // No reply is known to be true.
+        withdrawal.Stopped(_) => return  // No reply is known to be true.
       }
     }
 
@@ -58,11 +58,11 @@ fn respond(request: Request, roster: Roster, cap: Cap) -> Text {
       "OK {time.format(opens)}"
     }
     :cancel(name) => {
-      cancellation.cancel(name)
+      withdrawal.cancel(name)
       "OK"
     }
     :close(name) => {
-      cancellation.close(name, cap)
+      withdrawal.close(name, cap)
       "OK"
     }
     :record(name) => {
