@@ -1,7 +1,5 @@
 // Finds the release that should have a later round next. This only proposes one, and `State.begin`
 // checks it against the saved record.
-import tasks
-import server/store
 import ./damage
 import ./links { LinkId, Links }
 import ./plan { Cap }
@@ -80,7 +78,8 @@ fn Backlog.read_debts(edit self, galleries: [Text], cap: Cap) -> Bool {
 
     // After a start there may be many to read, and that mustn't make a release late either.
     if not upcoming.has_room(cap) { return false }
-    @entries[name] = Entry { debt: read_debt(name, galleries) else continue }
+    debt = damage.read_isolated(name, state => state.debt(name, galleries)) else continue
+    @entries[name] = Entry { debt }
   }
 
   true
@@ -100,12 +99,3 @@ fn Entry.has_gallery_waiting(edit self) -> Bool {
 
 // Call this whenever a release's record may be about to change.
 pub fn Backlog.forget(edit self, name: Name) { @entries.swap_remove(name) }
-
-fn read_debt(name: Name, galleries: [Text]) -> Debt? {
-  tasks.isolated(
-    () => store.read_state(database.state(), state => state.debt(name, galleries))
-  ) catch e {
-    damage.note(name, "{e}")
-    none
-  }
-}

@@ -1,17 +1,15 @@
 // The releases whose records can't be read. They have no rounds and aren't listed, so that the
-// others can go on. This isn't saved, and whoever fails to read a record notes it here.
+// others can go on. This isn't saved. Records are read through this module, which notes a failure.
 //
 // A panic in a method that edits these would end the process.
 must only panic explicitly
 
+import error
 import tasks
-import server/saved_state
+import server/marks
 import server/store
-import ./dispatch
 import ./protocol { Name }
-import ./state { database, Outcome }
-
-const retry_interval = 1s
+import ./state { database, Outcome, State }
 
 pub shared port Damage = DamageList { add, put_off, unsaved, mark_saved, remove, has, names }
 
@@ -44,37 +42,38 @@ pub fn DamageList.has(self, name: Name) -> Bool { @unreadable.has(name) }
 
 pub fn DamageList.names(self) -> Set<Name> { @unreadable }
 
-// Call this when a read of a release's record fails. One that was canceled says nothing about it.
-pub fn note(name: Name, reason: LogLine) {
-  if not tasks.is_canceled() and Damage.add(name) {
-    Log.line("can't read the record of {name}: {reason}")
+// Runs `look`, which reads this release's record. If the store can't read it, this notes the damage
+// and fails with the store's error. A bug in `look` still panics, and so ends the caller's task.
+pub fn read<T: Copy + Owned, E: Copy>(
+  name: Name,
+  look: pure fn(State) -> T fails E allowing marks.Rows,
+) -> T {
+  store.read_state(database.state(), look) catch error.Error(failure) {
+    note(name, "{failure}")
+    fail failure
+  }
+}
+
+// The same for a background task, where a panic would stop every release's rounds. Any failure then
+// counts as damage, and gives none. A connection uses plain `read`, since a panic there ends only
+// that connection, and isolation would copy the whole record.
+pub fn read_isolated<T: Copy + Owned>(
+  name: Name,
+  look: pure fn(State) -> T allowing marks.Rows,
+) -> T? {
+  tasks.isolated(() => read(name, look)) catch e {
+    note(name, "{e}")
+    none
   }
 }
 
 pub fn is_readable(name: Name) -> Bool {
-  tasks.isolated(
-    () => store.read_state(database.state(), state => state.try_reading(name))
-  ) catch e {
-    note(name, "{e}")
-    return false
-  }
-
-  true
+  read_isolated(name, state => state.try_reading(name)) is not none
 }
 
-// Lets each release go on once its record can be read again. Runs until it's canceled.
-pub fn recheck() {
-  claim never uses network except [saved_state.Store]
-
-  while tasks.sleep(retry_interval) is :woke {
-    for name in Damage.names() {
-      if not is_readable(name) { continue }
-      if Damage.unsaved(name) is some(ending) {
-        dispatch.try_to_save(name, ending.outcome) catch _ { continue }
-        Damage.mark_saved(name)
-      }
-
-      Damage.remove(name)
-    }
+// A read that was canceled says nothing about the record.
+fn note(name: Name, reason: LogLine) {
+  if not tasks.is_canceled() and Damage.add(name) {
+    Log.line("can't read the record of {name}: {reason}")
   }
 }

@@ -9,14 +9,15 @@ import server/rules
 import server/saved_state
 import ./backlog { Backlog }
 import ./copies { Copies }
-import ./damage { Damage, Ending }
+import ./damage
 import ./expiry
 import ./holds { Holds }
 import ./links { Link, Links }
+import ./outcomes
 import ./plan { Cap, Plan }
 import ./protocol { Name }
 import ./sender { Job }
-import ./state { Attendee, database, Later, Outcome, State }
+import ./state { Attendee, database, Later, State }
 import ./upcoming
 import ./windows
 
@@ -48,7 +49,7 @@ pub fn run(galleries: [Text], cap: Cap) {
     }
   }
 
-  for name in database.state().being_sent() { save_outcome(name, none) }
+  for name in database.state().being_sent() { outcomes.save(name, none) }
 
   ready = Clock.monotonic() + warm_up
   while Clock.monotonic() < ready {
@@ -145,7 +146,7 @@ fn prepare(name: Name, galleries: [Text], cap: Cap, later: Later?) -> Job? {
 
     // If the plan was saved after all, nothing else would end the round.
     had_no_effect = e is error.Error(failure) and failure.had_no_effect()
-    if not had_no_effect { save_outcome(name, none) }
+    if not had_no_effect { outcomes.save(name, none) }
     if damage.is_readable(name) { _ = tasks.sleep(retry_interval) }
     return none
   }
@@ -199,7 +200,7 @@ spec fn is_counted(gallery: Str, given: [Attendee]) -> Bool {
 fn carry_out(job: Job, galleries: [Text]) {
   // A job is sent once, and what's saved under its name is what the sender reported.
   claim sender.send_all.calls.size <= 1
-  claim save_outcome(job.name) called
+  claim outcomes.save(job.name) called
   claim before State.finish(_, name, outcome) {
     name == job.name
       and if outcome is some(reported) { sender.send_all(job, galleries) returned reported }
@@ -213,40 +214,16 @@ fn carry_out(job: Job, galleries: [Text]) {
   }
 
   // Listings wait for the copies, and not for the disk as well.
-  claim before save_outcome { Copies.end_sending called }
+  claim before outcomes.save { Copies.end_sending called }
 
   outcome = tasks.isolated(() => sender.send_all(job, galleries)) catch _ {
     Copies.end_sending()
     Log.line("the sending of {job.name} was interrupted")
-    return save_outcome(job.name, none)
+    return outcomes.save(job.name, none)
   }
 
   Copies.end_round(job.name, outcome.sends.map(send => send.gallery))
   Copies.end_sending()
-  save_outcome(job.name, outcome)
+  outcomes.save(job.name, outcome)
   windows.forget_closed()
-}
-
-// Records something that has already happened, and so tries until it's saved or the broker stops.
-// If the record can't be read, that's left to `damage.recheck`, so that other rounds needn't wait.
-fn save_outcome(name: Name, outcome: Outcome?) {
-  loop {
-    try_to_save(name, outcome) catch e {
-      Log.line("can't save the outcome of {name}: {e}")
-      if not damage.is_readable(name) { return Damage.put_off(name, Ending { outcome }) }
-      if tasks.sleep(retry_interval) is :woke { continue }
-    }
-
-    return
-  }
-}
-
-pub fn try_to_save(name: Name, outcome: Outcome?) {
-  tasks.uncanceled(
-    2s,
-    () => tasks.isolated(() => database.change(rules.no_caller(), (state, tx) => {
-      tx.allow_when_full()
-      state.finish(name, outcome)
-    })),
-  )
 }

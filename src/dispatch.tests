@@ -3,7 +3,7 @@ import system { FakeDisk }
 import server/saved_state_disk
 import ./withdrawal
 import ./copies { CopyList }
-import ./damage { DamageList }
+import ./damage { Damage, DamageList }
 import ./holds { HoldList }
 import ./links { SharedRegistry }
 

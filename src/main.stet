@@ -17,6 +17,7 @@ import ./expiry
 import ./gallery
 import ./holds { HoldList, Holds }
 import ./links { Links, SharedRegistry }
+import ./outcomes
 import ./plan { Cap }
 import ./publisher
 import ./sender
@@ -86,7 +87,7 @@ fn serve(address: net.Address, roster: Roster, cap: Cap) {
       _ = tasks.all(
         () => dispatch.run(roster.gallery_names(), cap),
         withdrawal.save_held,
-        damage.recheck,
+        outcomes.recheck_damaged,
       )
     },
   )

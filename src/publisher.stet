@@ -5,7 +5,6 @@ import time
 import server/listener
 import server/rules
 import server/saved_state
-import server/store
 import ./access { Roster }
 import ./withdrawal
 import ./damage
@@ -66,14 +65,7 @@ fn respond(request: Request, roster: Roster, cap: Cap) -> Text {
       "OK"
     }
     :record(name) => {
-      saved = store.read_state(
-        database.state(),
-        state => state.record(name),
-      ) catch error.Error(failure) {
-        damage.note(name, "{failure}")
-        fail failure
-      }
-
+      saved = damage.read(name, state => state.record(name))
       listing(record.lines(saved, roster.gallery_names()))
     }
     :galleries => listing(roster.gallery_names().map(name => describe_gallery(name)))

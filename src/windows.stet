@@ -4,7 +4,6 @@ import semaphore
 import tasks
 import time
 import server/saved_state
-import server/store
 import ./copies { Copies }
 import ./damage { Damage }
 import ./holds { Holds }
@@ -63,9 +62,8 @@ fn read_records() {
 
   if Copies.is_sending() { return }
   for name in unread_records() {
-    reached = store.read_state(database.state(), state => state.reached(name)) catch e {
+    reached = damage.read(name, state => state.reached(name)) catch e {
       if tasks.is_canceled() { fail e }
-      damage.note(name, "{e}")
       continue
     }
 
