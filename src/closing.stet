@@ -30,7 +30,7 @@ fn try_to_close(name: Name, cap: Cap) {
   closure = hold_if_open(name, cap) else return
   save_closure(name, closure) catch error.Error(failure) {
     release = database.state().release(name) else panic("a release is never removed")
-    if release.has_no_more_rounds() { return }  // Another task has saved it just now.
+    if release.stage() is :over { return }  // Another task has saved it just now.
 
     // A restart would forget it, which is harmless only if it stopped no round and the window is
     // over.
@@ -44,8 +44,8 @@ fn try_to_close(name: Name, cap: Cap) {
 fn hold_if_open(name: Name, cap: Cap) -> Closure? {
   loop {
     release = database.state().release(name) else fail Rejection.missing
-    if release.status is :scheduled { fail Rejection.early }
-    if release.has_no_more_rounds() { return none }
+    if release.stage() is :scheduled { fail Rejection.early }
+    if release.stage() is :over { return none }
     if Holds.add_closure(name, release.closure_at(cap, Clock.now())) is some(held) { return held }
     if unlocked.wait() is not :woke { fail Stopped {} }
   }
@@ -63,7 +63,9 @@ fn save_closure_if_held(name: Name) {
   claim before State.close(_, closed, closure) { Holds.closure(closed) returned some(closure) }
 
   closure = Holds.closure(name) else return
-  if database.state().release(name)?.needs_closing() == true { save_closure(name, closure) }
+  if database.state().release(name)?.stage() is some(:first_round | :standing) {
+    save_closure(name, closure)
+  }
 }
 
 fn drop_finished_closures() {
@@ -73,6 +75,6 @@ fn drop_finished_closures() {
   }
 
   for name in Holds.closures() {
-    if database.state().release(name)?.has_no_more_rounds() == true { Holds.remove_closure(name) }
+    if database.state().release(name)?.stage() == :over { Holds.remove_closure(name) }
   }
 }

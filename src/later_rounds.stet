@@ -9,9 +9,6 @@ const max_plans_per_gallery = 5
 // for the other to be on time is quick enough for all three.
 const clearance = 3s
 
-// It has no `sends` while it's being sent, or if it was interrupted.
-pub data LaterRound { plan: Plan, sends: List<Send>? = none }
-
 // Asks for a later round, whose copies may only go to `audience`. It needn't give way to the
 // releases that are `passed_over`.
 pub data Later { audience: List<Text>, passed_over: Set<Name> }
@@ -22,117 +19,6 @@ pub type Rank = (Size, Moment)
 
 // The galleries that a release's later rounds are for, and how soon one may be planned.
 pub data Debt { galleries: List<Text>, due: Moment, rank: Rank }
-
-pub fn Release.has_ended_first_round(self) -> Bool { @status is :sent | :interrupted }
-
-// Whether later rounds may follow, for as long as they fit.
-fn Release.is_standing(self) -> Bool {
-  @has_ended_first_round() and @closes is not none and @closure is none
-}
-
-// Whether its first round has been planned, and only the time would keep others from following.
-pub fn Release.needs_closing(self) -> Bool {
-  @status is :sending | :sent | :interrupted and @closes is not none and @closure is none
-}
-
-pub fn Release.has_no_more_rounds(self) -> Bool {
-  @status is not :scheduled and not @needs_closing()
-}
-
-// The closing time, unless that has come or the window was closed early.
-pub fn Release.open_until(self, now: Moment) -> Moment? {
-  closes = try @closes
-  if @closure is none and now < closes { closes } else { none }
-}
-
-pub fn Release.closure_at(self, cap: Cap, now: Moment) -> Closure {
-  if @fits(@start(now), cap) { :early(now) } else { :too_late }
-}
-
-pub fn State.close(edit self, name: Name, closure: Closure) {
-  claim if succeeds { @releases.row(name) is some(release) and release.is_over() }
-
-  release = @releases.get(name) else fail Rejection.missing
-  if release.status is :scheduled { fail Rejection.early }
-  if release.needs_closing() {
-    @update_release(name, row => { row.closure = closure })
-  }
-}
-
-// No round is ever planned for it, whatever the time.
-pub spec fn Release.is_over(self) -> Bool {
-  @status is :canceled | :expired
-    or (@status is not :scheduled and (@closes is none or @closure is not none))
-}
-
-// The galleries that have a `sent` line.
-pub fn Record.reached(self) -> Set<Text> {
-  claim every gallery: Text { result.has(gallery) == @has_sent_line(gallery) }
-
-  first = @outcome?.sends else []
-  later = @later_rounds.flat_map(round => round.sends else [])
-  Set.of((first + later).map(send => send.gallery))
-}
-
-pub spec fn Record.has_sent_line(self, gallery: Str) -> Bool {
-  (@outcome is some(outcome) and any send in outcome.sends { send.gallery == gallery })
-    or any round in @later_rounds {
-      round.sends is some(sends) and any send in sends { send.gallery == gallery }
-    }
-}
-
-// Each release's later rounds are numbered from 2, and no number is left out.
-spec fn State.has_no_gaps(self) -> Bool {
-  every name: Name, number: Int, lower: Int {
-    if @later_rounds.row((name, number)) is not none {
-      number >= 2 and if 2 <= lower <= number { @later_rounds.row((name, lower)) is not none }
-    }
-  }
-}
-
-// This asks for each round by its number. A walk would also read other releases' rows, and fail if
-// those were damaged.
-fn State.later_rounds_of(self, name: Name) -> List<LaterRound> {
-  claim every i, round in result { @later_rounds.row((name, i + 2)) == round }
-  claim @later_rounds.row((name, result.size + 2)) is none
-  claim if @has_no_gaps() { @has_later_rounds(name, result) }
-
-  var rounds = List<LaterRound>()
-  while @later_rounds.get((name, rounds.size + 2)) is some(round) {
-    invariant every i, each in rounds { @later_rounds.row((name, i + 2)) == each }
-
-    rounds.push(round)
-  }
-
-  prove if @has_no_gaps() {
-    every key: (Name, Int) {
-      if key.0 == name and @later_rounds.row(key) is some(round) {
-        2 <= key.1 < rounds.size + 2 and rounds[key.1 - 2] == round
-      }
-    }
-  }
-
-  rounds
-}
-
-// These are all of the release's later rounds, and no other's.
-spec fn State.has_later_rounds(self, name: Name, rounds: [LaterRound]) -> Bool {
-  (every key: (Name, Int) {
-    if key.0 == name and @later_rounds.row(key) is some(round) { rounds.has(round) }
-  })
-    and every round in rounds {
-      any key: (Name, Int) { key.0 == name and @later_rounds.row(key) == round }
-    }
-}
-
-spec fn State.has_sent_line(self, name: Name, gallery: Str) -> Bool {
-  (@outcomes.row(name) is some(outcome) and any send in outcome.sends { send.gallery == gallery })
-    or any key: (Name, Int) {
-      key.0 == name
-        and @later_rounds.row(key)?.sends is some(sends)
-        and any send in sends { send.gallery == gallery }
-    }
-}
 
 // Those of these galleries that a later round may be planned for.
 fn Record.owed(self, galleries: [Text]) -> List<Text> {
@@ -167,20 +53,6 @@ fn Record.slots(self) -> List<Slot> {
 // The releases that could still fit a later round in.
 pub fn State.standing(self, cap: Cap, now: Moment) -> List<Name> {
   @standing_after(earliest_end(cap, now))
-}
-
-// The releases that have had their first round, and whose windows are open after this moment.
-pub fn State.standing_after(self, moment: Moment) -> List<Name> {
-  @releases.all_by(it => it.standing).after(moment).keys()
-}
-
-// The galleries that have a `sent` line.
-pub fn State.reached(self, name: Name) -> Set<Text> {
-  claim if @has_no_gaps() {
-    every gallery: Text { result.has(gallery) == @has_sent_line(name, gallery) }
-  }
-
-  @record_of(name, @releases.get(name) else panic("a release is never removed")).reached()
 }
 
 pub fn State.debt(self, name: Name, galleries: [Text]) -> Debt {
@@ -224,7 +96,7 @@ fn State.allows_later_round(
 ) -> Bool {
   claim if result {
     @releases.row(name) is some(release)
-      and release.is_standing()
+      and release.stage() is :standing
       and @plans.row(name) is some(first)
       and now >= max(release.opens, first.end())
   }
@@ -235,7 +107,7 @@ fn State.allows_later_round(
   }
 
   release = @releases.get(name) else return false
-  if not release.is_standing() or release.round_being_sent is not none { return false }
+  if release.stage() is not :standing or release.round_being_sent is not none { return false }
   record = @record_of(name, release)
 
   // A first round that was cut off may have ended before its copies were due.

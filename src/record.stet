@@ -128,7 +128,8 @@ fn unreached(record: Record, galleries: [Text]) -> List<Text> {
         and not record.has_sent_line(gallery))
   }
 
-  if record.release.closes is none or not record.release.has_ended_first_round() { return [] }
+  has_ended_first_round = record.release.status is :sent | :interrupted
+  if record.release.closes is none or not has_ended_first_round { return [] }
   reached = record.reached()
   galleries.filter(gallery => not reached.has(gallery))
 }

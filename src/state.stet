@@ -1,5 +1,5 @@
 // The saved data, and the rules that every change to it has to follow.
-part fairness, later_rounds, secrecy
+part fairness, later_rounds, release, saved_record, secrecy
 
 import server/saved_state
 import server/store
@@ -7,51 +7,7 @@ import ./delay { Milliseconds }
 import ./plan { Candidate, Cap, Plan, Slot }
 import ./protocol { Announcement, Name, Opening, Rejection }
 
-// A plan starts at least this far ahead, so that it's on disk in time.
-const time_to_save = 250ms
-
 const shortest_window = 5s
-
-pub type Status =
-  | scheduled    // It has no plan yet.
-  | canceled     // The publisher withdrew it before it was planned.
-  | sending      // Its plan is saved, and copies may have left.
-  | sent         // Its outcome is saved.
-  | interrupted  // The broker failed while it was sending, so nobody knows which copies left.
-  | expired      // Its first round no longer fitted before its closing time.
-
-// What a `CLOSE` came to. One that came too late to stop any round isn't in the record, but is
-// saved so that setting the clock back can't reopen the window.
-pub type Closure = early(Moment) | too_late
-
-pub data Release {
-  opens: Moment,
-  text: Announcement,
-  status: Status = :scheduled,
-  closes: Moment? = none,
-  closure: Closure? = none,
-  round_being_sent: Int? = none,  // The number of a later round. `status` is about the first.
-  // The `plan_count` of its latest round, or 0 if an older broker planned that.
-  last_plan: Size = 0,
-}
-
-// When a round that's planned now would start.
-pub fn Release.start(self, now: Moment) -> Moment { max(@opens, now + time_to_save) }
-
-// Whether all of a round's copies would be due before the closing time.
-pub fn Release.fits(self, start: Moment, cap: Cap) -> Bool {
-  closes = @closes else return true
-  start + Duration.from_ms(cap) < closes
-}
-
-// A copy that the system accepted for one of a gallery's connections.
-pub data Send { gallery: Text, at: Moment }
-
-// `missed` has the galleries that weren't sent any copy.
-pub data Outcome { sends: List<Send>, missed: List<Text> }
-
-// `plan` and `outcome` are the first round's.
-pub data Record { release: Release, plan: Plan?, outcome: Outcome?, later_rounds: List<LaterRound> }
 
 data LastTurn { plan_number: Size }
 
@@ -66,7 +22,7 @@ ReleaseIndexes is store.Indexes<Name, Release> {
     if release.status is :scheduled { @scheduled.add(release.opens) }
     closes = release.closes else return
     if release.status is :scheduled { @expiring.add(closes) }
-    if release.is_standing() { @standing.add(closes) }
+    if release.stage() is :standing { @standing.add(closes) }
   }
 }
 
@@ -267,35 +223,24 @@ pub fn needs_canceling(status: Status?) -> Bool {
   }
 }
 
+pub fn State.close(edit self, name: Name, closure: Closure) {
+  claim if succeeds { @releases.row(name) is some(release) and release.is_over() }
+
+  release = @releases.get(name) else fail Rejection.missing
+  match release.stage() {
+    :scheduled => fail Rejection.early
+    :first_round | :standing => @update_release(name, row => { row.closure = closure })
+    :over => {}
+  }
+}
+
 pub fn State.release(self, name: Name) -> Release? { @releases.get(name) }
 
 pub fn State.status(self, name: Name) -> Status? { @releases.get(name)?.status }
 
-pub fn State.record(self, name: Name) -> Record {
-  claim fails == (@releases.row(name) is none)
-  claim if succeeds {
-    @releases.row(name) == result.release
-      and @plans.row(name) == result.plan
-      and @outcomes.row(name) == result.outcome
-      and if @has_no_gaps() { @has_later_rounds(name, result.later_rounds) }
-  }
-
-  @record_of(name, @releases.get(name) else fail Rejection.missing)
-}
-
-// Reads all of a release's record, just to find out whether it can be.
-pub fn State.try_reading(self, name: Name) {
-  _ = @record_of(name, @releases.get(name) else panic("a release is never removed"))
-}
-
-fn State.record_of(self, name: Name, release: Release) -> Record {
-  claim result.release == release
-    and @plans.row(name) == result.plan
-    and @outcomes.row(name) == result.outcome
-  claim if @has_no_gaps() { @has_later_rounds(name, result.later_rounds) }
-
-  later_rounds = @later_rounds_of(name)
-  Record { release, plan: @plans.get(name), outcome: @outcomes.get(name), later_rounds }
+// The releases that have had their first round, and whose windows are open after this moment.
+pub fn State.standing_after(self, moment: Moment) -> List<Name> {
+  @releases.all_by(it => it.standing).after(moment).keys()
 }
 
 // The scheduled release that opens first, of those that aren't passed over.
