@@ -1,5 +1,5 @@
-// The saved data, and the rules that every change to it has to follow.
-part fairness, later_rounds, release, saved_record, secrecy
+// The saved data, and the changes that can be made to it.
+part fairness, later_rounds, release, save_rules, saved_record, secrecy
 
 import server/saved_state
 import server/store
@@ -39,139 +39,6 @@ pub type State {
 pub State is store.Tables
 
 pub const database = saved_state.Database<State>.new()
-
-pub State is saved_state.Stored {
-  fn rules(before: State, after: State, edit tx: saved_state.Tx) {
-    moves_forward = after.releases.all_changes(before.releases, (_, was, is_now) => {
-      old_release = was else return true
-      is_now is some(release)
-        and release.opens == old_release.opens
-        and release.closes == old_release.closes
-        and release.text == old_release.text
-        and (release.status == old_release.status or may_follow(old_release.status, release.status))
-    })
-
-    kept_moves_forward =
-      tx.keeps_rule("a release keeps its time and its text, and has one first round", moves_forward)
-    proved require kept_moves_forward
-
-    is_record_fixed = after.plans.all_old_rows(before.plans, _ => false)
-      and after.outcomes.all_old_rows(before.outcomes, _ => false)
-      and after.later_rounds.all_changes(before.later_rounds, ((name, number), was, is_now) => {
-        old_round = was else return true
-        before.releases.get(name)?.round_being_sent == number
-          and after.releases.get(name)?.round_being_sent != number
-          and is_now?.plan == old_round.plan
-      })
-
-    kept_record_fixed = tx.keeps_rule("a record is never changed or removed", is_record_fixed)
-    proved require kept_record_fixed
-
-    is_in_window = after.plans.all_changes(before.plans, (name, _, is_now) => {
-      after.is_in_window(name, is_now else return true)
-    })
-      and after.later_rounds.all_changes(before.later_rounds, ((name, _), was, is_now) => {
-        was is not none or after.is_in_window(name, is_now?.plan else return true)
-      })
-
-    kept_window = tx.keeps_rule("a plan lies inside its release's window", is_in_window)
-    proved require kept_window
-
-    stays_closed = after.releases.all_changes(before.releases, (_, was, is_now) => {
-      is_now?.closure == (was?.closure else return true)
-    })
-      and after.later_rounds.all_changes(before.later_rounds, ((name, _), was, _) => {
-        was is not none or before.releases.get(name)?.closure is none
-      })
-
-    kept_closed = tx.keeps_rule("a closed release stays so, and has no new round", stays_closed)
-    proved require kept_closed
-
-    // A change that calls for no new plan or outcome doesn't look for them, so a release can be
-    // canceled, expire or be closed though its record can't be read.
-    is_complete = after.releases.all_changes(before.releases, (name, was, is_now) => {
-      was?.parts() == is_now?.parts() or after.is_complete(name)
-    })
-      and after.plans.all_changes(before.plans, (name, _, _) => after.is_complete(name))
-      and after.outcomes.all_changes(before.outcomes, (name, _, _) => after.is_complete(name))
-    tx.guard_rule("a release has the plan and the outcome that its status calls for", is_complete)
-
-    if not tx.skips_proof {
-      proved require if before.has_valid_records() { after.has_valid_records() and is_complete }
-
-      // No change can give a turn, take one back or save a plan without using up its turns.
-      proved require every gallery: Text {
-        after.last_turn(gallery)
-          == if wins_new_tie(before, after, gallery) {
-            after.plan_count
-          } else {
-            before.last_turn(gallery)
-          }
-      }
-
-      proved require if before.has_valid_turns() { after.has_valid_turns() }
-      proved require if before.has_no_gaps() { after.has_no_gaps() }
-    }
-  }
-}
-
-fn State.is_in_window(self, name: Name, plan: Plan) -> Bool {
-  release = @releases.get(name) else return false
-  plan.start >= release.opens and release.fits(plan.start, plan.cap)
-}
-
-fn State.is_complete(self, name: Name) -> Bool {
-  (@plans.has(name), @outcomes.has(name)) == (@releases.get(name)?.parts() else (false, false))
-}
-
-// Whether it should have a first plan, and a first outcome.
-fn Release.parts(self) -> (Bool, Bool) {
-  (@status is :sending | :sent | :interrupted, @status is :sent)
-}
-
-// Each release that has begun has a plan that starts inside its window, and each that's sent has an
-// outcome. There are no other plans or outcomes.
-spec fn State.has_valid_records(self) -> Bool {
-  every name: Name {
-    match (@releases.row(name), @plans.row(name), @outcomes.row(name)) {
-      (none, none, none) => true
-      (some(release), none, none) => release.status is :scheduled | :canceled | :expired
-      (some(release), some(plan), none) =>
-        release.status is :sending | :interrupted and plan.start >= release.opens
-      (some(release), some(plan), some(_)) =>
-        release.status is :sent and plan.start >= release.opens
-      else => false
-    }
-  }
-}
-
-spec fn wins_new_tie(before: State, after: State, gallery: Str) -> Bool {
-  (any name: Name {
-    before.plans.row(name) is none
-      and after.plans.row(name) is some(plan)
-      and plan.is_tie_winner(gallery)
-  })
-    or any key: (Name, Int) {
-      before.later_rounds.row(key) is none
-        and after.later_rounds.row(key) is some(round)
-        and round.plan.is_tie_winner(gallery)
-    }
-}
-
-// No turn is from a plan that's still to come, so whoever has the next one goes to the very back.
-pub spec fn State.has_valid_turns(self) -> Bool {
-  every gallery: Text { @last_turn(gallery) <= @plan_count }
-}
-
-pub proof fn new_state_is_valid() {
-  claim State {}.has_valid_records() and State {}.has_valid_turns() and State {}.has_no_gaps()
-}
-
-table may_follow(before: Status, after: Status) -> Bool {
-  :scheduled | :sending or :canceled or :expired => true
-  :sending   | :sent or :interrupted             => true
-  _          | _                                 => false
-}
 
 // Returns when the window opens. A name is only used once, so it's safe to repeat a request.
 pub fn State.schedule(
@@ -513,12 +380,21 @@ pub fn State.finish(edit self, name: Name, outcome: Outcome?) {
   }
 
   release = @releases.get(name) else return
-  if release.status is not :sending {
-    return @finish_later_round(name, release.round_being_sent else return, outcome)
+  if release.status is :sending {
+    @finish_first_round(name, outcome)
+  } else if release.round_being_sent is some(number) {
+    @finish_later_round(name, number, outcome)
   }
+}
 
-  @outcomes.insert(name, outcome else return @set_status(name, :interrupted))
-  @set_status(name, :sent)
+fn State.finish_first_round(edit self, name: Name, outcome: Outcome?) {
+  match outcome {
+    none => @set_status(name, :interrupted)
+    some(known) => {
+      @outcomes.insert(name, known)
+      @set_status(name, :sent)
+    }
+  }
 }
 
 fn State.set_status(edit self, name: Name, status: Status) {
