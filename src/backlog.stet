@@ -44,7 +44,7 @@ pub fn Backlog.next(edit self, galleries: [Text], cap: Cap) -> (Name, Later)? {
   }
 
   if not upcoming.has_room(cap) { return none }
-  (name, Later { audience, passed_over: upcoming.passed_over() })
+  (name, Later { audience: Set.of(audience), passed_over: upcoming.passed_over() })
 }
 
 // How long the caller may sleep before it calls `next` again.

@@ -17,7 +17,7 @@ import ./outcomes
 import ./plan { Cap, Plan }
 import ./protocol { Name }
 import ./sender { Job }
-import ./state { Attendee, database, Later, State }
+import ./state { admits, Attendee, database, Later, State }
 import ./upcoming
 import ./windows
 
@@ -109,11 +109,7 @@ fn prepare(name: Name, galleries: [Text], cap: Cap, later: Later?) -> Job? {
 
   // Its audience is the one that was checked against the record, as the plan was made.
   claim before State.begin(_, _, _, _, _, given) { given == later }
-  claim if result is some(job) and later is some(round) {
-    job.audience is some(names) and every gallery in names { round.audience.has(gallery) }
-  }
-
-  claim if result is some(job) and later is none { job.audience is none }
+  claim if result is some(job) { job.later == later }
 
   // A job has the plan that was made for its release, and that plan is on disk.
   claim if result is some(job) {
@@ -135,11 +131,9 @@ fn prepare(name: Name, galleries: [Text], cap: Cap, later: Later?) -> Job? {
   release = database.state().release(name) else panic("a release is never removed")
   if not Holds.lock(name) { return none }
 
-  audience = later.map(round => Set.of(round.audience))
-
   // Nothing waits between these two, so they see the same connections.
   newest_link = Links.newest_id()
-  attendees = connected(galleries, audience)
+  attendees = connected(galleries, later)
   saved = save_plan(name, attendees, cap, later) catch e {
     Holds.unlock_all()
     Log.line("can't save the plan for {name}: {e}")
@@ -152,7 +146,7 @@ fn prepare(name: Name, galleries: [Text], cap: Cap, later: Later?) -> Job? {
   }
 
   Holds.unlock_all()
-  Job(name, release, try saved, audience, newest_link)
+  Job(name, release, try saved, later, newest_link)
 }
 
 fn save_plan(name: Name, attendees: [Attendee], cap: Cap, later: Later?) -> Plan? {
@@ -168,18 +162,18 @@ spec fn is_for(given: Attendee, gallery: Str, connections: [Link]) -> Bool {
   given.gallery == gallery and given.delays == connections.map(link => link.delay)
 }
 
-fn connected(galleries: [Text], audience: Set<Text>?) -> List<Attendee> {
+fn connected(galleries: [Text], later: Later?) -> List<Attendee> {
   proved require galleries.all_distinct(gallery => gallery)
 
   claim result.all_distinct(each => each.gallery)
-  claim every each in result { sender.admits(audience, each.gallery) and was_found(each) }
+  claim every each in result { admits(later, each.gallery) and was_found(each) }
   claim every gallery in galleries {
-    if sender.admits(audience, gallery) { is_counted(gallery, result) }
+    if admits(later, gallery) { is_counted(gallery, result) }
   }
 
   var attendees = List<Attendee>()
   for gallery in galleries {
-    if not sender.admits(audience, gallery) { continue }
+    if not admits(later, gallery) { continue }
     delays = Links.of(gallery).map(link => link.delay)
     if not delays.is_empty() { attendees.push(Attendee { gallery, delays }) }
   }

@@ -11,7 +11,10 @@ const clearance = 3s
 
 // Asks for a later round, whose copies may only go to `audience`. It needn't give way to the
 // releases that are `passed_over`.
-pub data Later { audience: List<Text>, passed_over: Set<Name> }
+pub data Later { audience: Set<Text>, passed_over: Set<Name> }
+
+// Whether a round is for this gallery. A first round, which has no `later`, is for all of them.
+pub fn admits(later: Later?, gallery: Str) -> Bool { later?.audience.has(gallery) else true }
 
 // The lower a release's rank, the longer ago its latest round was planned. That goes by the plan's
 // number, since the clock can be set back, and by its start only among plans that have none.
@@ -116,8 +119,8 @@ fn State.allows_later_round(
     return false
   }
 
-  owed = Set.of(record.owed(later.audience))
-  later.audience.all(gallery => owed.has(gallery))
+  owed = Set.of(record.owed(later.audience.keys()))
+  owed.has_all(later.audience)
     and attendees.all(attendee => owed.has(attendee.gallery))
     and not attendees.is_empty()
 }

@@ -8,35 +8,33 @@ import ./delay { Milliseconds }
 import ./links { Link, LinkId, Links }
 import ./plan { Plan, Slot }
 import ./protocol { Announcement, Name }
-import ./state { Outcome, Release, Send }
+import ./state { admits, Later, Outcome, Release, Send }
 
 // `newest_link` is the last connection that had signed in when the plan was made. A first
-// round has no `audience`, since it's for every gallery.
+// round has no `later`.
 pub type Job {
   pub readonly name: Name,
   pub readonly text: Announcement,
   pub readonly closes: Moment?,
   pub readonly plan: Plan,
-  pub readonly audience: Set<Text>?,
+  pub readonly later: Later?,
   pub readonly newest_link: LinkId,
 }
   claim @plan.is_in_order() and @plan.has_one_slot_each()
-  claim every slot in @plan.slots { admits(@audience, slot.gallery) }
+  claim every slot in @plan.slots { admits(@later, slot.gallery) }
 
 pub fn Job.new(
   name: Name,
   release: Release,
   plan: Plan,
-  audience: Set<Text>?,
+  later: Later?,
   newest_link: LinkId,
 ) -> Job {
   proved require plan.is_in_order() and plan.has_one_slot_each()
-  proved require every slot in plan.slots { admits(audience, slot.gallery) }
+  proved require every slot in plan.slots { admits(later, slot.gallery) }
 
-  Job { name, text: release.text, closes: release.closes, plan, audience, newest_link }
+  Job { name, text: release.text, closes: release.closes, plan, later, newest_link }
 }
-
-pub fn admits(audience: Set<Text>?, gallery: Str) -> Bool { audience?.has(gallery) else true }
 
 // The task was canceled, so some copies weren't sent.
 pub data Stopped {}
@@ -95,7 +93,7 @@ pub fn send_all(job: Job, galleries: [Text]) -> Outcome fails Stopped {
 
   // A later round's copies only go to its audience, whichever connections are open.
   claim before send_copy(link, _, _, _) {
-    if job.audience is some(audience) { audience.has(link.gallery) }
+    if job.later is some(round) { round.audience.has(link.gallery) }
   }
 
   // No other connection is left out.
@@ -106,7 +104,7 @@ pub fn send_all(job: Job, galleries: [Text]) -> Outcome fails Stopped {
   claim if succeeds {
     any Links.newer_than(asked) returned found {
       asked == job.newest_link and every link in found {
-        (job.audience is some(audience) and not audience.has(link.gallery))
+        (job.later is some(round) and not round.audience.has(link.gallery))
           or send_copy(link) called
       }
     }
@@ -158,7 +156,7 @@ pub fn send_all(job: Job, galleries: [Text]) -> Outcome fails Stopped {
   // A newer connection comes last. If it shared its gallery's slot, a gallery could be measured on
   // a slow connection, and then collect its copy on a quick one.
   wait_until(origin.steady + Duration.from_ms(job.plan.cap))
-  newcomers = Links.newer_than(job.newest_link).filter(link => admits(job.audience, link.gallery))
+  newcomers = Links.newer_than(job.newest_link).filter(link => admits(job.later, link.gallery))
   for at, link in newcomers {
     invariant every i in 0..at { send_copy(newcomers[i]) called }
     invariant sends == accepted_copies()

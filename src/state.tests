@@ -167,7 +167,7 @@ fn outcome_for(gallery: Str) -> Outcome {
 }
 
 fn State.offer(edit self, galleries: [Text], now: Moment, passed_over: [Name] = []) -> Bool {
-  later = Later { audience: copy galleries, passed_over: Set.of(passed_over) }
+  later = Later { audience: Set.of(galleries), passed_over: Set.of(passed_over) }
   @begin("heron", attendees(galleries), 100, now, later) is not none
 }
 
