@@ -16,12 +16,18 @@ pub data Later { audience: Set<Text>, passed_over: Set<Name> }
 // Whether a round is for this gallery. A first round, which has no `later`, is for all of them.
 pub fn admits(later: Later?, gallery: Str) -> Bool { later?.audience.has(gallery) else true }
 
-// The lower a release's rank, the longer ago its latest round was planned. That goes by the plan's
-// number, since the clock can be set back, and by its start only among plans that have none.
-pub type Rank = (Size, Moment)
+// Tells which of two plans was made first. That goes by their numbers, since the clock can be set
+// back, and by their starts only if an older broker made both, and so gave them no numbers.
+pub data PlanOrder { number: Size, start: Moment }
 
-// The galleries that a release's later rounds are for, and how soon one may be planned.
-pub data Debt { galleries: List<Text>, due: Moment, rank: Rank }
+pub PlanOrder is Ordered
+
+// What a release's later rounds still have to do.
+pub data Debt {
+  owed_to: List<Text>,     // the galleries that one may be planned for
+  not_before: Moment,      // when the first round's last copy was due
+  latest_plan: PlanOrder,  // of any of its rounds
+}
 
 // Those of these galleries that a later round may be planned for.
 fn Record.owed(self, galleries: [Text]) -> List<Text> {
@@ -63,9 +69,9 @@ pub fn State.debt(self, name: Name, galleries: [Text]) -> Debt {
   first = record.plan else panic("a standing release has had its first round")
   latest_start = record.later_rounds.last()?.plan.start else first.start
   Debt {
-    galleries: record.owed(galleries),
-    due: first.end(),
-    rank: (record.release.last_plan, latest_start),
+    owed_to: record.owed(galleries),
+    not_before: first.end(),
+    latest_plan: PlanOrder { number: record.release.last_plan, start: latest_start },
   }
 }
 

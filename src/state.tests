@@ -229,7 +229,7 @@ test "windows whose rounds an older broker planned go first, in the order of the
   }
 
   names: List<Name> = ["heron", "ibis", "wren"]
-  expect names.sorted_by(name => state.debt(name, []).rank) == ["wren", "heron", "ibis"]
+  expect names.sorted_by(name => state.debt(name, []).latest_plan) == ["wren", "heron", "ibis"]
 }
 
 test "a later round's record can't be changed once it has ended, nor its plan before" {
