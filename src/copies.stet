@@ -1,31 +1,16 @@
 // Who has been sent each release whose window is open. The records say so too, but they're slow to
-// read, and lack a round's copies until the disk has taken them. This also says whether a round's
-// copies are leaving, since listings wait for those.
+// read, and lack a round's copies until the disk has taken them.
 //
 // A panic in a method that edits these would end the process.
 must only panic explicitly
 
-import tasks
 import ./protocol { Name }
 
-pub shared port Copies = CopyList {
-  start_sending,
-  end_sending,
-  is_sending,
-  end_round,
-  add_record,
-  forget,
-  has_record,
-  names,
-  sent_to,
-}
+pub shared port Copies = CopyList { end_round, add_record, forget, has_record, names, sent_to }
 
 data Recipients { galleries: Set<Text> = Set(), has_record: Bool = false }
 
-pub const sending_ended = tasks.Notify.new()
-
-// `is_mid_round` is true from a round's start until its last copy has left.
-pub type CopyList { by_release: Map<Name, Recipients> = Map(), is_mid_round: Bool = false }
+pub type CopyList { by_release: Map<Name, Recipients> = Map() }
 
 // Whether this gallery may be told of the release.
 pub spec fn CopyList.shows(self, name: Name, gallery: Str) -> Bool {
@@ -37,15 +22,6 @@ pub fn CopyList.new() -> CopyList {
 
   CopyList {}
 }
-
-pub fn CopyList.start_sending(edit self) { @is_mid_round = true }
-
-pub fn CopyList.end_sending(edit self) {
-  @is_mid_round = false
-  sending_ended.wake_all()
-}
-
-pub fn CopyList.is_sending(self) -> Bool { @is_mid_round }
 
 pub fn CopyList.end_round(edit self, name: Name, reached: [Text]) {
   claim every each: Name, gallery: Text {

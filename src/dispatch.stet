@@ -13,11 +13,12 @@ import ./damage
 import ./expiry
 import ./holds { Holds }
 import ./links { Link, Links }
+import ./listing_pause { ListingPause }
 import ./outcomes
 import ./plan { Cap, Plan }
 import ./protocol { Name }
 import ./sender { Job }
-import ./state { admits, Attendee, database, Later, State }
+import ./state { Outcome, admits, Attendee, database, Later, State }
 import ./upcoming
 import ./windows
 
@@ -200,24 +201,43 @@ fn carry_out(job: Job, galleries: [Text]) {
       and if outcome is some(reported) { sender.send_all(job, galleries) returned reported }
   }
 
-  // It's only listed to a whole gallery once the sending is over, and if that gallery had a copy.
-  claim before Copies.end_round(name, reached) {
-    name == job.name and any sender.send_all(_, _) returned reported {
-      reached == reported.sends.map(send => send.gallery)
-    }
-  }
-
   // Listings wait for the copies, and not for the disk as well.
-  claim before outcomes.save { Copies.end_sending called }
+  claim before outcomes.save { ListingPause.end called }
 
-  outcome = tasks.isolated(() => sender.send_all(job, galleries)) catch _ {
-    Copies.end_sending()
+  outcome = send_copies(job, galleries) else {
     Log.line("the sending of {job.name} was interrupted")
     return outcomes.save(job.name, none)
   }
 
-  Copies.end_round(job.name, outcome.sends.map(send => send.gallery))
-  Copies.end_sending()
   outcomes.save(job.name, outcome)
   windows.forget_closed()
+}
+
+// Pauses the listings for as long as the copies are leaving. Returns none if that was interrupted.
+fn send_copies(job: Job, galleries: [Text]) -> Outcome? {
+  // The pause covers every copy, and doesn't begin while the round is still waiting for its start.
+  claim before sender.send_copy { ListingPause.begin called and ListingPause.end never called }
+  claim before ListingPause.begin {
+    any Clock.now() returned now { now >= job.plan.start }
+  }
+
+  // It's only listed to a whole gallery once the sending is over, and if that gallery had a copy.
+  claim before Copies.end_round(name, reached) {
+    name == job.name and any sender.send_all(_, _, _) returned reported {
+      reached == reported.sends.map(send => send.gallery)
+    }
+  }
+
+  outcome: Outcome? = tasks.isolated(
+    () => sender.send_all(job, galleries, () => ListingPause.begin())
+  ) catch _ {
+    none
+  }
+
+  if outcome is some(reported) {
+    Copies.end_round(job.name, reported.sends.map(send => send.gallery))
+  }
+
+  ListingPause.end()
+  outcome
 }

@@ -1,17 +1,19 @@
 import sim
 import system { FakeDisk }
 import server/saved_state_disk
-import ./withdrawal
 import ./copies { CopyList }
 import ./damage { Damage, DamageList }
 import ./holds { HoldList }
 import ./links { SharedRegistry }
+import ./listing_pause { Pause }
+import ./withdrawal
 
 with Fs, Disk, FileInfo, FileControl = FakeDisk.new()
 
 with Links = SharedRegistry.new(),
   Holds = HoldList.new(),
   Copies = CopyList.new(),
+  ListingPause = Pause.new(),
   Damage = DamageList.new()
 
 // Looking up a row that isn't there can meet the damage to another.

@@ -1,9 +1,9 @@
 // Keeps a gallery's connection in the registry, measures it with probes, and answers its `OPEN`s.
 import tasks
 import server/listener
-import ./copies { Copies, sending_ended }
 import ./delay { Milliseconds, RoundTrips }
 import ./links { LinkId, Links, Membership }
+import ./listing_pause { ListingPause, pause_ended }
 import ./protocol
 import ./windows
 
@@ -123,7 +123,7 @@ fn wait_for_work(
   }
 
   if asker.unanswered < max_unanswered {
-    return connection.wait_for_input_or(sending_ended, time_left, () => not Copies.is_sending())
+    return connection.wait_for_input_or(pause_ended, time_left, () => not ListingPause.is_on())
   }
 
   if wait_for_copies(time_left) { :condition_met } else { :timed_out }
@@ -131,7 +131,7 @@ fn wait_for_work(
 
 // Returns false if a round's copies are still leaving.
 fn wait_for_copies(timeout: Duration) -> Bool {
-  has_ended = sending_ended.wait_until(timeout, () => not Copies.is_sending())
+  has_ended = pause_ended.wait_until(timeout, () => not ListingPause.is_on())
   if tasks.is_canceled() { fail listener.EndReason.aborted }
   has_ended
 }

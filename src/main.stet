@@ -9,7 +9,6 @@ import server/listener
 import server/saved_state
 import server/saved_state_disk
 import ./access { Roster }
-import ./withdrawal
 import ./copies { Copies, CopyList }
 import ./damage { Damage, DamageList }
 import ./dispatch
@@ -17,6 +16,7 @@ import ./expiry
 import ./gallery
 import ./holds { HoldList, Holds }
 import ./links { Links, SharedRegistry }
+import ./listing_pause { ListingPause, Pause }
 import ./outcomes
 import ./plan { Cap }
 import ./publisher
@@ -24,6 +24,7 @@ import ./sender
 import ./state { database, State }
 import ./talk
 import ./windows { RecordReading }
+import ./withdrawal
 
 // Only a publisher who has signed in can schedule, cancel, close or look up a release.
 claim never uses publisher.serve except [talk.handle_connection]
@@ -45,7 +46,7 @@ claim never uses Holds.lock except [dispatch.prepare, expiry.expire_overdue]
 claim never uses Holds.unlock_all except [dispatch.prepare, expiry.expire_overdue]
 
 // Copies are only sent for a job, and a job only comes from a saved plan.
-claim never uses sender.send_all except [dispatch.carry_out]
+claim never uses sender.send_all except [dispatch.send_copies]
 claim never uses sender.Job.new except [dispatch.prepare]
 
 // All planning and sending goes through `dispatch.run`, which takes one release at a time.
@@ -53,14 +54,15 @@ claim never uses State.begin except [dispatch.save_plan]
 claim never uses dispatch.save_plan except [dispatch.prepare]
 claim never uses dispatch.prepare except [dispatch.run]
 claim never uses dispatch.carry_out except [dispatch.run]
+claim never uses dispatch.send_copies except [dispatch.carry_out]
 
 // A gallery only counts as having been sent a release if the sender or the record says so.
-claim never uses Copies.end_round except [dispatch.carry_out]
+claim never uses Copies.end_round except [dispatch.send_copies]
 claim never uses Copies.add_record except [windows.read_records]
 
 // Listings wait for a round's copies, and for nothing else.
-claim never uses Copies.start_sending except [sender.send_all]
-claim never uses Copies.end_sending except [dispatch.carry_out]
+claim never uses ListingPause.begin except [dispatch.send_copies]
+claim never uses ListingPause.end except [dispatch.send_copies]
 
 // Only a gallery's own connection changes the registry, so no release can leave a trace there.
 claim never uses Links.join except [gallery.serve]
@@ -105,6 +107,7 @@ fn main() {
       Links = SharedRegistry.new(),
       Holds = HoldList.new(),
       Copies = CopyList.new(),
+      ListingPause = Pause.new(),
       Damage = DamageList.new(),
       RecordReading = semaphore.Semaphore.new(1) {
     database.upkeep().run(() => serve(options.listen, roster, options.cap_ms))

@@ -6,13 +6,13 @@ import server/listener
 import server/rules
 import server/saved_state
 import ./access { Roster }
-import ./withdrawal
 import ./damage
 import ./links { Links }
 import ./plan { Cap }
 import ./protocol { listing, Rejection, Request }
 import ./record
 import ./state { database }
+import ./withdrawal
 
 pub fn serve(edit connection: listener.Connection, roster: Roster, cap: Cap) {
   // Nothing that a publisher asks for reaches a gallery from here.

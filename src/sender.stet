@@ -3,7 +3,6 @@
 // One task writes to all of the sockets. If each connection's own task did, the order within a tie
 // would be up to the scheduler.
 import clock
-import ./copies { Copies }
 import ./delay { Milliseconds }
 import ./links { Link, LinkId, Links }
 import ./plan { Plan, Slot }
@@ -43,7 +42,8 @@ pub data Stopped {}
 // can't stretch a head start.
 data Origin { wall: Moment, steady: MonotonicTime }
 
-pub fn send_all(job: Job, galleries: [Text]) -> Outcome fails Stopped {
+// Calls `on_start` once the plan's start has come, just before the first copy.
+pub fn send_all(job: Job, galleries: [Text], on_start: fn()) -> Outcome fails Stopped {
   // Nothing is written until the clock has reached the plan's start.
   claim before Net.write_some(_, _) {
     any Clock.now() returned now { now >= job.plan.start }
@@ -63,9 +63,6 @@ pub fn send_all(job: Job, galleries: [Text]) -> Outcome fails Stopped {
   // Every copy is timed from one instant, which isn't before the plan's start.
   claim wait_for_start.calls.size <= 1
   claim before send_copy(_, _, origin, _) { wait_for_start(job.plan.start) returned origin }
-
-  // Listings wait from before the first copy.
-  claim before send_copy { Copies.start_sending called }
 
   // No copy leaves before it's due, so none gets more than its head start.
   claim before send_copy(link, _, origin, _) {
@@ -122,7 +119,7 @@ pub fn send_all(job: Job, galleries: [Text]) -> Outcome fails Stopped {
 
   // If the start is late, every copy moves by as much, and their arrivals still line up.
   origin = wait_for_start(job.plan.start)
-  Copies.start_sending()
+  on_start()
   line = "ANNOUNCE {job.name} {job.text}"
   var sends = List<Send>()
   for done, slot in job.plan.slots {

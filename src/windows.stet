@@ -7,6 +7,7 @@ import server/saved_state
 import ./copies { Copies }
 import ./damage { Damage }
 import ./holds { Holds }
+import ./listing_pause { ListingPause }
 import ./protocol { Name }
 import ./state { database, State }
 
@@ -18,7 +19,7 @@ data Window { name: Name, opens: Moment, closes: Moment }
 // Leaves out the releases whose records can't be read. Fails if it runs out of time to read them.
 // Returns none while a round's copies are leaving, since the work would make the later ones late.
 pub fn lines(gallery: Str) -> List<Text>? {
-  claim before still_open { last Copies.is_sending() returned false }
+  claim before still_open { last ListingPause.is_on() returned false }
 
   // Each line is of a release that was sent, and that's open by the holds, the saved data and the
   // clock, as they are after the request arrived.
@@ -39,7 +40,7 @@ pub fn lines(gallery: Str) -> List<Text>? {
   }
 
   loop {
-    if Copies.is_sending() { return none }
+    if ListingPause.is_on() { return none }
     if unread_records().is_empty() { break }
     semaphore.with_permit(RecordReading, read_records)
   }
@@ -60,7 +61,7 @@ fn unread_records() -> List<Name> {
 fn read_records() {
   claim before Copies.add_record(name, reached) { State.reached(_, name) returned reached }
 
-  if Copies.is_sending() { return }
+  if ListingPause.is_on() { return }
   for name in unread_records() {
     reached = damage.read(name, state => state.reached(name)) catch e {
       if tasks.is_canceled() { fail e }
@@ -68,7 +69,7 @@ fn read_records() {
     }
 
     Copies.add_record(name, reached)
-    if Copies.is_sending() { return }
+    if ListingPause.is_on() { return }
   }
 }
 
