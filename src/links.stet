@@ -21,9 +21,11 @@ pub data Link {
 }
 
 // Each operation is the Registry's method of the same name. A port that's made from a list of
-// methods would lose their claims, and the sender's proof needs these two.
+// methods would lose their claims, which the proofs of gallery.stet and sender.stet need.
 pub port Links {
   join(gallery: Str, socket: net.ConnId) -> Membership?
+    claim if result is some(member) { member.gallery == gallery }
+
   leave(gallery: Str, id: LinkId)
   set_delay(gallery: Str, id: LinkId, delay: Milliseconds)
   set_backed_up(gallery: Str, id: LinkId, is_backed_up: Bool)
