@@ -18,7 +18,7 @@ import ./outcomes
 import ./plan { Cap, Plan }
 import ./protocol { Name }
 import ./sender { Job }
-import ./state { Outcome, admits, Attendee, database, Later, State }
+import ./state { admits, Attendee, database, Later, Outcome, State }
 import ./upcoming
 import ./windows
 
@@ -221,7 +221,7 @@ fn send_copies(job: Job, galleries: [Text]) -> Outcome? {
     any Clock.now() returned now { now >= job.plan.start }
   }
 
-  // It's only listed to a whole gallery once the sending is over, and if that gallery had a copy.
+  // A release is only listed to a gallery once the sending is over, and if that gallery had a copy.
   claim before Copies.end_round(name, reached) {
     name == job.name and any sender.send_all(_, _, _) returned reported {
       reached == reported.sends.map(send => send.gallery)
